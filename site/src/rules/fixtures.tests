@@ -1,5 +1,7 @@
 // Small museums with round numbers, so that the tests' answers can be worked out by hand.
-import ./museum { Budget, Building, Condition, Kroner, Museum, Part, Weeks, years_planned }
+import ./museum {
+  Budget, Building, Condition, Grant, Kroner, Museum, Part, Weeks, Year, years_planned,
+}
 
 pub fn roof(id: Int, condition: Condition) -> Part {
   Part { id, name: "Roof", trade: :turf, condition, decay: 3, cost: 100_000, weeks: 4 }
@@ -31,4 +33,8 @@ pub fn museum_of(
 ) -> Museum {
   budgets = List.filled(years_planned, Budget { money, weeks })
   Museum { name: "Test museum", first_year: 2027, budgets, min_open: 0, buildings }
+}
+
+pub fn grant_for(building: Int, amount: Kroner, from: Year, until: Year, id: Int = 90) -> Grant {
+  Grant { id, name: "Fund {id}", building, amount, from, until }
 }

@@ -73,3 +73,7 @@ pub Museum is Json
 pub fn Museum.last_year(self) -> Int { @first_year + years_planned - 1 }
 
 pub fn Part.is_pinned_in(self, year: Int) -> Bool { @pins.any(pin => pin.year == year) }
+
+pub fn Grant.covers(self, building: Int, year: Int) -> Bool {
+  @building == building and @from <= year <= @until
+}

@@ -1,0 +1,44 @@
+// One building in one year: how it's found in spring, what's done that summer, and who pays.
+import ./museum { Building, Part }
+import ./wear
+
+pub data Payment { grant: Int, amount: Size }
+
+// `repairs` has the ids of the parts to repair, and is empty in a year with no work.
+pub data BuildingYear { building: Building, repairs: List<Int> = [], payments: List<Payment> = [] }
+
+pub fn BuildingYear.jobs(self) -> List<Part> {
+  @building.parts.filter(part => @repairs.has(part.id))
+}
+
+pub fn BuildingYear.has_work(self) -> Bool { @building.parts.any(part => @repairs.has(part.id)) }
+
+// All of a summer's jobs on a building share one scaffold.
+pub fn BuildingYear.scaffolding(self) -> Int {
+  if @has_work() { @building.scaffold_cost } else { 0 }
+}
+
+pub fn BuildingYear.bill(self) -> Int { @jobs().sum(wear.price) + @scaffolding() }
+
+pub fn BuildingYear.weeks(self) -> Int {
+  if not @has_work() { return 0 }
+  @jobs().sum(part => Int(part.weeks)) + @building.scaffold_weeks
+}
+
+pub fn BuildingYear.granted(self) -> Int { @payments.sum(payment => Int(payment.amount)) }
+
+pub fn BuildingYear.paid_by(self, grant: Int) -> Int {
+  @payments.sum(payment => if payment.grant == grant { Int(payment.amount) } else { 0 })
+}
+
+pub fn BuildingYear.own_money(self) -> Int { @bill() - @granted() }
+
+pub fn BuildingYear.is_safe(self) -> Bool { wear.is_safe(@building) }
+
+pub fn BuildingYear.is_open(self) -> Bool {
+  @is_safe() and not @jobs().any(part => part.trade.closes_building)
+}
+
+pub fn BuildingYear.next_spring(self) -> Building {
+  wear.weathered(wear.repaired(@building, @repairs))
+}
