@@ -1,6 +1,6 @@
 // Small museums with round numbers, so that the tests' answers can be worked out by hand.
 import ./museum {
-  Budget, Building, Condition, Grant, Kroner, Museum, Part, Weeks, Year, years_planned,
+  Budget, Building, Condition, Grant, Kroner, Museum, Part, Pin, Weeks, Year, years_planned,
 }
 
 pub fn roof(id: Int, condition: Condition) -> Part {
@@ -37,4 +37,9 @@ pub fn museum_of(
 
 pub fn grant_for(building: Int, amount: Kroner, from: Year, until: Year, id: Int = 90) -> Grant {
   Grant { id, name: "Fund {id}", building, amount, from, until }
+}
+
+// The part, left alone until `year` and repaired then.
+pub fn pinned(part: Part, year: Int) -> Part {
+  Part { ..part, pins: [Pin { year, waits_from: 2027 }] }
 }

@@ -77,3 +77,8 @@ pub fn Part.is_pinned_in(self, year: Int) -> Bool { @pins.any(pin => pin.year ==
 pub fn Grant.covers(self, building: Int, year: Int) -> Bool {
   @building == building and @from <= year <= @until
 }
+
+// Whether a pin keeps the planner from repairing this part in `year`.
+pub fn Part.is_waiting_in(self, year: Int) -> Bool {
+  @pins.any(pin => pin.waits_from <= year < pin.year)
+}

@@ -1,5 +1,6 @@
 // A plan, built a year at a time. Its claims are the museum's rules, and only this file can change
 // one, so a planner may try whatever it likes.
+import json { Json }
 import ./building_year { BuildingYear, Payment }
 import ./museum { Grant, Museum, years_planned }
 import ./season { Limit, Season }
@@ -118,4 +119,14 @@ fn Plan.can_grant(self, position: Size, work: BuildingYear) -> Bool {
   })
 
   is_entitled and is_covered and work.granted() <= work.bill()
+}
+
+// A repair, named by its part's id and its year.
+pub data Job { part: Int, year: Int }
+pub Job is Json
+
+pub fn Plan.jobs(self) -> List<Job> {
+  @seasons.flat_map(season => {
+    season.entries.flat_map(entry => entry.repairs.map(part => Job { part, year: season.year }))
+  })
 }

@@ -1,0 +1,88 @@
+// The work that each building asks for in a season, and how badly it needs it.
+import ./building_year { BuildingYear }
+import ./funding
+import ./museum { Building, Part, as_new }
+import ./plan { Plan }
+import ./wear
+
+// A part falls due a little before it leaks, so that it can lose its turn once without harm.
+const due_below = 55
+
+// A part that's better than this is left alone, even if a scaffold is standing beside it.
+const too_good_to_share = 80
+
+const years_of_foresight = 5
+
+// A set of one building's parts to repair together. A higher `urgency` is booked sooner.
+pub data Bid { position: Size, parts: List<Int>, urgency: F64 }
+
+// Each part that's due bids alone, and they all bid together, with and without the parts that are
+// worth doing early from the same scaffold.
+pub fn bids_for(plan: Plan, position: Size) -> List<Bid> {
+  year = plan.current().year
+  entry = plan.current().entries[position]
+  var due = List<Int>(), early = List<Int>()
+  for part in entry.building.parts {
+    if part.is_waiting_in(year) { continue }
+    if is_due(part) or is_worth_a_grant(plan, position, part) {
+      due.push(part.id)
+    } else if is_worth_sharing(entry.building, part, plan.museum.last_year() - year) {
+      early.push(part.id)
+    }
+  }
+
+  var sets: List<List<Int>> = due.map(id => [id])
+  if due.size > 1 { sets.push(due) }
+  if not early.is_empty() and (entry.has_work() or not due.is_empty()) { sets.push(due + early) }
+  sets.map(parts => Bid { position, urgency: urgency(plan, position, parts), parts })
+}
+
+fn is_due(part: Part) -> Bool { part.condition - part.decay < due_below }
+
+// A worn part needn't wait until it's due if a grant would pay at least half.
+fn is_worth_a_grant(plan: Plan, position: Size, part: Part) -> Bool {
+  if wear.grade(part.condition) == :sound { return false }
+  price = wear.price(part)
+  granted = funding.payments(plan, position, price).sum(payment => Int(payment.amount))
+  granted > 0 and granted * 2 >= price
+}
+
+// Repairing early throws away some of the part's life. That pays if it's worth less than the
+// scaffold that the part would otherwise need before the plan ends.
+fn is_worth_sharing(building: Building, part: Part, years_left: Int) -> Bool {
+  points_to_spare = part.condition - part.decay - due_below + 1
+  part.condition <= too_good_to_share
+    and points_to_spare <= part.decay * years_left
+    and part.cost * points_to_spare / (as_new - due_below) < building.scaffold_cost
+}
+
+// The harm that the work prevents, for each share of the year's money and weeks that it takes.
+fn urgency(plan: Plan, position: Size, parts: [Int]) -> F64 {
+  budget = plan.current().budget
+  building = plan.current().entries[position].building
+  var work = BuildingYear { building, repairs: parts }
+  work.payments = funding.payments(plan, position, work.bill())
+
+  prevented = harm_ahead(building) - harm_ahead(wear.repaired(building, parts))
+  scaffolds_saved = (parts.size - 1) * building.scaffold_cost
+  share =
+    F64(work.own_money() + 1) / F64(budget.money + 1) + F64(work.weeks()) / F64(budget.weeks + 1)
+  F64(prevented + scaffolds_saved) / share
+}
+
+// The damage that stands in each of the next years if nothing more is done, in kroner.
+fn harm_ahead(building: Building) -> Int {
+  var state = copy building, total = 0
+  for _ in 0..years_of_foresight {
+    state = wear.weathered(state)
+    total += state.parts.sum(harm)
+  }
+
+  total
+}
+
+// A critical part is losing old material that money can't buy back, so it counts for extra.
+fn harm(part: Part) -> Int {
+  loss = if wear.is_critical(part) { part.cost * part.trade.surcharge } else { 0 }
+  wear.price(part) - part.cost + loss
+}

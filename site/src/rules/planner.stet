@@ -1,0 +1,81 @@
+// Proposes a plan: year by year, the pinned work first, and then the most urgent bids that fit.
+import ./bids { Bid }
+import ./building_year { BuildingYear }
+import ./funding
+import ./museum { Museum, years_planned }
+import ./plan { Job, Plan }
+import ./season { Limit }
+
+// Work keeps its year from the previous plan unless other work is this many times as urgent.
+// Otherwise one small change would reshuffle all fifteen years.
+const loyalty = 1.5
+
+// A pinned job that its year has no room for.
+pub data MissedPin { job: Job, limit: Limit }
+
+pub data Proposal { plan: Plan, missed_pins: List<MissedPin> }
+
+pub fn propose(museum: Museum, previous: [Job] = []) -> Proposal {
+  claim identical(result.plan.museum, museum) and result.plan.seasons.size == 15
+
+  promised = Set.of(previous)
+  var plan = Plan(museum), missed_pins = List<MissedPin>()
+  loop {
+    invariant identical(plan.museum, museum)
+
+    missed_pins.append(book_pins(edit plan))
+    book_bids(edit plan, promised)
+    if plan.seasons.size == years_planned { return Proposal { plan, missed_pins } }
+    plan.advance()
+  }
+}
+
+// What becomes of the museum if no work is done at all.
+pub fn neglect(museum: Museum) -> Plan {
+  var plan = Plan(museum)
+  while plan.seasons.size < years_planned { plan.advance() }
+  plan
+}
+
+fn book_pins(edit plan: Plan) -> List<MissedPin> {
+  year = plan.current().year
+  var missed = List<MissedPin>()
+  for position in 0..plan.museum.buildings.size {
+    for part in plan.museum.buildings[position].parts.filter(part => part.is_pinned_in(year)) {
+      add_work(edit plan, position, [part.id]) catch limit {
+        missed.push(MissedPin { job: Job { part: part.id, year }, limit })
+      }
+    }
+  }
+
+  missed
+}
+
+fn book_bids(edit plan: Plan, promised: Set<Job>) {
+  for bid in ranked_bids(plan, promised) {
+    // Work that doesn't fit bids again next year.
+    add_work(edit plan, bid.position, bid.parts) catch _ { continue }
+  }
+}
+
+fn ranked_bids(plan: Plan, promised: Set<Job>) -> List<Bid> {
+  year = plan.current().year
+  var ranked = List<Bid>()
+  for position in 0..plan.museum.buildings.size { ranked.append(bids.bids_for(plan, position)) }
+  for edit bid in ranked {
+    if bid.parts.all(part => promised.has(Job { part, year })) { bid.urgency *= loyalty }
+  }
+
+  ranked.sort_with((a, b) => a.urgency > b.urgency)
+  ranked
+}
+
+// Adds these parts to whatever is already booked on the building this season.
+fn add_work(edit plan: Plan, position: Size, parts: [Int]) {
+  entry = plan.current().entries[position]
+  repairs = entry.repairs + parts.filter(part => not entry.repairs.has(part))
+  if repairs.size == entry.repairs.size { return }
+  bill = BuildingYear { building: entry.building, repairs }.bill()
+  payments = funding.payments(plan, position, bill)
+  plan.book(position, repairs, payments)
+}

@@ -1,0 +1,85 @@
+import ./fixtures { grant_for, house, logs, museum_of, pinned, roof, tar }
+import ./museum { Part }
+
+fn years_of(part: Int, museum: Museum, previous: [Job] = []) -> List<Int> {
+  propose(museum, previous).plan.jobs().filter(job => job.part == part).map(job => job.year)
+}
+
+fn granted(museum: Museum) -> List<(Int, Int)> {
+  seasons = propose(museum).plan.seasons.filter(season => season.granted() > 0)
+  seasons.map(season => (season.year, season.granted()))
+}
+
+test "a museum with no buildings gets fifteen empty years" {
+  expect propose(museum_of([])).plan.jobs().is_empty()
+}
+
+test "tarring comes round again before the coat fails" {
+  expect years_of(11, museum_of([house(1, [tar(11, 68)])])) == [2028, 2033, 2038]
+}
+
+test "with money for one roof, the one that's rotting logs goes first" {
+  museum =
+    museum_of([house(1, [roof(11, 40)]), house(2, [roof(21, 42), logs(22, 72)])], money: 200_000)
+  expect years_of(21, museum) == [2027] and years_of(11, museum) == [2028]
+}
+
+test "tarring is brought forward to share the roofer's scaffold, if that saves money" {
+  var museum = museum_of([house(1, [roof(11, 55), tar(12, 76)])])
+  expect years_of(12, museum)[0] == 2027
+  museum.buildings[0].scaffold_cost = 1_000
+  expect years_of(12, museum)[0] == 2029
+}
+
+test "roofs take turns when only one building may close" {
+  museum = Museum { ..museum_of([house(1, [roof(11, 45)]), house(2, [roof(21, 40)])]), min_open: 1 }
+  expect years_of(21, museum) == [2027] and years_of(11, museum) == [2028]
+}
+
+test "a pinned job waits for its year, and then goes ahead of more urgent work" {
+  expect years_of(11, museum_of([house(1, [pinned(roof(11, 40), 2031)])])) == [2031]
+
+  museum = museum_of([house(1, [roof(11, 40)]), house(2, [pinned(roof(21, 90), 2027)])], weeks: 5)
+  expect years_of(21, museum) == [2027] and years_of(11, museum) == [2028]
+}
+
+test "a pin that doesn't fit is reported, and isn't forced in" {
+  proposal = propose(museum_of([house(1, [pinned(roof(11, 90), 2028)])], weeks: 4))
+  expect proposal.missed_pins == [MissedPin { job: Job { part: 11, year: 2028 }, limit: :weeks }]
+  expect proposal.plan.jobs().is_empty()
+}
+
+test "a job keeps its year against slightly more urgent work, but not against an emergency" {
+  previous = [Job { part: 11, year: 2027 }]
+  close = museum_of([house(1, [roof(11, 50)]), house(2, [roof(21, 48)])], weeks: 5)
+  expect years_of(11, close) == [2028]
+  expect years_of(11, close, previous) == [2027]
+
+  emergency = museum_of([house(1, [roof(11, 50)]), house(2, [roof(21, 22)])], weeks: 5)
+  expect years_of(11, emergency, previous) == [2028]
+}
+
+test "a grant pays for its own building's roof, and none of its neighbor's" {
+  buildings = [house(1, [roof(11, 30)]), house(2, [roof(21, 65)])]
+  museum = Museum { ..museum_of(buildings, money: 0), grants: [grant_for(2, 900_000, 2027, 2030)] }
+  expect years_of(11, museum).is_empty() and years_of(21, museum) == [2027]
+  expect granted(museum) == [(2027, 120_000)]
+}
+
+test "a grant is kept for the work that's pinned to it" {
+  buildings = [house(1, [roof(11, 55), pinned(logs(12, 90), 2029)])]
+  museum = Museum { ..museum_of(buildings), grants: [grant_for(1, 250_000, 2027, 2030)] }
+  expect granted(museum) == [(2027, 40_000), (2029, 210_000)]
+}
+
+test "the grant that lapses first is spent first" {
+  grants = [grant_for(1, 100_000, 2027, 2035, id: 90), grant_for(1, 100_000, 2027, 2027, id: 91)]
+  plan = propose(Museum { ..museum_of([house(1, [roof(11, 55)])]), grants }).plan
+  expect grants.map(grant => plan.left_of(grant)) == [60_000, 0]
+}
+
+test "a neglected roof ruins the logs beneath it" {
+  plan = neglect(museum_of([house(1, [roof(11, 30), logs(12, 90)])]))
+  logs_by_year = plan.seasons.map(season => Int(season.entries[0].building.parts[1].condition))
+  expect logs_by_year == [90, 85, 79, 72, 65, 57, 49, 40, 30, 20, 9, 0, 0, 0, 0]
+}
