@@ -43,3 +43,24 @@ pub fn grant_for(building: Int, amount: Kroner, from: Year, until: Year, id: Int
 pub fn pinned(part: Part, year: Int) -> Part {
   Part { ..part, pins: [Pin { year, waits_from: 2027 }] }
 }
+
+// The museum that the page's tests open. It has kr 250,000 and 12 weeks a year, and this plan:
+// - 2027: House 1's tar for 22,000, and House 2's roof for 188,000.
+// - 2028: House 1's roof for 166,000.
+// - 2030: House 3's logs for 254,000, toward which the grant pays 150,000.
+// - 2032 and 2037: House 1's tar for 22,000.
+// Each visit's scaffold is another 10,000. House 4's roof is too dear for any year, so it becomes
+// critical in 2031, and its logs do in 2036.
+pub fn hamlet() -> Museum {
+  buildings = [
+    house(1, [roof(11, 40), logs(12, 72), tar(13, 60)]),
+    house(2, [roof(21, 26), logs(22, 90)]),
+    house(3, [logs(31, 64)]),
+    house(4, [Part { ..roof(41, 30), cost: 400_000 }, logs(42, 90)]),
+  ]
+  Museum {
+    ..museum_of(buildings, money: 250_000, weeks: 12),
+    min_open: 2,
+    grants: [grant_for(3, 150_000, 2030, 2031)],
+  }
+}

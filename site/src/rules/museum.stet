@@ -82,3 +82,13 @@ pub fn Grant.covers(self, building: Int, year: Int) -> Bool {
 pub fn Part.is_waiting_in(self, year: Int) -> Bool {
   @pins.any(pin => pin.waits_from <= year < pin.year)
 }
+
+// Buildings, parts and grants share one series of ids.
+pub fn Museum.ids(self) -> List<Int> {
+  parts = @buildings.flat_map(building => building.parts.map(part => part.id))
+  @buildings.map(building => building.id) + parts + @grants.map(grant => grant.id)
+}
+
+pub fn Museum.position_of(self, building: Int) -> Size? {
+  @buildings.find_where(it => it.id == building)
+}

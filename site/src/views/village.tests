@@ -1,4 +1,5 @@
 import test_tabs { css, open_tab, wait }
+import ./opening { open_hamlet }
 
 with test_tabs
 
@@ -26,4 +27,25 @@ test "the years play until they're paused, chosen or over" {
   expect tab.texts(year) == ["2041"]
   tab.click("Play the years")
   expect tab.texts(year) == ["2027"]
+}
+
+test "the drawing follows the year, with the plan and without" {
+  tab = open_hamlet()
+  second = css(`[aria-label="House 2"] svg`)
+  expect tab.texts(css(".caption span")) == ["3 of 4 open · 0 parts critical"]
+  expect tab.texts(css(".hillside button")) == ["", "Closed", "", ""]
+  expect tab.count(css(".hillside .scaffold")) == 2
+  expect tab.attribute(second, "data-turf") == "poor"
+  expect tab.attribute(css(`.hillside [aria-label="House 2"]`), "data-tip")
+    == "House 2 · Roof 26 → 100 · Logs 90"
+
+  tab.type("Year", "9")
+  expect tab.texts(css(".caption span")) == ["3 of 4 open · 2 parts critical"]
+  expect tab.count(css(".hillside .scaffold")) == 0 and tab.count(css(".hillside .alarm")) == 1
+  expect tab.attribute(second, "data-turf") == "sound"
+
+  tab.click("With no repairs")
+  expect tab.texts(css(".hillside button")) == ["Closed", "Closed", "", "Closed"]
+  expect tab.attribute(second, "data-turf") == "critical"
+  expect tab.attribute(second, "data-timber") == "critical"
 }

@@ -1,0 +1,20 @@
+// What's kept in the browser or in a file. The plan is worked out from it afresh, so nothing that's
+// saved can break the plan's rules.
+import json { Json }
+import ./museum { Museum }
+import ./plan { Job }
+
+// `previous` is the plan from before the latest change, which the next one stays close to.
+pub data Document { museum: Museum, previous: List<Job> = [] }
+pub Document is Json
+
+pub fn parse(text: Str) -> Document? {
+  document = try json.try_decode<Document>(text)
+  if is_consistent(document.museum) { document } else { none }
+}
+
+fn is_consistent(museum: Museum) -> Bool {
+  ids = museum.ids()
+  Set.of(ids).size == ids.size
+    and museum.grants.all(grant => museum.position_of(grant.building) is not none)
+}
