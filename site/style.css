@@ -32,3 +32,20 @@ h1, h2, h3 { font-family: var(--font-heading); letter-spacing: -0.01em }
 }
 
 .legend li { display: flex; align-items: center; gap: 0.35rem; margin: 0 }
+.swatch { width: 0.8rem; height: 0.8rem; border-radius: 3px }
+
+.panel {
+  display: grid;
+  grid-template-columns: minmax(0, 1fr);
+  align-content: start;
+  gap: 0.75rem;
+  padding: 1rem;
+  border: 1px solid var(--border);
+  border-radius: 14px;
+  background: var(--card);
+}
+
+.panel > header { display: flex; flex-wrap: wrap; align-items: center; justify-content: space-between; gap: 0.5rem 1rem }
+.panel hgroup { flex: 1 1 18rem }
+.panel h2 { margin: 0; font-size: 1.3rem }
+.panel p { margin: 0 }

@@ -1,5 +1,7 @@
 import widgets/tooltips
+import ./views/figures { Figures }
 import ./views/village { Village }
+import ./views/year_chart { YearChart }
 import ./workspace
 
 view Page() {
@@ -11,7 +13,9 @@ view Page() {
       </hgroup>
     </header>
     <main>
+      <Figures/>
       <Village/>
+      <YearChart/>
     </main>
     <tooltips.Tooltips/>
   </div>

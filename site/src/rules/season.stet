@@ -1,6 +1,7 @@
 // One year's work on the whole museum, which can't go beyond that year's means.
 import ./building_year { BuildingYear }
-import ./museum { Budget, Building }
+import ./museum { Budget, Building, Trade }
+import ./wear
 
 // The limit that stops a piece of work.
 pub type Limit = money | weeks | open_buildings | grant
@@ -55,4 +56,10 @@ pub fn Season.book(edit self, position: Size, take work: BuildingYear) {
 
   if @limit_on(position, work) is some(limit) { fail limit }
   @entries[position] = work
+}
+
+pub fn Season.scaffolding(self) -> Int { @entries.sum(entry => entry.scaffolding()) }
+
+pub fn Season.spent_on(self, trade: Trade) -> Int {
+  @entries.sum(entry => entry.jobs().filter(part => part.trade == trade).sum(wear.price))
 }

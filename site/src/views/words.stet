@@ -1,0 +1,18 @@
+// How figures are written on the page.
+
+pub fn kroner(amount: Int) -> Text { "kr\u{a0}{amount.with_commas()}" }
+
+// An amount that's added or saved.
+pub fn difference(amount: Int) -> Text {
+  sign = if amount > 0 { "+" } else if amount < 0 { "−" } else { "" }
+  "{sign}{kroner(amount.abs())}"
+}
+
+// An amount for a narrow column, such as 230k or 1.85m.
+pub fn rounded(amount: Int) -> Text {
+  if amount < 1_000 { return "{amount}" }
+  if amount < 999_500 { "{(amount + 500) / 1_000}k" } else { "{(F64(amount) / 1e6).to_fixed(2)}m" }
+}
+
+expect [0, 999, 1_500, 999_499, 999_500, 1_843_000].map(rounded)
+  == ["0", "999", "2k", "999k", "1.00m", "1.84m"]
