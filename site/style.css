@@ -49,3 +49,8 @@ h1, h2, h3 { font-family: var(--font-heading); letter-spacing: -0.01em }
 .panel hgroup { flex: 1 1 18rem }
 .panel h2 { margin: 0; font-size: 1.3rem }
 .panel p { margin: 0 }
+
+[data-grade=sound] { background: var(--sound) }
+[data-grade=worn] { background: var(--worn) }
+[data-grade=poor] { background: var(--poor) }
+[data-grade=critical] { background: #c4372b; color: white }

@@ -1,8 +1,16 @@
+import widgets/tabs
 import widgets/tooltips
+import ./views/critical_list { CriticalList }
 import ./views/figures { Figures }
 import ./views/village { Village }
 import ./views/year_chart { YearChart }
+import ./views/year_work { YearWork }
 import ./workspace
+
+table Section | label: Str {
+  years       | "Year by year"
+  critical    | "Critical parts"
+}
 
 view Page() {
   <div class="page">
@@ -14,9 +22,32 @@ view Page() {
     </header>
     <main>
       <Figures/>
-      <Village/>
-      <YearChart/>
+      <Sections/>
     </main>
     <tooltips.Tooltips/>
   </div>
+}
+
+view Sections() {
+  var section = Section.years
+
+  <tabs.Tabs
+    id="sections"
+    aria-label="Sections"
+    items={Section.all}
+    selected={@section}
+    on.select={@section = value}
+  >
+    view label(it) { {it.label} }
+  </tabs.Tabs>
+  <tabs.Panel id="sections" class="section">
+    match @section {
+      :years => {
+        <Village/>
+        <YearChart/>
+        <YearWork/>
+      }
+      :critical => <CriticalList/>
+    }
+  </tabs.Panel>
 }

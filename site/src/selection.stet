@@ -1,5 +1,6 @@
 // What the curator is looking at. None of it is saved.
 import ./rules/museum { years_planned }
+import ./rules/plan { Job }
 
 // The position of the chosen year in the plan.
 pub var season = 0
@@ -21,3 +22,15 @@ pub action play() {
 }
 
 pub fn pause() { play.stop() }
+
+// The id of the building whose plan is open, and the part and year that are chosen in it.
+pub var building: Int? = none
+pub var cell: Job? = none
+
+pub fn open_building(id: Int, at: Job? = none) {
+  play.stop()
+  @building = id
+  @cell = at
+}
+
+pub fn close_building() { @building = none }

@@ -54,7 +54,7 @@ pub fn pinned(part: Part, year: Int) -> Part {
 pub fn hamlet() -> Museum {
   buildings = [
     house(1, [roof(11, 40), logs(12, 72), tar(13, 60)]),
-    house(2, [roof(21, 26), logs(22, 90)]),
+    house(2, [roof(21, 26), logs(22, 85)]),
     house(3, [logs(31, 64)]),
     house(4, [Part { ..roof(41, 30), cost: 400_000 }, logs(42, 90)]),
   ]

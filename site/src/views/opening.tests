@@ -1,5 +1,5 @@
 import json
-import test_tabs { BrowserTab, open_blank_tab }
+import test_tabs { BrowserTab, css, open_blank_tab }
 import ../rules/document { Document }
 import ../rules/fixtures { hamlet }
 import ../rules/museum { Museum }
@@ -12,3 +12,10 @@ pub fn open_museum(museum: Museum) -> BrowserTab {
 }
 
 pub fn open_hamlet() -> BrowserTab { open_museum(hamlet()) }
+
+// The rows of the table in `within`, each with its cells joined by bars.
+pub fn rows(tab: BrowserTab, within: Str = "main") -> List<Text> {
+  width = tab.count(css("{within} thead th"))
+  cells = tab.texts(css("{within} tbody :is(td, th):not([colspan])"))
+  List.filled_by(cells.size / width, row => cells[row * width..(row + 1) * width].join(" | "))
+}

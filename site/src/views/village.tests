@@ -37,7 +37,7 @@ test "the drawing follows the year, with the plan and without" {
   expect tab.count(css(".hillside .scaffold")) == 2
   expect tab.attribute(second, "data-turf") == "poor"
   expect tab.attribute(css(`.hillside [aria-label="House 2"]`), "data-tip")
-    == "House 2 · Roof 26 → 100 · Logs 90"
+    == "House 2 · Roof 26 → 100 · Logs 85"
 
   tab.type("Year", "9")
   expect tab.texts(css(".caption span")) == ["3 of 4 open · 2 parts critical"]

@@ -1,0 +1,64 @@
+// A season's work as one line for each job.
+import fields
+import ./building_year { BuildingYear }
+import ./plan { Job, Plan }
+import ./postponement
+import ./season { Season }
+import ./wear
+
+// A building's first job carries the cost and the weeks of the scaffold that the others share.
+pub data Line {
+  job: Job,
+  building_id: Int,
+  building: Text,
+  part: Text,
+  condition: Int,
+  repair: Int,
+  scaffolding: Int,
+  shares_scaffold: Bool,
+  granted: Int,
+  weeks: Int,
+  is_pinned: Bool,
+  cost_of_waiting: Int,  // For one year.
+}
+
+pub Line is fields.Fields
+
+pub fn lines(plan: Plan, season: Season) -> List<Line> {
+  jobs = plan.jobs()
+  var found = List<Line>()
+  for position, entry in season.entries {
+    surveyed = plan.museum.buildings[position]
+    found.append(lines_for(entry, season.year, job => {
+      postponement.cost(surveyed, plan.museum.first_year, jobs, job, job.year + 1).total()
+    }))
+  }
+
+  found
+}
+
+fn lines_for(entry: BuildingYear, year: Int, cost_of_waiting: fn(Job) -> Int) -> List<Line> {
+  var found = List<Line>()
+  for index, part in entry.jobs() {
+    job = Job { part: part.id, year }
+    shares_scaffold = index > 0
+    scaffolding = if shares_scaffold { 0 } else { entry.scaffolding() }
+    grant_left = entry.granted() - found.sum(line => line.granted)
+    found.push(Line {
+      job,
+      building_id: entry.building.id,
+      building: entry.building.name,
+      part: part.name,
+      condition: part.condition,
+      repair: wear.price(part),
+      scaffolding,
+      shares_scaffold,
+      granted: min(grant_left, wear.price(part) + scaffolding),
+      weeks: part.weeks + if shares_scaffold { 0 } else { entry.building.scaffold_weeks },
+      is_pinned: part.is_pinned_in(year),
+      cost_of_waiting: cost_of_waiting(job),
+    })
+  }
+
+  found
+}
