@@ -54,3 +54,16 @@ h1, h2, h3 { font-family: var(--font-heading); letter-spacing: -0.01em }
 [data-grade=worn] { background: var(--worn) }
 [data-grade=poor] { background: var(--poor) }
 [data-grade=critical] { background: #c4372b; color: white }
+
+td .link { white-space: nowrap }
+
+.by-year td.year-cell { padding: 1px }
+.by-year td { height: auto; padding-block: 0; border: 0 }
+.by-year th:nth-last-child(-n + 15) { width: auto !important; padding-inline: 0; text-align: center }
+
+dialog.wide { width: min(68rem, 100vw - 1rem); max-width: none; margin-top: min(4vh, 2rem); max-height: calc(100dvh - min(8vh, 4rem)) }
+dialog .content { display: grid; grid-template-columns: minmax(0, 1fr); gap: 1rem }
+dialog .content :is(h2, h3, p) { margin: 0 }
+dialog .content > header { display: flex; align-items: center; gap: 0.5rem 1rem }
+dialog .content > header > :is(hgroup, h2) { flex: 1; min-width: 0; overflow-wrap: anywhere }
+dialog h2 { font-size: 1.5rem }

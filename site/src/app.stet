@@ -1,7 +1,10 @@
 import widgets/tabs
 import widgets/tooltips
+import ./selection
+import ./views/building_plan { BuildingPlan }
 import ./views/critical_list { CriticalList }
 import ./views/figures { Figures }
+import ./views/timeline { Timeline }
 import ./views/village { Village }
 import ./views/year_chart { YearChart }
 import ./views/year_work { YearWork }
@@ -9,6 +12,7 @@ import ./workspace
 
 table Section | label: Str {
   years       | "Year by year"
+  timeline    | "Timeline"
   critical    | "Critical parts"
 }
 
@@ -24,6 +28,7 @@ view Page() {
       <Figures/>
       <Sections/>
     </main>
+    if selection.building is some(id) { <BuildingPlan id={id} key={id}/> }
     <tooltips.Tooltips/>
   </div>
 }
@@ -47,6 +52,7 @@ view Sections() {
         <YearChart/>
         <YearWork/>
       }
+      :timeline => <Timeline/>
       :critical => <CriticalList/>
     }
   </tabs.Panel>

@@ -46,7 +46,7 @@ pub view CriticalList() {
   live rows = critical.warnings(workspace.plan).map(warning => row(workspace.plan, warning))
   live table = data_table.table(@rows, it => "{it.at.part} {it.at.year}", columns, is_paged: false)
 
-  <section class="panel">
+  <section class="card panel">
     <hgroup>
       <h2>"Every part that's forecast to become critical"</h2>
       <p>

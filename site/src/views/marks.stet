@@ -18,3 +18,7 @@ pub view PinMark() {
 pub view BuildingLink(id: Int, name: Str, at: Job? = none, ...button) {
   <button class="link" on.click={selection.open_building(id, at)} ...>{name}</button>
 }
+
+pub view CloseButton(...button) {
+  <button type="button" class="ghost icon" aria-label="Close" ...><Icon name={icons.x}/></button>
+}

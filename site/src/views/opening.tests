@@ -19,3 +19,7 @@ pub fn rows(tab: BrowserTab, within: Str = "main") -> List<Text> {
   cells = tab.texts(css("{within} tbody :is(td, th):not([colspan])"))
   List.filled_by(cells.size / width, row => cells[row * width..(row + 1) * width].join(" | "))
 }
+
+pub fn open_building(tab: BrowserTab, name: Str) {
+  tab.click(css(".hillside [aria-label='{name}']"))
+}

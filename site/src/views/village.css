@@ -56,6 +56,7 @@
 }
 
 .legend { padding: 0.25rem 1rem 0.5rem }
+.legend .hint { margin-inline-start: auto; color: var(--foreground) }
 .legend span { width: 2.4rem; margin-top: -0.5rem }
 
 @media (max-width: 60rem) { .hillside { --per-row: 10 } }

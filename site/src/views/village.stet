@@ -40,7 +40,12 @@ pub view Village() {
     <ul class="hillside">
       for entry in @season.entries key entry.building.id {
         <li>
-          <button class="plain" aria-label={entry.building.name} data-tip={describe(entry)}>
+          <button
+            class="plain"
+            aria-label={entry.building.name}
+            data-tip={describe(entry)}
+            on.click={selection.open_building(entry.building.id)}
+          >
             <Picture building={entry.building} has_scaffold={entry.has_work()}/>
             if not entry.is_open() { <span class="closed">"Closed"</span> }
           </button>
@@ -118,6 +123,7 @@ view Legend() {
       <li><span><Picture building={hut(condition)}/></span>{wear.grade(condition).label}</li>
     }
     <li><span><Picture building={hut(60)} has_scaffold={true}/></span>"Work this summer"</li>
+    <li class="hint">"Choose a building to pin or postpone its work."</li>
   </ul>
 }
 

@@ -8,7 +8,7 @@ import ./words { kroner, rounded }
 pub view YearChart() {
   live tallest = max(1, workspace.plan.seasons.map(means).max() else 0)
 
-  <section class="panel">
+  <section class="card panel">
     <header>
       <h2>"Fifteen years of money and carpenters"</h2>
       <ul class="legend">

@@ -22,7 +22,7 @@ pub view YearWork() {
   live lines = work_list.lines(workspace.plan, @season)
   live table = data_table.table(@lines, line => "{line.job.part}", columns, is_paged: false)
 
-  <section class="panel year-work">
+  <section class="card panel year-work">
     <header>
       <h2>"Work in {@season.year}"</h2>
       <p class="muted">{year_chart.summary(@season)}</p>
