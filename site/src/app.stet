@@ -1,3 +1,4 @@
+import widgets/shortcuts { Command }
 import widgets/tabs
 import widgets/tooltips
 import ./selection
@@ -5,6 +6,7 @@ import ./views/building_plan { BuildingPlan }
 import ./views/critical_list { CriticalList }
 import ./views/figures { Figures }
 import ./views/timeline { Timeline }
+import ./views/toolbar { Toolbar }
 import ./views/village { Village }
 import ./views/year_chart { YearChart }
 import ./views/year_work { YearWork }
@@ -16,13 +18,30 @@ table Section | label: Str {
   critical    | "Critical parts"
 }
 
+type Shortcut = undo | redo
+
+const commands = [
+  Command { id: Shortcut.undo, label: "Undo", keys: "mod+z" },
+  Command { id: Shortcut.redo, label: "Redo", keys: "mod+shift+z" },
+]
+
 view Page() {
-  <div class="page">
+  var listener = shortcuts.Listener()
+
+  <div
+    class="page"
+    on.keydown={match @listener.press(event, commands) {
+      some(:undo) => workspace.step_back()
+      some(:redo) => workspace.step_forward()
+      none => {}
+    }}
+  >
     <header>
       <hgroup>
         <p class="product">"Historic Roof Repair Years"</p>
         <h1>{workspace.museum.name}</h1>
       </hgroup>
+      <Toolbar/>
     </header>
     <main>
       <Figures/>

@@ -1,13 +1,59 @@
 // The museum that's being planned, which is saved in the browser, and its plan.
 import storage
+import extra/undo
 import ./rules/document { Document }
+import ./rules/museum { Museum }
+import ./rules/pins
+import ./rules/plan { Job }
 import ./rules/planner
 import ./rules/sample
 
-live store = storage.slot("museum", Document { museum: sample.museum() }, from_text: document.parse)
+var history = undo.History<Document>.new(max_steps: 100)
+
+// Undoing after another tab's change would erase that tab's work.
+live store = storage.slot(
+  "museum",
+  Document { museum: sample.museum() },
+  from_text: document.parse,
+  on.outside_change: forget_history(),
+)
 
 pub live museum = @store.value.museum
 pub live is_unreadable = @store.is_unreadable
 pub live proposal = planner.propose(@museum, @store.value.previous)
 pub live plan = @proposal.plan
+pub live jobs = @plan.jobs()
 pub live neglected = planner.neglect(@museum)
+pub live can_undo = @history.can_undo()
+pub live can_redo = @history.can_redo()
+
+// Changes the museum as one step of Undo. The plan follows, and stays as close as it can.
+pub fn change(make_change: fn(edit Museum)) {
+  var changed = copy @museum
+  make_change(edit changed)
+  if changed != @museum { replace_with(Document { museum: changed, previous: @jobs }) }
+}
+
+pub fn replace_with(next: Document) {
+  @history.record(@store.value)
+  @store.set(next)
+}
+
+pub fn pin(job: Job, year: Int) {
+  planned = copy @jobs
+  change(it => pins.pin(edit it, planned, job, year))
+}
+
+pub fn unpin(job: Job) { change(it => pins.unpin(edit it, job)) }
+
+pub fn step_back() {
+  var shown = copy @store.value
+  if @history.undo(edit shown) { @store.set(shown) }
+}
+
+pub fn step_forward() {
+  var shown = copy @store.value
+  if @history.redo(edit shown) { @store.set(shown) }
+}
+
+fn forget_history() { @history.clear() }

@@ -92,3 +92,10 @@ pub fn Museum.ids(self) -> List<Int> {
 pub fn Museum.position_of(self, building: Int) -> Size? {
   @buildings.find_where(it => it.id == building)
 }
+
+pub fn Museum.part(self, id: Int) -> edit Part? {
+  position = try @buildings.find_where(building => building.has_part(id))
+  @buildings[position].parts.first_where(part => part.id == id)
+}
+
+pub fn Building.has_part(self, id: Int) -> Bool { @parts.any(part => part.id == id) }

@@ -4,6 +4,7 @@ import widgets/dialog
 import ../selection
 import ../workspace
 import ./forecast { Row }
+import ./job_panel { JobPanel }
 import ./marks { CloseButton }
 import ./picture { Picture }
 import ./words { kroner }
@@ -32,6 +33,11 @@ pub view BuildingPlan(id: Int) {
       </header>
       <Forecast position={position}/>
       <forecast.Legend/>
+      if selection.cell is some(job) and building.has_part(job.part) {
+        <JobPanel position={position} job={job}/>
+      } else if not building.parts.is_empty() {
+        <p class="muted">"Choose a year above to pin a repair there."</p>
+      }
     </div>
   </dialog.Dialog>
 }

@@ -17,7 +17,7 @@ test "a repair resets its own part, and the others go on decaying" {
 test "a building's plan has its own totals, and Escape closes it" {
   tab = open_hamlet()
   open_building(tab, "House 3")
-  expect tab.texts(css("dialog hgroup p"))
+  expect tab.texts(css("dialog h2 + p"))
     == ["kr 264,000 of work, with kr 150,000 from grants. Each scaffold costs kr 10,000."]
   tab.press("escape")
   expect tab.count(css("dialog")) == 0

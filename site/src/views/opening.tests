@@ -23,3 +23,9 @@ pub fn rows(tab: BrowserTab, within: Str = "main") -> List<Text> {
 pub fn open_building(tab: BrowserTab, name: Str) {
   tab.click(css(".hillside [aria-label='{name}']"))
 }
+
+// The repairs in the open building's forecast.
+pub fn repairs(tab: BrowserTab, part: Str) -> List<Int> {
+  years = List.filled_by(16, i => 2027 + i)
+  years.filter(year => tab.count(css("dialog .repaired[aria-label^='{part} in {year}']")) > 0)
+}

@@ -1,4 +1,5 @@
 // How figures are written on the page.
+import ../rules/season { Limit }
 
 pub fn kroner(amount: Int) -> Text { "kr\u{a0}{amount.with_commas()}" }
 
@@ -16,3 +17,10 @@ pub fn rounded(amount: Int) -> Text {
 
 expect [0, 999, 1_500, 999_499, 999_500, 1_843_000].map(rounded)
   == ["0", "999", "2k", "999k", "1.00m", "1.84m"]
+
+pub table obstacle(limit: Limit) -> Str {
+  :money          => "the year doesn't have the money"
+  :weeks          => "the year doesn't have the carpenter weeks"
+  :open_buildings => "too few buildings would be open"
+  :grant          => "the grant can't pay for it"
+}

@@ -1,0 +1,28 @@
+// Pinning a repair to a year.
+import ./museum { Museum, Part, Pin }
+import ./plan { Job }
+
+// Pins `job` in `year`, which is its own year or a later one. `jobs` is the plan as it stands.
+pub fn pin(edit museum: Museum, jobs: [Job], job: Job, year: Int) {
+  // The part's previous repair keeps half of the gap, so that it still has room to slip.
+  waits_from =
+    previous_repair(jobs, job).map(it => (it.year + job.year) / 2 + 1) else museum.first_year
+  if edit museum.part(job.part) is some(part) {
+    part.pins.retain(other => not job.year <= other.year <= year)
+    part.pins.push(Pin { year, waits_from })
+  }
+}
+
+pub fn unpin(edit museum: Museum, job: Job) {
+  if edit museum.part(job.part) is some(part) { part.pins.retain(other => other.year != job.year) }
+}
+
+pub fn previous_repair(jobs: [Job], job: Job) -> Job? {
+  year = try jobs.filter(it => it.part == job.part and it.year < job.year).map(it => it.year).max()
+  Job { part: job.part, year }
+}
+
+pub fn next_repair(jobs: [Job], job: Job) -> Job? {
+  year = try jobs.filter(it => it.part == job.part and it.year > job.year).map(it => it.year).min()
+  Job { part: job.part, year }
+}
