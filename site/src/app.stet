@@ -1,7 +1,9 @@
 import widgets/shortcuts { Command }
 import widgets/tabs
+import widgets/toasts
 import widgets/tooltips
 import ./selection
+import ./views/alerts { Alerts }
 import ./views/building_plan { BuildingPlan }
 import ./views/critical_list { CriticalList }
 import ./views/figures { Figures }
@@ -45,9 +47,11 @@ view Page() {
     </header>
     <main>
       <Figures/>
+      <Alerts/>
       <Sections/>
     </main>
     if selection.building is some(id) { <BuildingPlan id={id} key={id}/> }
+    <toasts.ToastList/>
     <tooltips.Tooltips/>
   </div>
 }

@@ -2,13 +2,20 @@
 import storage
 import extra/undo
 import ./rules/document { Document }
+import ./rules/moves { Move }
 import ./rules/museum { Museum }
 import ./rules/pins
 import ./rules/plan { Job }
 import ./rules/planner
 import ./rules/sample
+import ./rules/totals { Totals }
+
+pub data Report { moves: List<Move>, totals_before: Totals }
 
 var history = undo.History<Document>.new(max_steps: 100)
+
+// The totals from before the latest change, for as long as there's one to report on.
+var totals_before: Totals? = none
 
 // Undoing after another tab's change would erase that tab's work.
 live store = storage.slot(
@@ -23,6 +30,14 @@ pub live is_unreadable = @store.is_unreadable
 pub live proposal = planner.propose(@museum, @store.value.previous)
 pub live plan = @proposal.plan
 pub live jobs = @plan.jobs()
+pub live plan_totals = totals.of(@plan)
+
+pub live report: Report? = if @totals_before is some(before) {
+  Report { moves: moves.between(@store.value.previous, @plan), totals_before: before }
+} else {
+  none
+}
+
 pub live neglected = planner.neglect(@museum)
 pub live can_undo = @history.can_undo()
 pub live can_redo = @history.can_redo()
@@ -31,12 +46,15 @@ pub live can_redo = @history.can_redo()
 pub fn change(make_change: fn(edit Museum)) {
   var changed = copy @museum
   make_change(edit changed)
-  if changed != @museum { replace_with(Document { museum: changed, previous: @jobs }) }
+  if changed == @museum { return }
+  before = copy @plan_totals
+  replace_with(Document { museum: changed, previous: @jobs })
+  @totals_before = before
 }
 
 pub fn replace_with(next: Document) {
   @history.record(@store.value)
-  @store.set(next)
+  show(next)
 }
 
 pub fn pin(job: Job, year: Int) {
@@ -48,12 +66,20 @@ pub fn unpin(job: Job) { change(it => pins.unpin(edit it, job)) }
 
 pub fn step_back() {
   var shown = copy @store.value
-  if @history.undo(edit shown) { @store.set(shown) }
+  if @history.undo(edit shown) { show(shown) }
 }
 
 pub fn step_forward() {
   var shown = copy @store.value
-  if @history.redo(edit shown) { @store.set(shown) }
+  if @history.redo(edit shown) { show(shown) }
 }
 
-fn forget_history() { @history.clear() }
+fn show(next: Document) {
+  @totals_before = none
+  @store.set(next)
+}
+
+fn forget_history() {
+  @totals_before = none
+  @history.clear()
+}

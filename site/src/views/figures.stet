@@ -3,7 +3,7 @@ import ../workspace
 import ./words { kroner }
 
 pub view Figures() {
-  live planned = totals.of(workspace.plan)
+  live planned = workspace.plan_totals
   live neglected = totals.of(workspace.neglected)
 
   <dl class="stats">

@@ -72,7 +72,13 @@ view Delays(building: Building, job: Job, from: Int, to: Int) {
 
   live dearest = max(1, @delays.map(delay => delay.cost.total()).max() else 0)
   live columns = [
-    column("year", "If the {job.year} repair waits", sortable: false, cell_class: "choice"),
+    column(
+      "year",
+      "If the {job.year} repair waits",
+      sortable: false,
+      width: 350,
+      cell_class: "choice",
+    ),
     column("cost.repair", "Dearer repair", sortable: false),
     column("cost.timber", "Rot in the timber", sortable: false),
     column("cost.scaffolding", "Scaffolding", sortable: false),

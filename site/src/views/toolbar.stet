@@ -1,8 +1,10 @@
 import icons { Icon }
 import ../workspace
+import ./report { ReportButton }
 
 pub view Toolbar() {
   <div class="row toolbar">
+    <ReportButton/>
     <button class="ghost" disabled={not workspace.can_undo} on.click={workspace.step_back()}>
       <Icon name={icons.undo_2}/>"Undo"
     </button>
