@@ -7,6 +7,7 @@ import ./views/alerts { Alerts }
 import ./views/building_plan { BuildingPlan }
 import ./views/critical_list { CriticalList }
 import ./views/figures { Figures }
+import ./views/survey { Survey }
 import ./views/timeline { Timeline }
 import ./views/toolbar { Toolbar }
 import ./views/village { Village }
@@ -18,6 +19,7 @@ table Section | label: Str {
   years       | "Year by year"
   timeline    | "Timeline"
   critical    | "Critical parts"
+  survey      | "Survey"
 }
 
 type Shortcut = undo | redo
@@ -77,6 +79,7 @@ view Sections() {
       }
       :timeline => <Timeline/>
       :critical => <CriticalList/>
+      :survey => <Survey/>
     }
   </tabs.Panel>
 }

@@ -83,3 +83,6 @@ fn forget_history() {
   @totals_before = none
   @history.clear()
 }
+
+// Random ids can't clash with those of a form that's open in another tab.
+pub fn new_id() -> Int { Random.below(1 << 50) }

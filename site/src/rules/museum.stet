@@ -99,3 +99,18 @@ pub fn Museum.part(self, id: Int) -> edit Part? {
 }
 
 pub fn Building.has_part(self, id: Int) -> Bool { @parts.any(part => part.id == id) }
+
+// Adds the building, or replaces the one that has its id.
+pub fn Museum.put_building(edit self, take building: Building) {
+  if @position_of(building.id) is some(position) {
+    @buildings[position] = building
+  } else {
+    @buildings.push(building)
+  }
+}
+
+// Its grants go with it, since no other building may have them.
+pub fn Museum.remove_building(edit self, id: Int) {
+  @buildings.retain(building => building.id != id)
+  @grants.retain(grant => grant.building != id)
+}

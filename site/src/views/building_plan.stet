@@ -1,8 +1,10 @@
 // One building's fifteen years, in a dialog.
+import icons { Icon }
 import extra/data_table { column }
 import widgets/dialog
 import ../selection
 import ../workspace
+import ./building_form { BuildingForm }
 import ./forecast { Row }
 import ./job_panel { JobPanel }
 import ./marks { CloseButton }
@@ -10,6 +12,8 @@ import ./picture { Picture }
 import ./words { kroner }
 
 pub view BuildingPlan(id: Int) {
+  var is_editing = false
+
   position = workspace.museum.position_of(id) else return
   building = workspace.museum.buildings[position]
   years = workspace.plan.seasons.map(season => season.entries[position])
@@ -29,6 +33,7 @@ pub view BuildingPlan(id: Int) {
             "{kroner(bills)} of work, with {kroner(granted)} from grants. Each scaffold costs {kroner(building.scaffold_cost)}."
           </p>
         </hgroup>
+        <button on.click={@is_editing = true}><Icon name={icons.pencil}/>"Edit"</button>
         <CloseButton on.click={selection.close_building()}/>
       </header>
       <Forecast position={position}/>
@@ -40,6 +45,9 @@ pub view BuildingPlan(id: Int) {
       }
     </div>
   </dialog.Dialog>
+  if @is_editing {
+    <BuildingForm building={building} on.close={@is_editing = false}/>
+  }
 }
 
 view Forecast(position: Size) {

@@ -1,6 +1,5 @@
 .job { display: grid; grid-template-columns: minmax(0, 1fr); gap: 0.5rem; padding-top: 1rem; border-top: 1px solid var(--border) }
 header { display: flex; flex-wrap: wrap; align-items: center; justify-content: space-between; gap: 0.5rem 1rem }
-h3 { font-size: 1.2rem }
 .job :global(:is(.choice, th:first-child)) { text-align: start }
 .badge { margin-inline-start: 0.5rem }
 .bar { display: inline-block; height: 0.6rem; border-radius: 3px; background: var(--poor) }

@@ -29,3 +29,12 @@ pub fn repairs(tab: BrowserTab, part: Str) -> List<Int> {
   years = List.filled_by(16, i => 2027 + i)
   years.filter(year => tab.count(css("dialog .repaired[aria-label^='{part} in {year}']")) > 0)
 }
+
+// Types into the one cell of a sheet that shows `shown`.
+pub fn retype(tab: BrowserTab, within: Str, shown: Str, typed: Str) {
+  tab.double_click(css("{within} td", text: shown))
+  tab.type(css("td input"), typed)
+  tab.press("enter")
+}
+
+pub fn total(tab: BrowserTab) -> Text { tab.texts(css("main > .stats dd"))[0] }

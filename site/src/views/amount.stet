@@ -1,0 +1,26 @@
+// A sum in a sheet's cell. A plain Int there would refuse the commas that the page itself writes,
+// and the spaces that a Norwegian spreadsheet does.
+import ../rules/museum { Kroner }
+
+pub data Amount { kroner: Kroner }
+
+pub Amount is Shown {
+  fn text(self) -> Text { @kroner.with_commas() }
+}
+
+pub Amount is FromText {
+  misfit = "must be whole kroner, from 0 to 1,000,000,000"
+
+  fn read(text: Str) -> Amount? {
+    plain = text.replace("\u{a0}", " ").trim().replace(" ", ",")
+
+    // Anything but three digits after a comma may be øre, as in 1200,50.
+    if plain.split(',').list()[1..].any(group => group.size != 3) { return none }
+    Amount { kroner: try Kroner.of(try plain.replace(",", "").to_int()) }
+  }
+}
+
+expect Amount.read(each("1250000", "1,250,000", " 1 250 000", "1\u{a0}250\u{a0}000"))?.kroner
+  == 1_250_000
+
+expect Amount.read(each("", "1200,50", "1.5", "-1", "1000000001", "many")) is none

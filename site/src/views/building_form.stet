@@ -1,0 +1,115 @@
+// Adds a building with its parts, or changes one.
+import editing { Draft }
+import icons { Icon }
+import widgets/dialog
+import ../rules/museum { Building, Part, Shape, Trade }
+import ../selection
+import ../workspace
+
+// A usual building, for the curator to correct.
+pub fn new_building() -> Building {
+  parts = [new_part(:turf), new_part(:tar), new_part(:timber)]
+  Building {
+    id: workspace.new_id(),
+    name: "New building",
+    shape: :farmhouse,
+    scaffold_cost: 30_000,
+    scaffold_weeks: 1,
+    parts,
+  }
+}
+
+fn new_part(trade: Trade) -> Part {
+  (name, decay, cost, weeks) = match trade {
+    :turf => ("Turf roof", 3, 150_000, 4)
+    :tar => ("Tarred walls", 6, 30_000, 1)
+    :timber => ("Log walls", 1, 200_000, 6)
+  }
+
+  Part { id: workspace.new_id(), name, trade, condition: 80, decay, cost, weeks }
+}
+
+pub view BuildingForm(building: Building, on.close) {
+  var draft = Draft.of(building)
+  is_new = workspace.museum.position_of(building.id) is none
+  title = if is_new { "Add a building" } else { "Edit {building.name}" }
+
+  fn save(entered: Building) {
+    workspace.change(it => it.put_building(entered))
+    on.close()
+  }
+
+  fn remove() {
+    workspace.change(it => it.remove_building(building.id))
+    on.close()
+    selection.close_building()
+  }
+
+  <dialog.AlertDialog class="wide" aria-label={title} on.close={on.close()}>
+    <form class="content" edits={edit @draft} key={building.id} on.submit={save(form)}>
+      <h2>{title}</h2>
+      <div class="fields">
+        <label>"Name" <input value={edit @draft.name} autofocus/></label>
+        <label>
+          "Drawn as"
+          <select value={edit @draft.shape}>
+            for shape in Shape.all { <option value={shape.name}>{shape.label}</option> }
+          </select>
+        </label>
+        <label>
+          "Scaffold cost, kr" <input inputmode="numeric" value={edit @draft.scaffold_cost}/>
+        </label>
+        <label>
+          "Scaffold weeks" <input inputmode="numeric" value={edit @draft.scaffold_weeks}/>
+        </label>
+      </div>
+      <hgroup>
+        <h3>"Parts"</h3>
+        <p>
+          "Condition runs from 100 for new to 0 for ruined. Give the cost of a repair made in time, and damage is added for you."
+        </p>
+      </hgroup>
+      for i, _part in @draft.parts {
+        <PartFields part={edit @draft.parts[i]} on.remove={_ = @draft.parts.remove(i)}/>
+      }
+      <div>
+        <button type="button" on.click={@draft.parts.push(Draft.of(new_part(:timber)))}>
+          <Icon name={icons.plus}/>"Add a part"
+        </button>
+      </div>
+      <footer class="row">
+        if not is_new {
+          <button type="button" class="ghost danger" on.click={remove()}>
+            "Remove building and its grants"
+          </button>
+        }
+        <button type="button" class="end" on.click={on.close()}>"Cancel"</button>
+        <button class="primary">"Save and replan"</button>
+      </footer>
+    </form>
+  </dialog.AlertDialog>
+}
+
+view PartFields(edit part: Draft<Part>, on.remove) {
+  <div class="fields part">
+    <label>"Part" <input value={edit @part.name}/></label>
+    <label>
+      "Trade"
+      <select value={edit @part.trade}>
+        for trade in Trade.all { <option value={trade.name}>{trade.label}</option> }
+      </select>
+    </label>
+    <label>"Condition" <input inputmode="numeric" value={edit @part.condition}/></label>
+    <label>"Decay a year" <input inputmode="numeric" value={edit @part.decay}/></label>
+    <label>"Cost, kr" <input inputmode="numeric" value={edit @part.cost}/></label>
+    <label>"Weeks" <input inputmode="numeric" value={edit @part.weeks}/></label>
+    <button
+      type="button"
+      class="ghost icon"
+      aria-label="Remove {@part.name.text()}"
+      on.click={on.remove()}
+    >
+      <Icon name={icons.trash_2}/>
+    </button>
+  </div>
+}

@@ -1,0 +1,96 @@
+// Every part's figures in one sheet, to type in or to paste from a spreadsheet.
+import fields
+import icons { Icon }
+import extra/data_table { column }
+import extra/data_table/grid
+import ../rules/museum { Building, Museum, Part }
+import ../rules/wear
+import ../selection
+import ../workspace
+import ./amount { Amount }
+import ./building_form { BuildingForm }
+import ./marks { BuildingLink, ConditionMark }
+import ./words { kroner }
+
+data Row { building_id: Int, building: Text, part: Part, cost: Amount, price: Int }
+Row is fields.Fields
+
+const columns = [
+  column("building", "Building"),
+  column("part.name", "Part"),
+  column("part.condition", "Condition"),
+  column("part.decay", "Decay a year"),
+  column("cost", "Cost if in time, kr", sortable: false, numeric: true),
+  column("part.weeks", "Carpenter weeks"),
+  column("price", "Price today"),
+]
+
+fn rows_of(museum: Museum) -> List<Row> {
+  museum.buildings.flat_map(building => {
+    building.parts.map(part => Row {
+      building_id: building.id,
+      building: building.name,
+      cost: Amount { kroner: part.cost },
+      price: wear.price(part),
+      part,
+    })
+  })
+}
+
+fn save(edits: [grid.Edit<Row>]) {
+  workspace.change(it => {
+    for change in edits {
+      if edit it.part(change.after.part.id) is some(part) {
+        part = Part { ..change.after.part, cost: change.after.cost.kroner, pins: part.pins }
+      }
+    }
+  })
+}
+
+pub view Survey() {
+  var adding: Building? = none
+  live table =
+    data_table.table(rows_of(workspace.museum), row => "{row.part.id}", columns, is_paged: false)
+  live cursor = grid.cursor(
+    @table,
+    can_edit: (_, field) => field is not "building" | "price",
+    on.edit: save(value),
+    on.open: selection.open_building(value.building_id),
+  )
+
+  <section class="card panel">
+    <header>
+      <hgroup>
+        <h2>"The survey, spring {workspace.museum.first_year}"</h2>
+        <p>"Choose a cell and type, or paste from a spreadsheet. The plan follows each change."</p>
+      </hgroup>
+      <button class="primary" on.click={@adding = building_form.new_building()}>
+        <Icon name={icons.plus}/>"Add building"
+      </button>
+    </header>
+    <data_table.Search table={@table}/>
+    <grid.Grid
+      table={@table}
+      cursor={@cursor}
+      label="Surveyed parts"
+      empty="Add a building to begin the survey."
+      cell={Cell}
+      style.max-height="65vh"
+    />
+  </section>
+  if @adding is some(building) {
+    <BuildingForm building={building} on.close={@adding = none}/>
+  }
+}
+
+view Cell(row: Row, field: Text) {
+  match field {
+    "building" => <BuildingLink id={row.building_id} name={row.building} tabindex="-1"/>
+    "part.name" => "{row.part.name}"
+    "part.condition" => <ConditionMark condition={row.part.condition}/>
+    "part.decay" => "{row.part.decay}"
+    "cost" => "{row.cost}"
+    "part.weeks" => "{row.part.weeks}"
+    else => <span class="muted">{kroner(row.price)}</span>
+  }
+}

@@ -1,0 +1,28 @@
+import test_tabs { css }
+import ./opening { open_hamlet, retype, rows, total }
+
+with test_tabs
+
+test "a changed condition changes the price and the plan" {
+  tab = open_hamlet()
+  tab.click("Survey")
+  expect rows(tab)[3] == "House 2 | Roof | 26 | 3 | 100,000 | 4 | kr 188,000"
+  retype(tab, "main", "26", "21")
+  expect rows(tab)[3] == "House 2 | Roof | 21 | 3 | 100,000 | 4 | kr 198,000"
+  expect total(tab) == "kr 744,000"
+}
+
+test "a cost can be typed as it's shown" {
+  tab = open_hamlet()
+  tab.click("Survey")
+  retype(tab, "main", "400,000", "500,000")
+  expect rows(tab)[6] == "House 4 | Roof | 30 | 3 | 500,000 | 4 | kr 900,000"
+}
+
+test "a condition above 100 is refused" {
+  tab = open_hamlet()
+  tab.click("Survey")
+  retype(tab, "main", "26", "126")
+  expect tab.has_text(css("body"), "Enter a condition from 0 to 100.")
+  expect total(tab) == "kr 734,000" and tab.is_disabled("Undo")
+}
