@@ -73,3 +73,7 @@ dialog h2 { font-size: 1.5rem }
 
 dialog h3 { font-size: 1.2rem }
 [role=grid] :is(td, th) { padding-inline: 0.6rem }
+
+/* A sheet scrolls itself into view when it's pressed, which would move another row under the
+   pointer. With these margins it already fills the window, so the page stays still. */
+.cells:active, .cells:active table { scroll-margin-block: 100vh }

@@ -4,6 +4,7 @@ import widgets/toasts
 import widgets/tooltips
 import ./selection
 import ./views/alerts { Alerts }
+import ./views/budgets { Budgets }
 import ./views/building_plan { BuildingPlan }
 import ./views/critical_list { CriticalList }
 import ./views/figures { Figures }
@@ -20,6 +21,7 @@ table Section | label: Str {
   timeline    | "Timeline"
   critical    | "Critical parts"
   survey      | "Survey"
+  budget      | "Budget"
 }
 
 type Shortcut = undo | redo
@@ -80,6 +82,7 @@ view Sections() {
       :timeline => <Timeline/>
       :critical => <CriticalList/>
       :survey => <Survey/>
+      :budget => <Budgets/>
     }
   </tabs.Panel>
 }

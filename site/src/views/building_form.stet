@@ -1,5 +1,7 @@
 // Adds a building with its parts, or changes one.
+import calls
 import editing { Draft }
+import form_state
 import icons { Icon }
 import widgets/dialog
 import ../rules/museum { Building, Part, Shape, Trade }
@@ -34,8 +36,8 @@ pub view BuildingForm(building: Building, on.close) {
   is_new = workspace.museum.position_of(building.id) is none
   title = if is_new { "Add a building" } else { "Edit {building.name}" }
 
-  fn save(entered: Building) {
-    workspace.change(it => it.put_building(entered))
+  fn save(entered: calls.Edit<Building>) {
+    workspace.change(it => it.put_building(form_state.typed(entered)))
     on.close()
   }
 

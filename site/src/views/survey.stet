@@ -72,6 +72,7 @@ pub view Survey() {
     <grid.Grid
       table={@table}
       cursor={@cursor}
+      class="cells"
       label="Surveyed parts"
       empty="Add a building to begin the survey."
       cell={Cell}

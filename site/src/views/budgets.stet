@@ -1,0 +1,127 @@
+// Each year's money and carpenter weeks, and how many buildings have to stay open.
+import fields
+import extra/data_table { column }
+import extra/data_table/grid
+import ../rules/museum { Budget, Kroner, Name, Weeks }
+import ../rules/season { Season }
+import ../workspace
+import ./amount { Amount }
+
+data Row { year: Int, money: Amount, spent: Int, weeks: Weeks, weeks_used: Int }
+Row is fields.Fields
+
+const columns = [
+  column("year", "Year", sortable: false),
+  column("money", "Money, kr", sortable: false, numeric: true),
+  column("weeks", "Carpenter weeks", sortable: false),
+  column("spent", "Money used", sortable: false, cell_class: "muted"),
+  column("weeks_used", "Weeks used", sortable: false, cell_class: "muted"),
+]
+
+fn row_of(season: Season) -> Row {
+  Row {
+    year: season.year,
+    money: Amount { kroner: season.budget.money },
+    spent: season.own_money(),
+    weeks: season.budget.weeks,
+    weeks_used: season.weeks(),
+  }
+}
+
+fn save(edits: [grid.Edit<Row>]) {
+  workspace.change(it => {
+    for change in edits {
+      row = change.after
+      it.budgets[row.year - it.first_year] = Budget { money: row.money.kroner, weeks: row.weeks }
+    }
+  })
+}
+
+pub view Budgets() {
+  live table = data_table.table(
+    workspace.plan.seasons.map(row_of),
+    row => "{row.year}",
+    columns,
+    is_paged: false,
+  )
+  live cursor =
+    grid.cursor(@table, can_edit: (_, field) => field is "money" | "weeks", on.edit: save(value))
+
+  <div class="budgets">
+    <section class="card panel">
+      <hgroup>
+        <h2>"Each year's means"</h2>
+        <p>
+          "Choose a year's money or weeks, and type. What a year doesn't use isn't carried over."
+        </p>
+      </hgroup>
+      <grid.Grid
+        table={@table}
+        cursor={@cursor}
+        class="cells"
+        style.max-height="85vh"
+        label="Money and weeks by year"
+      >
+        view cell(row, field) {
+          if field == "spent" {
+            "{row.spent.with_commas()}"
+          } else {
+            "{@table.cell_text(row, field)}"
+          }
+        }
+      </grid.Grid>
+    </section>
+    <div class="stack"><EveryYear/><Settings/></div>
+  </div>
+}
+
+view EveryYear() {
+  fn apply(money: Kroner?, weeks: Weeks?) {
+    workspace.change(it => {
+      for edit budget in it.budgets {
+        budget = Budget { money: money else budget.money, weeks: weeks else budget.weeks }
+      }
+    })
+  }
+
+  <form
+    class="card panel"
+    on.submit={
+      apply(form)
+      form.reset()
+    }
+  >
+    <hgroup><h2>"All fifteen years"</h2><p>"Leave one blank to keep it as it is."</p></hgroup>
+    <div class="fields">
+      <label>"Kroner a year" <input name="money" inputmode="numeric"/></label>
+      <label>"Weeks a year" <input name="weeks" inputmode="numeric"/></label>
+    </div>
+    <button class="primary">"Set every year"</button>
+  </form>
+}
+
+view Settings() {
+  fn apply(name: Name, min_open: Size) {
+    workspace.change(it => {
+      it.name = name
+      it.min_open = min_open
+    })
+  }
+
+  <form
+    class="card panel"
+    on.submit={
+      apply(form)
+      form.reset()
+    }
+  >
+    <h2>"The museum"</h2>
+    <label>"Its name" <input name="name" value={workspace.museum.name}/></label>
+    <label>
+      "Buildings to keep open"
+      <input name="min_open" type="number" min="0" value={workspace.museum.min_open}/>
+    </label>
+    <p class="muted">"Turf and timber work close a building for the summer. Tarring doesn't."</p>
+    <button>"Save"</button>
+  </form>
+}

@@ -1,0 +1,49 @@
+import test_tabs { css }
+import ./opening { open_hamlet, retype, rows }
+
+with test_tabs
+
+test "a year whose money is cut gives up work, and the report prices that" {
+  tab = open_hamlet()
+  tab.click("Budget")
+  expect rows(tab)[3] == "2030 | 250,000 | 12 | 114,000 | 7"
+  retype(tab, "[aria-rowindex='3']", "250,000", "175 999")
+  expect rows(tab)[1..3] == ["2028 | 175,999 | 12 | 0 | 0", "2029 | 250,000 | 12 | 182,000 | 5"]
+
+  // The roof is 6,000 dearer, and the logs lose three points.
+  tab.click("What moved")
+  expect rows(tab, ".report") == ["House 1 | Roof | 2028 | 2029 | +kr 24,000"]
+}
+
+test "setting only the weeks keeps the money, and a job that no longer fits leaves the plan" {
+  tab = open_hamlet()
+  tab.click("Budget")
+  tab.type("Weeks a year", "6")
+  tab.click("Set every year")
+  expect rows(tab)[3] == "2030 | 250,000 | 6 | 0 | 0"
+  tab.click("What moved")
+  expect rows(tab, ".report")[0] == "House 3 | Logs | 2030 | Not planned | +kr 72,000"
+}
+
+test "an empty form or a negative sum changes nothing" {
+  tab = open_hamlet()
+  tab.click("Budget")
+  tab.click("Set every year")
+  tab.type("Kroner a year", "-5")
+  tab.click("Set every year")
+  expect tab.is_visible("Enter 0 to 1,000,000,000 kroner.") and tab.is_disabled("Undo")
+}
+
+test "if every building has to stay open, roofs wait until rot has closed theirs" {
+  tab = open_hamlet()
+  tab.click("Budget")
+  tab.type("Its name", "Bygdetunet")
+  tab.type("Buildings to keep open", "4")
+  tab.click("Save")
+  expect tab.texts(css("h1")) == ["Bygdetunet"]
+
+  // That's three tarrings, House 2's roof at condition 2 in 2035, and House 1's at 13 in 2036.
+  expect tab.texts(css(".stats dd"))[0] == "kr {(3 * 32_000 + 246_000 + 224_000).with_commas()}"
+  tab.click("Undo")
+  expect tab.value("Buildings to keep open") == "2"
+}
