@@ -77,3 +77,5 @@ dialog h3 { font-size: 1.2rem }
 /* A sheet scrolls itself into view when it's pressed, which would move another row under the
    pointer. With these margins it already fills the window, so the page stays still. */
 .cells:active, .cells:active table { scroll-margin-block: 100vh }
+
+.portrait { flex: none; width: 5rem; padding: 0.25rem; border-radius: 10px; background: light-dark(#d3e0ab, #66795a) }

@@ -8,6 +8,7 @@ import ./views/budgets { Budgets }
 import ./views/building_plan { BuildingPlan }
 import ./views/critical_list { CriticalList }
 import ./views/figures { Figures }
+import ./views/grants { Grants }
 import ./views/survey { Survey }
 import ./views/timeline { Timeline }
 import ./views/toolbar { Toolbar }
@@ -22,6 +23,7 @@ table Section | label: Str {
   critical    | "Critical parts"
   survey      | "Survey"
   budget      | "Budget"
+  grants      | "Grants"
 }
 
 type Shortcut = undo | redo
@@ -83,6 +85,7 @@ view Sections() {
       :critical => <CriticalList/>
       :survey => <Survey/>
       :budget => <Budgets/>
+      :grants => <Grants/>
     }
   </tabs.Panel>
 }

@@ -62,6 +62,11 @@ pub fn pin(job: Job, year: Int) {
   change(it => pins.pin(edit it, planned, job, year))
 }
 
+pub fn pin_all(take chosen: List<Job>) {
+  planned = copy @jobs
+  change(it => for job in chosen { pins.pin(edit it, planned, job, job.year) })
+}
+
 pub fn unpin(job: Job) { change(it => pins.unpin(edit it, job)) }
 
 pub fn step_back() {

@@ -114,3 +114,14 @@ pub fn Museum.remove_building(edit self, id: Int) {
   @buildings.retain(building => building.id != id)
   @grants.retain(grant => grant.building != id)
 }
+
+// Adds the grant, or replaces the one that has its id.
+pub fn Museum.put_grant(edit self, take grant: Grant) {
+  require @position_of(grant.building) is not none
+
+  if @grants.find_where(it => it.id == grant.id) is some(at) {
+    @grants[at] = grant
+  } else {
+    @grants.push(grant)
+  }
+}

@@ -70,6 +70,8 @@ view Delays(building: Building, job: Job, from: Int, to: Int) {
     }
   })
 
+  live grants =
+    workspace.museum.grants.filter(grant => workspace.plan.jobs_paid_by(grant.id).has(job))
   live dearest = max(1, @delays.map(delay => delay.cost.total()).max() else 0)
   live columns = [
     column(
@@ -98,6 +100,9 @@ view Delays(building: Building, job: Job, from: Int, to: Int) {
         "year" => {
           <button class="small" on.click={postpone(delay.year)}>"Postpone to {delay.year}"</button>
           if delay.cost.turns_critical { <span class="badge danger">"Turns critical"</span> }
+          if @grants.any(grant => grant.until < delay.year) {
+            <span class="badge warning">"Grant lapses"</span>
+          }
         }
         "cost.repair" => "{difference(delay.cost.repair)}"
         "cost.timber" => "{difference(delay.cost.timber)}"

@@ -1,0 +1,91 @@
+// The grants, and the work that each pays for.
+import icons { Icon }
+import ../rules/museum { Building, Grant }
+import ../rules/plan { Job }
+import ../workspace
+import ./grant_form { GrantForm }
+import ./marks { BuildingLink, PinMark }
+import ./picture { Picture }
+import ./words { kroner }
+
+pub view Grants() {
+  // The id of the grant whose form is open, which may be a new one.
+  var editing: Int? = none
+
+  <section class="card panel">
+    <header>
+      <hgroup>
+        <h2>"Money with a building's name on it"</h2>
+        <p>
+          "A grant pays only for work on its own building, in its own years. Pinned work has the first call on it."
+        </p>
+      </hgroup>
+      <button
+        class="primary"
+        disabled={workspace.museum.buildings.is_empty()}
+        on.click={@editing = workspace.new_id()}
+      >
+        <Icon name={icons.plus}/>"Add grant"
+      </button>
+    </header>
+    if workspace.museum.grants.is_empty() { <p class="empty">"No building has a grant yet."</p> }
+    <div class="grants">
+      for grant in workspace.museum.grants {
+        building =
+          workspace.museum.buildings.first_where(it => it.id == grant.building) else continue
+        <GrantCard grant={grant} building={building} on.revise={@editing = grant.id}/>
+      }
+    </div>
+  </section>
+  if @editing is some(id) { <GrantForm id={id} on.close={@editing = none}/> }
+}
+
+view GrantCard(grant: Grant, building: Building, on.revise) {
+  live left = workspace.plan.left_of(grant)
+  live jobs = workspace.plan.jobs_paid_by(grant.id)
+  live unpinned = @jobs.filter(
+    job => not building.parts.any(part => part.id == job.part and part.is_pinned_in(job.year))
+  )
+
+  <article class="grant">
+    <header>
+      <div class="portrait"><Picture building={building}/></div>
+      <hgroup>
+        <h3>{grant.name}</h3>
+        <p><BuildingLink id={building.id} name={building.name}/> ", {grant.from}–{grant.until}"</p>
+      </hgroup>
+    </header>
+    <progress
+      aria-label="Share of {grant.name} used"
+      max={max(1, grant.amount)}
+      value={grant.amount - @left}
+    ></progress>
+    <p class="use">
+      "{kroner(grant.amount - @left)} of {kroner(grant.amount)} is used."
+      if @left > 0 {
+        <span class="warning">" The plan leaves {kroner(@left)}."</span>
+      }
+    </p>
+    <ul>
+      for job in @jobs key (job.part, job.year) { <PaidJob building={building} job={job}/> }
+    </ul>
+    if @jobs.is_empty() {
+      <p class="muted">"To use it, open the building and pin a repair in these years."</p>
+    }
+    <footer class="row">
+      <button disabled={@unpinned.is_empty()} on.click={workspace.pin_all(@unpinned)}>
+        <Icon name={icons.pin}/>"Pin this work"
+      </button>
+      <button class="ghost" aria-label="Edit {grant.name}" on.click={on.revise()}>"Edit"</button>
+    </footer>
+  </article>
+}
+
+view PaidJob(building: Building, job: Job) {
+  part = building.parts.first_where(it => it.id == job.part) else return
+
+  <li>
+    <BuildingLink id={building.id} name="{part.name} in {job.year}" at={job}/>
+    if part.is_pinned_in(job.year) { <PinMark/> }
+  </li>
+}

@@ -1,0 +1,71 @@
+import test_tabs { BrowserTab, css }
+import ./opening { open_building, open_hamlet, rows }
+
+with test_tabs
+
+fn fill_in(tab: BrowserTab, building: Str, amount: Str, from: Str, until: Str) {
+  tab.click("Add grant")
+  tab.type("Name", "County")
+  tab.type("For the building", building)
+  tab.press("enter")
+  tab.type("Amount, kr", amount)
+  tab.type("First year", from)
+  tab.type("Last year", until)
+  tab.click("Save and replan")
+}
+
+test "a grant rescues its building, and its work can be pinned" {
+  tab = open_hamlet()
+  tab.click("Grants")
+  fill_in(tab, "House 4", "800,000", "2027", "2029")
+
+  // The roof would be too dear for any year's own money.
+  expect tab.texts(css(".use")) == [
+    "kr 150,000 of kr 150,000 is used.",
+    "kr 730,000 of kr 800,000 is used. The plan leaves kr 70,000.",
+  ]
+  expect tab.texts(css(".grant li")) == ["Logs in 2030", "Roof in 2027"]
+  expect tab.texts(css(".stats dd"))[8] == "0"
+
+  tab.click(css(".grant:last-child button", text: "Pin this work"))
+  expect tab.count(css(".grant:last-child .pin")) == 1 and tab.count(css(".grant .pin")) == 1
+}
+
+test "a grant for the wrong building rescues nothing" {
+  tab = open_hamlet()
+  tab.click("Grants")
+  fill_in(tab, "House 3", "9000000", "2027", "2041")
+  expect tab.count(css(".grant")) == 2
+  tab.click("Critical parts")
+  expect rows(tab).size == 2
+}
+
+test "a grant needs a real building, and years in order" {
+  tab = open_hamlet()
+  tab.click("Grants")
+  fill_in(tab, "House 4", "1000", "2030", "2029")
+  expect tab.is_visible("The last year can't be before the first.")
+  tab.click("Cancel")
+  fill_in(tab, "Palace", "1000", "2029", "2030")
+  tab.click("Cancel")
+  expect tab.count(css(".grant")) == 1
+}
+
+test "a grant can be changed and removed" {
+  tab = open_hamlet()
+  tab.click("Grants")
+  tab.click("Edit Fund 90")
+  tab.type("Amount, kr", "200000")
+  tab.click("Save and replan")
+  expect tab.texts(css(".use")) == ["kr 200,000 of kr 200,000 is used."]
+  tab.click("Edit Fund 90")
+  tab.click("Remove grant")
+  expect tab.is_visible("No building has a grant yet.")
+}
+
+test "a postponement beyond a grant's years says so" {
+  tab = open_hamlet()
+  open_building(tab, "House 3")
+  expect tab.texts(css(".job td:has(.warning) button"))
+    == [2032, 2033, 2034, 2035].map(year => "Postpone to {year}")
+}
