@@ -13,6 +13,9 @@ const too_good_to_share = 80
 
 const years_of_foresight = 5
 
+// Even a part that's cheap to repair is worth this many kroner to keep from becoming critical.
+const heritage_value = 100_000
+
 // A set of one building's parts to repair together. A higher `urgency` is booked sooner.
 pub data Bid { position: Size, parts: List<Int>, urgency: F64 }
 
@@ -83,6 +86,11 @@ fn harm_ahead(building: Building) -> Int {
 
 // A critical part is losing old material that money can't buy back, so it counts for extra.
 fn harm(part: Part) -> Int {
-  loss = if wear.is_critical(part) { part.cost * part.trade.surcharge } else { 0 }
+  loss = if wear.is_critical(part) {
+    (part.cost + heritage_value) * part.trade.surcharge
+  } else {
+    0
+  }
+
   wear.price(part) - part.cost + loss
 }
