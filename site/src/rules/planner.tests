@@ -1,5 +1,7 @@
+import ./audit { random_museum }
+import ./critical
 import ./fixtures { grant_for, house, logs, museum_of, pinned, roof, tar }
-import ./museum { Part }
+import ./museum { Budget }
 
 fn years_of(part: Int, museum: Museum, previous: [Job] = []) -> List<Int> {
   propose(museum, previous).plan.jobs().filter(job => job.part == part).map(job => job.year)
@@ -82,4 +84,47 @@ test "a neglected roof ruins the logs beneath it" {
   plan = neglect(museum_of([house(1, [roof(11, 30), logs(12, 90)])]))
   logs_by_year = plan.seasons.map(season => Int(season.entries[0].building.parts[1].condition))
   expect logs_by_year == [90, 85, 79, 72, 65, 57, 49, 40, 30, 20, 9, 0, 0, 0, 0]
+}
+
+test "an auditor gets the plan's figures, and finds them within the limits" (seed: u32) {
+  museum = random_museum(seed)
+  plan = propose(museum).plan
+  jobs = plan.jobs()
+  books = museum.buildings.map(building => audit.accounts(building, jobs))
+  for index, season in plan.seasons {
+    year = books.map(accounts => accounts[index])
+    for position, entry in season.entries {
+      conditions = entry.building.parts.map(part => Int(part.condition))
+      expect year[position] == audit.Account {
+        conditions,
+        bill: entry.bill(),
+        weeks: entry.weeks(),
+        is_safe: entry.is_safe(),
+        is_open: entry.is_open(),
+      }
+    }
+
+    expect year.sum(it => it.bill) - season.granted() <= museum.budgets[index].money
+    expect year.sum(it => it.weeks) <= museum.budgets[index].weeks
+    expect year.count(it => it.is_open) >= min(museum.min_open, year.count(it => it.is_safe))
+  }
+}
+
+test "every pin is either kept or reported, and its part waits for it" (seed: u32) {
+  museum = random_museum(seed)
+  proposal = propose(museum)
+  jobs = proposal.plan.jobs()
+  for part in museum.buildings.flat_map(building => building.parts) {
+    for pin in part.pins {
+      job = Job { part: part.id, year: pin.year }
+      expect jobs.has(job) != proposal.missed_pins.any(missed => missed.job == job)
+      expect not jobs.any(it => it.part == part.id and pin.waits_from <= it.year < pin.year)
+    }
+  }
+}
+
+test "with means to spare, nothing that isn't pinned becomes critical" (seed: u32) {
+  budgets = List.filled(15, Budget { money: 100_000_000, weeks: 1_000 })
+  plan = propose(Museum { ..random_museum(seed), budgets, min_open: 0 }).plan
+  expect critical.warnings(plan).all(it => it.season == 0 or not it.part_in(plan).pins.is_empty())
 }

@@ -1,0 +1,109 @@
+// Checks a plan as an auditor would, from the survey and the list of jobs. It repeats the sums on
+// purpose, and calls none of the code that the plan's claims rely on.
+import random
+import ./museum { Budget, Building, Grant, Museum, Part, Pin, Trade }
+import ./plan { Job }
+
+// One building's year.
+pub data Account { conditions: List<Int>, bill: Int, weeks: Int, is_safe: Bool, is_open: Bool }
+
+pub fn accounts(building: Building, jobs: [Job]) -> List<Account> {
+  var conditions = building.parts.map(part => Int(part.condition)), years = List<Account>()
+  for year in 2027..=2041 {
+    var account = Account { conditions, bill: 0, weeks: 0, is_safe: true, is_open: true }
+    for i, part in building.parts {
+      if part.trade == :timber and conditions[i] <= 20 {
+        (account.is_safe, account.is_open) = (false, false)
+      }
+
+      if not jobs.has(Job { part: part.id, year }) { continue }
+      account.bill += part.cost * (100 + max(0, 70 - conditions[i]) * [1, 2, 3][Int(part.trade)])
+        / 100
+      account.weeks += part.weeks
+      if part.trade != :tar { account.is_open = false }
+      conditions[i] = 100
+    }
+
+    if building.parts.any(part => jobs.has(Job { part: part.id, year })) {
+      account.bill += building.scaffold_cost
+      account.weeks += building.scaffold_weeks
+    }
+
+    years.push(account)
+    pass_winter(building.parts, edit conditions)
+  }
+
+  years
+}
+
+fn pass_winter(parts: [Part], edit conditions: List<Int>) {
+  var water = 0
+  for i, part in parts {
+    if part.trade == :turf { water = max(water, (54 - conditions[i]) / 5) }
+    if part.trade == :tar { water = max(water, (64 - conditions[i]) / 15) }
+  }
+
+  for i, part in parts {
+    conditions[i] =
+      max(0, conditions[i] - part.decay - if part.trade == :timber { water } else { 0 })
+  }
+}
+
+// A small museum in which money, weeks and open buildings all run short now and then.
+pub fn random_museum(seed: u32) -> Museum {
+  var dice = random.new(seed)
+  count = 1 + dice.below(6)
+  buildings = List.filled_by(count, i => random_building(i * 10, edit dice))
+  budgets = List.filled_by(15, _ => Budget { money: dice.below(600_000), weeks: dice.below(20) })
+  grants = List.filled_by(dice.below(4), i => {
+    from = 2025 + dice.below(18)
+    Grant {
+      id: 100 + i,
+      name: "Fund",
+      building: dice.below(count) * 10,
+      amount: dice.below(500_000),
+      from,
+      until: from + dice.below(8),
+    }
+  })
+
+  Museum {
+    name: "Museum",
+    first_year: 2027,
+    budgets,
+    min_open: dice.below(count + 2),
+    buildings,
+    grants,
+  }
+}
+
+fn random_building(id: Int, edit dice: random.Rng) -> Building {
+  parts = List.filled_by(dice.below(5), i => {
+    year = 2027 + dice.below(15)
+    pins: List<Pin> = if dice.below(4) == 0 {
+      [Pin { year, waits_from: year - dice.below(6) }]
+    } else {
+      []
+    }
+
+    Part {
+      id: id + 1 + i,
+      name: "Part",
+      trade: Trade.all[dice.below(3)],
+      condition: dice.below(101),
+      decay: dice.below(12),
+      cost: dice.below(200_000),
+      weeks: dice.below(8),
+      pins,
+    }
+  })
+
+  Building {
+    id,
+    name: "House",
+    shape: :hut,
+    scaffold_cost: dice.below(50_000),
+    scaffold_weeks: dice.below(3),
+    parts,
+  }
+}
