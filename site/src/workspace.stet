@@ -25,15 +25,16 @@ live store = storage.slot(
   on.outside_change: forget_history(),
 )
 
-pub live museum = @store.value.museum
+pub live saved = @store.value
+pub live museum = @saved.museum
 pub live is_unreadable = @store.is_unreadable
-pub live proposal = planner.propose(@museum, @store.value.previous)
+pub live proposal = planner.propose(@museum, @saved.previous)
 pub live plan = @proposal.plan
 pub live jobs = @plan.jobs()
 pub live plan_totals = totals.of(@plan)
 
 pub live report: Report? = if @totals_before is some(before) {
-  Report { moves: moves.between(@store.value.previous, @plan), totals_before: before }
+  Report { moves: moves.between(@saved.previous, @plan), totals_before: before }
 } else {
   none
 }
@@ -53,7 +54,7 @@ pub fn change(make_change: fn(edit Museum)) {
 }
 
 pub fn replace_with(next: Document) {
-  @history.record(@store.value)
+  @history.record(@saved)
   show(next)
 }
 
@@ -70,12 +71,12 @@ pub fn pin_all(take chosen: List<Job>) {
 pub fn unpin(job: Job) { change(it => pins.unpin(edit it, job)) }
 
 pub fn step_back() {
-  var shown = copy @store.value
+  var shown = copy @saved
   if @history.undo(edit shown) { show(shown) }
 }
 
 pub fn step_forward() {
-  var shown = copy @store.value
+  var shown = copy @saved
   if @history.redo(edit shown) { show(shown) }
 }
 

@@ -1,8 +1,8 @@
 // What's kept in the browser or in a file. The plan is worked out from it afresh, so nothing that's
 // saved can break the plan's rules.
 import json { Json }
-import ./museum { Museum }
-import ./plan { Job }
+import ./museum { Museum, years_planned }
+import ./plan { Job, Plan }
 
 // `previous` is the plan from before the latest change, which the next one stays close to.
 pub data Document { museum: Museum, previous: List<Job> = [] }
@@ -17,4 +17,20 @@ fn is_consistent(museum: Museum) -> Bool {
   ids = museum.ids()
   Set.of(ids).size == ids.size
     and museum.grants.all(grant => museum.position_of(grant.building) is not none)
+}
+
+// The museum a year on, if the first year's work is done as planned.
+pub fn next_year(plan: Plan) -> Document {
+  done = plan.seasons[0]
+  var museum = copy plan.museum
+  museum.first_year += 1
+  museum.budgets = museum.budgets[1..] + [museum.budgets[years_planned - 1]]
+  museum.buildings = done.entries.map(entry => entry.next_spring())
+  for edit building in museum.buildings {
+    for edit part in building.parts { part.pins.retain(pin => pin.year > done.year) }
+  }
+
+  museum.grants.retain(grant => grant.until > done.year)
+  for edit grant in museum.grants { grant.amount -= done.paid_by(grant.id) }
+  Document { museum, previous: plan.jobs().filter(job => job.year > done.year) }
 }

@@ -8,8 +8,19 @@ import ../rules/museum { Building, Part, Shape, Trade }
 import ../selection
 import ../workspace
 
+pub view AddBuilding(label: Str) {
+  var adding: Building? = none
+
+  <button class="primary" on.click={@adding = new_building()}>
+    <Icon name={icons.plus}/>{label}
+  </button>
+  if @adding is some(building) {
+    <BuildingForm building={building} on.close={@adding = none}/>
+  }
+}
+
 // A usual building, for the curator to correct.
-pub fn new_building() -> Building {
+fn new_building() -> Building {
   parts = [new_part(:turf), new_part(:tar), new_part(:timber)]
   Building {
     id: workspace.new_id(),

@@ -1,14 +1,13 @@
 // Every part's figures in one sheet, to type in or to paste from a spreadsheet.
 import fields
-import icons { Icon }
 import extra/data_table { column }
 import extra/data_table/grid
-import ../rules/museum { Building, Museum, Part }
+import ../rules/museum { Museum, Part }
 import ../rules/wear
 import ../selection
 import ../workspace
 import ./amount { Amount }
-import ./building_form { BuildingForm }
+import ./building_form { AddBuilding }
 import ./marks { BuildingLink, ConditionMark }
 import ./words { kroner }
 
@@ -48,7 +47,6 @@ fn save(edits: [grid.Edit<Row>]) {
 }
 
 pub view Survey() {
-  var adding: Building? = none
   live table =
     data_table.table(rows_of(workspace.museum), row => "{row.part.id}", columns, is_paged: false)
   live cursor = grid.cursor(
@@ -64,9 +62,7 @@ pub view Survey() {
         <h2>"The survey, spring {workspace.museum.first_year}"</h2>
         <p>"Choose a cell and type, or paste from a spreadsheet. The plan follows each change."</p>
       </hgroup>
-      <button class="primary" on.click={@adding = building_form.new_building()}>
-        <Icon name={icons.plus}/>"Add building"
-      </button>
+      <AddBuilding label="Add building"/>
     </header>
     <data_table.Search table={@table}/>
     <grid.Grid
@@ -79,9 +75,6 @@ pub view Survey() {
       style.max-height="65vh"
     />
   </section>
-  if @adding is some(building) {
-    <BuildingForm building={building} on.close={@adding = none}/>
-  }
 }
 
 view Cell(row: Row, field: Text) {

@@ -1,5 +1,6 @@
 import icons { Icon }
 import ../workspace
+import ./museum_menu { MuseumMenu }
 import ./report { ReportButton }
 
 pub view Toolbar() {
@@ -17,5 +18,6 @@ pub view Toolbar() {
     >
       <Icon name={icons.redo_2}/>
     </button>
+    <MuseumMenu/>
   </div>
 }

@@ -23,6 +23,8 @@
 .caption strong { font: 700 2.5rem/1.1 var(--font-heading); font-variant-numeric: lining-nums tabular-nums }
 .caption span { font-weight: 500 }
 
+.bare { display: grid; justify-items: center; gap: 0.5rem; padding: 3rem 1rem; background: var(--meadow) }
+
 .hillside {
   display: flex;
   flex-wrap: wrap;

@@ -5,6 +5,7 @@ import ../rules/museum { Building, Condition, Part, years_planned }
 import ../rules/wear
 import ../selection
 import ../workspace
+import ./building_form { AddBuilding }
 import ./picture { Picture }
 
 pub view Village() {
@@ -37,6 +38,11 @@ pub view Village() {
         </span>
       </p>
     </div>
+    if @season.entries.is_empty() {
+      <div class="bare">
+        <p>"Nothing stands here yet."</p><AddBuilding label="Add the first building"/>
+      </div>
+    }
     <ul class="hillside">
       for entry in @season.entries key entry.building.id {
         <li>

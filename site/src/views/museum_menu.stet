@@ -1,0 +1,104 @@
+// Commands for the museum as a whole. Undo takes any of their changes back, so none asks first.
+import browser
+import icons { Icon }
+import json
+import uploads
+import widgets/dialog
+import widgets/menus
+import widgets/toasts
+import ../rules/document { Document }
+import ../rules/museum { Budget, Museum, Name, years_planned }
+import ../rules/sample
+import ../rules/spreadsheet
+import ../workspace
+import ./marks { CloseButton }
+
+pub view MuseumMenu() {
+  var is_switching = false
+
+  <menus.Menu>
+    view label() { "Museum" <Icon name={icons.chevron_down}/> }
+    <menus.MenuItem on.click={@is_switching = true}>"Start or open another…"</menus.MenuItem>
+    <menus.MenuItem on.click={save_copy()}>"Save a copy to a file"</menus.MenuItem>
+    <menus.MenuItem
+      on.click={Files.download(File([spreadsheet.of(workspace.plan)], "repair-plan.csv"))}
+    >
+      "Download the plan as CSV"
+    </menus.MenuItem>
+    <menus.MenuItem on.click={finish_year()}>
+      "Mark {workspace.museum.first_year}'s work as done"
+    </menus.MenuItem>
+  </menus.Menu>
+  if @is_switching { <Switcher on.close={@is_switching = false}/> }
+}
+
+fn save_copy() {
+  Files.download(File([json.encode(workspace.saved)], "museum.json"))
+}
+
+fn finish_year() {
+  workspace.replace_with(document.next_year(workspace.plan))
+  toasts.show(
+    "The plan now starts in {workspace.museum.first_year}. Correct the survey wherever the forecast was wrong."
+  )
+}
+
+type FirstYear = Int where 1900 <= it <= 2900, "Enter a year from 1900 to 2900."
+
+view Switcher(on.close) {
+  var is_bad_file = false
+
+  fn switch_to(next: Document) {
+    workspace.replace_with(next)
+    on.close()
+  }
+
+  fn start(name: Name, first_year: FirstYear, budget: Budget) {
+    budgets = List.filled(years_planned, budget)
+    switch_to(Document { museum: Museum { name, first_year, budgets, min_open: 0 } })
+  }
+
+  action open_file(file: File) {
+    restart if running
+
+    opened = document.parse(await Files.read_text(file) else "")
+    @is_bad_file = opened is none
+    workspace.replace_with(opened else return)
+    await on.close()
+  }
+
+  <dialog.Dialog aria-label="Another museum" on.close={on.close()}>
+    <form class="content" on.submit={start(form)}>
+      <header><h2>"Another museum"</h2><CloseButton on.click={on.close()}/></header>
+      <p class="muted">
+        "It takes the place of {workspace.museum.name} in this browser. "
+        <button type="button" class="link" on.click={save_copy()}>"Save a copy first"</button>
+      </p>
+      <label>"Name" <input name="name" autofocus/></label>
+      <div class="fields">
+        <label>
+          "First year"
+          <input name="first_year" inputmode="numeric" value={workspace.museum.first_year}/>
+        </label>
+        <label>"Kroner each year" <input name="budget.money" inputmode="numeric"/></label>
+        <label>"Carpenter weeks" <input name="budget.weeks" inputmode="numeric"/></label>
+      </div>
+      <button class="primary">"Start with no buildings"</button>
+      if @is_bad_file {
+        <p class="alert danger" role="alert">"That isn't a museum that this page saved."</p>
+      }
+      <footer class="row">
+        <uploads.FileButton
+          accept=".json"
+          multiple={false}
+          on.files={for file in value { open_file(file) }}
+        >
+          "Open a saved file"
+        </uploads.FileButton>
+        <button type="button" on.click={switch_to(Document { museum: sample.museum() })}>
+          "Open the sample"
+        </button>
+      </footer>
+    </form>
+  </dialog.Dialog>
+}

@@ -1,0 +1,72 @@
+import test_tabs { BrowserTab, css }
+import ./opening { open_building, open_hamlet, rows, total }
+
+with test_tabs
+
+fn choose(tab: BrowserTab, command: Str) {
+  tab.click("Museum")
+  tab.click(command)
+}
+
+fn open_file(tab: BrowserTab, bytes: [u8]) {
+  choose(tab, "Start or open another…")
+  tab.add_file("museum.json", "application/json", bytes)
+  tab.type(css("input[type=file]"), "museum.json")
+}
+
+test "a saved copy brings the museum back, with its pins" {
+  tab = open_hamlet()
+  open_building(tab, "House 3")
+  tab.click("Postpone to 2031")
+  tab.click("Close")
+  choose(tab, "Save a copy to a file")
+  choose(tab, "Start or open another…")
+  tab.click("Open the sample")
+  expect tab.count(css(".hillside button")) == 60
+  open_file(tab, tab.downloads()[0].body)
+  expect total(tab) == "kr 740,000" and tab.count(css("dialog")) == 0
+}
+
+test "some other file changes nothing" {
+  tab = open_hamlet()
+  open_file(tab, `{"museum": 7}`)
+  expect tab.is_visible("That isn't a museum that this page saved.")
+  tab.click("Close")
+  expect total(tab) == "kr 734,000"
+}
+
+test "a new museum is empty, and asks for its first building" {
+  tab = open_hamlet()
+  choose(tab, "Start or open another…")
+  tab.type("Name", "Bygdetunet")
+  tab.type("First year", "2030")
+  tab.type("Kroner each year", "500000")
+  tab.type("Carpenter weeks", "20")
+  tab.click("Start with no buildings")
+  expect tab.texts(css(".year-work header > *"))
+    == ["Work in 2030", "kr 0 of kr 500,000 · 0 of 20 carpenter weeks"]
+  tab.click("Add the first building")
+  tab.click("Save and replan")
+  expect tab.count(css(".hillside svg")) == 1
+}
+
+test "the spreadsheet has every job" {
+  tab = open_hamlet()
+  choose(tab, "Download the plan as CSV")
+  expect tab.downloads()[0].body.utf8_lossy().replace("\"", "").lines()[1..] == [
+    "2027,House 1,Tar,60,22000,10000,0,2,no",
+    "2027,House 2,Roof,26,188000,10000,0,5,no",
+    "2028,House 1,Roof,37,166000,10000,0,5,no",
+    "2030,House 3,Logs,61,254000,10000,150000,7,no",
+    "2032,House 1,Tar,60,22000,10000,0,2,no",
+    "2037,House 1,Tar,60,22000,10000,0,2,no",
+  ]
+}
+
+test "finishing a year makes its forecast the new survey" {
+  tab = open_hamlet()
+  choose(tab, "Mark 2027's work as done")
+  tab.click("Survey")
+  expect tab.is_visible("Work, 2028–2042")
+  expect tab.texts(css("td .condition")).join(" ") == "37 69 92 97 84 63 27 85"
+}
