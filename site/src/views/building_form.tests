@@ -1,4 +1,4 @@
-import test_tabs { css }
+import test_tabs { css, open_tab }
 import ../rules/fixtures { museum_of }
 import ./opening { open_building, open_hamlet, open_museum, repairs, rows, total }
 
@@ -48,4 +48,19 @@ test "a removed building takes its grant along, and Undo brings both back" {
   tab.click("Undo")
   expect tab.texts(css(".stats dd"))[..2] == ["kr 734,000", "kr 150,000 from grants"]
   expect tab.count(css("dialog")) == 0
+}
+
+test "a form that's open keeps a pin that another tab makes meanwhile" {
+  first = open_hamlet()
+  open_building(first, "House 3")
+  first.click("Edit")
+  first.type("Name", "Loft")
+  second = open_tab("/")
+  open_building(second, "House 3")
+  second.click("Postpone to 2031")
+
+  // The first press only points out the other tab's change.
+  first.click("Save and replan")
+  first.click("Save and replan")
+  expect second.texts(css("dialog h2")) == ["Loft"] and repairs(second, "Logs") == [2031]
 }

@@ -30,16 +30,7 @@ pub view JobPanel(position: Size, job: Job) {
           " {kroner(wear.price(part))} and {part.weeks.with_noun("carpenter week", "carpenter weeks")}, at condition {part.condition}."
         </p>
       </hgroup>
-      <button
-        class.primary={not is_pinned}
-        on.click={if is_pinned { workspace.unpin(job) } else { workspace.pin(job, job.year) }}
-      >
-        if is_pinned {
-          <Icon name={icons.pin_off}/> "Unpin"
-        } else {
-          <Icon name={icons.pin}/> "Pin in {job.year}"
-        }
-      </button>
+      <PinButton job={job} is_pinned={is_pinned}/>
     </header>
     if missed is some(pin) {
       <p class="alert warning">"This pin isn't in the plan, because {obstacle(pin.limit)}."</p>
@@ -56,6 +47,23 @@ pub view JobPanel(position: Size, job: Job) {
       <Delays building={building} job={earlier} from={job.year} to={job.year}/>
     }
   </section>
+}
+
+view PinButton(job: Job, is_pinned: Bool) {
+  <button
+    class.primary={not is_pinned}
+    on.click={
+      // A double click would take back its own change.
+      if event.click_count > 1 { return }
+      if is_pinned { workspace.unpin(job) } else { workspace.pin(job, job.year) }
+    }
+  >
+    if is_pinned {
+      <Icon name={icons.pin_off}/> "Unpin"
+    } else {
+      <Icon name={icons.pin}/> "Pin in {job.year}"
+    }
+  </button>
 }
 
 data Delay { year: Int, cost: Cost }

@@ -74,3 +74,12 @@ test "two tabs keep each other's pins, and neither can undo the other's" {
   first.click("Timeline")
   expect first.count(css("[aria-label$='pinned repair']")) == 2
 }
+
+test "a double click postpones or unpins just once" {
+  tab = open_hamlet()
+  open_building(tab, "House 2")
+  tab.double_click("Postpone to 2028")
+  expect repairs(tab, "Roof") == [2028]
+  tab.double_click("Unpin")
+  expect tab.is_visible("Pin in 2028")
+}

@@ -1,5 +1,6 @@
 import icons { Icon }
 import ../workspace
+import ./guide { GuideButton }
 import ./museum_menu { MuseumMenu }
 import ./report { ReportButton }
 
@@ -18,6 +19,7 @@ pub view Toolbar() {
     >
       <Icon name={icons.redo_2}/>
     </button>
+    <GuideButton/>
     <MuseumMenu/>
   </div>
 }
