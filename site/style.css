@@ -79,3 +79,13 @@ dialog h3 { font-size: 1.2rem }
 .cells:active, .cells:active table { scroll-margin-block: 100vh }
 
 .portrait { flex: none; width: 5rem; padding: 0.25rem; border-radius: 10px; background: light-dark(#d3e0ab, #66795a) }
+
+@media (max-width: 36rem) {
+  .toolbar { gap: 0 }
+  .toolbar .ghost:not(.icon) { padding-inline: 0.4rem }
+  dialog.wide { padding: 1rem }
+
+  /* The names give way, so that some years show beside them. */
+  .by-year th:nth-last-child(n + 16) { width: 5.5rem !important }
+  .by-year td:not(.year-cell), .by-year .link { font-size: 0.75rem; line-height: 1.15; white-space: normal }
+}

@@ -48,6 +48,9 @@ view Page() {
       <hgroup>
         <p class="product">"Historic Roof Repair Years"</p>
         <h1>{workspace.museum.name}</h1>
+        if workspace.is_first_visit {
+          <p>"This is a sample to try. Start your own from the Museum menu."</p>
+        }
       </hgroup>
       <Toolbar/>
     </header>

@@ -27,6 +27,7 @@ live store = storage.slot(
 
 pub live saved = @store.value
 pub live museum = @saved.museum
+pub live is_first_visit = @store.found is none
 pub live is_unreadable = @store.is_unreadable
 pub live proposal = planner.propose(@museum, @saved.previous)
 pub live plan = @proposal.plan

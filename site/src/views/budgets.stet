@@ -11,7 +11,7 @@ data Row { year: Int, money: Amount, spent: Int, weeks: Weeks, weeks_used: Int }
 Row is fields.Fields
 
 const columns = [
-  column("year", "Year", sortable: false),
+  column("year", "Year", sortable: false, width: 64),
   column("money", "Money, kr", sortable: false, numeric: true),
   column("weeks", "Carpenter weeks", sortable: false),
   column("spent", "Money used", sortable: false, cell_class: "muted"),

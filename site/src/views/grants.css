@@ -2,6 +2,6 @@
 .grant { display: flex; flex-direction: column; gap: 0.6rem; padding: 1rem; border: 1px solid var(--border); border-radius: 10px }
 .grant header { display: flex; align-items: center; gap: 0.75rem }
 h3 { margin: 0; font-size: 1.2rem; overflow-wrap: anywhere }
-progress { width: 100%; --primary: var(--grant) }
+progress { width: 100% }
 ul { margin: 0; padding: 0; list-style: none }
 footer { margin-top: auto }

@@ -81,7 +81,7 @@ view Switcher(on.close) {
           <input name="first_year" inputmode="numeric" value={workspace.museum.first_year}/>
         </label>
         <label>"Kroner each year" <input name="budget.money" inputmode="numeric"/></label>
-        <label>"Carpenter weeks" <input name="budget.weeks" inputmode="numeric"/></label>
+        <label>"Carpenter weeks each year" <input name="budget.weeks" inputmode="numeric"/></label>
       </div>
       <button class="primary">"Start with no buildings"</button>
       if @is_bad_file {

@@ -41,7 +41,7 @@ test "a new museum is empty, and asks for its first building" {
   tab.type("Name", "Bygdetunet")
   tab.type("First year", "2030")
   tab.type("Kroner each year", "500000")
-  tab.type("Carpenter weeks", "20")
+  tab.type("Carpenter weeks each year", "20")
   tab.click("Start with no buildings")
   expect tab.texts(css(".year-work header > *"))
     == ["Work in 2030", "kr 0 of kr 500,000 · 0 of 20 carpenter weeks"]

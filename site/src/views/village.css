@@ -64,6 +64,7 @@
 @media (max-width: 60rem) { .hillside { --per-row: 10 } }
 
 @media (max-width: 36rem) {
+  .sky { padding-top: 2.75rem }
   .hillside { --per-row: 6; padding-inline: 0.5rem }
   .hillside:not(:has(li:nth-child(17))) { --per-row: 4 }
 }
