@@ -23,7 +23,7 @@ pub fn propose(museum: Museum, previous: [Job] = []) -> Proposal {
   loop {
     invariant identical(plan.museum, museum)
 
-    missed_pins.append(book_pins(edit plan))
+    missed_pins.append(book_pins(edit plan, promised))
     book_bids(edit plan, promised)
     if plan.seasons.size == years_planned { return Proposal { plan, missed_pins } }
     plan.advance()
@@ -37,18 +37,27 @@ pub fn neglect(museum: Museum) -> Plan {
   plan
 }
 
-fn book_pins(edit plan: Plan) -> List<MissedPin> {
-  year = plan.current().year
+// Pins that were kept before go first, so that a new pin can't push an old one out of its year.
+fn book_pins(edit plan: Plan, promised: Set<Job>) -> List<MissedPin> {
   var missed = List<MissedPin>()
-  for position in 0..plan.museum.buildings.size {
-    for part in plan.museum.buildings[position].parts.filter(part => part.is_pinned_in(year)) {
-      add_work(edit plan, position, [part.id]) catch limit {
-        missed.push(MissedPin { job: Job { part: part.id, year }, limit })
-      }
-    }
+  pinned = pinned_jobs(plan.museum, plan.current().year)
+  for (position, job) in pinned.sorted_by(((_, it)) => not promised.has(it)) {
+    add_work(edit plan, position, [job.part]) catch limit { missed.push(MissedPin { job, limit }) }
   }
 
   missed
+}
+
+// Each job that's pinned in `year`, with its building's position.
+fn pinned_jobs(museum: Museum, year: Int) -> List<(Size, Job)> {
+  var found = List<(Size, Job)>()
+  for position, building in museum.buildings {
+    for part in building.parts {
+      if part.is_pinned_in(year) { found.push((position, Job { part: part.id, year })) }
+    }
+  }
+
+  found
 }
 
 fn book_bids(edit plan: Plan, promised: Set<Job>) {

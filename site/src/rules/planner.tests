@@ -51,6 +51,15 @@ test "a pin that doesn't fit is reported, and isn't forced in" {
   expect proposal.plan.jobs().is_empty()
 }
 
+test "of two pins that can't both be kept, the older one is" {
+  museum = museum_of(
+    [house(1, [pinned(roof(11, 90), 2028)]), house(2, [pinned(roof(21, 90), 2028)])],
+    weeks: 5,
+  )
+  older = Job { part: 21, year: 2028 }
+  expect propose(museum, [older]).missed_pins.map(missed => missed.job.part) == [11]
+}
+
 test "a job keeps its year against slightly more urgent work, but not against an emergency" {
   previous = [Job { part: 11, year: 2027 }]
   close = museum_of([house(1, [roof(11, 50)]), house(2, [roof(21, 48)])], weeks: 5)

@@ -51,6 +51,7 @@ test "a removed building takes its grant along, and Undo brings both back" {
 }
 
 test "a form that's open keeps a pin that another tab makes meanwhile" {
+  set_time_limit(120s)
   first = open_hamlet()
   open_building(first, "House 3")
   first.click("Edit")

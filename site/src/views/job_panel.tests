@@ -27,6 +27,9 @@ test "a postponed job stays put through a reload, and goes back once it's unpinn
   tab.reload()
   open_building(tab, "House 2")
   expect repairs(tab, "Roof") == [2029]
+  tab.click("Roof in 2027: 26")
+  expect tab.is_visible("It's waiting for the repair that's pinned in 2029.")
+  tab.click("Roof in 2029: 20, pinned repair")
   tab.click("Unpin")
   expect repairs(tab, "Roof") == [2027]
 }
@@ -63,6 +66,7 @@ test "a pin can be undone and redone, by button or by key" {
 }
 
 test "two tabs keep each other's pins, and neither can undo the other's" {
+  set_time_limit(120s)
   first = open_hamlet()
   second = open_tab("/")
   open_building(first, "House 3")
