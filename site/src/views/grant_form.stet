@@ -1,20 +1,35 @@
 // Adds a grant, or changes one.
+import calls
+import editing { Draft }
+import form_state
 import text_search
-import widgets/combobox
+import widgets/combobox { Option }
 import widgets/dialog
 import ../rules/museum { Grant, Kroner, Name, Year }
 import ../workspace
 
-pub view GrantForm(id: Int, on.close) {
-  var is_backward = false
-  live saved: Grant? = workspace.museum.grants.first_where(grant => grant.id == id)
-  title = if @saved is none { "Add a grant" } else { "Edit the grant" }
-  first_year = workspace.museum.first_year
+// A grant as it's entered, where the search field gives the building's id as text.
+data Terms { name: Name, building: Text?, amount: Kroner, from: Year, until: Year }
+  where from <= until, "The last year can't be before the first."
 
-  fn save(name: Name, building: Int, amount: Kroner, from: Year, until: Year) {
-    @is_backward = until < from
-    if @is_backward { return }
-    workspace.change(it => it.put_grant(Grant { id, name, building, amount, from, until }))
+fn terms_of(id: Int) -> Terms? {
+  it = try workspace.museum.grants.first_where(grant => grant.id == id)
+  Terms { name: it.name, building: "{it.building}", amount: it.amount, from: it.from, until: it.until }
+}
+
+fn Terms.grant(self, id: Int) -> Grant {
+  building = @building?.to_int() else panic("the form requires a building")
+  Grant { id, name: @name, building, amount: @amount, from: @from, until: @until }
+}
+
+pub view GrantForm(id: Int, on.close) {
+  live saved = terms_of(id)
+  var draft = Draft.of(@saved)
+  title = if @saved is none { "Add a grant" } else { "Edit the grant" }
+
+  fn save(entered: calls.Edit<Terms?>) {
+    terms = form_state.typed(entered) else return
+    workspace.change(it => it.put_grant(terms.grant(id)))
     on.close()
   }
 
@@ -24,27 +39,17 @@ pub view GrantForm(id: Int, on.close) {
   }
 
   <dialog.AlertDialog aria-label={title} on.close={on.close()}>
-    <form class="content" on.submit={save(form)}>
+    <form class="content" edits={edit @draft} key={id} on.submit={save(form)}>
       <h2>{title}</h2>
-      <label>"Name" <input name="name" value={@saved?.name} autofocus/></label>
-      <BuildingField chosen={@saved?.building}/>
-      <label>"Amount, kr" <input name="amount" inputmode="numeric" value={@saved?.amount}/></label>
+      <label>"Name" <input value={edit @draft.name} required autofocus/></label>
+      <BuildingField building={edit @draft.building}/>
+      <label>"Amount, kr" <input inputmode="numeric" value={edit @draft.amount}/></label>
       <div class="fields">
-        <label>
-          "First year" <input name="from" inputmode="numeric" value={@saved?.from else first_year}/>
-        </label>
-        <label>
-          "Last year"
-          <input name="until" inputmode="numeric" value={@saved?.until else first_year}/>
-        </label>
+        <label>"First year" <input inputmode="numeric" value={edit @draft.from}/></label>
+        <label>"Last year" <input inputmode="numeric" value={edit @draft.until}/></label>
       </div>
-      if @is_backward {
-        <p class="danger" role="alert">"The last year can't be before the first."</p>
-      }
       <footer class="row">
-        if @saved is not none {
-          <button type="button" class="ghost danger" on.click={remove()}>"Remove grant"</button>
-        }
+        if @saved is not none { <button type="button" class="ghost danger" on.click={remove()}>"Remove grant"</button> }
         <button type="button" class="end" on.click={on.close()}>"Cancel"</button>
         <button class="primary">"Save and replan"</button>
       </footer>
@@ -52,21 +57,21 @@ pub view GrantForm(id: Int, on.close) {
   </dialog.AlertDialog>
 }
 
-view BuildingField(chosen: Int?) {
+view BuildingField(edit building: Draft<Text?>) {
   var typed = ""
-  live options =
-    workspace.museum.buildings.map(it => combobox.Option { value: "{it.id}", label: it.name })
-  live initial: combobox.Option? = @options.first_where(option => option.value.to_int() == chosen)
+  live options = workspace.museum.buildings.map(it => Option { value: "{it.id}", label: it.name })
+  live chosen: Option? = @options.first_where(option => option.value == @building.text())
 
   <label>
     "For the building"
-    <combobox.SearchableSelect
-      name="building"
+    <combobox.SelectField
+      value={edit @building}
       options={@options.filter(option => text_search.contains(option.label, @typed))}
-      initial={@initial}
+      saved={@chosen}
       mode={:auto_highlight}
       no_options="No building has that name."
       placeholder="Type to search"
+      required
       on.search={@typed = value}
     />
   </label>

@@ -51,6 +51,17 @@ test "a grant needs a real building, and years in order" {
   expect tab.count(css(".grant")) == 1
 }
 
+test "a grant isn't saved while its form is blank, or has no building" {
+  tab = open_hamlet()
+  tab.click("Grants")
+  tab.click("Add grant")
+  tab.click("Save and replan")
+  expect tab.count(css(".field-error")) > 0
+  for label in ["Name", "Amount, kr", "First year", "Last year"] { tab.type(label, "2030") }
+  tab.click("Save and replan")
+  expect tab.count(css(".field-error")) == 1 and tab.is_focused("For the building")
+}
+
 test "a grant can be changed and removed" {
   tab = open_hamlet()
   tab.click("Grants")

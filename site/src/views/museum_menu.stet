@@ -68,6 +68,7 @@ view Switcher(on.close) {
   }
 
   <dialog.Dialog aria-label="Another museum" on.close={on.close()}>
+    // allow(unchecked-edit): The form only suggests a year for a museum that's new.
     <form class="content" on.submit={start(form)}>
       <header><h2>"Another museum"</h2><CloseButton on.click={on.close()}/></header>
       <p class="muted">
