@@ -55,6 +55,7 @@ h1, h2, h3 { font-family: var(--font-heading); letter-spacing: -0.01em }
 [data-grade=poor] { background: var(--poor) }
 [data-grade=critical] { background: #c4372b; color: white }
 
+.toasts { width: min(34rem, 100vw - 2rem) }
 td .link { white-space: nowrap }
 
 .by-year td.year-cell { padding: 1px }

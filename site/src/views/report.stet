@@ -34,7 +34,7 @@ fn headline(moved: [Move]) -> Text {
     return "Replanned, with {moved.size.with_noun("job", "jobs")} sooner and none postponed."
   }
 
-  "Replanned. Postponing {added.size.with_noun("job", "jobs")} means {difference(added.sum())} in later bills."
+  "Replanned. Postponing {added.size.with_noun("job", "jobs")} means {difference(added.sum())} in damage."
 }
 
 const columns = [
@@ -42,7 +42,7 @@ const columns = [
   column("part", "Part"),
   column("from", "Was"),
   column("to", "Now"),
-  column("damage", "Added to later bills"),
+  column("damage", "Damage added to later bills"),
 ]
 
 view Details(report: Report, on.close) {
@@ -81,7 +81,7 @@ view Details(report: Report, on.close) {
       />
       <div class="row">
         <small class="muted">
-          "Each part's first changed repair is listed. A postponement adds a dearer repair, and any rot in the timber."
+          "Each part's first changed repair is listed. Damage is the dearer repair and any rot in the timber, without scaffolding."
         </small>
         <button class="end" on.click={workspace.step_back()}>"Undo this change"</button>
       </div>

@@ -10,7 +10,7 @@ test "a postponement is reported at the price that was quoted, with what took it
   tab.click("Postpone to 2029")
   tab.click("See what moved")
   expect tab.texts(css(".report h2 + p"))
-    == ["Replanned. Postponing 1 job means +kr 78,000 in later bills."]
+    == ["Replanned. Postponing 1 job means +kr 78,000 in damage."]
   expect rows(tab, ".report")
     == ["House 2 | Roof | 2027 | 2029 | +kr 78,000", "House 1 | Roof | 2028 | 2027 | Sooner"]
 
