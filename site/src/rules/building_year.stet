@@ -40,5 +40,11 @@ pub fn BuildingYear.is_open(self) -> Bool {
 }
 
 pub fn BuildingYear.next_spring(self) -> Building {
+  // The forecast never credits a part with work that was done on another.
+  claim result.parts.size == @building.parts.size
+  claim every i, part in @building.parts {
+    @repairs.has(part.id) or result.parts[i].condition <= max(0, part.condition - part.decay)
+  }
+
   wear.weathered(wear.repaired(@building, @repairs))
 }

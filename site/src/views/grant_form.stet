@@ -14,7 +14,13 @@ data Terms { name: Name, building: Text?, amount: Kroner, from: Year, until: Yea
 
 fn terms_of(id: Int) -> Terms? {
   it = try workspace.museum.grants.first_where(grant => grant.id == id)
-  Terms { name: it.name, building: "{it.building}", amount: it.amount, from: it.from, until: it.until }
+  Terms {
+    name: it.name,
+    building: "{it.building}",
+    amount: it.amount,
+    from: it.from,
+    until: it.until,
+  }
 }
 
 fn Terms.grant(self, id: Int) -> Grant {
@@ -49,7 +55,9 @@ pub view GrantForm(id: Int, on.close) {
         <label>"Last year" <input inputmode="numeric" value={edit @draft.until}/></label>
       </div>
       <footer class="row">
-        if @saved is not none { <button type="button" class="ghost danger" on.click={remove()}>"Remove grant"</button> }
+        if @saved is not none {
+          <button type="button" class="ghost danger" on.click={remove()}>"Remove grant"</button>
+        }
         <button type="button" class="end" on.click={on.close()}>"Cancel"</button>
         <button class="primary">"Save and replan"</button>
       </footer>
