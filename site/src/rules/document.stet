@@ -15,7 +15,9 @@ pub fn parse(text: Str) -> Document? {
 
 fn is_consistent(museum: Museum) -> Bool {
   ids = museum.ids()
+  pins = museum.buildings.flat_map(building => building.parts.flat_map(part => part.pins))
   Set.of(ids).size == ids.size
+    and pins.all(pin => museum.first_year <= pin.year <= museum.last_year())
     and museum.grants.all(grant => museum.position_of(grant.building) is not none)
 }
 

@@ -21,6 +21,11 @@ test "a grant has to name a building that's there" {
   expect not reads_back(museum)
 }
 
+test "a pin has to be in one of the plan's years" {
+  expect reads_back(museum_of([house(1, [pinned(roof(11, 50), 2041)])]))
+  expect not reads_back(museum_of([house(1, [pinned(roof(11, 50), 2042)])]))
+}
+
 test "a number that's out of range is refused" {
   text = json.encode(Document { museum: hamlet() })
   expect parse(text.replace(`"condition":40`, `"condition":140`)) is none
