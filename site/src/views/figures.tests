@@ -18,3 +18,8 @@ test "three jobs on one scaffold save two" {
   tab = open_museum(museum_of([house(1, [roof(11, 50), logs(12, 50), tar(13, 50)])]))
   expect tab.texts(css(".stats dd"))[4] == "kr 20,000"
 }
+
+test "the backlog is priced in the spring after the last year" {
+  tab = open_museum(museum_of([house(1, [roof(11, 94), roof(12, 95)])], money: 0))
+  expect tab.texts(css(".stats dd"))[6] == "kr 142,000"
+}

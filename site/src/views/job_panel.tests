@@ -87,3 +87,11 @@ test "a double click postpones or unpins just once" {
   tab.double_click("Unpin")
   expect tab.is_visible("Pin in 2028")
 }
+
+test "each postponement's bar is to scale" {
+  tab = open_hamlet()
+  open_building(tab, "House 2")
+
+  // The dearest, at 222,000, is 120 pixels long.
+  expect tab.attribute(css(".job [aria-rowindex='2'] .bar"), "style") == "width: 19px;"
+}

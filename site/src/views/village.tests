@@ -49,3 +49,10 @@ test "the drawing follows the year, with the plan and without" {
   expect tab.attribute(second, "data-turf") == "critical"
   expect tab.attribute(second, "data-timber") == "critical"
 }
+
+test "a building's roof, tar and logs are each drawn in their own state" {
+  tab = open_hamlet()
+  picture = css(`[aria-label="House 1"] svg`)
+  states = ["turf", "tar", "timber"].map(trade => tab.attribute(picture, "data-{trade}") else "")
+  expect states == ["poor", "worn", "sound"]
+}
