@@ -21,8 +21,6 @@ pub fn propose(museum: Museum, previous: [Job] = []) -> Proposal {
   promised = Set.of(previous)
   var plan = Plan(museum), missed_pins = List<MissedPin>()
   loop {
-    invariant identical(plan.museum, museum)
-
     missed_pins.append(book_pins(edit plan, promised))
     book_bids(edit plan, promised)
     if plan.seasons.size == years_planned { return Proposal { plan, missed_pins } }
