@@ -70,7 +70,7 @@ dialog .content > header > :is(hgroup, h2) { flex: 1; min-width: 0; overflow-wra
 dialog h2 { font-size: 1.5rem }
 
 .fields { display: grid; grid-template-columns: repeat(auto-fit, minmax(8.5rem, 1fr)); align-items: start; gap: 0.75rem }
-.fields :is(input, select) { width: 100%; min-width: 0 }
+.fields :is(input, select), [role=combobox] { width: 100%; min-width: 0 }
 
 dialog h3 { font-size: 1.2rem }
 [role=grid] :is(td, th) { padding-inline: 0.6rem }

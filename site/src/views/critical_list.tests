@@ -1,4 +1,4 @@
-import test_tabs
+import test_tabs { css, wait }
 import ../rules/fixtures { house, museum_of, pinned, roof }
 import ./opening { open_hamlet, open_museum, rows }
 
@@ -23,4 +23,13 @@ test "an empty list says so" {
   tab = open_museum(museum_of([house(1, [roof(11, 21)])]))
   tab.click("Critical parts")
   expect tab.is_visible("With this plan, no part becomes critical.")
+}
+
+test "a list that's longer than the window can be read to its end" {
+  buildings = List.filled_by(90, i => house(i, [roof(100 + i, 10)]))
+  tab = open_museum(museum_of(buildings, money: 0))
+  tab.click("Critical parts")
+  tab.scroll_by(css("html"), 0, 10_000)
+  wait(1s)
+  expect rows(tab).last() == "House 89 | Roof | 2027 | 10 | kr 220,000 | Not in this plan"
 }

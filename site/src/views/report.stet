@@ -81,7 +81,7 @@ view Details(report: Report, on.close) {
       />
       <div class="row">
         <small class="muted">
-          "Each part's first changed repair is listed. Damage is the dearer repair and any rot in the timber, without scaffolding."
+          "Each part's first changed repair is priced by itself. Damage is the dearer repair and any rot in the timber, without scaffolding."
         </small>
         <button class="end" on.click={workspace.step_back()}>"Undo this change"</button>
       </div>
