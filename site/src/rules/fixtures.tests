@@ -64,3 +64,10 @@ pub fn hamlet() -> Museum {
     grants: [grant_for(3, 150_000, 2030, 2031)],
   }
 }
+
+// A roof and then tar, both due in 2027, with too little from two grants to pay for both.
+pub fn two_funders(is_tar_pinned: Bool) -> Museum {
+  tarring = if is_tar_pinned { pinned(tar(12, 60), 2027) } else { tar(12, 60) }
+  grants = [grant_for(1, 100_000, 2027, 2030, id: 90), grant_for(1, 30_000, 2027, 2027, id: 91)]
+  Museum { ..museum_of([house(1, [roof(11, 55), tarring])]), grants }
+}

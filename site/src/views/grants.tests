@@ -1,5 +1,6 @@
-import test_tabs { BrowserTab, css }
-import ./opening { open_building, open_hamlet, rows }
+import test_tabs { BrowserTab, css, open_tab }
+import ../rules/fixtures { two_funders }
+import ./opening { open_building, open_hamlet, open_museum, rows }
 
 with test_tabs
 
@@ -79,4 +80,44 @@ test "a postponement beyond a grant's years says so" {
   open_building(tab, "House 3")
   expect tab.texts(css(".job td:has(.warning) button"))
     == [2032, 2033, 2034, 2035].map(year => "Postpone to {year}")
+}
+
+// The jobs on the first card, or the second, each with its sum.
+fn card(tab: BrowserTab, number: Int) -> List<Text> {
+  cells = tab.texts(css(".grant:nth-child({number}) li :is(.link, .number)"))
+  List.filled_by(cells.size / 2, row => "{cells[row * 2]} | {cells[row * 2 + 1]}")
+}
+
+test "each card lists the jobs that its own grant pays, with their sums" {
+  tab = open_museum(two_funders(is_tar_pinned: true))
+  tab.click("Grants")
+  expect card(tab, 1) == ["Tar in 2027 | kr 2,000", "Roof in 2027 | kr 98,000"]
+  expect card(tab, 2) == ["Tar in 2027 | kr 30,000"]
+  expect tab.is_disabled(css(".grant:last-child button", text: "Pin this work"))
+}
+
+test "a job that gets nothing is on no card, and isn't pinned with the grant's work" {
+  tab = open_museum(two_funders(is_tar_pinned: false))
+  tab.click("Grants")
+  expect card(tab, 1) == ["Roof in 2027 | kr 100,000"]
+  expect card(tab, 2) == ["Roof in 2027 | kr 30,000"]
+
+  tab.click(css(".grant:first-child button", text: "Pin this work"))
+  tab.click("Year by year")
+  expect tab.count(css(".year-work .pin")) == 1
+  expect tab.count(css(".year-work tr:first-child .pin")) == 1
+}
+
+test "the church's fund pays two of three jobs, and lapses only for those" {
+  set_time_limit(120s)
+  tab = open_tab("/")
+  tab.click("Grants")
+  expect card(tab, 1)
+    == ["Staves and sills in 2030 | kr 1,701,000", "Tarred shingles in 2030 | kr 99,000"]
+
+  tab.click("Tarred shingles in 2030")
+  expect tab.texts(css(".job td:has(.warning) button"))
+    == [2032, 2033, 2034].map(year => "Postpone to {year}")
+  tab.click("Tarred walls in 2030: 57, repair")
+  expect tab.is_visible("Postpone to 2032") and not tab.is_visible("Grant lapses")
 }

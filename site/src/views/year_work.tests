@@ -1,5 +1,5 @@
 import test_tabs { css }
-import ../rules/fixtures { grant_for, house, museum_of, roof, tar }
+import ../rules/fixtures { grant_for, house, museum_of, roof, tar, two_funders }
 import ../rules/museum { Museum }
 import ./opening { open_hamlet, open_museum, rows }
 
@@ -29,5 +29,19 @@ test "a shared scaffold and a grant are each counted once" {
   expect rows(tab) == [
     "House 1 | Roof | 55 | kr 130,000 | kr 10,000 | kr 140,000 | 5 | +kr 16,000",
     "House 1 | Tar | 60 | kr 22,000 | Shared | kr 10,000 | 1 | +kr 11,600",
+  ]
+}
+
+test "a pinned job carries the scaffold and is paid first, but keeps its row" {
+  expect rows(open_museum(two_funders(is_tar_pinned: true))) == [
+    "House 1 | Roof | 55 | kr 130,000 | Shared | kr 98,000 | 4 | +kr 16,000",
+    "House 1 | Tar | 60 | kr 22,000 | kr 10,000 | kr 32,000 | 2 | +kr 11,600",
+  ]
+}
+
+test "with no pin, the building's first part carries the scaffold and is paid first" {
+  expect rows(open_museum(two_funders(is_tar_pinned: false))) == [
+    "House 1 | Roof | 55 | kr 130,000 | kr 10,000 | kr 130,000 | 5 | +kr 16,000",
+    "House 1 | Tar | 60 | kr 22,000 | Shared | – | 1 | +kr 11,600",
   ]
 }
