@@ -77,6 +77,33 @@ pub fn random_museum(seed: u32) -> Museum {
   }
 }
 
+// One or two buildings whose pins and grants crowd into the first years, and compete.
+pub fn crowded_museum(seed: u32) -> Museum {
+  var dice = random.new(seed)
+  var buildings = List.filled_by(1 + dice.below(2), i => random_building(i * 10, edit dice))
+  for edit building in buildings {
+    for edit part in building.parts {
+      year = 2027 + dice.below(5)
+      if dice.below(2) == 0 { part.pins = [Pin { year, waits_from: year - dice.below(4) }] }
+    }
+  }
+
+  grants = List.filled_by(1 + dice.below(4), i => {
+    from = 2026 + dice.below(5)
+    Grant {
+      id: 100 + i,
+      name: "Fund",
+      building: dice.below(buildings.size) * 10,
+      amount: dice.below(400_000),
+      from,
+      until: from + dice.below(5),
+    }
+  })
+
+  budgets = List.filled_by(15, _ => Budget { money: dice.below(4) * 150_000, weeks: dice.below(30) })
+  Museum { name: "Museum", first_year: 2027, budgets, min_open: 0, buildings, grants }
+}
+
 fn random_building(id: Int, edit dice: random.Rng) -> Building {
   parts = List.filled_by(dice.below(5), i => {
     year = 2027 + dice.below(15)

@@ -38,6 +38,15 @@ pub fn lines(plan: Plan, season: Season) -> List<Line> {
 }
 
 fn lines_for(entry: BuildingYear, year: Int, cost_of_waiting: fn(Job) -> Int) -> List<Line> {
+  // No unpinned job gets grant money while a pinned one is left short.
+  claim every short in result {
+    every other in result {
+      if short.is_pinned and short.granted < short.repair + short.scaffolding {
+        other.is_pinned or other.granted == 0
+      }
+    }
+  }
+
   var found = List<Line>()
   for index, part in entry.jobs() {
     job = Job { part: part.id, year }
