@@ -27,6 +27,8 @@ These are proved of every plan that the page can make:
 - No year's work exceeds its carpenter weeks, or its money once grants have paid their share.
 - A grant is spent only on its named building, in its years, and up to its amount. No building is
   granted more than its bill.
+- In a building's year, no unpinned job gets grant money while a pinned job is left short. The jobs'
+  shares add up to what the building was granted, and none is more than its job costs.
 - Work never takes the number of open buildings below the curator's limit. Decay alone can, and
   then no work closes another.
 - A repair resets only the part repaired. A part that isn't repaired never improves.
@@ -42,7 +44,9 @@ These are only tested, mostly against answers worked out by hand:
 
 - That the planner proposes useful work, since an empty plan would keep every rule above. It goes a
   year at a time, and doesn't promise the cheapest plan.
-- That each pin is kept or reported, and that pinned work has the first call on a grant.
+- That each pin is kept or reported.
+- The order of payment within the pinned jobs and within the others, which job carries the scaffold,
+  which grant pays which job, and that the cards, the year's list and the CSV agree.
 - The prices of postponements, the totals, saving, and everything that the page draws.
 
 ## What was decided here
@@ -57,6 +61,11 @@ The brief gives no rates, so these are a simple model, and not a conservator's f
   for each 5 that turf falls short, or each 15 for tar, rounded up.
 - A summer's jobs on one building share a scaffold. Turf and timber work close the building for that
   year, and so does critical timber.
+- In a building's year, grant money goes to the pinned jobs and then to the others, each group in the
+  order of the building's parts, and each job in full before the next. The first carries the scaffold.
+  The grant that lapses first is spent first, and of two that lapse together, the one entered first.
+- A grant's card lists the jobs that get its money, in the order that they get it. "Pin this work"
+  and "Grant lapses" go by those jobs.
 - A postponement adds the dearer repair, the rot in the timber, and any change in scaffolding. Rot
   counts even if its repair falls after the plan. "What moved" leaves scaffolding out of each job.
 - A part waits for its pin, from halfway since its previous repair. A pin that doesn't fit is

@@ -130,11 +130,3 @@ pub fn Plan.jobs(self) -> List<Job> {
     season.entries.flat_map(entry => entry.repairs.map(part => Job { part, year: season.year }))
   })
 }
-
-// The jobs whose bills the grant helps to pay.
-pub fn Plan.jobs_paid_by(self, grant: Int) -> List<Job> {
-  @seasons.flat_map(season => {
-    paid = season.entries.filter(entry => entry.paid_by(grant) > 0)
-    paid.flat_map(entry => entry.repairs.map(part => Job { part, year: season.year }))
-  })
-}

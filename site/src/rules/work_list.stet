@@ -4,9 +4,9 @@ import ./building_year { BuildingYear }
 import ./plan { Job, Plan }
 import ./postponement
 import ./season { Season }
-import ./wear
+import ./shares
 
-// A building's first job carries the cost and the weeks of the scaffold that the others share.
+// One of a building's jobs carries the cost and the weeks of the scaffold that the others share.
 pub data Line {
   job: Job,
   building_id: Int,
@@ -47,24 +47,31 @@ fn lines_for(entry: BuildingYear, year: Int, cost_of_waiting: fn(Job) -> Int) ->
     }
   }
 
+  paid = shares.of(entry, year)
   var found = List<Line>()
-  for index, part in entry.jobs() {
+  for part in entry.jobs() {
+    invariant every line in found {
+      any share in paid {
+        line.is_pinned == share.is_pinned
+          and line.granted == share.granted
+          and line.repair + line.scaffolding == share.repair + share.scaffolding
+      }
+    }
+
+    share = paid.first_where(it => it.part == part) else panic("every job has a share")
     job = Job { part: part.id, year }
-    shares_scaffold = index > 0
-    scaffolding = if shares_scaffold { 0 } else { entry.scaffolding() }
-    grant_left = entry.granted() - found.sum(line => line.granted)
     found.push(Line {
       job,
       building_id: entry.building.id,
       building: entry.building.name,
       part: part.name,
       condition: part.condition,
-      repair: wear.price(part),
-      scaffolding,
-      shares_scaffold,
-      granted: min(grant_left, wear.price(part) + scaffolding),
-      weeks: part.weeks + if shares_scaffold { 0 } else { entry.building.scaffold_weeks },
-      is_pinned: part.is_pinned_in(year),
+      repair: share.repair,
+      scaffolding: share.scaffolding,
+      shares_scaffold: share.shares_scaffold,
+      granted: share.granted,
+      weeks: part.weeks + if share.shares_scaffold { 0 } else { entry.building.scaffold_weeks },
+      is_pinned: share.is_pinned,
       cost_of_waiting: cost_of_waiting(job),
     })
   }

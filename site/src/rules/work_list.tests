@@ -1,4 +1,6 @@
 import ./audit { crowded_museum }
+import ./fixtures { grant_for, house, museum_of, roof, tar }
+import ./museum { Museum }
 import ./planner
 
 test "grant money and the scaffold go to the pinned jobs first, in the parts' order" (seed: u32) {
@@ -23,9 +25,26 @@ test "grant money and the scaffold go to the pinned jobs first, in the parts' or
   }
 }
 
-test "a grant is said to pay only for jobs that get grant money" (seed: u32) {
+test "the grants' cards agree with the years' lists, to the krone" (seed: u32) {
   plan = planner.propose(crowded_museum(seed)).plan
-  listed = plan.seasons.flat_map(season => lines(plan, season))
-  paid = plan.museum.grants.flat_map(grant => plan.jobs_paid_by(grant.id))
-  expect listed.all(line => paid.has(line.job) == (line.granted > 0))
+  var paid = List<shares.PaidJob>()
+  for grant in plan.museum.grants {
+    card = shares.jobs_paid_by(plan, grant.id)
+    expect card.all(it => it.amount > 0)
+    expect card.sum(it => it.amount) == grant.amount - plan.left_of(grant)
+    paid.append(card)
+  }
+
+  for line in plan.seasons.flat_map(season => lines(plan, season)) {
+    expect paid.filter(it => it.job == line.job).sum(it => it.amount) == line.granted
+  }
+}
+
+test "of two grants that lapse together, the one entered first pays the first job" {
+  grants = [grant_for(1, 150_000, 2027, 2028, id: 91), grant_for(1, 150_000, 2026, 2028, id: 90)]
+  plan =
+    planner.propose(Museum { ..museum_of([house(1, [roof(11, 55), tar(12, 60)])]), grants }).plan
+  cards = grants.map(grant => shares.jobs_paid_by(plan, grant.id))
+  expect cards.map(card => card.map(it => (it.job.part, it.amount)))
+    == [[(11, 140_000), (12, 10_000)], [(12, 12_000)]]
 }

@@ -4,4 +4,6 @@
 h3 { margin: 0; font-size: 1.2rem; overflow-wrap: anywhere }
 progress { width: 100% }
 ul { margin: 0; padding: 0; list-style: none }
+li { display: flex; align-items: baseline }
+li .number { margin-inline-start: auto; padding-inline-start: 0.75rem }
 footer { margin-top: auto }

@@ -1,7 +1,7 @@
 // The grants, and the work that each pays for.
 import icons { Icon }
 import ../rules/museum { Building, Grant }
-import ../rules/plan { Job }
+import ../rules/shares { PaidJob }
 import ../workspace
 import ./grant_form { GrantForm }
 import ./marks { BuildingLink, PinMark }
@@ -42,10 +42,12 @@ pub view Grants() {
 
 view GrantCard(grant: Grant, building: Building, on.revise) {
   live left = workspace.plan.left_of(grant)
-  live jobs = workspace.plan.jobs_paid_by(grant.id)
-  live unpinned = @jobs.filter(
-    job => not building.parts.any(part => part.id == job.part and part.is_pinned_in(job.year))
-  )
+  live paid_jobs = shares.jobs_paid_by(workspace.plan, grant.id)
+  live unpinned = @paid_jobs
+    .map(paid => paid.job)
+    .filter(
+      job => not building.parts.any(part => part.id == job.part and part.is_pinned_in(job.year))
+    )
 
   <article class="grant">
     <header>
@@ -67,9 +69,11 @@ view GrantCard(grant: Grant, building: Building, on.revise) {
       }
     </p>
     <ul>
-      for job in @jobs key (job.part, job.year) { <PaidJob building={building} job={job}/> }
+      for paid in @paid_jobs key (paid.job.part, paid.job.year) {
+        <PaidRow building={building} paid={paid}/>
+      }
     </ul>
-    if @jobs.is_empty() {
+    if @paid_jobs.is_empty() {
       <p class="muted">"To use it, open the building and pin a repair in these years."</p>
     }
     <footer class="row">
@@ -81,11 +85,13 @@ view GrantCard(grant: Grant, building: Building, on.revise) {
   </article>
 }
 
-view PaidJob(building: Building, job: Job) {
+view PaidRow(building: Building, paid: PaidJob) {
+  job = paid.job
   part = building.parts.first_where(it => it.id == job.part) else return
 
   <li>
     <BuildingLink id={building.id} name="{part.name} in {job.year}" at={job}/>
     if part.is_pinned_in(job.year) { <PinMark/> }
+    <span class="number">{kroner(paid.amount)}</span>
   </li>
 }

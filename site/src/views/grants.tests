@@ -25,7 +25,8 @@ test "a grant rescues its building, and its work can be pinned" {
     "kr 150,000 of kr 150,000 is used.",
     "kr 730,000 of kr 800,000 is used. The plan leaves kr 70,000.",
   ]
-  expect tab.texts(css(".grant li")) == ["Logs in 2030", "Roof in 2027"]
+  expect card(tab, 1) == ["Logs in 2030 | kr 150,000"]
+  expect card(tab, 2) == ["Roof in 2027 | kr 730,000"]
   expect tab.texts(css(".stats dd"))[8] == "0"
 
   tab.click(css(".grant:last-child button", text: "Pin this work"))
@@ -104,8 +105,7 @@ test "a job that gets nothing is on no card, and isn't pinned with the grant's w
 
   tab.click(css(".grant:first-child button", text: "Pin this work"))
   tab.click("Year by year")
-  expect tab.count(css(".year-work .pin")) == 1
-  expect tab.count(css(".year-work tr:first-child .pin")) == 1
+  expect tab.texts(css(".year-work td:has(.pin)")) == ["Roof"]
 }
 
 test "the church's fund pays two of three jobs, and lapses only for those" {

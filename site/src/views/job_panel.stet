@@ -6,6 +6,7 @@ import ../rules/museum { Building }
 import ../rules/pins
 import ../rules/plan { Job }
 import ../rules/postponement { Cost }
+import ../rules/shares
 import ../rules/wear
 import ../selection
 import ../workspace
@@ -81,8 +82,10 @@ view Delays(building: Building, job: Job, from: Int, to: Int) {
     }
   })
 
-  live grants =
-    workspace.museum.grants.filter(grant => workspace.plan.jobs_paid_by(grant.id).has(job))
+  live grants = workspace.museum.grants.filter(grant => {
+    shares.jobs_paid_by(workspace.plan, grant.id).any(paid => paid.job == job)
+  })
+
   live dearest = max(1, @delays.map(delay => delay.cost.total()).max() else 0)
   live columns = [
     column(
