@@ -49,6 +49,33 @@ fn pass_winter(parts: [Part], edit conditions: List<Int>) {
   }
 }
 
+pub fn pinned_jobs(building: Building) -> List<Job> {
+  building.parts.flat_map(part => part.pins.map(pin => Job { part: part.id, year: pin.year }))
+}
+
+// The most that one building's grants could pay of its bills after a year, however they were spent.
+// Any set of them pays at most what it holds, and the rest at most the bills in their years. The
+// least of those limits can always be reached, as a largest flow equals a smallest cut.
+pub fn most_payable(grants: [Grant], accounts: [Account], after: Int) -> Int {
+  var least = Int.max_value()
+  for set in 0..1 << grants.size {
+    var limit = 0, rest = List<Grant>()
+    for i, grant in grants {
+      if ((set >> i) & 1) == 1 { limit += grant.amount } else { rest.push(grant) }
+    }
+
+    for year in after + 1..=2041 {
+      if rest.any(grant => grant.from <= year <= grant.until) {
+        limit += accounts[year - 2027].bill
+      }
+    }
+
+    least = min(least, limit)
+  }
+
+  least
+}
+
 // A small museum in which money, weeks and open buildings all run short now and then.
 pub fn random_museum(seed: u32) -> Museum {
   var dice = random.new(seed)

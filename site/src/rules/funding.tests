@@ -1,6 +1,8 @@
+import ./audit { crowded_museum }
 import ./critical
 import ./fixtures { grant_for, house, logs, museum_of, pinned, roof, tar }
 import ./museum { Kroner, Museum }
+import ./plan { Job }
 import ./planner
 import ./shares
 import ./totals
@@ -52,4 +54,61 @@ test "nothing is held back for rot that this summer's roof prevents" {
   // Under the leak the logs would fall to 59, and cost 66,000 more.
   plan = plan_for([roof(11, 26), pinned(logs(12, 72), 2029)], [grant_for(1, 408_000, 2027, 2030)])
   expect cards(plan) == [[(11, 2027, 198_000), (12, 2029, 210_000)]]
+}
+
+test "splitting a grant changes no job's year and no total" (seed: u32, which: u8, part: u8) {
+  museum = crowded_museum(seed)
+  at = which % museum.grants.size
+  grant = museum.grants[at]
+  amount = grant.amount * part / 255
+  var divided = copy museum
+  divided.grants[at].amount -= amount
+  divided.grants.push(Grant { ..grant, id: 200, amount })
+
+  (whole, split) = (planner.propose(museum).plan, planner.propose(divided).plan)
+  expect split.jobs() == whole.jobs() and totals.of(split) == totals.of(whole)
+  expect split.seasons.map(it => it.granted()) == whole.seasons.map(it => it.granted())
+}
+
+// The building's grants, less what they pay for the jobs that are chosen.
+fn left_after(plan: Plan, building: Building, is_chosen: fn(Job) -> Bool) -> List<Grant> {
+  plan.museum.grants.filter(grant => grant.building == building.id).map(grant => {
+    paid = shares.jobs_paid_by(plan, grant.id).filter(it => is_chosen(it.job))
+    Grant { ..grant, amount: grant.amount - paid.sum(it => it.amount) }
+  })
+}
+
+test "other work gets all that later pins can spare, and no more" (seed: u32) {
+  plan = planner.propose(crowded_museum(seed)).plan
+  for position, building in plan.museum.buildings {
+    pins = audit.pinned_jobs(building)
+    for season in plan.seasons {
+      (year, entry) = (season.year, season.entries[position])
+      if not entry.has_work() { continue }
+      jobs = plan.jobs().filter(job => job.year <= year) + pins.filter(job => job.year > year)
+      accounts = audit.accounts(building, jobs)
+      before_others =
+        left_after(plan, building, job => job.year < year or (job.year == year and pins.has(job)))
+      left = left_after(plan, building, job => job.year <= year)
+      for_pins = audit.most_payable(left, accounts, after: year)
+      expect for_pins == audit.most_payable(before_others, accounts, after: year)
+
+      for at, grant in left {
+        if grant.amount == 0 or not grant.from <= year <= grant.until { continue }
+
+        // This grant has money left, so it has paid this year's pins, and none behind it has paid.
+        expect shares.of(entry, year)
+          .all(it => not it.is_pinned or it.granted == it.repair + it.scaffolding)
+        for other_at, other in left {
+          expect (other.until, other_at) <= (grant.until, at) or entry.paid_by(other.id) == 0
+        }
+
+        // If the museum pays too, then a later pin would miss even one more krone.
+        var poorer = copy left
+        poorer[at].amount -= 1
+        expect entry.own_money() == 0
+          or audit.most_payable(poorer, accounts, after: year) < for_pins
+      }
+    }
+  }
 }
