@@ -47,6 +47,8 @@ These are only tested, mostly against answers worked out by hand:
 - That each pin is kept or reported.
 - The order of payment within the pinned jobs and within the others, which job carries the scaffold,
   which grant pays which job, and that the cards, the year's list and the CSV agree.
+- That grants hold back what later pins need and no more, and that splitting a grant in two changes
+  no job's year and no total. Both are tried on random museums.
 - The prices of postponements, the totals, saving, and everything that the page draws.
 
 ## What was decided here
@@ -64,6 +66,10 @@ The brief gives no rates, so these are a simple model, and not a conservator's f
 - In a building's year, grant money goes to the pinned jobs and then to the others, each group in the
   order of the building's parts, and each job in full before the next. The first carries the scaffold.
   The grant that lapses first is spent first, and of two that lapse together, the one entered first.
+- A building's grants together hold back what its later pins need, counted once, and less whatever
+  grants that start later will pay. Unpinned work may use the rest. The need is reckoned as if this
+  summer's work and every later pin were done, and nothing else. So it can prove too high or too low
+  if a later pin doesn't fit, and too high if later work stops a leak.
 - A grant's card lists the jobs that get its money, in the order that they get it. "Pin this work"
   and "Grant lapses" go by those jobs.
 - A postponement adds the dearer repair, the rot in the timber, and any change in scaffolding. Rot

@@ -46,7 +46,7 @@ fn is_due(part: Part) -> Bool { part.condition - part.decay < due_below }
 fn is_worth_a_grant(plan: Plan, position: Size, part: Part) -> Bool {
   if wear.grade(part.condition) == :sound { return false }
   price = wear.price(part)
-  granted = funding.payments(plan, position, price).sum(payment => Int(payment.amount))
+  granted = funding.payments(plan, position, [part.id], price).sum(payment => Int(payment.amount))
   granted > 0 and granted * 2 >= price
 }
 
@@ -64,7 +64,7 @@ fn urgency(plan: Plan, position: Size, parts: [Int]) -> F64 {
   budget = plan.current().budget
   building = plan.current().entries[position].building
   var work = BuildingYear { building, repairs: parts }
-  work.payments = funding.payments(plan, position, work.bill())
+  work.payments = funding.payments(plan, position, parts, work.bill())
 
   prevented = harm_ahead(building) - harm_ahead(wear.repaired(building, parts))
   scaffolds_saved = (parts.size - 1) * building.scaffold_cost

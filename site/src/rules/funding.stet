@@ -1,47 +1,79 @@
 // Chooses what the grants pay for. The plan checks every payment that's proposed here.
-import ./building_year { Payment }
-import ./museum { Building, Grant, Part }
+import ./building_year { BuildingYear, Payment }
+import ./museum { Building, Grant }
 import ./plan { Plan }
-import ./wear
 
-// Pays as much of this season's `bill` for the building at `position` as its grants can, beginning
-// with the one that lapses first.
-pub fn payments(plan: Plan, position: Size, bill: Int) -> List<Payment> {
-  season = plan.current()
-  entry = season.entries[position]
-  grants = plan.museum.grants.filter(grant => grant.covers(entry.building.id, season.year))
-  var unpaid = bill
-  var unpaid_pinned = pinned_bill(entry.building, season.year)
-  var found = List<Payment>()
-  for grant in grants.sorted_by(grant => grant.until) {
-    left = plan.left_of(grant) + entry.paid_by(grant.id)
+// Pays as much of this season's `bill` for the building at `position` as its grants can, if `parts`
+// are repaired along with the work that's booked there.
+pub fn payments(plan: Plan, position: Size, parts: [Int], bill: Int) -> List<Payment> {
+  year = plan.current().year
+  entry = plan.current().entries[position]
+  if not plan.museum.grants.any(grant => grant.covers(entry.building.id, year)) { return [] }
+  grants = unspent(plan, entry)
+  running = grants.filter(grant => grant.from <= year)
+  coming = grants.filter(grant => grant.from > year)
+  work = BuildingYear { building: entry.building, repairs: entry.repairs + parts }
 
-    // Pinned work has the first call on a grant, so other work gets only what later pins leave.
-    spare = left - pinned_later(entry.building, season.year, grant)
-    amount = min(min(unpaid, left), max(spare, unpaid_pinned))
-    if amount <= 0 { continue }
+  // The running grants together hold back what later pins would lose without them.
+  later = later_pins(work, year)
+  held_back = payable(later, grants) - payable(later, coming)
+  spare = running.sum(grant => Int(grant.amount)) - held_back
+
+  // Pinned work has the first call, so other work gets only what's spare once that's paid.
+  pinned = pinned_in(entry.building, year).filter(part => work.repairs.has(part))
+  pinned_bill = BuildingYear { building: entry.building, repairs: pinned }.bill()
+  var unpaid = min(bill, max(spare, pinned_bill)), found = List<Payment>()
+  for grant in running {
+    amount = min(unpaid, grant.amount)
+    if amount == 0 { continue }
     found.push(Payment { grant: grant.id, amount })
     unpaid -= amount
-    unpaid_pinned -= amount
   }
 
   found
 }
 
-// What the work that's pinned in `year` costs, if the building is then in this state.
-fn pinned_bill(building: Building, year: Int) -> Int {
-  pinned = building.parts.filter(part => part.is_pinned_in(year))
-  if pinned.is_empty() { 0 } else { pinned.sum(wear.price) + building.scaffold_cost }
+// The building's grants that haven't lapsed, each with what earlier seasons left of it. They're in
+// the order that they're spent: by when they lapse, and then as they were entered.
+fn unspent(plan: Plan, entry: BuildingYear) -> List<Grant> {
+  year = plan.current().year
+  grants = plan.museum.grants.filter(it => it.building == entry.building.id and it.until >= year)
+  grants.sorted_by(it => it.until).map(grant => {
+    Grant { ..grant, amount: plan.left_of(grant) + entry.paid_by(grant.id) }
+  })
 }
 
-// What the pins in the rest of the grant's years will cost, if no other work is done.
-fn pinned_later(building: Building, this_year: Int, grant: Grant) -> Int {
-  last_pin = building.parts.flat_map(part => part.pins.map(pin => pin.year)).max() else return 0
-  var state = copy building, total = 0
-  for year in this_year..min(grant.until, last_pin) {
-    pinned = state.parts.filter(part => part.is_pinned_in(year)).map(part => part.id)
-    state = wear.weathered(wear.repaired(state, pinned))
-    total += pinned_bill(state, year + 1)
+fn pinned_in(building: Building, year: Int) -> List<Int> {
+  building.parts.filter(part => part.is_pinned_in(year)).map(part => part.id)
+}
+
+data Bill { year: Int, amount: Int }
+
+// What each later year's pins will cost, if they're the only work that's done after `work`.
+fn later_pins(work: BuildingYear, this_year: Int) -> List<Bill> {
+  last_pin = work.building.parts.flat_map(it => it.pins.map(pin => pin.year)).max() else return []
+  var state = copy work, bills = List<Bill>()
+  for year in this_year + 1..=last_pin {
+    state = BuildingYear { building: state.next_spring(), repairs: pinned_in(work.building, year) }
+    if state.has_work() { bills.push(Bill { year, amount: state.bill() }) }
+  }
+
+  bills
+}
+
+// How much of these bills the grants would pay. Each bill in turn takes from the grant that lapses
+// first, and no other way of spending them pays more.
+fn payable(bills: [Bill], grants: [Grant]) -> Int {
+  var left = grants.map(grant => Int(grant.amount)), total = 0
+  for bill in bills {
+    var unpaid = bill.amount
+    for i, grant in grants {
+      if not grant.from <= bill.year <= grant.until { continue }
+      amount = min(unpaid, left[i])
+      left[i] -= amount
+      unpaid -= amount
+      total += amount
+    }
   }
 
   total

@@ -1,7 +1,7 @@
 import ./audit { crowded_museum }
 import ./critical
 import ./fixtures { grant_for, house, logs, museum_of, pinned, roof, tar }
-import ./museum { Kroner, Museum }
+import ./museum { Kroner, Museum, Part }
 import ./plan { Job }
 import ./planner
 import ./shares

@@ -83,6 +83,6 @@ fn add_work(edit plan: Plan, position: Size, parts: [Int]) {
   repairs = entry.repairs + parts.filter(part => not entry.repairs.has(part))
   if repairs.size == entry.repairs.size { return }
   bill = BuildingYear { building: entry.building, repairs }.bill()
-  payments = funding.payments(plan, position, bill)
+  payments = funding.payments(plan, position, parts, bill)
   plan.book(position, repairs, payments)
 }
