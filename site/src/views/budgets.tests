@@ -47,3 +47,11 @@ test "if every building has to stay open, roofs wait until rot has closed theirs
   tab.click("Undo")
   expect tab.value("Buildings to keep open") == "2"
 }
+
+test "every year's money can be written with spaces" {
+  tab = open_hamlet()
+  tab.click("Budget")
+  tab.type("Kroner a year", "1 900 000")
+  tab.click("Set every year")
+  expect rows(tab).count(row => row.contains(" | 1,900,000 | 12 | ")) == 15
+}
