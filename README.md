@@ -49,7 +49,8 @@ These are only tested, mostly against answers worked out by hand:
   which grant pays which job, and that the cards, the year's list and the CSV agree.
 - That grants hold back what later pins need and no more, and that splitting a grant in two changes
   no job's year and no total. Both are tried on random museums.
-- The prices of postponements, the totals, saving, and everything that the page draws.
+- The prices of postponements, the totals, saving, reading typed sums, and everything that the page
+  draws.
 
 ## What was decided here
 
@@ -76,6 +77,8 @@ The brief gives no rates, so these are a simple model, and not a conservator's f
   counts even if its repair falls after the plan. "What moved" leaves scaffolding out of each job.
 - A part waits for its pin, from halfway since its previous repair. A pin that doesn't fit is
   reported and left out, and pins that were already in the plan go first.
+- Every field for kroner, in a sheet or a form, takes a whole sum, plain or with commas or spaces
+  between its thousands. "1200,50" and "1 90 000" are refused, since they may be øre or a slip.
 - A replan favors the years that jobs already had, so the same figures can give slightly different
   plans, depending on the order in which they were entered.
 

@@ -127,7 +127,8 @@ pub fn crowded_museum(seed: u32) -> Museum {
     }
   })
 
-  budgets = List.filled_by(15, _ => Budget { money: dice.below(4) * 150_000, weeks: dice.below(30) })
+  budgets =
+    List.filled_by(15, _ => Budget { money: dice.below(4) * 150_000, weeks: dice.below(30) })
   Museum { name: "Museum", first_year: 2027, budgets, min_open: 0, buildings, grants }
 }
 

@@ -25,6 +25,7 @@ pub fn of(entry: BuildingYear, year: Int) -> List<Share> {
         and (ahead.granted == ahead.repair + ahead.scaffolding or share.granted == 0)
     }
   }
+
   claim every share in result { 0 <= share.granted <= share.repair + share.scaffolding }
   claim result.sum(share => share.granted) == min(entry.granted(), entry.bill())
 
@@ -33,10 +34,17 @@ pub fn of(entry: BuildingYear, year: Int) -> List<Share> {
   for place, part in queue {
     invariant found.size == place
     invariant every i, share in found { share.is_pinned == queue[i].is_pinned_in(year) }
-    invariant every share in found { share.granted == share.repair + share.scaffolding or left == 0 }
+    invariant every share in found {
+      share.granted == share.repair + share.scaffolding or left == 0
+    }
+
     invariant found.sum(share => share.granted) + left == entry.granted()
-    invariant left
-      == max(0, entry.granted() - queue[..place].sum(wear.price) - if place > 0 { entry.scaffolding() } else { 0 })
+    invariant left == max(
+      0,
+      entry.granted()
+        - queue[..place].sum(wear.price)
+        - if place > 0 { entry.scaffolding() } else { 0 },
+    )
 
     (is_pinned, repair, shares_scaffold) = (part.is_pinned_in(year), wear.price(part), place > 0)
     scaffolding = if shares_scaffold { 0 } else { entry.scaffolding() }
@@ -66,7 +74,9 @@ fn paid_in(entry: BuildingYear, year: Int, grant: Int) -> List<PaidJob> {
   var found = List<PaidJob>()
   for place, share in after {
     amount = share.granted - before[place].granted
-    if amount > 0 { found.push(PaidJob { job: Job { part: share.part.id, year }, amount }) }
+    if amount > 0 {
+      found.push(PaidJob { job: Job { part: share.part.id, year }, amount })
+    }
   }
 
   found

@@ -1,5 +1,5 @@
-// A sum in a sheet's cell. A plain Int there would refuse the commas that the page itself writes,
-// and the spaces that a Norwegian spreadsheet does.
+// A sum as it's typed, in any sheet or form. A plain Int would refuse the spaces that Norwegians
+// and their spreadsheets write, and in a sheet even the commas that the page itself does.
 import ../rules/museum { Kroner }
 
 pub data Amount { kroner: Kroner }
@@ -12,7 +12,7 @@ pub Amount is FromText {
   misfit = "must be whole kroner, from 0 to 1,000,000,000"
 
   fn read(text: Str) -> Amount? {
-    plain = text.replace("\u{a0}", " ").trim().replace(" ", ",")
+    plain = text.replace("\u{a0}", " ").replace("\u{202f}", " ").trim().replace(" ", ",")
 
     // Anything but three digits after a comma may be øre, as in 1200,50.
     if plain.split(',').list()[1..].any(group => group.size != 3) { return none }

@@ -2,7 +2,7 @@
 import fields
 import extra/data_table { column }
 import extra/data_table/grid
-import ../rules/museum { Budget, Kroner, Name, Weeks }
+import ../rules/museum { Budget, Name, Weeks }
 import ../rules/season { Season }
 import ../workspace
 import ./amount { Amount }
@@ -76,10 +76,10 @@ pub view Budgets() {
 }
 
 view EveryYear() {
-  fn apply(money: Kroner?, weeks: Weeks?) {
+  fn apply(money: Amount?, weeks: Weeks?) {
     workspace.change(it => {
       for edit budget in it.budgets {
-        budget = Budget { money: money else budget.money, weeks: weeks else budget.weeks }
+        budget = Budget { money: money?.kroner else budget.money, weeks: weeks else budget.weeks }
       }
     })
   }

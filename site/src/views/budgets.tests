@@ -31,7 +31,8 @@ test "an empty form or a negative sum changes nothing" {
   tab.click("Set every year")
   tab.type("Kroner a year", "-5")
   tab.click("Set every year")
-  expect tab.is_visible("Enter 0 to 1,000,000,000 kroner.") and tab.is_disabled("Undo")
+  expect tab.is_visible("This must be whole kroner, from 0 to 1,000,000,000.")
+  expect tab.is_disabled("Undo")
 }
 
 test "if every building has to stay open, roofs wait until rot has closed theirs" {

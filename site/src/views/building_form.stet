@@ -4,9 +4,61 @@ import editing { Draft }
 import form_state
 import icons { Icon }
 import widgets/dialog
-import ../rules/museum { Building, Part, Shape, Trade }
+import ../rules/museum { Building, Condition, Decay, Name, Part, Pin, Shape, Trade, Weeks }
 import ../selection
 import ../workspace
+import ./amount { Amount }
+
+// A building and its parts as they're entered, where each cost is an Amount.
+data BuildingEntry {
+  name: Name,
+  shape: Shape,
+  scaffold_cost: Amount,
+  scaffold_weeks: Weeks,
+  parts: List<PartEntry>,
+}
+
+data PartEntry {
+  key id: Int,
+  name: Name,
+  trade: Trade,
+  condition: Condition,
+  decay: Decay,
+  cost: Amount,
+  weeks: Weeks,
+  pins: List<Pin>,
+}
+
+fn BuildingEntry.of(building: Building) -> BuildingEntry {
+  BuildingEntry {
+    name: building.name,
+    shape: building.shape,
+    scaffold_cost: Amount { kroner: building.scaffold_cost },
+    scaffold_weeks: building.scaffold_weeks,
+    parts: building.parts.map(PartEntry.of),
+  }
+}
+
+fn BuildingEntry.building(self, id: Int) -> Building {
+  Building {
+    id,
+    name: @name,
+    shape: @shape,
+    scaffold_cost: @scaffold_cost.kroner,
+    scaffold_weeks: @scaffold_weeks,
+    parts: @parts.map(entry => entry.part()),
+  }
+}
+
+fn PartEntry.of(part: Part) -> PartEntry {
+  Part { id, name, trade, condition, decay, cost, weeks, pins } = part
+  PartEntry { id, name, trade, condition, decay, cost: Amount { kroner: cost }, weeks, pins }
+}
+
+fn PartEntry.part(self) -> Part {
+  PartEntry { id, name, trade, condition, decay, cost, weeks, pins } = self
+  Part { id, name, trade, condition, decay, cost: cost.kroner, weeks, pins }
+}
 
 pub view AddBuilding(label: Str) {
   var adding: Building? = none
@@ -43,12 +95,12 @@ fn new_part(trade: Trade) -> Part {
 }
 
 pub view BuildingForm(building: Building, on.close) {
-  var draft = Draft.of(building)
+  var draft = Draft.of(BuildingEntry.of(building))
   is_new = workspace.museum.position_of(building.id) is none
   title = if is_new { "Add a building" } else { "Edit {building.name}" }
 
-  fn save(entered: calls.Edit<Building>) {
-    workspace.change(it => it.put_building(form_state.typed(entered)))
+  fn save(entered: calls.Edit<BuildingEntry>) {
+    workspace.change(it => it.put_building(form_state.typed(entered).building(building.id)))
     on.close()
   }
 
@@ -86,7 +138,10 @@ pub view BuildingForm(building: Building, on.close) {
         <PartFields part={edit @draft.parts[i]} on.remove={_ = @draft.parts.remove(i)}/>
       }
       <div>
-        <button type="button" on.click={@draft.parts.push(Draft.of(new_part(:timber)))}>
+        <button
+          type="button"
+          on.click={@draft.parts.push(Draft.of(PartEntry.of(new_part(:timber))))}
+        >
           <Icon name={icons.plus}/>"Add a part"
         </button>
       </div>
@@ -103,7 +158,7 @@ pub view BuildingForm(building: Building, on.close) {
   </dialog.AlertDialog>
 }
 
-view PartFields(edit part: Draft<Part>, on.remove) {
+view PartFields(edit part: Draft<PartEntry>, on.remove) {
   <div class="fields part">
     <label>"Part" <input value={edit @part.name}/></label>
     <label>

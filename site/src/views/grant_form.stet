@@ -5,11 +5,12 @@ import form_state
 import text_search
 import widgets/combobox { Option }
 import widgets/dialog
-import ../rules/museum { Grant, Kroner, Name, Year }
+import ../rules/museum { Grant, Name, Year }
 import ../workspace
+import ./amount { Amount }
 
 // A grant as it's entered, where the search field gives the building's id as text.
-data Terms { name: Name, building: Text?, amount: Kroner, from: Year, until: Year }
+data Terms { name: Name, building: Text?, amount: Amount, from: Year, until: Year }
   where from <= until, "The last year can't be before the first."
 
 fn terms_of(id: Int) -> Terms? {
@@ -17,7 +18,7 @@ fn terms_of(id: Int) -> Terms? {
   Terms {
     name: it.name,
     building: "{it.building}",
-    amount: it.amount,
+    amount: Amount { kroner: it.amount },
     from: it.from,
     until: it.until,
   }
@@ -25,7 +26,7 @@ fn terms_of(id: Int) -> Terms? {
 
 fn Terms.grant(self, id: Int) -> Grant {
   building = @building?.to_int() else panic("the form requires a building")
-  Grant { id, name: @name, building, amount: @amount, from: @from, until: @until }
+  Grant { id, name: @name, building, amount: @amount.kroner, from: @from, until: @until }
 }
 
 pub view GrantForm(id: Int, on.close) {

@@ -7,10 +7,11 @@ import widgets/dialog
 import widgets/menus
 import widgets/toasts
 import ../rules/document { Document }
-import ../rules/museum { Budget, Museum, Name, years_planned }
+import ../rules/museum { Budget, Museum, Name, Weeks, years_planned }
 import ../rules/sample
 import ../rules/spreadsheet
 import ../workspace
+import ./amount { Amount }
 import ./marks { CloseButton }
 
 pub view MuseumMenu() {
@@ -53,8 +54,8 @@ view Switcher(on.close) {
     on.close()
   }
 
-  fn start(name: Name, first_year: FirstYear, budget: Budget) {
-    budgets = List.filled(years_planned, budget)
+  fn start(name: Name, first_year: FirstYear, money: Amount, weeks: Weeks) {
+    budgets = List.filled(years_planned, Budget { money: money.kroner, weeks })
     switch_to(Document { museum: Museum { name, first_year, budgets, min_open: 0 } })
   }
 
@@ -81,8 +82,8 @@ view Switcher(on.close) {
           "First year"
           <input name="first_year" inputmode="numeric" value={workspace.museum.first_year}/>
         </label>
-        <label>"Kroner each year" <input name="budget.money" inputmode="numeric"/></label>
-        <label>"Carpenter weeks each year" <input name="budget.weeks" inputmode="numeric"/></label>
+        <label>"Kroner each year" <input name="money" inputmode="numeric"/></label>
+        <label>"Carpenter weeks each year" <input name="weeks" inputmode="numeric"/></label>
       </div>
       <button class="primary">"Start with no buildings"</button>
       if @is_bad_file {
