@@ -56,3 +56,14 @@ test "every year's money can be written with spaces" {
   tab.click("Set every year")
   expect rows(tab).count(row => row.contains(" | 1,900,000 | 12 | ")) == 15
 }
+
+test "a refused sum's message is under its field, and the weeks stay beside it" {
+  tab = open_hamlet()
+  tab.click("Budget")
+  tab.type("Kroner a year", "1200,50")
+  tab.click("Set every year")
+  (money, weeks) = (tab.bounding_box("Kroner a year"), tab.bounding_box("Weeks a year"))
+  message = tab.bounding_box(css(".field-error"))
+  expect weeks.y == money.y and weeks.x > money.x
+  expect message.x == money.x and message.y >= money.y + money.height
+}
