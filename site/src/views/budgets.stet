@@ -6,6 +6,7 @@ import ../rules/museum { Budget, Name, Weeks }
 import ../rules/season { Season }
 import ../workspace
 import ./amount { Amount }
+import ./field { Field }
 
 data Row { year: Int, money: Amount, spent: Int, weeks: Weeks, weeks_used: Int }
 Row is fields.Fields
@@ -93,8 +94,8 @@ view EveryYear() {
   >
     <hgroup><h2>"All fifteen years"</h2><p>"Leave one blank to keep it as it is."</p></hgroup>
     <div class="fields">
-      <label>"Kroner a year" <input name="money" inputmode="numeric"/></label>
-      <label>"Weeks a year" <input name="weeks" inputmode="numeric"/></label>
+      <Field label="Kroner a year"><input name="money" inputmode="numeric"/></Field>
+      <Field label="Weeks a year"><input name="weeks" inputmode="numeric"/></Field>
     </div>
     <button class="primary">"Set every year"</button>
   </form>

@@ -8,6 +8,7 @@ import ../rules/museum { Building, Condition, Decay, Name, Part, Pin, Shape, Tra
 import ../selection
 import ../workspace
 import ./amount { Amount }
+import ./field { Field }
 
 // A building and its parts as they're entered, where each cost is an Amount.
 data BuildingEntry {
@@ -114,19 +115,18 @@ pub view BuildingForm(building: Building, on.close) {
     <form class="content" edits={edit @draft} key={building.id} on.submit={save(form)}>
       <h2>{title}</h2>
       <div class="fields">
-        <label>"Name" <input value={edit @draft.name} autofocus/></label>
-        <label>
-          "Drawn as"
+        <Field label="Name"><input value={edit @draft.name} autofocus/></Field>
+        <Field label="Drawn as">
           <select value={edit @draft.shape}>
             for shape in Shape.all { <option value={shape.name}>{shape.label}</option> }
           </select>
-        </label>
-        <label>
-          "Scaffold cost, kr" <input inputmode="numeric" value={edit @draft.scaffold_cost}/>
-        </label>
-        <label>
-          "Scaffold weeks" <input inputmode="numeric" value={edit @draft.scaffold_weeks}/>
-        </label>
+        </Field>
+        <Field label="Scaffold cost, kr">
+          <input inputmode="numeric" value={edit @draft.scaffold_cost}/>
+        </Field>
+        <Field label="Scaffold weeks">
+          <input inputmode="numeric" value={edit @draft.scaffold_weeks}/>
+        </Field>
       </div>
       <hgroup>
         <h3>"Parts"</h3>
@@ -160,17 +160,16 @@ pub view BuildingForm(building: Building, on.close) {
 
 view PartFields(edit part: Draft<PartEntry>, on.remove) {
   <div class="fields part">
-    <label>"Part" <input value={edit @part.name}/></label>
-    <label>
-      "Trade"
+    <Field label="Part"><input value={edit @part.name}/></Field>
+    <Field label="Trade">
       <select value={edit @part.trade}>
         for trade in Trade.all { <option value={trade.name}>{trade.label}</option> }
       </select>
-    </label>
-    <label>"Condition" <input inputmode="numeric" value={edit @part.condition}/></label>
-    <label>"Decay a year" <input inputmode="numeric" value={edit @part.decay}/></label>
-    <label>"Cost, kr" <input inputmode="numeric" value={edit @part.cost}/></label>
-    <label>"Weeks" <input inputmode="numeric" value={edit @part.weeks}/></label>
+    </Field>
+    <Field label="Condition"><input inputmode="numeric" value={edit @part.condition}/></Field>
+    <Field label="Decay a year"><input inputmode="numeric" value={edit @part.decay}/></Field>
+    <Field label="Cost, kr"><input inputmode="numeric" value={edit @part.cost}/></Field>
+    <Field label="Weeks"><input inputmode="numeric" value={edit @part.weeks}/></Field>
     <button
       type="button"
       class="ghost icon"

@@ -8,6 +8,7 @@ import widgets/dialog
 import ../rules/museum { Grant, Name, Year }
 import ../workspace
 import ./amount { Amount }
+import ./field { Field }
 
 // A grant as it's entered, where the search field gives the building's id as text.
 data Terms { name: Name, building: Text?, amount: Amount, from: Year, until: Year }
@@ -52,8 +53,8 @@ pub view GrantForm(id: Int, on.close) {
       <BuildingField building={edit @draft.building}/>
       <label>"Amount, kr" <input inputmode="numeric" value={edit @draft.amount}/></label>
       <div class="fields">
-        <label>"First year" <input inputmode="numeric" value={edit @draft.from}/></label>
-        <label>"Last year" <input inputmode="numeric" value={edit @draft.until}/></label>
+        <Field label="First year"><input inputmode="numeric" value={edit @draft.from}/></Field>
+        <Field label="Last year"><input inputmode="numeric" value={edit @draft.until}/></Field>
       </div>
       <footer class="row">
         if @saved is not none {

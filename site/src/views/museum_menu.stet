@@ -12,6 +12,7 @@ import ../rules/sample
 import ../rules/spreadsheet
 import ../workspace
 import ./amount { Amount }
+import ./field { Field }
 import ./marks { CloseButton }
 
 pub view MuseumMenu() {
@@ -78,12 +79,11 @@ view Switcher(on.close) {
       </p>
       <label>"Name" <input name="name" autofocus/></label>
       <div class="fields">
-        <label>
-          "First year"
+        <Field label="First year">
           <input name="first_year" inputmode="numeric" value={workspace.museum.first_year}/>
-        </label>
-        <label>"Kroner each year" <input name="money" inputmode="numeric"/></label>
-        <label>"Carpenter weeks each year" <input name="weeks" inputmode="numeric"/></label>
+        </Field>
+        <Field label="Kroner each year"><input name="money" inputmode="numeric"/></Field>
+        <Field label="Carpenter weeks each year"><input name="weeks" inputmode="numeric"/></Field>
       </div>
       <button class="primary">"Start with no buildings"</button>
       if @is_bad_file {
