@@ -85,7 +85,8 @@ The brief gives no rates, so these are a simple model, and not a conservator's f
 ## The code
 
 site/src/rules has the rules and their claims. Begin with plan.stet, whose type can't hold a plan
-that breaks them, and then planner.stet, which fills one. site/src/workspace.stet has the saved
+that breaks them, and then planner.stet, which fills one. funding.stet chooses what the grants pay
+for a building, and shares.stet divides that among its jobs. site/src/workspace.stet has the saved
 state, and site/src/views has the page.
 
 The tables, sheets, dialogs, tabs, menu, toasts, tooltips, shortcuts, search field, file button,

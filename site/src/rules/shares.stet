@@ -26,6 +26,10 @@ pub fn of(entry: BuildingYear, year: Int) -> List<Share> {
     }
   }
 
+  claim every share in result {
+    share.is_pinned == share.part.is_pinned_in(year) and share.repair == wear.price(share.part)
+  }
+
   claim every share in result { 0 <= share.granted <= share.repair + share.scaffolding }
   claim result.sum(share => share.granted) == min(entry.granted(), entry.bill())
 
