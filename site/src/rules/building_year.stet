@@ -1,5 +1,6 @@
 // One building in one year: how it's found in spring, what's done that summer, and who pays.
 import ./museum { Building, Part }
+import ./rulebook
 import ./wear
 
 pub data Payment { grant: Int, amount: Size }
@@ -18,9 +19,15 @@ pub fn BuildingYear.scaffolding(self) -> Int {
   if @has_work() { @building.scaffold_cost } else { 0 }
 }
 
-pub fn BuildingYear.bill(self) -> Int { @jobs().sum(wear.price) + @scaffolding() }
+pub fn BuildingYear.bill(self) -> Int {
+  claim result == rulebook.bill(self)
+
+  @jobs().sum(wear.price) + @scaffolding()
+}
 
 pub fn BuildingYear.weeks(self) -> Int {
+  claim result == rulebook.weeks(self)
+
   if not @has_work() { return 0 }
   @jobs().sum(part => Int(part.weeks)) + @building.scaffold_weeks
 }
@@ -31,15 +38,27 @@ pub fn BuildingYear.paid_by(self, grant: Int) -> Int {
   @payments.sum(payment => if payment.grant == grant { Int(payment.amount) } else { 0 })
 }
 
-pub fn BuildingYear.own_money(self) -> Int { @bill() - @granted() }
+pub fn BuildingYear.own_money(self) -> Int {
+  claim result == rulebook.own_money(self)
 
-pub fn BuildingYear.is_safe(self) -> Bool { wear.is_safe(@building) }
+  @bill() - @granted()
+}
+
+pub fn BuildingYear.is_safe(self) -> Bool {
+  claim result == rulebook.is_safe(self)
+
+  wear.is_safe(@building)
+}
 
 pub fn BuildingYear.is_open(self) -> Bool {
+  claim result == rulebook.is_open(self)
+
   @is_safe() and not @jobs().any(part => part.trade.closes_building)
 }
 
 pub fn BuildingYear.next_spring(self) -> Building {
+  claim rulebook.is_next_spring(self, result)
+
   // The forecast never credits a part with work that was done on another.
   claim result.parts.size == @building.parts.size
   claim every i, part in @building.parts {

@@ -3,6 +3,7 @@
 import json { Json }
 import ./building_year { BuildingYear, Payment }
 import ./museum { Grant, Museum, years_planned }
+import ./rulebook
 import ./season { Limit, Season }
 
 pub type Plan { pub readonly museum: Museum, pub readonly seasons: List<Season> }
@@ -18,7 +19,7 @@ pub type Plan { pub readonly museum: Museum, pub readonly seasons: List<Season> 
   claim every at, entry in @seasons[0].entries { identical(entry.building, @museum.buildings[at]) }
   claim every i in 1..@seasons.size {
     every at, entry in @seasons[i].entries {
-      identical(entry.building, @seasons[i - 1].entries[at].next_spring())
+      rulebook.is_next_spring(@seasons[i - 1].entries[at], entry.building)
     }
   }
   // A grant is spent only on its named building, and in its years.
@@ -35,7 +36,7 @@ pub type Plan { pub readonly museum: Museum, pub readonly seasons: List<Season> 
   }
   // No building is paid more than its bill, which would leave grant money over for the others.
   claim every season in @seasons {
-    every entry in season.entries { entry.granted() <= entry.bill() }
+    every entry in season.entries { rulebook.granted(entry) <= rulebook.bill(entry) }
   }
   claim every grant in @museum.grants { spent(@seasons, grant.id) <= grant.amount }
 

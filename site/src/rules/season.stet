@@ -1,6 +1,7 @@
 // One year's work on the whole museum, which can't go beyond that year's means.
 import ./building_year { BuildingYear }
 import ./museum { Budget, Building, Trade }
+import ./rulebook
 import ./wear
 
 // The limit that stops a piece of work.
@@ -12,11 +13,10 @@ pub type Season {
   pub readonly min_open: Int,
   pub readonly entries: List<BuildingYear>,
 }
-  claim @entries.sum(entry => entry.own_money()) <= @budget.money
-  claim @entries.sum(entry => entry.weeks()) <= @budget.weeks
+  claim @entries.sum(rulebook.own_money) <= @budget.money
+  claim @entries.sum(rulebook.weeks) <= @budget.weeks
   // Decay alone may close too many buildings, and then the work closes no more.
-  claim @entries.count(entry => entry.is_open())
-    >= min(@min_open, @entries.count(entry => entry.is_safe()))
+  claim @entries.count(rulebook.is_open) >= min(@min_open, @entries.count(rulebook.is_safe))
 
 // A season with no work in it yet.
 pub fn Season.new(year: Int, budget: Budget, min_open: Int, buildings: [Building]) -> Season {
@@ -31,14 +31,43 @@ pub fn Season.new(year: Int, budget: Budget, min_open: Int, buildings: [Building
   Season { year, budget, min_open, entries: buildings.map(building => BuildingYear { building }) }
 }
 
-pub fn Season.own_money(self) -> Int { @entries.sum(entry => entry.own_money()) }
-pub fn Season.granted(self) -> Int { @entries.sum(entry => entry.granted()) }
+pub fn Season.own_money(self) -> Int {
+  claim result == @entries.sum(rulebook.own_money)
+
+  @entries.sum(entry => entry.own_money())
+}
+
+pub fn Season.granted(self) -> Int {
+  claim result == @entries.sum(rulebook.granted)
+
+  @entries.sum(entry => entry.granted())
+}
+
 pub fn Season.paid_by(self, grant: Int) -> Int { @entries.sum(entry => entry.paid_by(grant)) }
-pub fn Season.weeks(self) -> Int { @entries.sum(entry => entry.weeks()) }
-pub fn Season.open_count(self) -> Int { @entries.count(entry => entry.is_open()) }
+
+pub fn Season.weeks(self) -> Int {
+  claim result == @entries.sum(rulebook.weeks)
+
+  @entries.sum(entry => entry.weeks())
+}
+
+pub fn Season.open_count(self) -> Int {
+  claim result == @entries.count(rulebook.is_open)
+
+  @entries.count(entry => entry.is_open())
+}
 
 // The limit that would be broken if `work` took the place of the entry at `position`.
 pub fn Season.limit_on(self, position: Size, work: BuildingYear) -> Limit? {
+  // Work that keeps the rules is never turned away.
+  spec after = @entries.with_item_at(position, work)
+  claim if identical(work.building, @entries[position].building) {
+    (result is none)
+      == (after.sum(rulebook.own_money) <= @budget.money
+        and after.sum(rulebook.weeks) <= @budget.weeks
+        and after.count(rulebook.is_open) >= min(@min_open, @entries.count(rulebook.is_open)))
+  }
+
   current = @entries[position]
   if @own_money() - current.own_money() + work.own_money() > @budget.money { return :money }
   if @weeks() - current.weeks() + work.weeks() > @budget.weeks { return :weeks }

@@ -1,5 +1,6 @@
 // How parts decay, what a repair does, and how its price grows while it waits.
 import ./museum { Building, Condition, Part, as_new }
+import ./rulebook
 
 pub const damaged_below = 70
 pub const leaks_below = 50
@@ -29,6 +30,7 @@ pub fn is_safe(building: Building) -> Bool {
 
 // What it costs to repair the part in the condition that it's in.
 pub fn price(part: Part) -> Int {
+  claim result == rulebook.price(part)
   claim result >= part.cost
   claim if part.condition >= 70 { result == part.cost }
 
@@ -43,6 +45,7 @@ pub proof fn decay_never_makes_a_repair_cheaper(part: Part, worse: Condition) {
 
 // The points that the timber beneath this part loses in a winter, from the water that it lets in.
 pub fn leak(part: Part) -> Size {
+  claim result == rulebook.leak(part)
   claim (result > 0) == (part.trade != :timber and part.condition < 50)
 
   gap = max(0, leaks_below - part.condition)
