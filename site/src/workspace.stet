@@ -45,7 +45,7 @@ pub live can_undo = @history.can_undo()
 pub live can_redo = @history.can_redo()
 
 // Changes the museum as one step of Undo. The plan follows, and stays as close as it can.
-pub fn change(make_change: fn(edit Museum)) {
+pub fn change<E>(make_change: fn(edit Museum) fails E) fails E {
   var changed = copy @museum
   make_change(edit changed)
   if changed == @museum { return }

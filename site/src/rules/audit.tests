@@ -1,6 +1,7 @@
 // Checks a plan as an auditor would, from the survey and the list of jobs. It repeats the sums on
 // purpose, and calls none of the code that the plan's claims rely on.
 import random
+import ./fixtures { museum_of }
 import ./museum { Budget, Building, Grant, Museum, Part, Pin, Trade }
 import ./plan { Job }
 
@@ -94,14 +95,9 @@ pub fn random_museum(seed: u32) -> Museum {
     }
   })
 
-  Museum {
-    name: "Museum",
-    first_year: 2027,
-    budgets,
-    min_open: dice.below(count + 2),
-    buildings,
-    grants,
-  }
+  var museum = museum_of(buildings, min_open: dice.below(count + 2), grants: grants)
+  museum.budgets = budgets
+  museum
 }
 
 // One or two buildings whose pins and grants crowd into the first years, and compete.
@@ -127,9 +123,10 @@ pub fn crowded_museum(seed: u32) -> Museum {
     }
   })
 
-  budgets =
+  var museum = museum_of(buildings, grants: grants)
+  museum.budgets =
     List.filled_by(15, _ => Budget { money: dice.below(4) * 150_000, weeks: dice.below(30) })
-  Museum { name: "Museum", first_year: 2027, budgets, min_open: 0, buildings, grants }
+  museum
 }
 
 fn random_building(id: Int, edit dice: random.Rng) -> Building {

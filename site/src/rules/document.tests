@@ -9,21 +9,33 @@ fn reads_back(museum: Museum) -> Bool {
 
 expect reads_back(hamlet()) and reads_back(sample.museum())
 
-test "two parts can't share an id" {
-  var museum = hamlet()
-  museum.buildings[1].parts[0].id = 11
-  expect not reads_back(museum)
+// Whether the museum's file is still read once it's been changed by hand.
+fn is_read(museum: Museum, found: Str, put: Str) -> Bool {
+  text = json.encode(Document { museum })
+  if not text.contains(found) { panic("the file has no {found}") }
+  parse(text.replace(found, put)) is not none
+}
+
+test "nothing can take the id of a building, a part or a grant" {
+  id = each(1, 2, 11, 12, 21, 90, 91)
+  grants = [grant_for(3, 1, 2027, 2027, id: 90), grant_for(3, 1, 2027, 2027, id: 91)]
+  buildings = [house(1, [roof(11, 50), roof(12, 50)]), house(2, [roof(21, 50)]), house(3, [])]
+  museum = museum_of(buildings, grants: grants)
+  for other in [1, 2, 3, 11, 12, 21, 90, 91, 500] {
+    expect is_read(museum, "\"id\":{id},", "\"id\":{other},") == (other == id or other == 500)
+  }
 }
 
 test "a grant has to name a building that's there" {
-  var museum = hamlet()
-  museum.grants[0].building = 5
-  expect not reads_back(museum)
+  expect is_read(hamlet(), `"building":3`, `"building":4`)
+  expect not is_read(hamlet(), `"building":3`, each(`"building":5`, `"building":31`))
 }
 
 test "a pin has to be in one of the plan's years" {
-  expect reads_back(museum_of([house(1, [pinned(roof(11, 50), 2041)])]))
-  expect not reads_back(museum_of([house(1, [pinned(roof(11, 50), 2042)])]))
+  museum = museum_of([house(1, [pinned(roof(11, 50), 2030)])])
+  for year in [2026, 2027, 2041, 2042] {
+    expect is_read(museum, `"year":2030`, "\"year\":{year}") == (year is 2027 | 2041)
+  }
 }
 
 test "a number that's out of range is refused" {
@@ -33,11 +45,9 @@ test "a number that's out of range is refused" {
 }
 
 test "a year on, what was spent of a grant is gone, and the budgets keep their years" {
-  var museum = museum_of([house(1, [pinned(roof(11, 70), 2027), pinned(roof(12, 100), 2035)])])
-  museum.grants = [
-    grant_for(1, 10_000, 2027, 2027, id: 90),
-    grant_for(1, 500_000, 2027, 2028, id: 91),
-  ]
+  parts = [pinned(roof(11, 70), 2027), pinned(roof(12, 100), 2035)]
+  grants = [grant_for(1, 10_000, 2027, 2027, id: 90), grant_for(1, 500_000, 2027, 2028, id: 91)]
+  var museum = museum_of([house(1, parts)], grants: grants)
   museum.budgets[1].money = 1
   museum.budgets[14].money = 2
   later = next_year(planner.propose(museum).plan).museum

@@ -27,12 +27,22 @@ pub fn house(id: Int, take parts: List<Part>) -> Building {
 }
 
 pub fn museum_of(
-  take buildings: List<Building>,
+  buildings: [Building],
   money: Kroner = 1_000_000,
   weeks: Weeks = 50,
+  min_open: Size = 0,
+  grants: [Grant] = [],
 ) -> Museum {
   budgets = List.filled(years_planned, Budget { money, weeks })
-  Museum { name: "Test museum", first_year: 2027, budgets, min_open: 0, buildings }
+  var museum = Museum("Test museum", 2027, budgets, min_open)
+  {
+    for building in buildings { museum.put_building(building) }
+    for grant in grants { museum.put_grant(grant) }
+  } catch misfit {
+    panic("this isn't a museum: {misfit.name}")
+  }
+
+  museum
 }
 
 pub fn grant_for(building: Int, amount: Kroner, from: Year, until: Year, id: Int = 90) -> Grant {
@@ -58,16 +68,13 @@ pub fn hamlet() -> Museum {
     house(3, [logs(31, 64)]),
     house(4, [Part { ..roof(41, 30), cost: 400_000 }, logs(42, 90)]),
   ]
-  Museum {
-    ..museum_of(buildings, money: 250_000, weeks: 12),
-    min_open: 2,
-    grants: [grant_for(3, 150_000, 2030, 2031)],
-  }
+  grants = [grant_for(3, 150_000, 2030, 2031)]
+  museum_of(buildings, money: 250_000, weeks: 12, min_open: 2, grants: grants)
 }
 
 // A roof and then tar, both due in 2027, with too little from two grants to pay for both.
 pub fn two_funders(is_tar_pinned: Bool) -> Museum {
   tarring = if is_tar_pinned { pinned(tar(12, 60), 2027) } else { tar(12, 60) }
   grants = [grant_for(1, 100_000, 2027, 2030, id: 90), grant_for(1, 30_000, 2027, 2027, id: 91)]
-  Museum { ..museum_of([house(1, [roof(11, 55), tarring])]), grants }
+  museum_of([house(1, [roof(11, 55), tarring])], grants: grants)
 }

@@ -9,7 +9,7 @@ import ./totals
 
 // One house, in a museum that has no money of its own unless that's given.
 fn plan_for(parts: [Part], grants: [Grant], money: Kroner = 0) -> Plan {
-  planner.propose(Museum { ..museum_of([house(1, parts)], money: money), grants }).plan
+  planner.propose(museum_of([house(1, parts)], money: money, grants: grants)).plan
 }
 
 // Each grant's jobs, as the part, the year and the sum.
@@ -58,12 +58,11 @@ test "nothing is held back for rot that this summer's roof prevents" {
 
 test "splitting a grant changes no job's year and no total" (seed: u32, which: u8, part: u8) {
   museum = crowded_museum(seed)
-  at = which % museum.grants.size
-  grant = museum.grants[at]
+  grant = museum.grants[which % museum.grants.size]
   amount = grant.amount * part / 255
   var divided = copy museum
-  divided.grants[at].amount -= amount
-  divided.grants.push(Grant { ..grant, id: 200, amount })
+  divided.put_grant(Grant { ..grant, amount: grant.amount - amount })
+  divided.put_grant(Grant { ..grant, id: 200, amount })
 
   (whole, split) = (planner.propose(museum).plan, planner.propose(divided).plan)
   expect split.jobs() == whole.jobs() and totals.of(split) == totals.of(whole)

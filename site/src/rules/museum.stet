@@ -58,17 +58,97 @@ pub data Grant { key id: Int, name: Name, building: Int, amount: Kroner, from: Y
 pub data Budget { money: Kroner, weeks: Weeks }
 pub type Budgets = List<Budget> where it.size == years_planned, "There must be fifteen budgets."
 
-// The parts' conditions are those of the spring of `first_year`.
-pub data Museum {
-  name: Name,
-  first_year: Year,
-  budgets: Budgets,
-  min_open: Size,
-  buildings: List<Building> = [],
-  grants: List<Grant> = [],
+// The parts' conditions are those of the spring of `first_year`. Only this file can change the
+// buildings and the grants, and saved text that breaks a claim isn't read.
+pub type Museum {
+  pub name: Name,
+  pub readonly first_year: Year,
+  pub budgets: Budgets,
+  pub min_open: Size,
+  pub readonly buildings: List<Building> = [],
+  pub readonly grants: List<Grant> = [],
 }
+  // allow(slow-guard): It's tested only as a museum is read, which is far quicker than planning it.
+  claim have_own_ids(@buildings)
+  // allow(slow-guard): The same goes for this.
+  claim are_for(@grants, @buildings)
+  claim every building in @buildings { building.is_pinned_within(@first_year) }
 
 pub Museum is Json
+
+// Repairs and payments go by id. Buildings, parts and grants share one series, and no two have the
+// same.
+pub spec fn have_own_ids(buildings: [Building]) -> Bool {
+  every i, building in buildings {
+    building.has_own_ids()
+      and every j, other in buildings { i == j or building.is_apart_from(other) }
+  }
+}
+
+// Each grant has its own id, and names a building that's there.
+pub spec fn are_for(grants: [Grant], buildings: [Building]) -> Bool {
+  every i, grant in grants {
+    (every j in 0..i { grants[j].id != grant.id })
+      and (every building in buildings { not building.uses(grant.id) })
+      and any building in buildings { building.id == grant.building }
+  }
+}
+
+pub spec fn Building.uses(self, id: Int) -> Bool {
+  @id == id or any part in @parts { part.id == id }
+}
+
+pub spec fn Building.has_own_ids(self) -> Bool {
+  every i, part in @parts {
+    part.id != @id and every j in 0..i { @parts[j].id != part.id }
+  }
+}
+
+pub spec fn Building.is_apart_from(self, other: Building) -> Bool {
+  not other.uses(@id) and every part in @parts { not other.uses(part.id) }
+}
+
+// Whether this is `other` in another year, as far as ids go.
+pub spec fn Building.has_ids_of(self, other: Building) -> Bool {
+  @id == other.id
+    and @parts.size == other.parts.size
+    and every i, part in @parts { part.id == other.parts[i].id }
+}
+
+pub proof fn ids_carry_over(museum: Museum, later: [Building]) {
+  require later.size == museum.buildings.size
+  require every at, building in later { building.has_ids_of(museum.buildings[at]) }
+  claim have_own_ids(later) and are_for(museum.grants, later)
+
+  prove every at, building in later {
+    every id: Int { building.uses(id) == museum.buildings[at].uses(id) }
+  }
+}
+
+pub spec fn Building.is_pinned_within(self, first_year: Int) -> Bool {
+  every part in @parts { are_within(part.pins, first_year) }
+}
+
+pub spec fn are_within(pins: [Pin], first_year: Int) -> Bool {
+  every pin in pins { first_year <= pin.year < first_year + 15 }
+}
+
+// Why a building or a grant can't go into the museum.
+pub type Misfit = id_taken | no_such_building | stray_pin
+
+pub fn Museum.new(
+  take name: Name,
+  first_year: Year,
+  take budgets: Budgets,
+  min_open: Size = 0,
+  take buildings: List<Building> = [],
+  take grants: List<Grant> = [],
+) -> Museum {
+  proved require have_own_ids(buildings) and are_for(grants, buildings)
+  proved require every building in buildings { building.is_pinned_within(first_year) }
+
+  Museum { name, first_year, budgets, min_open, buildings, grants }
+}
 
 pub fn Museum.last_year(self) -> Int { @first_year + years_planned - 1 }
 
@@ -83,25 +163,44 @@ pub fn Part.is_waiting_in(self, year: Int) -> Bool {
   @pins.any(pin => pin.waits_from <= year < pin.year)
 }
 
-// Buildings, parts and grants share one series of ids.
-pub fn Museum.ids(self) -> List<Int> {
-  parts = @buildings.flat_map(building => building.parts.map(part => part.id))
-  @buildings.map(building => building.id) + parts + @grants.map(grant => grant.id)
-}
-
 pub fn Museum.position_of(self, building: Int) -> Size? {
   @buildings.find_where(it => it.id == building)
 }
 
-pub fn Museum.part(self, id: Int) -> edit Part? {
-  position = try @buildings.find_where(building => building.has_part(id))
-  @buildings[position].parts.first_where(part => part.id == id)
+pub fn Museum.part(self, id: Int) -> read Part? {
+  (position, index) = try @place_of(id)
+  @buildings[position].parts[index]
+}
+
+// The positions of the part's building in the museum, and of the part in that building.
+fn Museum.place_of(self, part: Int) -> (Size, Size)? {
+  position = try @buildings.find_where(building => building.has_part(part))
+  (position, try @buildings[position].parts.find_where(it => it.id == part))
 }
 
 pub fn Building.has_part(self, id: Int) -> Bool { @parts.any(part => part.id == id) }
 
+fn Building.has_id(self, id: Int) -> Bool { @id == id or @has_part(id) }
+
 // Adds the building, or replaces the one that has its id.
 pub fn Museum.put_building(edit self, take building: Building) {
+  claim succeeds
+    == (building.has_own_ids()
+      and building.is_pinned_within(@first_year)
+      and (every other in old @buildings {
+        other.id == building.id or building.is_apart_from(other)
+      })
+      and every grant in @grants { not building.uses(grant.id) })
+
+  claim if fails { identical(self, old self) } else { @buildings.has(building) }
+  claim every at, other in old @buildings {
+    other.id == building.id or identical(@buildings[at], other)
+  }
+
+  claim identical(@grants, old @grants) and @first_year == old @first_year
+
+  if not @has_ids_for(building) { fail Misfit.id_taken }
+  if not building.parts.all(part => @can_pin(part.pins)) { fail Misfit.stray_pin }
   if @position_of(building.id) is some(position) {
     @buildings[position] = building
   } else {
@@ -109,19 +208,61 @@ pub fn Museum.put_building(edit self, take building: Building) {
   }
 }
 
+fn Museum.has_ids_for(self, building: Building) -> Bool {
+  for i, part in building.parts {
+    if part.id == building.id or building.parts[..i].any(it => it.id == part.id) { return false }
+  }
+
+  @grants.all(grant => not building.has_id(grant.id)) and @buildings.all(other => {
+    other.id == building.id
+      or not (other.has_id(building.id) or building.parts.any(part => other.has_id(part.id)))
+  })
+}
+
+fn Museum.can_pin(self, pins: [Pin]) -> Bool {
+  pins.all(pin => @first_year <= pin.year <= @last_year())
+}
+
 // Its grants go with it, since no other building may have them.
 pub fn Museum.remove_building(edit self, id: Int) {
+  claim identical(@buildings, (old @buildings).filter(building => building.id != id))
+  claim identical(@grants, (old @grants).filter(grant => grant.building != id))
+
   @buildings.retain(building => building.id != id)
   @grants.retain(grant => grant.building != id)
 }
 
+// Gives the part that has this id these figures. It keeps the pins that it has.
+pub fn Museum.resurvey(edit self, take part: Part) {
+  (position, index) = @place_of(part.id) else return
+  pins = copy @buildings[position].parts[index].pins
+  @buildings[position].parts[index] = Part { ..part, pins }
+}
+
+pub fn Museum.set_pins(edit self, part: Int, take pins: List<Pin>) {
+  proved require are_within(pins, @first_year)
+
+  (position, index) = @place_of(part) else return
+  @buildings[position].parts[index].pins = pins
+}
+
 // Adds the grant, or replaces the one that has its id.
 pub fn Museum.put_grant(edit self, take grant: Grant) {
-  require @position_of(grant.building) is not none
+  claim succeeds
+    == ((any building in @buildings { building.id == grant.building })
+      and every building in @buildings { not building.uses(grant.id) })
 
+  claim if fails { identical(self, old self) } else { @grants.has(grant) }
+  claim every at, other in old @grants { other.id == grant.id or identical(@grants[at], other) }
+  claim identical(@buildings, old @buildings) and @first_year == old @first_year
+
+  if @position_of(grant.building) is none { fail Misfit.no_such_building }
+  if @buildings.any(building => building.has_id(grant.id)) { fail Misfit.id_taken }
   if @grants.find_where(it => it.id == grant.id) is some(at) {
     @grants[at] = grant
   } else {
     @grants.push(grant)
   }
 }
+
+pub fn Museum.remove_grant(edit self, id: Int) { @grants.retain(grant => grant.id != id) }

@@ -4,17 +4,19 @@ import ./plan { Job }
 
 // Pins `job` in `year`, which is its own year or a later one. `jobs` is the plan as it stands.
 pub fn pin(edit museum: Museum, jobs: [Job], job: Job, year: Int) {
+  require museum.first_year <= job.year <= year <= museum.last_year()
+
   // The part's previous repair keeps half of the gap, so that it still has room to slip.
   waits_from =
     previous_repair(jobs, job).map(it => (it.year + job.year) / 2 + 1) else museum.first_year
-  if edit museum.part(job.part) is some(part) {
-    part.pins.retain(other => not job.year <= other.year <= year)
-    part.pins.push(Pin { year, waits_from })
-  }
+  part = museum.part(job.part) else return
+  kept = part.pins.filter(other => not job.year <= other.year <= year)
+  museum.set_pins(job.part, kept + [Pin { year, waits_from }])
 }
 
 pub fn unpin(edit museum: Museum, job: Job) {
-  if edit museum.part(job.part) is some(part) { part.pins.retain(other => other.year != job.year) }
+  part = museum.part(job.part) else return
+  museum.set_pins(job.part, part.pins.filter(other => other.year != job.year))
 }
 
 pub fn previous_repair(jobs: [Job], job: Job) -> Job? {

@@ -29,7 +29,7 @@ test "the last krone and the last week can be used, and no more" {
 }
 
 test "roofing closes a building, and tarring doesn't" {
-  var plan = Plan(Museum { ..museum_of(two_houses()), min_open: 1 })
+  var plan = Plan(museum_of(two_houses(), min_open: 1))
   plan.book(1, [21], [])
   expect plan.book(0, [11], []) fails Limit.open_buildings
   plan.book(0, [12], [])
@@ -38,7 +38,7 @@ test "roofing closes a building, and tarring doesn't" {
 }
 
 test "a building that decay has closed can be repaired, though too few are open" {
-  var plan = Plan(Museum { ..museum_of([house(1, [logs(11, 10)])]), min_open: 1 })
+  var plan = Plan(museum_of([house(1, [logs(11, 10)])], min_open: 1))
   plan.book(0, [11], [])
   plan.advance()
   expect plan.seasons.map(season => season.open_count()) == [0, 1]
@@ -46,7 +46,7 @@ test "a building that decay has closed can be repaired, though too few are open"
 
 test "a grant pays only for its building, in its years, up to the bill and its amount" {
   grant = grant_for(1, 150_000, 2027, 2028)
-  var plan = Plan(Museum { ..museum_of(two_houses()), grants: [grant] })
+  var plan = Plan(museum_of(two_houses(), grants: [grant]))
   expect plan.book(1, [21], payment(1)) fails Limit.grant
   expect plan.book(0, [11], payment(130_001)) fails Limit.grant
   plan.book(0, [11], payment(130_000))

@@ -1,7 +1,7 @@
 import ./audit { random_museum }
 import ./critical
 import ./fixtures { grant_for, house, logs, museum_of, pinned, roof, tar }
-import ./museum { Budget }
+import ./museum { Budget, Building }
 
 fn years_of(part: Int, museum: Museum, previous: [Job] = []) -> List<Int> {
   propose(museum, previous).plan.jobs().filter(job => job.part == part).map(job => job.year)
@@ -29,12 +29,12 @@ test "with money for one roof, the one that's rotting logs goes first" {
 test "tarring is brought forward to share the roofer's scaffold, if that saves money" {
   var museum = museum_of([house(1, [roof(11, 55), tar(12, 76)])])
   expect years_of(12, museum)[0] == 2027
-  museum.buildings[0].scaffold_cost = 1_000
+  museum.put_building(Building { ..museum.buildings[0], scaffold_cost: 1_000 })
   expect years_of(12, museum)[0] == 2029
 }
 
 test "roofs take turns when only one building may close" {
-  museum = Museum { ..museum_of([house(1, [roof(11, 45)]), house(2, [roof(21, 40)])]), min_open: 1 }
+  museum = museum_of([house(1, [roof(11, 45)]), house(2, [roof(21, 40)])], min_open: 1)
   expect years_of(21, museum) == [2027] and years_of(11, museum) == [2028]
 }
 
@@ -72,20 +72,20 @@ test "a job keeps its year against slightly more urgent work, but not against an
 
 test "a grant pays for its own building's roof, and none of its neighbor's" {
   buildings = [house(1, [roof(11, 30)]), house(2, [roof(21, 65)])]
-  museum = Museum { ..museum_of(buildings, money: 0), grants: [grant_for(2, 900_000, 2027, 2030)] }
+  museum = museum_of(buildings, money: 0, grants: [grant_for(2, 900_000, 2027, 2030)])
   expect years_of(11, museum).is_empty() and years_of(21, museum) == [2027]
   expect granted(museum) == [(2027, 120_000)]
 }
 
 test "a grant is kept for the work that's pinned to it" {
   buildings = [house(1, [roof(11, 55), pinned(logs(12, 90), 2029)])]
-  museum = Museum { ..museum_of(buildings), grants: [grant_for(1, 250_000, 2027, 2030)] }
+  museum = museum_of(buildings, grants: [grant_for(1, 250_000, 2027, 2030)])
   expect granted(museum) == [(2027, 40_000), (2029, 210_000)]
 }
 
 test "the grant that lapses first is spent first" {
   grants = [grant_for(1, 100_000, 2027, 2035, id: 90), grant_for(1, 100_000, 2027, 2027, id: 91)]
-  plan = propose(Museum { ..museum_of([house(1, [roof(11, 55)])]), grants }).plan
+  plan = propose(museum_of([house(1, [roof(11, 55)])], grants: grants)).plan
   expect grants.map(grant => plan.left_of(grant)) == [60_000, 0]
 }
 
@@ -133,7 +133,9 @@ test "every pin is either kept or reported, and its part waits for it" (seed: u3
 }
 
 test "with means to spare, nothing that isn't pinned becomes critical" (seed: u32) {
-  budgets = List.filled(15, Budget { money: 100_000_000, weeks: 1_000 })
-  plan = propose(Museum { ..random_museum(seed), budgets, min_open: 0 }).plan
+  var museum = random_museum(seed)
+  museum.budgets = List.filled(15, Budget { money: 100_000_000, weeks: 1_000 })
+  museum.min_open = 0
+  plan = propose(museum).plan
   expect critical.warnings(plan).all(it => it.season == 0 or not it.part_in(plan).pins.is_empty())
 }

@@ -23,6 +23,33 @@ const kinds: [Kind] = [
 
 const building_count = 60
 
+const grants: List<Grant> = [
+  Grant {
+    id: 1,
+    name: "Stave church fund",
+    building: 10,
+    amount: 1_800_000,
+    from: 2029,
+    until: 2031,
+  },
+  Grant {
+    id: 2,
+    name: "Friends of Granheim",
+    building: 40,
+    amount: 450_000,
+    from: 2028,
+    until: 2032,
+  },
+  Grant {
+    id: 3,
+    name: "Savings bank gift",
+    building: 100,
+    amount: 300_000,
+    from: 2027,
+    until: 2030,
+  },
+]
+
 pub fn museum() -> Museum {
   var dice = random.new(1894)
   var buildings: List<Building> = [stave_church()]
@@ -32,39 +59,16 @@ pub fn museum() -> Museum {
     )
   }
 
-  Museum {
-    name: "Granheim Open-Air Museum",
-    first_year: 2027,
-    budgets: List.filled(years_planned, Budget { money: 1_850_000, weeks: 52 }),
-    min_open: 54,
-    buildings,
-    grants: [
-      Grant {
-        id: 1,
-        name: "Stave church fund",
-        building: 10,
-        amount: 1_800_000,
-        from: 2029,
-        until: 2031,
-      },
-      Grant {
-        id: 2,
-        name: "Friends of Granheim",
-        building: 40,
-        amount: 450_000,
-        from: 2028,
-        until: 2032,
-      },
-      Grant {
-        id: 3,
-        name: "Savings bank gift",
-        building: 100,
-        amount: 300_000,
-        from: 2027,
-        until: 2030,
-      },
-    ],
+  budgets = List.filled(years_planned, Budget { money: 1_850_000, weeks: 52 })
+  var sample = Museum("Granheim Open-Air Museum", 2027, budgets, min_open: 54)
+  {
+    for building in buildings { sample.put_building(building) }
+    for grant in grants { sample.put_grant(grant) }
+  } catch _ {
+    panic("the sample's ids or pins are wrong")
   }
+
+  sample
 }
 
 fn stave_church() -> Building {

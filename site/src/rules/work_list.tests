@@ -1,6 +1,5 @@
 import ./audit { crowded_museum }
 import ./fixtures { grant_for, house, museum_of, roof, tar }
-import ./museum { Museum }
 import ./planner
 
 test "grant money and the scaffold go to the pinned jobs first, in the parts' order" (seed: u32) {
@@ -42,8 +41,7 @@ test "the grants' cards agree with the years' lists, to the krone" (seed: u32) {
 
 test "of two grants that lapse together, the one entered first pays the first job" {
   grants = [grant_for(1, 150_000, 2027, 2028, id: 91), grant_for(1, 150_000, 2026, 2028, id: 90)]
-  plan =
-    planner.propose(Museum { ..museum_of([house(1, [roof(11, 55), tar(12, 60)])]), grants }).plan
+  plan = planner.propose(museum_of([house(1, [roof(11, 55), tar(12, 60)])], grants: grants)).plan
   cards = grants.map(grant => shares.jobs_paid_by(plan, grant.id))
   expect cards.map(card => card.map(it => (it.job.part, it.amount)))
     == [[(11, 140_000), (12, 10_000)], [(12, 12_000)]]

@@ -1,6 +1,5 @@
 import test_tabs { css, open_blank_tab }
 import ../rules/fixtures { hamlet, house, museum_of, pinned, roof }
-import ../rules/museum { Museum }
 import ./opening { open_hamlet, open_museum }
 
 with test_tabs
@@ -17,7 +16,7 @@ test "a pin that doesn't fit is named on the front page" {
 }
 
 test "the years when decay closes too many buildings are named" {
-  tab = open_museum(Museum { ..museum_of([hamlet().buildings[3]], money: 0), min_open: 1 })
+  tab = open_museum(museum_of([hamlet().buildings[3]], money: 0, min_open: 1))
   expect tab.has_text(css(".alert"), "fewer than 1 open in 2036, 2037, 2038, 2039, 2040, 2041.")
   expect tab.count(css(".too-few")) == 6
 }

@@ -4,11 +4,12 @@ import editing { Draft }
 import form_state
 import icons { Icon }
 import widgets/dialog
-import ../rules/museum { Building, Condition, Decay, Name, Part, Pin, Shape, Trade, Weeks }
+import ../rules/museum { Building, Condition, Decay, Misfit, Name, Part, Pin, Shape, Trade, Weeks }
 import ../selection
 import ../workspace
 import ./amount { Amount }
 import ./field { Field }
+import ./marks { Refusal }
 
 // A building and its parts as they're entered, where each cost is an Amount.
 data BuildingEntry {
@@ -97,11 +98,17 @@ fn new_part(trade: Trade) -> Part {
 
 pub view BuildingForm(building: Building, on.close) {
   var draft = Draft.of(BuildingEntry.of(building))
+  var misfit: Misfit? = none
   is_new = workspace.museum.position_of(building.id) is none
   title = if is_new { "Add a building" } else { "Edit {building.name}" }
 
   fn save(entered: calls.Edit<BuildingEntry>) {
-    workspace.change(it => it.put_building(form_state.typed(entered).building(building.id)))
+    revised = form_state.typed(entered).building(building.id)
+    workspace.change(it => it.put_building(revised)) catch why {
+      @misfit = why
+      return
+    }
+
     on.close()
   }
 
@@ -145,6 +152,7 @@ pub view BuildingForm(building: Building, on.close) {
           <Icon name={icons.plus}/>"Add a part"
         </button>
       </div>
+      <Refusal misfit={@misfit}/>
       <footer class="row">
         if not is_new {
           <button type="button" class="ghost danger" on.click={remove()}>

@@ -5,10 +5,11 @@ import form_state
 import text_search
 import widgets/combobox { Option }
 import widgets/dialog
-import ../rules/museum { Grant, Name, Year }
+import ../rules/museum { Grant, Misfit, Name, Year }
 import ../workspace
 import ./amount { Amount }
 import ./field { Field }
+import ./marks { Refusal }
 
 // A grant as it's entered, where the search field gives the building's id as text.
 data Terms { name: Name, building: Text?, amount: Amount, from: Year, until: Year }
@@ -33,16 +34,21 @@ fn Terms.grant(self, id: Int) -> Grant {
 pub view GrantForm(id: Int, on.close) {
   live saved = terms_of(id)
   var draft = Draft.of(@saved)
+  var misfit: Misfit? = none
   title = if @saved is none { "Add a grant" } else { "Edit the grant" }
 
   fn save(entered: calls.Edit<Terms?>) {
     terms = form_state.typed(entered) else return
-    workspace.change(it => it.put_grant(terms.grant(id)))
+    workspace.change(it => it.put_grant(terms.grant(id))) catch why {
+      @misfit = why
+      return
+    }
+
     on.close()
   }
 
   fn remove() {
-    workspace.change(it => it.grants.retain(grant => grant.id != id))
+    workspace.change(it => it.remove_grant(id))
     on.close()
   }
 
@@ -56,6 +62,7 @@ pub view GrantForm(id: Int, on.close) {
         <Field label="First year"><input inputmode="numeric" value={edit @draft.from}/></Field>
         <Field label="Last year"><input inputmode="numeric" value={edit @draft.until}/></Field>
       </div>
+      <Refusal misfit={@misfit}/>
       <footer class="row">
         if @saved is not none {
           <button type="button" class="ghost danger" on.click={remove()}>"Remove grant"</button>

@@ -64,6 +64,30 @@ test "a grant isn't saved while its form is blank, or has no building" {
   expect tab.count(css(".field-error")) == 1 and tab.is_focused("For the building")
 }
 
+// Enter would also save a form that's complete.
+fn choose_building(tab: BrowserTab, name: Str) {
+  tab.type("For the building", name)
+  tab.click(css("[role=option]", text: name))
+}
+
+test "a grant is refused once another tab has removed its building" {
+  set_time_limit(120s)
+  first = open_hamlet()
+  first.click("Grants")
+  first.click("Edit Fund 90")
+  choose_building(first, "House 4")
+  second = open_tab("/")
+  open_building(second, "House 4")
+  second.click("Edit")
+  second.click("Remove building and its grants")
+
+  first.click("Save and replan")
+  expect first.is_visible("That building has been removed. Choose another.")
+  choose_building(first, "House 2")
+  first.click("Save and replan")
+  expect first.texts(css(".grant hgroup p")) == ["House 2, 2030–2031"]
+}
+
 test "a grant can be changed and removed" {
   tab = open_hamlet()
   tab.click("Grants")

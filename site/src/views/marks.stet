@@ -1,9 +1,10 @@
 // Small pieces that several tables share.
 import icons { Icon }
-import ../rules/museum { Condition }
+import ../rules/museum { Condition, Misfit }
 import ../rules/plan { Job }
 import ../rules/wear
 import ../selection
+import ./words { refusal }
 
 pub view ConditionMark(condition: Condition) {
   grade = wear.grade(condition)
@@ -17,6 +18,10 @@ pub view PinMark() {
 
 pub view BuildingLink(id: Int, name: Str, at: Job? = none, ...button) {
   <button class="link" on.click={selection.open_building(id, at)} ...>{name}</button>
+}
+
+pub view Refusal(misfit: Misfit?) {
+  if misfit is some(why) { <p class="alert danger" role="alert">{refusal(why)}</p> }
 }
 
 pub view CloseButton(...button) {

@@ -57,7 +57,7 @@ view Switcher(on.close) {
 
   fn start(name: Name, first_year: FirstYear, money: Amount, weeks: Weeks) {
     budgets = List.filled(years_planned, Budget { money: money.kroner, weeks })
-    switch_to(Document { museum: Museum { name, first_year, budgets, min_open: 0 } })
+    switch_to(Document { museum: Museum(name, first_year, budgets) })
   }
 
   action open_file(file: File) {

@@ -39,9 +39,7 @@ fn rows_of(museum: Museum) -> List<Row> {
 fn save(edits: [grid.Edit<Row>]) {
   workspace.change(it => {
     for change in edits {
-      if edit it.part(change.after.part.id) is some(part) {
-        part = Part { ..change.after.part, cost: change.after.cost.kroner, pins: part.pins }
-      }
+      it.resurvey(Part { ..change.after.part, cost: change.after.cost.kroner })
     }
   })
 }

@@ -1,4 +1,5 @@
 // How figures are written on the page.
+import ../rules/museum { Misfit }
 import ../rules/season { Limit }
 
 pub fn kroner(amount: Int) -> Text { "kr\u{a0}{amount.with_commas()}" }
@@ -17,6 +18,12 @@ pub fn rounded(amount: Int) -> Text {
 
 expect [0, 999, 1_500, 999_499, 999_500, 1_843_000].map(rounded)
   == ["0", "999", "2k", "999k", "1.00m", "1.84m"]
+
+// A form meets these only if the museum is changed while it's open.
+pub table refusal(misfit: Misfit) -> Str {
+  :no_such_building       => "That building has been removed. Choose another."
+  :id_taken or :stray_pin => "The museum has changed since this form was opened. Cancel, and open it again."
+}
 
 pub table obstacle(limit: Limit) -> Str {
   :money          => "the year doesn't have the money"

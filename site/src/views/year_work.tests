@@ -1,6 +1,5 @@
 import test_tabs { css }
 import ../rules/fixtures { grant_for, house, museum_of, roof, tar, two_funders }
-import ../rules/museum { Museum }
 import ./opening { open_hamlet, open_museum, rows }
 
 with test_tabs
@@ -24,8 +23,8 @@ test "the chosen year's jobs are listed with their bills" {
 }
 
 test "a shared scaffold and a grant are each counted once" {
-  museum = museum_of([house(1, [roof(11, 55), tar(12, 60)])])
-  tab = open_museum(Museum { ..museum, grants: [grant_for(1, 150_000, 2027, 2027)] })
+  grants = [grant_for(1, 150_000, 2027, 2027)]
+  tab = open_museum(museum_of([house(1, [roof(11, 55), tar(12, 60)])], grants: grants))
   expect rows(tab) == [
     "House 1 | Roof | 55 | kr 130,000 | kr 10,000 | kr 140,000 | 5 | +kr 16,000",
     "House 1 | Tar | 60 | kr 22,000 | Shared | kr 10,000 | 1 | +kr 11,600",
