@@ -1,4 +1,5 @@
 import ./fixtures { grant_for, hamlet, house, museum_of, pinned, roof }
+import ./museum { Pin }
 import ./planner
 import ./sample
 
@@ -38,10 +39,39 @@ test "a pin has to be in one of the plan's years" {
   }
 }
 
+test "a grant can't end before it begins" {
+  expect is_read(hamlet(), `"from":2030,"until":2031`, `"from":2031,"until":2031`)
+  expect not is_read(hamlet(), `"from":2030,"until":2031`, `"from":2031,"until":2028`)
+  expect not is_read(hamlet(), `"from":2030,"until":2031`, `"from":2031,"until":2030`)
+}
+
+test "a part can't be pinned twice in a year" {
+  pins: List<Pin> = [2030, 2031, 2032].map(year => Pin { year, waits_from: year - 3 })
+  museum = museum_of([house(1, [Part { ..roof(11, 50), pins }, pinned(roof(12, 50), 2033)])])
+  expect is_read(museum, `"year":2032`, `"year":2033`)
+  expect not is_read(museum, `"year":2032`, each(`"year":2030`, `"year":2031`))
+}
+
+test "all of a plan's years have four digits" {
+  for year in [999, 1000, 9985, 9986, 9999] {
+    expect is_read(hamlet(), `"first_year":2027`, "\"first_year\":{year}") == (year is 1000 | 9985)
+  }
+}
+
 test "a number that's out of range is refused" {
   text = json.encode(Document { museum: hamlet() })
   expect parse(text.replace(`"condition":40`, `"condition":140`)) is none
   expect parse(text.replace(`"budgets":[`, `"budgets":[{"money":1,"weeks":1},`)) is none
+}
+
+fn a_year_on(museum: Museum) -> Museum {
+  next_year(planner.propose(museum).plan)?.museum else panic("it can't move on")
+}
+
+test "a museum moves on until its plan ends in 9999, and is then left as it is" {
+  last = a_year_on(Museum("Museum", 9984, hamlet().budgets))
+  expect last.last_year() == 9999 and reads_back(last)
+  expect next_year(planner.propose(last).plan) is none
 }
 
 test "a year on, what was spent of a grant is gone, and the budgets keep their years" {
@@ -50,7 +80,7 @@ test "a year on, what was spent of a grant is gone, and the budgets keep their y
   var museum = museum_of([house(1, parts)], grants: grants)
   museum.budgets[1].money = 1
   museum.budgets[14].money = 2
-  later = next_year(planner.propose(museum).plan).museum
+  later = a_year_on(museum)
   expect later.grants == [grant_for(1, 400_000, 2027, 2028, id: 91)]
   expect [0, 1, 13, 14].map(i => Int(later.budgets[i].money)) == [1, 1_000_000, 2, 2]
   expect later.buildings[0].parts.map(part => Int(part.pins.size)) == [0, 1]

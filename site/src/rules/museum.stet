@@ -68,11 +68,14 @@ pub type Museum {
   pub readonly buildings: List<Building> = [],
   pub readonly grants: List<Grant> = [],
 }
+  // All fifteen years have four digits, so that a grant can name any of them.
+  claim @first_year + 14 <= 9999
+  claim every grant in @grants { grant.from <= grant.until }
   // allow(slow-guard): It's tested only as a museum is read, which is far quicker than planning it.
   claim have_own_ids(@buildings)
   // allow(slow-guard): The same goes for this.
   claim are_for(@grants, @buildings)
-  claim every building in @buildings { building.is_pinned_within(@first_year) }
+  claim every building in @buildings { building.has_pins_that_fit(@first_year) }
 
 pub Museum is Json
 
@@ -125,16 +128,19 @@ pub proof fn ids_carry_over(museum: Museum, later: [Building]) {
   }
 }
 
-pub spec fn Building.is_pinned_within(self, first_year: Int) -> Bool {
-  every part in @parts { are_within(part.pins, first_year) }
+pub spec fn Building.has_pins_that_fit(self, first_year: Int) -> Bool {
+  every part in @parts { pins_fit(part.pins, first_year) }
 }
 
-pub spec fn are_within(pins: [Pin], first_year: Int) -> Bool {
-  every pin in pins { first_year <= pin.year < first_year + 15 }
+// A part's pins are in the plan's years, and no two are in the same one.
+pub spec fn pins_fit(pins: [Pin], first_year: Int) -> Bool {
+  every i, pin in pins {
+    first_year <= pin.year < first_year + 15 and every j in 0..i { pins[j].year != pin.year }
+  }
 }
 
 // Why a building or a grant can't go into the museum.
-pub type Misfit = id_taken | no_such_building | stray_pin
+pub type Misfit = id_taken | no_such_building | backward_years | bad_pin
 
 pub fn Museum.new(
   take name: Name,
@@ -144,13 +150,16 @@ pub fn Museum.new(
   take buildings: List<Building> = [],
   take grants: List<Grant> = [],
 ) -> Museum {
+  proved require first_year + 14 <= 9999 and every grant in grants { grant.from <= grant.until }
   proved require have_own_ids(buildings) and are_for(grants, buildings)
-  proved require every building in buildings { building.is_pinned_within(first_year) }
+  proved require every building in buildings { building.has_pins_that_fit(first_year) }
 
   Museum { name, first_year, budgets, min_open, buildings, grants }
 }
 
 pub fn Museum.last_year(self) -> Int { @first_year + years_planned - 1 }
+
+pub fn Museum.can_move_on(self) -> Bool { Year.of(@last_year() + 1) is not none }
 
 pub fn Part.is_pinned_in(self, year: Int) -> Bool { @pins.any(pin => pin.year == year) }
 
@@ -186,7 +195,7 @@ fn Building.has_id(self, id: Int) -> Bool { @id == id or @has_part(id) }
 pub fn Museum.put_building(edit self, take building: Building) {
   claim succeeds
     == (building.has_own_ids()
-      and building.is_pinned_within(@first_year)
+      and building.has_pins_that_fit(@first_year)
       and (every other in old @buildings {
         other.id == building.id or building.is_apart_from(other)
       })
@@ -200,7 +209,7 @@ pub fn Museum.put_building(edit self, take building: Building) {
   claim identical(@grants, old @grants) and @first_year == old @first_year
 
   if not @has_ids_for(building) { fail Misfit.id_taken }
-  if not building.parts.all(part => @can_pin(part.pins)) { fail Misfit.stray_pin }
+  if not building.parts.all(part => @can_pin(part.pins)) { fail Misfit.bad_pin }
   if @position_of(building.id) is some(position) {
     @buildings[position] = building
   } else {
@@ -220,7 +229,12 @@ fn Museum.has_ids_for(self, building: Building) -> Bool {
 }
 
 fn Museum.can_pin(self, pins: [Pin]) -> Bool {
-  pins.all(pin => @first_year <= pin.year <= @last_year())
+  for i, pin in pins {
+    if not @first_year <= pin.year <= @last_year() { return false }
+    if pins[..i].any(other => other.year == pin.year) { return false }
+  }
+
+  true
 }
 
 // Its grants go with it, since no other building may have them.
@@ -240,7 +254,7 @@ pub fn Museum.resurvey(edit self, take part: Part) {
 }
 
 pub fn Museum.set_pins(edit self, part: Int, take pins: List<Pin>) {
-  proved require are_within(pins, @first_year)
+  proved require pins_fit(pins, @first_year)
 
   (position, index) = @place_of(part) else return
   @buildings[position].parts[index].pins = pins
@@ -249,13 +263,15 @@ pub fn Museum.set_pins(edit self, part: Int, take pins: List<Pin>) {
 // Adds the grant, or replaces the one that has its id.
 pub fn Museum.put_grant(edit self, take grant: Grant) {
   claim succeeds
-    == ((any building in @buildings { building.id == grant.building })
+    == (grant.from <= grant.until
+      and (any building in @buildings { building.id == grant.building })
       and every building in @buildings { not building.uses(grant.id) })
 
   claim if fails { identical(self, old self) } else { @grants.has(grant) }
   claim every at, other in old @grants { other.id == grant.id or identical(@grants[at], other) }
   claim identical(@buildings, old @buildings) and @first_year == old @first_year
 
+  if grant.until < grant.from { fail Misfit.backward_years }
   if @position_of(grant.building) is none { fail Misfit.no_such_building }
   if @buildings.any(building => building.has_id(grant.id)) { fail Misfit.id_taken }
   if @grants.find_where(it => it.id == grant.id) is some(at) {

@@ -18,11 +18,18 @@ test "a building takes its own place, and may keep its own parts' ids" {
 test "a building is refused with a pin outside the plan's years" {
   var museum = hamlet()
   part = pinned(roof(51, 50), each(2026, 2042))
-  expect museum.put_building(house(5, [part])) fails Misfit.stray_pin
+  expect museum.put_building(house(5, [part])) fails Misfit.bad_pin
 }
 
-test "a grant is refused without a building, or with the id of one or of a part" {
+test "a building is refused with a part that's pinned twice in a year" {
+  var museum = hamlet(), part = pinned(roof(51, 50), 2030)
+  part.pins.push(Pin { year: 2030, waits_from: 2029 })
+  expect museum.put_building(house(5, [part])) fails Misfit.bad_pin
+}
+
+test "a grant is refused without a building, with its years reversed, or with a taken id" {
   var museum = hamlet()
+  expect museum.put_grant(grant_for(1, 1, 2031, 2028)) fails Misfit.backward_years
   expect museum.put_grant(grant_for(5, 1, 2027, 2027)) fails Misfit.no_such_building
   expect museum.put_grant(grant_for(1, 1, 2027, 2027, id: each(2, 21))) fails Misfit.id_taken
   expect museum == hamlet()

@@ -27,7 +27,7 @@ pub view MuseumMenu() {
     >
       "Download the plan as CSV"
     </menus.MenuItem>
-    <menus.MenuItem on.click={finish_year()}>
+    <menus.MenuItem disabled={not workspace.museum.can_move_on()} on.click={finish_year()}>
       "Mark {workspace.museum.first_year}'s work as done"
     </menus.MenuItem>
   </menus.Menu>
@@ -39,7 +39,7 @@ fn save_copy() {
 }
 
 fn finish_year() {
-  workspace.replace_with(document.next_year(workspace.plan))
+  workspace.replace_with(document.next_year(workspace.plan) else return)
   toasts.show(
     "The plan now starts in {workspace.museum.first_year}. Correct the survey wherever the forecast was wrong."
   )

@@ -1,5 +1,7 @@
 import test_tabs { BrowserTab, css }
-import ./opening { open_building, open_hamlet, rows, total }
+import ../rules/fixtures { hamlet }
+import ../rules/museum { Museum }
+import ./opening { open_building, open_hamlet, open_museum, rows, total }
 
 with test_tabs
 
@@ -61,6 +63,13 @@ test "the spreadsheet has every job" {
     "2032,House 1,Tar,60,22000,10000,0,2,no",
     "2037,House 1,Tar,60,22000,10000,0,2,no",
   ]
+}
+
+test "a plan that ends in 9999 can't be moved on" {
+  tab = open_museum(Museum("Museum", 9984, hamlet().budgets))
+  choose(tab, "Mark 9984's work as done")
+  tab.click("Museum")
+  expect tab.is_visible("Work, 9985–9999") and tab.is_disabled("Mark 9985's work as done")
 }
 
 test "finishing a year makes its forecast the new survey" {

@@ -19,10 +19,11 @@ pub fn rounded(amount: Int) -> Text {
 expect [0, 999, 1_500, 999_499, 999_500, 1_843_000].map(rounded)
   == ["0", "999", "2k", "999k", "1.00m", "1.84m"]
 
-// A form meets these only if the museum is changed while it's open.
+// A form checks its own fields, so it meets these only if the museum is changed while it's open.
 pub table refusal(misfit: Misfit) -> Str {
-  :no_such_building       => "That building has been removed. Choose another."
-  :id_taken or :stray_pin => "The museum has changed since this form was opened. Cancel, and open it again."
+  :no_such_building     => "That building has been removed. Choose another."
+  :backward_years       => "The last year can't be before the first."
+  :id_taken or :bad_pin => "The museum has changed since this form was opened. Cancel, and open it again."
 }
 
 pub table obstacle(limit: Limit) -> Str {
