@@ -1,7 +1,9 @@
+import ./audit { crowded_museum, random_museum }
 import ./fixtures { grant_for, hamlet, house, museum_of, pinned, roof }
 import ./museum { Pin }
 import ./planner
 import ./sample
+import ./shares
 
 fn reads_back(museum: Museum) -> Bool {
   document = Document { museum, previous: [Job { part: 11, year: 2030 }] }
@@ -84,4 +86,36 @@ test "a year on, what was spent of a grant is gone, and the budgets keep their y
   expect later.grants == [grant_for(1, 400_000, 2027, 2028, id: 91)]
   expect [0, 1, 13, 14].map(i => Int(later.budgets[i].money)) == [1, 1_000_000, 2, 2]
   expect later.buildings[0].parts.map(part => Int(part.pins.size)) == [0, 1]
+}
+
+// The auditor starts from the first survey, and knows only which jobs were done. Each year's plan
+// is made from the file that the year before it saved.
+test "year after year, the survey is the auditor's, and each grant is spent once" (seed: u32) {
+  first = each(random_museum(seed), crowded_museum(seed))
+  var document = Document { museum: first }, done = List<Job>(), paid = Map<Int, Int>()
+  for index in 0..15 {
+    (museum, year) = (document.museum, 2027 + index)
+    expect museum.first_year == year and museum.budgets[0] == first.budgets[index]
+    expect museum.buildings.map(it => it.parts.map(part => Int(part.condition)))
+      == first.buildings.map(it => audit.accounts(it, done)[index].conditions)
+    expect museum.buildings.flat_map(audit.pinned_jobs)
+      == first.buildings.flat_map(audit.pinned_jobs).filter(job => job.year >= year)
+
+    // A grant that had lapsed before the first year stays until that year is done.
+    running = first.grants.filter(grant => index == 0 or grant.until >= year)
+    expect museum.grants.map(it => (it.id, it.amount + (paid.get(it.id) else 0)))
+      == running.map(it => (it.id, Int(it.amount)))
+
+    plan = planner.propose(museum, document.previous).plan
+    done.append(plan.jobs().filter(job => job.year == year))
+    for grant in first.grants {
+      card = shares.jobs_paid_by(plan, grant.id)
+      expect (paid.get(grant.id) else 0) + card.sum(it => it.amount) <= grant.amount
+      paid.get_or_insert(grant.id, 0) += card.filter(it => it.job.year == year).sum(it => it.amount)
+    }
+
+    saved = json.encode(next_year(plan) else panic("it can't move on"))
+    document = parse(saved) else panic("it can't read what it saved")
+    expect document.previous == plan.jobs().filter(job => job.year != year)
+  }
 }

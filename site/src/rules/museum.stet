@@ -118,10 +118,11 @@ pub spec fn Building.has_ids_of(self, other: Building) -> Bool {
     and every i, part in @parts { part.id == other.parts[i].id }
 }
 
-pub proof fn ids_carry_over(museum: Museum, later: [Building]) {
+pub proof fn ids_carry_over(museum: Museum, later: [Building], grants: [Grant]) {
   require later.size == museum.buildings.size
   require every at, building in later { building.has_ids_of(museum.buildings[at]) }
-  claim have_own_ids(later) and are_for(museum.grants, later)
+  require are_for(grants, museum.buildings)
+  claim have_own_ids(later) and are_for(grants, later)
 
   prove every at, building in later {
     every id: Int { building.uses(id) == museum.buildings[at].uses(id) }

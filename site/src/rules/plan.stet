@@ -40,15 +40,15 @@ pub type Plan { pub readonly museum: Museum, pub readonly seasons: List<Season> 
   }
   claim every grant in @museum.grants { spent(@seasons, grant.id) <= grant.amount }
 
-spec fn spent(seasons: [Season], grant: Int) -> Int {
+pub spec fn spent(seasons: [Season], grant: Int) -> Int {
   seasons.sum(season => spent_in(season, grant))
 }
 
-spec fn spent_in(season: Season, grant: Int) -> Int {
+pub spec fn spent_in(season: Season, grant: Int) -> Int {
   season.entries.sum(entry => spent_on(entry, grant))
 }
 
-spec fn spent_on(entry: BuildingYear, grant: Int) -> Int {
+pub spec fn spent_on(entry: BuildingYear, grant: Int) -> Int {
   entry.payments.sum(payment => if payment.grant == grant { Int(payment.amount) } else { 0 })
 }
 
