@@ -1,7 +1,7 @@
 // The work that each building asks for in a season, and how badly it needs it.
 import ./building_year { BuildingYear }
 import ./funding
-import ./museum { Building, Part, as_new }
+import ./museum { Building, Museum, Part, as_new }
 import ./plan { Plan }
 import ./wear
 
@@ -19,13 +19,22 @@ const heritage_value = 100_000
 // A set of one building's parts to repair together. A higher `urgency` is booked sooner.
 pub data Bid { position: Size, parts: List<Int>, urgency: F64 }
 
+pub spec fn Bid.is_for(self, museum: Museum) -> Bool {
+  @position < museum.buildings.size and museum.buildings[@position].has_parts(@parts)
+}
+
 // Each part that's due bids alone, and they all bid together, with and without the parts that are
 // worth doing early from the same scaffold.
 pub fn bids_for(plan: Plan, position: Size) -> List<Bid> {
+  claim every bid in result { bid.is_for(plan.museum) }
+
+  proof plan.keeps_ids(plan.seasons.size - 1)
   year = plan.current().year
   entry = plan.current().entries[position]
   var due = List<Int>(), early = List<Int>()
   for part in entry.building.parts {
+    invariant entry.building.has_parts(due) and entry.building.has_parts(early)
+
     if part.is_waiting_in(year) { continue }
     if is_due(part) or is_worth_a_grant(plan, position, part) {
       due.push(part.id)
@@ -37,6 +46,8 @@ pub fn bids_for(plan: Plan, position: Size) -> List<Bid> {
   var sets: List<List<Int>> = due.map(id => [id])
   if due.size > 1 { sets.push(due) }
   if not early.is_empty() and (entry.has_work() or not due.is_empty()) { sets.push(due + early) }
+  prove every parts in sets { entry.building.has_parts(parts) }
+  prove every parts in sets { plan.museum.buildings[position].has_parts(parts) }
   sets.map(parts => Bid { position, urgency: urgency(plan, position, parts), parts })
 }
 

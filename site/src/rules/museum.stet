@@ -101,6 +101,12 @@ pub spec fn Building.uses(self, id: Int) -> Bool {
   @id == id or any part in @parts { part.id == id }
 }
 
+pub spec fn Building.has_parts(self, ids: [Int]) -> Bool {
+  every id in ids {
+    any part in @parts { part.id == id }
+  }
+}
+
 pub spec fn Building.has_own_ids(self) -> Bool {
   every i, part in @parts {
     part.id != @id and every j in 0..i { @parts[j].id != part.id }

@@ -22,6 +22,10 @@ pub type Plan { pub readonly museum: Museum, pub readonly seasons: List<Season> 
       rulebook.is_next_spring(@seasons[i - 1].entries[at], entry.building)
     }
   }
+  // A building's repairs are of its own parts.
+  claim every season in @seasons {
+    every entry in season.entries { entry.building.has_parts(entry.repairs) }
+  }
   // A grant is spent only on its named building, and in its years.
   claim every season in @seasons {
     every entry in season.entries {
@@ -86,6 +90,7 @@ pub fn Plan.advance(edit self) {
 // stops it.
 pub fn Plan.book(edit self, position: Size, take repairs: List<Int>, take payments: List<Payment>) {
   require position < @museum.buildings.size
+  proved require @current().entries[position].building.has_parts(repairs)
   claim identical(@museum, old @museum) and @seasons.size == old @seasons.size
   claim if fails {
     identical(self, old self)
@@ -126,8 +131,62 @@ fn Plan.can_grant(self, position: Size, work: BuildingYear) -> Bool {
 pub data Job { part: Int, year: Int }
 pub Job is Json
 
+pub spec fn Plan.has_job(self, job: Job) -> Bool {
+  any season in @seasons {
+    season.year == job.year and any entry in season.entries { entry.repairs.has(job.part) }
+  }
+}
+
 pub fn Plan.jobs(self) -> List<Job> {
+  claim every job: Job { result.has(job) == @has_job(job) }
+
   @seasons.flat_map(season => {
     season.entries.flat_map(entry => entry.repairs.map(part => Job { part, year: season.year }))
   })
+}
+
+// Every season has the museum's buildings and parts, in their places.
+pub proof fn Plan.keeps_ids(self, index: Int) {
+  require 0 <= index < @seasons.size
+  claim every at, entry in @seasons[index].entries {
+    entry.building.has_ids_of(@museum.buildings[at])
+  }
+
+  if index > 0 { @keeps_ids(index - 1) }
+}
+
+// Each part is reset by its own job in the plan, and by no other part's.
+pub proof fn only_its_own_job_resets_a_part(plan: Plan, index: Int, at: Int, place: Int) {
+  require 0 <= index < plan.seasons.size - 1 and 0 <= at < plan.museum.buildings.size
+  require 0 <= place < plan.museum.buildings[at].parts.size
+
+  spec entry = plan.seasons[index].entries[at]
+  spec job = Job { part: plan.museum.buildings[at].parts[place].id, year: plan.seasons[index].year }
+  claim plan.has_job(job) == entry.repairs.has(job.part)
+  claim every other_at, building in plan.museum.buildings {
+    every other_place, other in building.parts {
+      other.id != job.part or (other_at == at and other_place == place)
+    }
+  }
+
+  claim every i, part in entry.building.parts {
+    if i == place and not plan.has_job(job) {
+      plan.seasons[index + 1].entries[at].building.parts[i].condition <= part.condition
+    }
+  }
+
+  plan.keeps_ids(index)
+  prove rulebook.is_next_spring(entry, plan.seasons[index + 1].entries[at].building)
+  prove entry.building.parts[place].id == job.part
+}
+
+// Whatever is paid in a grant's name goes to the one building that the grant names, in its years.
+pub proof fn a_grant_stays_with_its_building(plan: Plan, grant: Grant, index: Int, at: Int) {
+  require plan.museum.grants.has(grant)
+  require 0 <= index < plan.seasons.size and 0 <= at < plan.museum.buildings.size
+  require spent_on(plan.seasons[index].entries[at], grant.id) > 0
+  claim every i, building in plan.museum.buildings { (building.id == grant.building) == (i == at) }
+  claim grant.from <= plan.museum.first_year + index <= grant.until
+
+  plan.keeps_ids(index)
 }

@@ -48,6 +48,10 @@ fn book_pins(edit plan: Plan, promised: Set<Job>) -> List<MissedPin> {
 
 // Each job that's pinned in `year`, with its building's position.
 fn pinned_jobs(museum: Museum, year: Int) -> List<(Size, Job)> {
+  claim every pinned in result {
+    pinned.0 < museum.buildings.size and museum.buildings[pinned.0].has_parts([pinned.1.part])
+  }
+
   var found = List<(Size, Job)>()
   for position, building in museum.buildings {
     for part in building.parts {
@@ -66,6 +70,8 @@ fn book_bids(edit plan: Plan, promised: Set<Job>) {
 }
 
 fn ranked_bids(plan: Plan, promised: Set<Job>) -> List<Bid> {
+  claim every bid in result { bid.is_for(plan.museum) }
+
   year = plan.current().year
   var ranked = List<Bid>()
   for position in 0..plan.museum.buildings.size { ranked.append(bids.bids_for(plan, position)) }
@@ -79,6 +85,10 @@ fn ranked_bids(plan: Plan, promised: Set<Job>) -> List<Bid> {
 
 // Adds these parts to whatever is already booked on the building this season.
 fn add_work(edit plan: Plan, position: Size, parts: [Int]) {
+  proved require position < plan.museum.buildings.size
+    and plan.museum.buildings[position].has_parts(parts)
+
+  proof plan.keeps_ids(plan.seasons.size - 1)
   entry = plan.current().entries[position]
   repairs = entry.repairs + parts.filter(part => not entry.repairs.has(part))
   if repairs.size == entry.repairs.size { return }

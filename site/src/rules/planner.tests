@@ -99,6 +99,7 @@ test "an auditor gets the plan's figures, and finds them within the limits" (see
   museum = random_museum(seed)
   plan = propose(museum).plan
   jobs = plan.jobs()
+  expect Set.of(jobs).size == jobs.size
   books = museum.buildings.map(building => audit.accounts(building, jobs))
   for index, season in plan.seasons {
     year = books.map(accounts => accounts[index])

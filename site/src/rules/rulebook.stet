@@ -56,6 +56,8 @@ pub spec fn leak(part: Part) -> Int {
 
 // Only the worst leak counts, and a part that was repaired that summer has none.
 pub spec fn worst_leak(entry: BuildingYear) -> Int {
+  claim result >= 0
+
   entry.building.parts.map(part => if entry.repairs.has(part.id) { 0 } else { leak(part) }).max()
     else 0
 }
