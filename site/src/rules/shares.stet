@@ -3,6 +3,7 @@
 import ./building_year { BuildingYear }
 import ./museum { Part }
 import ./plan { Job, Plan }
+import ./rulebook
 import ./wear
 
 // `granted` is what the job gets from all of the grants together.
@@ -13,6 +14,7 @@ pub data Share {
   scaffolding: Int,
   shares_scaffold: Bool,
   granted: Int,
+  weeks: Int,
 }
 
 // The jobs in the order that they're paid: the pinned ones and then the others, each group in the
@@ -27,11 +29,21 @@ pub fn of(entry: BuildingYear, year: Int) -> List<Share> {
   }
 
   claim every share in result {
-    share.is_pinned == share.part.is_pinned_in(year) and share.repair == wear.price(share.part)
+    share.is_pinned == share.part.is_pinned_in(year) and share.repair == rulebook.price(share.part)
   }
 
   claim every share in result { 0 <= share.granted <= share.repair + share.scaffolding }
-  claim result.sum(share => share.granted) == min(entry.granted(), entry.bill())
+  claim result.sum(share => share.granted) == min(rulebook.granted(entry), rulebook.bill(entry))
+  claim is_permutation(result.map(share => share.part), rulebook.jobs(entry))
+  claim every place, share in result {
+    share.shares_scaffold == (place > 0)
+      and share.weeks
+        == share.part.weeks + (if place > 0 { 0 } else { entry.building.scaffold_weeks })
+      and share.scaffolding == if place > 0 { 0 } else { entry.building.scaffold_cost }
+  }
+
+  claim result.sum(share => share.repair + share.scaffolding) == rulebook.bill(entry)
+  claim result.sum(share => share.weeks) == rulebook.weeks(entry)
 
   queue = entry.jobs().sorted_by(part => not part.is_pinned_in(year))
   var left = entry.granted(), found = List<Share>()
@@ -42,18 +54,26 @@ pub fn of(entry: BuildingYear, year: Int) -> List<Share> {
       share.granted == share.repair + share.scaffolding or left == 0
     }
 
+    invariant identical(found.map(share => share.part), queue[..place])
+    invariant found.sum(share => share.repair + share.scaffolding)
+      == queue[..place].sum(rulebook.price)
+        + if place > 0 { entry.building.scaffold_cost } else { 0 }
+    invariant found.sum(share => share.weeks)
+      == queue[..place].sum(it => Int(it.weeks))
+        + if place > 0 { entry.building.scaffold_weeks } else { 0 }
     invariant found.sum(share => share.granted) + left == entry.granted()
     invariant left == max(
       0,
       entry.granted()
-        - queue[..place].sum(wear.price)
+        - queue[..place].sum(rulebook.price)
         - if place > 0 { entry.scaffolding() } else { 0 },
     )
 
     (is_pinned, repair, shares_scaffold) = (part.is_pinned_in(year), wear.price(part), place > 0)
     scaffolding = if shares_scaffold { 0 } else { entry.scaffolding() }
     granted = min(left, repair + scaffolding)
-    found.push(Share { part, is_pinned, repair, scaffolding, shares_scaffold, granted })
+    weeks = part.weeks + if shares_scaffold { 0 } else { entry.building.scaffold_weeks }
+    found.push(Share { part, is_pinned, repair, scaffolding, shares_scaffold, granted, weeks })
     left -= granted
   }
 

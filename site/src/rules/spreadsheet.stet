@@ -9,8 +9,8 @@ pub fn of(plan: Plan) -> Text {
     "Year", "Building", "Part", "Condition", "Repair", "Scaffolding", "From grants", "Weeks",
     "Pinned",
   ])
-  for season in plan.seasons {
-    for line in work_list.lines(plan, season) {
+  for index, season in plan.seasons {
+    for line in work_list.lines(plan, index) {
       for name in ["{season.year}", line.building, line.part] { writer.write_cell(name) }
       for figure in [line.condition, line.repair, line.scaffolding, line.granted, line.weeks] {
         writer.write_cell("{figure}")

@@ -4,8 +4,8 @@ import ./planner
 
 test "grant money and the scaffold go to the pinned jobs first, in the parts' order" (seed: u32) {
   plan = planner.propose(crowded_museum(seed)).plan
-  for season in plan.seasons {
-    listed = lines(plan, season)
+  for index, season in plan.seasons {
+    listed = lines(plan, index)
     for entry in season.entries {
       rows = listed.filter(line => line.building_id == entry.building.id)
       expect rows.map(line => line.job.part) == entry.jobs().map(part => part.id)
@@ -34,7 +34,7 @@ test "the grants' cards agree with the years' lists, to the krone" (seed: u32) {
     paid.append(card)
   }
 
-  for line in plan.seasons.flat_map(season => lines(plan, season)) {
+  for line in List.filled_by(15, index => lines(plan, index)).flat_map(listed => listed) {
     expect paid.filter(it => it.job == line.job).sum(it => it.amount) == line.granted
   }
 }

@@ -19,7 +19,7 @@ const columns = [
 
 pub view YearWork() {
   live season = workspace.plan.seasons[selection.season]
-  live lines = work_list.lines(workspace.plan, @season)
+  live lines = work_list.lines(workspace.plan, selection.season)
   live table = data_table.table(@lines, line => "{line.job.part}", columns, is_paged: false)
 
   <section class="card panel year-work">
