@@ -38,6 +38,10 @@ pub type Plan { pub readonly museum: Museum, pub readonly seasons: List<Season> 
       }
     }
   }
+  // A grant makes one payment to a building in a year, which its card then shares out.
+  claim every season in @seasons {
+    every entry in season.entries { entry.payments.all_distinct(payment => payment.grant) }
+  }
   // No building is paid more than its bill, which would leave grant money over for the others.
   claim every season in @seasons {
     every entry in season.entries { rulebook.granted(entry) <= rulebook.bill(entry) }
@@ -124,7 +128,17 @@ fn Plan.can_grant(self, position: Size, work: BuildingYear) -> Bool {
     more <= 0 or more <= @left_of(grant)
   })
 
-  is_entitled and is_covered and work.granted() <= work.bill()
+  is_entitled and is_covered and are_one_each(work.payments) and work.granted() <= work.bill()
+}
+
+fn are_one_each(payments: [Payment]) -> Bool {
+  claim result == payments.all_distinct(payment => payment.grant)
+
+  for i, payment in payments {
+    if payments[..i].any(other => other.grant == payment.grant) { return false }
+  }
+
+  true
 }
 
 // A repair, named by its part's id and its year.

@@ -44,6 +44,11 @@ test "a building that decay has closed can be repaired, though too few are open"
   expect plan.seasons.map(season => season.open_count()) == [0, 1]
 }
 
+test "a grant can't pay a building twice in a year" {
+  var plan = Plan(museum_of(two_houses(), grants: [grant_for(1, 150_000, 2027, 2028)]))
+  expect plan.book(0, [11], payment(1) + payment(2)) fails Limit.grant
+}
+
 test "a grant pays only for its building, in its years, up to the bill and its amount" {
   grant = grant_for(1, 150_000, 2027, 2028)
   var plan = Plan(museum_of(two_houses(), grants: [grant]))

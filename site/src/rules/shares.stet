@@ -1,8 +1,8 @@
 // Each job's share of its building's scaffold and grant money. The year's list, the CSV and the
 // grants' cards all take their figures from here.
 import ./building_year { BuildingYear }
-import ./museum { Part }
-import ./plan { Job, Plan }
+import ./museum { Museum, Part }
+import ./plan { Job, Plan, spent, spent_in, spent_on }
 import ./rulebook
 import ./wear
 
@@ -84,23 +84,80 @@ pub data PaidJob { job: Job, amount: Int }
 
 // The jobs that get money from the grant, in the order that they get it.
 pub fn jobs_paid_by(plan: Plan, grant: Int) -> List<PaidJob> {
-  plan.seasons.flat_map(season => {
-    season.entries.flat_map(entry => paid_in(entry, season.year, grant))
-  })
+  // The card adds up to what the grant spent.
+  claim result.sum(paid => paid.amount) == spent(plan.seasons, grant)
+
+  // A funder is shown only work that's in the plan, on its own building and in its own years.
+  claim every paid in result { paid.amount > 0 and plan.has_job(paid.job) }
+  claim every paid in result { is_under(paid.job, grant, plan.museum) }
+
+  var found = List<PaidJob>()
+  for index in 0..plan.seasons.size {
+    invariant found.sum(paid => paid.amount) == spent(plan.seasons[..index], grant)
+
+    found.append(paid_in_season(plan, index, grant))
+  }
+
+  found
+}
+
+fn paid_in_season(plan: Plan, index: Size, grant: Int) -> List<PaidJob> {
+  claim result.sum(paid => paid.amount) == spent_in(plan.seasons[index], grant)
+  claim every paid in result { paid.amount > 0 and plan.has_job(paid.job) }
+  claim every paid in result { is_under(paid.job, grant, plan.museum) }
+
+  season = plan.seasons[index]
+  proof plan.keeps_ids(index)
+  var found = List<PaidJob>()
+  for at, entry in season.entries {
+    invariant found.sum(paid => paid.amount) == season.entries[..at].sum(it => spent_on(it, grant))
+
+    more = paid_in(entry, season.year, grant)
+    prove every paid in more { plan.museum.buildings[at].has_parts([paid.job.part]) }
+    prove every paid in more { is_under(paid.job, grant, plan.museum) }
+    found.append(more)
+  }
+
+  found
+}
+
+spec fn is_under(job: Job, id: Int, museum: Museum) -> Bool {
+  any grant in museum.grants {
+    grant.id == id and grant.from <= job.year <= grant.until and any building in museum.buildings {
+      building.id == grant.building and building.has_parts([job.part])
+    }
+  }
 }
 
 // A building's payments are spent one after another, so this one goes to the jobs that are still
 // short once those before it have been shared out.
 fn paid_in(entry: BuildingYear, year: Int, grant: Int) -> List<PaidJob> {
+  proved require entry.payments.all_distinct(payment => payment.grant)
+  proved require rulebook.granted(entry) <= rulebook.bill(entry)
+  claim result.sum(paid => paid.amount) == spent_on(entry, grant)
+  claim every paid in result {
+    paid.amount > 0 and paid.job.year == year and entry.repairs.has(paid.job.part)
+  }
+
+  claim result.is_empty() or any payment in entry.payments { payment.grant == grant }
+
   at = entry.payments.find_where(payment => payment.grant == grant) else return []
-  before = of(BuildingYear { ..entry, payments: entry.payments[..at] }, year)
-  after = of(BuildingYear { ..entry, payments: entry.payments[..at + 1] }, year)
-  var found = List<PaidJob>()
-  for place, share in after {
-    amount = share.granted - before[place].granted
+  from = entry.payments[..at].sum(payment => Int(payment.amount))
+  until = from + entry.payments[at].amount
+  prove spent_on(entry, grant) == entry.payments[at].amount
+  prove 0 <= from <= until <= rulebook.granted(entry)
+  queue = of(entry, year)
+  var shared_out = 0, found = List<PaidJob>()
+  for place, share in queue {
+    invariant shared_out == queue[..place].sum(it => it.granted)
+    invariant found.sum(paid => paid.amount) == max(0, min(shared_out, until) - from)
+
+    amount = min(shared_out + share.granted, until) - max(shared_out, from)
     if amount > 0 {
       found.push(PaidJob { job: Job { part: share.part.id, year }, amount })
     }
+
+    shared_out += share.granted
   }
 
   found
