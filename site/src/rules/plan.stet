@@ -81,6 +81,7 @@ pub fn Plan.left_of(self, grant: Grant) -> Int {
 pub fn Plan.advance(edit self) {
   require @seasons.size < years_planned
   claim identical(@museum, old @museum) and @seasons.size == old @seasons.size + 1
+  claim @keeps_jobs_of(old self)
 
   buildings = @current().entries.map(entry => entry.next_spring())
   index = @seasons.size
@@ -100,6 +101,10 @@ pub fn Plan.book(edit self, position: Size, take repairs: List<Int>, take paymen
     identical(self, old self)
   } else {
     @current().entries[position].repairs == repairs
+  }
+
+  claim if every id in old @current().entries[position].repairs { repairs.has(id) } {
+    @keeps_jobs_of(old self)
   }
 
   work = BuildingYear { building: @current().entries[position].building, repairs, payments }
@@ -148,6 +153,13 @@ pub Job is Json
 pub spec fn Plan.has_job(self, job: Job) -> Bool {
   any season in @seasons {
     season.year == job.year and any entry in season.entries { entry.repairs.has(job.part) }
+  }
+}
+
+// Whether all the work that `before` had is still booked.
+pub spec fn Plan.keeps_jobs_of(self, before: Plan) -> Bool {
+  every job: Job {
+    if before.has_job(job) { @has_job(job) }
   }
 }
 

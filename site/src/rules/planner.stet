@@ -18,13 +18,41 @@ pub data Proposal { plan: Plan, missed_pins: List<MissedPin> }
 pub fn propose(museum: Museum, previous: [Job] = []) -> Proposal {
   claim identical(result.plan.museum, museum) and result.plan.seasons.size == 15
 
+  // Each pin is kept or reported.
+  claim every building in museum.buildings {
+    every part in building.parts {
+      every pin in part.pins {
+        is_answered(Job { part: part.id, year: pin.year }, result.plan, result.missed_pins)
+      }
+    }
+  }
+
   promised = Set.of(previous)
   var plan = Plan(museum), missed_pins = List<MissedPin>()
   loop {
+    invariant identical(plan.museum, museum)
+    invariant every job: Job {
+      if is_pinned(job, museum) and job.year < plan.current().year {
+        is_answered(job, plan, missed_pins)
+      }
+    }
+
     missed_pins.append(book_pins(edit plan, promised))
     book_bids(edit plan, promised)
     if plan.seasons.size == years_planned { return Proposal { plan, missed_pins } }
     plan.advance()
+  }
+}
+
+spec fn is_answered(job: Job, plan: Plan, missed_pins: [MissedPin]) -> Bool {
+  plan.has_job(job) or any missed in missed_pins { missed.job == job }
+}
+
+spec fn is_pinned(job: Job, museum: Museum) -> Bool {
+  any building in museum.buildings {
+    any part in building.parts {
+      part.id == job.part and any pin in part.pins { pin.year == job.year }
+    }
   }
 }
 
@@ -37,9 +65,22 @@ pub fn neglect(museum: Museum) -> Plan {
 
 // Pins that were kept before go first, so that a new pin can't push an old one out of its year.
 fn book_pins(edit plan: Plan, promised: Set<Job>) -> List<MissedPin> {
+  claim identical(plan.museum, old plan.museum) and plan.seasons.size == old plan.seasons.size
+  claim plan.keeps_jobs_of(old plan)
+  claim every job: Job {
+    if is_pinned(job, plan.museum) and job.year == plan.current().year {
+      is_answered(job, plan, result)
+    }
+  }
+
   var missed = List<MissedPin>()
   pinned = pinned_jobs(plan.museum, plan.current().year)
-  for (position, job) in pinned.sorted_by(((_, it)) => not promised.has(it)) {
+  queue = pinned.sorted_by(((_, it)) => not promised.has(it))
+  for place, (position, job) in queue {
+    invariant identical(plan.museum, old plan.museum) and plan.seasons.size == old plan.seasons.size
+    invariant plan.keeps_jobs_of(old plan)
+    invariant every i in 0..place { is_answered(queue[i].1, plan, missed) }
+
     add_work(edit plan, position, [job.part]) catch limit { missed.push(MissedPin { job, limit }) }
   }
 
@@ -48,6 +89,13 @@ fn book_pins(edit plan: Plan, promised: Set<Job>) -> List<MissedPin> {
 
 // Each job that's pinned in `year`, with its building's position.
 fn pinned_jobs(museum: Museum, year: Int) -> List<(Size, Job)> {
+  claim every pinned in result { pinned.1.year == year }
+  claim every at, building in museum.buildings {
+    every part in building.parts {
+      if part.is_pinned_in(year) { result.has((at, Job { part: part.id, year })) }
+    }
+  }
+
   claim every pinned in result {
     pinned.0 < museum.buildings.size and museum.buildings[pinned.0].has_parts([pinned.1.part])
   }
@@ -63,6 +111,9 @@ fn pinned_jobs(museum: Museum, year: Int) -> List<(Size, Job)> {
 }
 
 fn book_bids(edit plan: Plan, promised: Set<Job>) {
+  claim identical(plan.museum, old plan.museum) and plan.seasons.size == old plan.seasons.size
+  claim plan.keeps_jobs_of(old plan)
+
   for bid in ranked_bids(plan, promised) {
     // Work that doesn't fit bids again next year.
     add_work(edit plan, bid.position, bid.parts) catch _ { continue }
@@ -87,6 +138,11 @@ fn ranked_bids(plan: Plan, promised: Set<Job>) -> List<Bid> {
 fn add_work(edit plan: Plan, position: Size, parts: [Int]) {
   proved require position < plan.museum.buildings.size
     and plan.museum.buildings[position].has_parts(parts)
+  claim identical(plan.museum, old plan.museum) and plan.seasons.size == old plan.seasons.size
+  claim plan.keeps_jobs_of(old plan)
+  claim if succeeds {
+    every part in parts { plan.has_job(Job { part, year: plan.current().year }) }
+  }
 
   proof plan.keeps_ids(plan.seasons.size - 1)
   entry = plan.current().entries[position]
