@@ -253,8 +253,28 @@ pub fn Museum.remove_building(edit self, id: Int) {
   @grants.retain(grant => grant.building != id)
 }
 
+// Whether this is `before`, apart from the one part that has this id.
+pub spec fn Museum.changes_only(self, before: Museum, id: Int) -> Bool {
+  identical(@grants, before.grants)
+    and @buildings.size == before.buildings.size
+    and every at, building in before.buildings {
+      identical(@buildings[at], Building { ..building, parts: @buildings[at].parts })
+        and @buildings[at].has_ids_of(building)
+        and every i, part in building.parts {
+          part.id == id or identical(@buildings[at].parts[i], part)
+        }
+    }
+}
+
 // Gives the part that has this id these figures. It keeps the pins that it has.
 pub fn Museum.resurvey(edit self, take part: Part) {
+  claim @changes_only(old self, part.id)
+  claim every building in @buildings {
+    every it in building.parts {
+      it.id != part.id or identical(it, Part { ..part, pins: it.pins })
+    }
+  }
+
   (position, index) = @place_of(part.id) else return
   pins = copy @buildings[position].parts[index].pins
   @buildings[position].parts[index] = Part { ..part, pins }
@@ -262,6 +282,10 @@ pub fn Museum.resurvey(edit self, take part: Part) {
 
 pub fn Museum.set_pins(edit self, part: Int, take pins: List<Pin>) {
   proved require pins_fit(pins, @first_year)
+  claim @changes_only(old self, part)
+  claim every building in @buildings {
+    every it in building.parts { it.id != part or identical(it.pins, pins) }
+  }
 
   (position, index) = @place_of(part) else return
   @buildings[position].parts[index].pins = pins
@@ -288,4 +312,8 @@ pub fn Museum.put_grant(edit self, take grant: Grant) {
   }
 }
 
-pub fn Museum.remove_grant(edit self, id: Int) { @grants.retain(grant => grant.id != id) }
+pub fn Museum.remove_grant(edit self, id: Int) {
+  claim identical(@grants, (old @grants).filter(grant => grant.id != id))
+
+  @grants.retain(grant => grant.id != id)
+}

@@ -5,6 +5,10 @@ import ./plan { Job }
 // Pins `job` in `year`, which is its own year or a later one. `jobs` is the plan as it stands.
 pub fn pin(edit museum: Museum, jobs: [Job], job: Job, year: Int) {
   require museum.first_year <= job.year <= year <= museum.last_year()
+  claim museum.changes_only(old museum, job.part)
+  claim every building in museum.buildings {
+    every part in building.parts { part.id != job.part or part.is_pinned_in(year) }
+  }
 
   // The part's previous repair keeps half of the gap, so that it still has room to slip.
   waits_from =
@@ -15,6 +19,11 @@ pub fn pin(edit museum: Museum, jobs: [Job], job: Job, year: Int) {
 }
 
 pub fn unpin(edit museum: Museum, job: Job) {
+  claim museum.changes_only(old museum, job.part)
+  claim every building in museum.buildings {
+    every part in building.parts { part.id != job.part or not part.is_pinned_in(job.year) }
+  }
+
   part = museum.part(job.part) else return
   museum.set_pins(job.part, part.pins.filter(other => other.year != job.year))
 }
