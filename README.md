@@ -74,7 +74,9 @@ The brief gives no rates, so these are a simple model, and not a conservator's f
 - A grant's card lists the jobs that get its money, in the order that they get it. "Pin this work"
   and "Grant lapses" go by those jobs.
 - A postponement adds the dearer repair, the rot in the timber, and any change in scaffolding. Rot
-  counts even if its repair falls after the plan. "What moved" leaves scaffolding out of each job.
+  counts even if its repair falls after the plan. Nothing is taken off for the part's next repair,
+  which may then be cheaper. The rot can be a saving, if the plan lets the part leak again later.
+  "What moved" leaves scaffolding out of each job.
 - A part waits for its pin, from halfway since its previous repair. A pin that doesn't fit is
   reported and left out, and pins that were already in the plan go first.
 - Every field for kroner, in a sheet or a form, takes a whole sum, plain or with commas or spaces

@@ -8,9 +8,14 @@ import ./plan { Job }
 // One building's year.
 pub data Account { conditions: List<Int>, bill: Int, weeks: Int, is_safe: Bool, is_open: Bool }
 
+pub fn price(part: Part, condition: Int) -> Int {
+  part.cost * (100 + max(0, 70 - condition) * [1, 2, 3][Int(part.trade)]) / 100
+}
+
+// The plan's fifteen years, and the spring after them.
 pub fn accounts(building: Building, jobs: [Job]) -> List<Account> {
   var conditions = building.parts.map(part => Int(part.condition)), years = List<Account>()
-  for year in 2027..=2041 {
+  for year in 2027..=2042 {
     var account = Account { conditions, bill: 0, weeks: 0, is_safe: true, is_open: true }
     for i, part in building.parts {
       if part.trade == :timber and conditions[i] <= 20 {
@@ -18,8 +23,7 @@ pub fn accounts(building: Building, jobs: [Job]) -> List<Account> {
       }
 
       if not jobs.has(Job { part: part.id, year }) { continue }
-      account.bill += part.cost * (100 + max(0, 70 - conditions[i]) * [1, 2, 3][Int(part.trade)])
-        / 100
+      account.bill += price(part, conditions[i])
       account.weeks += part.weeks
       if part.trade != :tar { account.is_open = false }
       conditions[i] = 100

@@ -1,4 +1,6 @@
+import ./audit { random_museum }
 import ./fixtures { house, logs, roof, tar }
+import ./planner
 
 const roofing = Job { part: 11, year: 2027 }
 
@@ -37,4 +39,45 @@ test "a job that leaves the plan is priced in the spring after it" {
 test "a job that's put off past the part's next one takes its place" {
   jobs = [Job { part: 11, year: 2027 }, Job { part: 11, year: 2029 }]
   expect cost(house(1, [tar(11, 70)]), 2027, jobs, jobs[0], 2032).repair == 8_000
+}
+
+test "a last tarring that waits also lasts a year longer, which spares the logs" {
+  // The tar leaks for a winter less. The logs end at 38 in place of 34, which is 12%.
+  building = house(1, [tar(11, 90), logs(12, 70)])
+  expect cost(building, 2027, [roofing], roofing, 2028).timber == -24_000
+}
+
+// The building's bills, and what its other parts would cost to put right once the plan is over.
+// The part's other repairs are left out, as README.md says.
+fn outlay(building: Building, jobs: [Job], job: Job) -> Int {
+  accounts = audit.accounts(building, jobs)
+  var total = accounts[..15].sum(it => it.bill)
+  for i, part in building.parts {
+    if part.id != job.part {
+      total += audit.price(part, accounts[15].conditions[i])
+    } else {
+      others = jobs.filter(it => it.part == job.part and it != job)
+      total -= others.sum(it => audit.price(part, accounts[it.year - 2027].conditions[i]))
+    }
+  }
+
+  total
+}
+
+test "a postponement adds what the auditor finds, and the job is no cheaper" (seed: u32, wait: u8) {
+  plan = planner.propose(random_museum(seed)).plan
+  for building in plan.museum.buildings {
+    jobs = plan.jobs().filter(job => building.has_part(job.part))
+    for job in jobs {
+      // The page offers the years before the part's next repair.
+      next = jobs.first_where(it => it.part == job.part and it.year > job.year)?.year else 2042
+      until = min(job.year + 1 + wait % 5, next - 1)
+      later = Job { ..job, year: until }
+      moved = jobs.map(it => if it == job { later } else { it })
+      added = cost(building, 2027, jobs, job, until)
+      expect added.repair >= 0
+
+      expect added.total() == outlay(building, moved, later) - outlay(building, jobs, job)
+    }
+  }
 }

@@ -3,6 +3,7 @@ import ./building_year { BuildingYear }
 import ./critical
 import ./museum { Building }
 import ./plan { Plan }
+import ./rulebook
 import ./wear
 
 pub data Totals {
@@ -15,9 +16,12 @@ pub data Totals {
 }
 
 pub fn of(plan: Plan) -> Totals {
+  claim result.bills == plan.seasons.sum(season => season.entries.sum(rulebook.bill))
+  claim result.granted == plan.seasons.sum(season => season.entries.sum(rulebook.granted))
+
   Totals {
     bills: sum(plan, entry => entry.bill()),
-    granted: sum(plan, entry => entry.granted()),
+    granted: plan.seasons.sum(season => season.granted()),
     damage: sum(plan, entry => entry.jobs().sum(part => wear.price(part) - part.cost)),
     scaffolding_saved: sum(plan, entry => (entry.jobs().size - 1) * entry.scaffolding()),
     critical_parts: Set.of(critical.warnings(plan).map(warning => warning.part_in(plan).id)).size,

@@ -1,0 +1,51 @@
+import ./audit { crowded_museum }
+import ./fixtures { house, museum_of, roof }
+import ./museum { Building, Part }
+import ./plan { Job }
+import ./planner
+import ./shares
+
+fn rows_of(plan: Plan) -> List<List<Text>> { csv.rows(of(plan), ',') }
+
+fn figure(row: [Text], column: Int) -> Int { row[column].to_int() else panic("that's no number") }
+
+test "the file has the auditor's jobs, bills and weeks, and the cards' sums" (seed: u32) {
+  var museum = crowded_museum(seed)
+  for building in copy museum.buildings {
+    parts = building.parts.map(part => Part { ..part, name: "Part {part.id}" })
+    museum.put_building(Building { ..building, name: "House {building.id}", parts })
+  }
+
+  plan = planner.propose(museum).plan
+  (jobs, rows) = (plan.jobs(), rows_of(plan))
+  cards = museum.grants.flat_map(grant => shares.jobs_paid_by(plan, grant.id))
+  expect rows.size == 1 + jobs.size
+  for building in museum.buildings {
+    for index, account in audit.accounts(building, jobs) {
+      year = 2027 + index
+      visit = rows.filter(row => row[0] == "{year}" and row[1] == building.name)
+      expect visit.sum(row => figure(row, 4) + figure(row, 5)) == account.bill
+      expect visit.sum(row => figure(row, 7)) == account.weeks
+      for i, part in building.parts {
+        job = Job { part: part.id, year }
+        if not jobs.has(job) { continue }
+        row = visit.first_where(it => it[2] == part.name) else panic("{part.name} has no row")
+        expect figure(row, 3) == account.conditions[i]
+        expect figure(row, 4) == audit.price(part, account.conditions[i])
+        expect figure(row, 6) == cards.filter(it => it.job == job).sum(it => it.amount)
+        expect row[8] == if audit.pinned_jobs(building).has(job) { "yes" } else { "no" }
+      }
+    }
+  }
+}
+
+test "a name can't shift the columns, or run as a formula" {
+  building = Building { ..house(1, [Part { ..roof(11, 55), name: "=1+1" }]), name: `Åsen, "øvre"` }
+  expect rows_of(planner.propose(museum_of([building])).plan) == [
+    [
+      "Year", "Building", "Part", "Condition", "Repair", "Scaffolding", "From grants", "Weeks",
+      "Pinned",
+    ],
+    ["2027", `Åsen, "øvre"`, "'=1+1", "55", "130000", "10000", "0", "5", "no"],
+  ]
+}
