@@ -65,3 +65,23 @@ test "a form that's open keeps a pin that another tab makes meanwhile" {
   first.click("Save and replan")
   expect second.texts(css("dialog h2")) == ["Loft"] and repairs(second, "Logs") == [2031]
 }
+
+test "a form that's open doesn't bring back a year that another tab marks as done" {
+  set_time_limit(120s)
+  first = open_hamlet()
+  open_building(first, "House 2")
+  first.click("Pin in 2027")
+  first.click("Edit")
+  first.type("Name", "Loft")
+  second = open_tab("/")
+  second.click("Museum")
+  second.click("Mark 2027's work as done")
+
+  // With the pin from 2027, what's saved couldn't be read again.
+  first.click("Save and replan")
+  first.click("Save and replan")
+  second.reload()
+  second.click("Survey")
+  expect second.is_visible("Work, 2028–2042")
+  expect rows(second).has("Loft | Roof | 97 | 3 | 100,000 | 4 | kr 100,000")
+}
