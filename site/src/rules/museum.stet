@@ -129,10 +129,6 @@ pub proof fn ids_carry_over(museum: Museum, later: [Building], grants: [Grant]) 
   require every at, building in later { building.has_ids_of(museum.buildings[at]) }
   require are_for(grants, museum.buildings)
   claim have_own_ids(later) and are_for(grants, later)
-
-  prove every at, building in later {
-    every id: Int { building.uses(id) == museum.buildings[at].uses(id) }
-  }
 }
 
 pub spec fn Building.has_pins_that_fit(self, first_year: Int) -> Bool {

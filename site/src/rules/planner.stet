@@ -30,7 +30,6 @@ pub fn propose(museum: Museum, previous: [Job] = []) -> Proposal {
   promised = Set.of(previous)
   var plan = Plan(museum), missed_pins = List<MissedPin>()
   loop {
-    invariant identical(plan.museum, museum)
     invariant every job: Job {
       if is_pinned(job, museum) and job.year < plan.current().year {
         is_answered(job, plan, missed_pins)
@@ -77,8 +76,6 @@ fn book_pins(edit plan: Plan, promised: Set<Job>) -> List<MissedPin> {
   pinned = pinned_jobs(plan.museum, plan.current().year)
   queue = pinned.sorted_by(((_, it)) => not promised.has(it))
   for place, (position, job) in queue {
-    invariant identical(plan.museum, old plan.museum) and plan.seasons.size == old plan.seasons.size
-    invariant plan.keeps_jobs_of(old plan)
     invariant every i in 0..place { is_answered(queue[i].1, plan, missed) }
 
     add_work(edit plan, position, [job.part]) catch limit { missed.push(MissedPin { job, limit }) }

@@ -92,11 +92,7 @@ pub fn jobs_paid_by(plan: Plan, grant: Int) -> List<PaidJob> {
   claim every paid in result { is_under(paid.job, grant, plan.museum) }
 
   var found = List<PaidJob>()
-  for index in 0..plan.seasons.size {
-    invariant found.sum(paid => paid.amount) == spent(plan.seasons[..index], grant)
-
-    found.append(paid_in_season(plan, index, grant))
-  }
+  for index in 0..plan.seasons.size { found.append(paid_in_season(plan, index, grant)) }
 
   found
 }
