@@ -251,7 +251,9 @@ pub fn Museum.remove_building(edit self, id: Int) {
 
 // Whether this is `before`, apart from the one part that has this id.
 pub spec fn Museum.changes_only(self, before: Museum, id: Int) -> Bool {
-  identical(@grants, before.grants)
+  (@name, @first_year, @min_open) == (before.name, before.first_year, before.min_open)
+    and identical(@budgets, before.budgets)
+    and identical(@grants, before.grants)
     and @buildings.size == before.buildings.size
     and every at, building in before.buildings {
       identical(@buildings[at], Building { ..building, parts: @buildings[at].parts })
