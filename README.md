@@ -22,35 +22,77 @@ It opens on an invented museum of sixty buildings. Every change replans at once,
 
 ## The rules, and how they're checked
 
-These are proved of every plan that the page can make:
+### Proved
+
+Of every plan that the page can make:
 
 - No year's work exceeds its carpenter weeks, or its money once grants have paid their share.
 - A grant is spent only on its named building, in its years, and up to its amount. No building is
   granted more than its bill.
-- In a building's year, no unpinned job gets grant money while a pinned job is left short. The jobs'
-  shares add up to what the building was granted, and none is more than its job costs.
 - Work never takes the number of open buildings below the curator's limit. Decay alone can, and
   then no work closes another.
-- A repair resets only the part repaired. A part that isn't repaired never improves.
+- A repair resets only the part repaired. A part that isn't repaired never improves, and each winter
+  takes exactly its decay and the rot that's described below.
 - The list of critical parts has every part that becomes critical in the fifteen years, at each year
   that it does, and nothing else.
+- Each pin is kept or reported.
 - Decay never makes a repair cheaper.
 
-The proofs take a building's bill and weeks, and whether it's open, from the same functions that
-the planner uses. Those functions and the exact rate of rot are only tested, against a separate
-model on random museums. Nor is it proved that planning never panics.
+Of the figures that go to funders:
 
-These are only tested, mostly against answers worked out by hand:
+- A year's list has each of that year's jobs once, and no other. Each row has its own part's
+  condition, price and weeks, and the rows add up to the year's bills, grants and weeks.
+- In a building's year, no unpinned job gets grant money while a pinned job is left short. The jobs'
+  shares add up to what the building was granted, and none is more than its job costs.
+- A grant's card adds up to what that grant spent. It lists only jobs that are in the plan, on the
+  grant's building and in its years.
+- The fifteen years' totals of work and of grants are the sums of those years.
 
-- That the planner proposes useful work, since an empty plan would keep every rule above. It goes a
-  year at a time, and doesn't promise the cheapest plan.
-- That each pin is kept or reported.
+Of marking a year's work as done:
+
+- The new survey is the old plan's second spring. Later pins stay, and each budget keeps its year.
+- Each grant that's still running loses just what that year spent of it, and the rest are dropped.
+  So no plan of that museum spends the money again, unless the curator then changes the grant.
+
+Of every museum, whatever is done to it:
+
+- No two buildings, parts or grants have the same id, and each grant names a building that's there.
+- No grant ends before it begins. A part's pins are in the plan's years, and in different ones.
+  The plan ends by 9999, and one that ends then can't be moved on.
+- Pinning a job, unpinning it or typing in the survey changes no other part.
+
+### Where the proofs stop
+
+- Prices, bills, weeks, open buildings and winters are proved against rules/rulebook.stet, which has
+  its own numbers and calls none of the planner's code. That it matches this page is for a reader.
+- They cover calls that return. It isn't proved that planning, or anything else, never panics.
+- They end at the lists and figures that the views are given, and say nothing of what's drawn.
+- Some rules hold because what would break them is refused, so they're checked on every call. The
+  plan checks each job and payment that the planner offers, and the museum checks each building and
+  grant from a form. A file, and what the browser saved, are checked as they're read. It's proved
+  that a valid building or grant is accepted, and that money, weeks and open buildings never turn
+  away work that fits. That a valid payment or file is accepted is only tested.
+
+### Only tested
+
+On random museums, against a separate model or a rule about the whole plan:
+
+- The CSV, the totals of damage, scaffolding, backlog and critical parts, and what a postponement
+  adds.
+- That a pin is never both kept and reported, and that its part waits for it.
 - The order of payment within the pinned jobs and within the others, which job carries the scaffold,
-  which grant pays which job, and that the cards, the year's list and the CSV agree.
+  and that a job's sums on the cards add up to its row in the year's list.
 - That grants hold back what later pins need and no more, and that splitting a grant in two changes
-  no job's year and no total. Both are tried on random museums.
-- The prices of postponements, the totals, saving, reading typed sums, and everything that the page
-  draws.
+  no job's year and no total.
+- That a museum which is moved on fifteen times reads back from its file each time.
+
+Against answers worked out by hand:
+
+- That the planner proposes useful work and keeps the pins that fit, since an empty plan that
+  reported every pin would keep every rule above. It goes a year at a time, and doesn't promise the
+  cheapest plan.
+- Which grant pays which job, "What moved", and the year in which a critical part is repaired.
+- Saving, Undo, two tabs at once, reading typed sums, and everything that the page draws.
 
 ## What was decided here
 
@@ -81,15 +123,19 @@ The brief gives no rates, so these are a simple model, and not a conservator's f
   reported and left out, and pins that were already in the plan go first.
 - Every field for kroner, in a sheet or a form, takes a whole sum, plain or with commas or spaces
   between its thousands. "1200,50" and "1 90 000" are refused, since they may be øre or a slip.
+- A file that breaks one of the museum's rules is refused whole, and not mended. The page's forms
+  never made such a museum. If a browser holds one from a file that was changed by hand, the page
+  says that it couldn't be read, and shows the sample.
 - A replan favors the years that jobs already had, so the same figures can give slightly different
   plans, depending on the order in which they were entered.
 
 ## The code
 
-site/src/rules has the rules and their claims. Begin with plan.stet, whose type can't hold a plan
-that breaks them, and then planner.stet, which fills one. funding.stet chooses what the grants pay
-for a building, and shares.stet divides that among its jobs. site/src/workspace.stet has the saved
-state, and site/src/views has the page.
+site/src/rules has the rules and their claims. Begin with museum.stet and plan.stet, whose types
+can't hold a museum or a plan that breaks them, and then planner.stet, which fills a plan.
+funding.stet chooses what the grants pay for a building, and shares.stet divides that among its
+jobs. rulebook.stet and audit.tests repeat the planner's sums on purpose, so don't merge them with
+it. site/src/workspace.stet has the saved state, and site/src/views has the page.
 
 The tables, sheets, dialogs, tabs, menu, toasts, tooltips, shortcuts, search field, file button,
 icons and Undo are Stet's own parts. These were left out:
