@@ -166,9 +166,16 @@ pub spec fn Plan.keeps_jobs_of(self, before: Plan) -> Bool {
 pub fn Plan.jobs(self) -> List<Job> {
   claim every job: Job { result.has(job) == @has_job(job) }
 
-  @seasons.flat_map(season => {
-    season.entries.flat_map(entry => entry.repairs.map(part => Job { part, year: season.year }))
-  })
+  @seasons.flat_map(jobs_in)
+}
+
+fn jobs_in(season: Season) -> List<Job> {
+  claim every job: Job {
+    result.has(job)
+      == (season.year == job.year and any entry in season.entries { entry.repairs.has(job.part) })
+  }
+
+  season.entries.flat_map(entry => entry.repairs.map(part => Job { part, year: season.year }))
 }
 
 // Every season has the museum's buildings and parts, in their places.
