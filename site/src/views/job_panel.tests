@@ -43,6 +43,14 @@ test "a year with no work offers to pin a repair, or to postpone the one before"
   expect repairs(tab, "Tar") == [2027, 2034, 2039]
 }
 
+test "a job that's postponed again and again doesn't come back to its old year" {
+  tab = open_hamlet()
+  open_building(tab, "House 1")
+  tab.click("Tar in 2032: 60, repair")
+  for year in [2036, 2038, 2039] { tab.click("Postpone to {year}") }
+  expect repairs(tab, "Tar") == [2027, 2039]
+}
+
 test "a pin that doesn't fit says why, and spends nothing" {
   tab = open_hamlet()
   open_building(tab, "House 4")
