@@ -10,6 +10,17 @@ pub fn pin(edit museum: Museum, jobs: [Job], job: Job, year: Int) {
     every part in building.parts { part.id != job.part or part.is_pinned_in(year) }
   }
 
+  // The planner can't put the job back in any year that it has been postponed from, now or before.
+  claim every at, building in old museum.buildings {
+    every i, part in building.parts {
+      every left: Int {
+        if part.is_waiting_in(left) or (part.id == job.part and job.year <= left < year) {
+          museum.buildings[at].parts[i].is_waiting_in(left)
+        }
+      }
+    }
+  }
+
   // The part's previous repair keeps half of the gap, so that it still has room to slip.
   waits_from =
     previous_repair(jobs, job).map(it => (it.year + job.year) / 2 + 1) else museum.first_year

@@ -1,4 +1,6 @@
+import ./audit { random_museum }
 import ./fixtures { hamlet }
+import ./planner
 
 const tarrings: List<Job> = [2027, 2032, 2037].map(year => Job { part: 13, year })
 
@@ -27,4 +29,23 @@ test "unpinning one year leaves the part's other pins" {
   for job in tarrings { pin(edit museum, tarrings, job, job.year) }
   unpin(edit museum, tarrings[1])
   expect pins_of(museum) == [(2027, 2027), (2035, 2037)]
+}
+
+test "however often a job is postponed, its part gets no repair in its place" (
+  seed: u32,
+  which: u8,
+) {
+  var museum = random_museum(seed)
+  var jobs = planner.propose(museum).plan.jobs()
+  if jobs.is_empty() { return }
+  first = copy jobs[which % jobs.size]
+  var job = copy first
+
+  // The page offers the years before the part's next repair.
+  while jobs.has(job) and job.year + 1 < (next_repair(jobs, job)?.year else 2042) {
+    pin(edit museum, jobs, job, job.year + 1)
+    job.year += 1
+    jobs = planner.propose(museum, jobs).plan.jobs()
+    expect not jobs.any(it => it.part == job.part and first.year <= it.year < job.year)
+  }
 }
