@@ -60,6 +60,7 @@ Of every museum, whatever is done to it:
 - No grant ends before it begins. A part's pins are in the plan's years, and in different ones.
   The plan ends by 9999, and one that ends then can't be moved on.
 - Pinning a job, unpinning it or typing in the survey changes no other part.
+- Postponing a job has its part wait until the new year, and no pinning shortens a wait.
 
 ### Where the proofs stop
 
@@ -119,8 +120,9 @@ The brief gives no rates, so these are a simple model, and not a conservator's f
   counts even if its repair falls after the plan. Nothing is taken off for the part's next repair,
   which may then be cheaper. The rot can be a saving, if the plan lets the part leak again later.
   "What moved" leaves scaffolding out of each job.
-- A part waits for its pin, from halfway since its previous repair. A pin that doesn't fit is
-  reported and left out, and pins that were already in the plan go first.
+- A part waits for its pin, from halfway since its previous repair. If the pin is then postponed,
+  the part keeps the wait that it had. A pin that doesn't fit is reported and left out, and pins
+  that were already in the plan go first.
 - Every field for kroner, in a sheet or a form, takes a whole sum, plain or with commas or spaces
   between its thousands. "1200,50" and "1 90 000" are refused, since they may be øre or a slip.
 - A file that breaks one of the museum's rules is refused whole, and not mended. The page's forms

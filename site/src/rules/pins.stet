@@ -21,11 +21,15 @@ pub fn pin(edit museum: Museum, jobs: [Job], job: Job, year: Int) {
     }
   }
 
-  // The part's previous repair keeps half of the gap, so that it still has room to slip.
-  waits_from =
-    previous_repair(jobs, job).map(it => (it.year + job.year) / 2 + 1) else museum.first_year
   part = museum.part(job.part) else return
+  replaced = part.pins.filter(other => job.year <= other.year <= year)
   kept = part.pins.filter(other => not job.year <= other.year <= year)
+
+  // The part's previous repair keeps half of the gap, so that it still has room to slip. A wait
+  // that has already begun goes on.
+  halfway =
+    previous_repair(jobs, job).map(it => (it.year + job.year) / 2 + 1) else museum.first_year
+  waits_from = min(halfway, replaced.map(other => other.waits_from).min() else halfway)
   museum.set_pins(job.part, kept + [Pin { year, waits_from }])
 }
 
