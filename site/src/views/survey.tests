@@ -1,4 +1,4 @@
-import test_tabs { css }
+import test_tabs { css, open_tab }
 import ./opening { open_hamlet, retype, rows, total }
 
 with test_tabs
@@ -25,4 +25,17 @@ test "a condition above 100 is refused" {
   retype(tab, "main", "26", "126")
   expect tab.has_text(css("body"), "Enter a condition from 0 to 100.")
   expect total(tab) == "kr 734,000" and tab.is_disabled("Undo")
+}
+
+test "a cost that's being typed doesn't bring back last year's condition" {
+  set_time_limit(120s)
+  first = open_hamlet()
+  first.click("Survey")
+  first.double_click(css("td", text: "400,000"))
+  first.type(css("td input"), "500,000")
+  second = open_tab("/")
+  second.click("Museum")
+  second.click("Mark 2027's work as done")
+  first.press("enter")
+  expect rows(first)[6] == "House 4 | Roof | 27 | 3 | 500,000 | 4 | kr 930,000"
 }
