@@ -29,11 +29,14 @@ fn row_of(season: Season) -> Row {
   }
 }
 
+// An edit has its row as it was when the cell was opened, so only what was typed is taken from it.
 fn save(edits: [grid.Edit<Row>]) {
   workspace.change(it => {
     for change in edits {
-      row = change.after
-      it.budgets[row.year - it.first_year] = Budget { money: row.money.kroner, weeks: row.weeks }
+      typed = change.after
+      edit budget = it.budgets[typed.year - it.first_year]
+      if change.fields.has("money") { budget.money = typed.money.kroner }
+      if change.fields.has("weeks") { budget.weeks = typed.weeks }
     }
   })
 }

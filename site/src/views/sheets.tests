@@ -4,7 +4,7 @@ import test_tabs { css }
 import ../rules/document { Document }
 import ../rules/fixtures { hamlet }
 import ../rules/museum { Budget, Museum, Part }
-import ./opening { open_hamlet }
+import ./opening { open_hamlet, rows }
 
 // Every column that can be typed in.
 table Column | section: Str | place: Int {
@@ -55,4 +55,21 @@ test "a cell saves its own figure and no other, whatever changed while it was op
   tab.press("enter")
   expect document.parse(tab.stored(:local, "museum") else "")?.museum
     == with_seven_in(column, revised())
+}
+
+test "a pasted block saves every figure in it" with test_tabs {
+  set_time_limit(120s)
+  tab = open_hamlet()
+  tab.click("Survey")
+  tab.click(css("[aria-rowindex='2'] > :nth-child(2)"))
+  tab.paste(css("[role=grid]"), "Turf\t70\t4\t110 000\t5\r\nSills\t73\t2\t210 000\t7\r\n")
+  expect rows(tab)[..2] == [
+    "House 1 | Turf | 70 | 4 | 110,000 | 5 | kr 110,000",
+    "House 1 | Sills | 73 | 2 | 210,000 | 7 | kr 210,000",
+  ]
+
+  tab.click("Budget")
+  tab.click(css("[aria-rowindex='2'] > :nth-child(2)"))
+  tab.paste(css("[role=grid]"), "1 000\t3\r\n2 000\t4\r\n")
+  expect rows(tab)[..2] == ["2027 | 1,000 | 3 | 0 | 0", "2028 | 2,000 | 4 | 0 | 0"]
 }

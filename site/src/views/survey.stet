@@ -36,10 +36,24 @@ fn rows_of(museum: Museum) -> List<Row> {
   })
 }
 
+// An edit has its row as it was when the cell was opened, so only what was typed is taken from it.
 fn save(edits: [grid.Edit<Row>]) {
   workspace.change(it => {
     for change in edits {
-      it.resurvey(Part { ..change.after.part, cost: change.after.cost.kroner })
+      typed = change.after
+      var part = copy (it.part(typed.part.id) else continue)
+      for field in change.fields {
+        match field {
+          "part.name" => part.name = typed.part.name
+          "part.condition" => part.condition = typed.part.condition
+          "part.decay" => part.decay = typed.part.decay
+          "cost" => part.cost = typed.cost.kroner
+          "part.weeks" => part.weeks = typed.part.weeks
+          else => panic("that column can't be typed in")
+        }
+      }
+
+      it.resurvey(part)
     }
   })
 }
