@@ -3,6 +3,10 @@ import ../rules/document
 import ../rules/museum { Museum }
 import ./opening { open_building, open_hamlet }
 
+test "a sum with three decimals isn't read as a thousand times as much" {
+  expect Amount.read(each("110000,000", "110 000,000", "0,500"))?.kroner is none
+}
+
 // Every place where kroner are typed.
 type Field = budget_sheet | survey_sheet | every_year | grant | scaffold | part | new_museum
 
