@@ -7,6 +7,28 @@ test "a sum with three decimals isn't read as a thousand times as much" {
   expect Amount.read(each("110000,000", "110 000,000", "0,500"))?.kroner is none
 }
 
+// The sum with `mark` between its thousands.
+fn written(kroner: Int, mark: Str) -> Text {
+  if kroner < 1_000 { return "{kroner}" }
+  "{written(kroner / 1_000, mark)}{mark}{(kroner % 1_000).zero_pad(3)}"
+}
+
+const marks: List<Text> = ["", " ", ","]
+
+test "a sum is read only if the same mark is between all of its thousands" (kroner: Kroner) {
+  // It's written rightly, but for `slip` in front of its last few digits.
+  (digits, mark, slip, last) = ("{kroner}", each(marks), each(marks), each(1..10))
+  var text = ""
+  for i in 0..digits.size {
+    rest = digits.size - i
+    if i > 0 and rest == last { text.add(slip) } else if i > 0 and rest % 3 == 0 { text.add(mark) }
+    text.push(digits[i])
+  }
+
+  is_right = marks.any(it => text == written(kroner, it))
+  expect Amount.read(text)?.kroner == if is_right { some(kroner) } else { none }
+}
+
 // Every place where kroner are typed.
 type Field = budget_sheet | survey_sheet | every_year | grant | scaffold | part | new_museum
 
