@@ -124,7 +124,8 @@ The brief gives no rates, so these are a simple model, and not a conservator's f
   the part keeps the wait that it had. A pin that doesn't fit is reported and left out, and pins
   that were already in the plan go first.
 - Every field for kroner, in a sheet or a form, takes a whole sum, plain or with commas or spaces
-  between its thousands. "1200,50" and "1 90 000" are refused, since they may be øre or a slip.
+  between all its thousands. "1200,50", "1 200,500" and "1 90 000" are refused, since they may be
+  øre or a slip. "1,500" is fifteen hundred.
 - A file that breaks one of the museum's rules is refused whole, and not mended. The page's forms
   never made such a museum. If a browser holds one from a file that was changed by hand, the page
   says that it couldn't be read, and shows the sample.

@@ -12,11 +12,14 @@ pub Amount is FromText {
   misfit = "must be whole kroner, from 0 to 1,000,000,000"
 
   fn read(text: Str) -> Amount? {
-    plain = text.replace("\u{a0}", " ").replace("\u{202f}", " ").trim().replace(" ", ",")
+    typed = text.replace("\u{a0}", " ").replace("\u{202f}", " ").trim()
+    plain = typed.replace(" ", "").replace(",", "")
+    kroner = try Kroner.of(try plain.to_int())
 
-    // Anything but three digits after a comma may be øre, as in 1200,50.
-    if plain.split(',').list()[1..].any(group => group.size != 3) { return none }
-    Amount { kroner: try Kroner.of(try plain.replace(",", "").to_int()) }
+    // A mark anywhere else may be a slip, or stand before øre, as in 1200,50 and 1 200,500.
+    grouped = kroner.with_commas()
+    if typed != plain and typed != grouped and typed != grouped.replace(",", " ") { return none }
+    Amount { kroner }
   }
 }
 
