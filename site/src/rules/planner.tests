@@ -1,7 +1,7 @@
 import ./audit { random_museum }
 import ./critical
 import ./fixtures { grant_for, house, logs, museum_of, pinned, roof, tar }
-import ./museum { Budget, Building }
+import ./museum { Budget, Building, Part }
 
 fn years_of(part: Int, museum: Museum, previous: [Job] = []) -> List<Int> {
   propose(museum, previous).plan.jobs().filter(job => job.part == part).map(job => job.year)
@@ -81,6 +81,12 @@ test "a grant is kept for the work that's pinned to it" {
   buildings = [house(1, [roof(11, 55), pinned(logs(12, 90), 2029)])]
   museum = museum_of(buildings, grants: [grant_for(1, 250_000, 2027, 2030)])
   expect granted(museum) == [(2027, 40_000), (2029, 210_000)]
+}
+
+test "a roof that isn't due isn't done for a grant that pinned work has used up" {
+  parts = [Part { ..roof(11, 69), decay: 0, cost: 400_000 }, pinned(logs(12, 90), 2027)]
+  museum = museum_of([house(1, parts)], grants: [grant_for(1, 210_000, 2027, 2027)])
+  expect years_of(11, museum).is_empty() and granted(museum) == [(2027, 210_000)]
 }
 
 test "the grant that lapses first is spent first" {
