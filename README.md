@@ -85,6 +85,7 @@ On random museums, against a separate model or a rule about the whole plan:
   and that a job's sums on the cards add up to its row in the year's list.
 - That grants hold back what later pins need and no more, and that splitting a grant in two changes
   no job's year and no total.
+- That work which is done early for a grant brings in at least half its price in grant money.
 - That a museum which is moved on fifteen times reads back from its file each time.
 
 Against answers worked out by hand:
@@ -114,6 +115,8 @@ The brief gives no rates, so these are a simple model, and not a conservator's f
   grants that start later will pay. Unpinned work may use the rest. The need is reckoned as if this
   summer's work and every later pin were done, and nothing else. So it can prove too high or too low
   if a later pin doesn't fit, and too high if later work stops a leak.
+- A part falls due in the last summer before it would drop below 55. One that's below 70 is done
+  sooner if the grants would pay half its price, on top of the building's pinned and due work.
 - A grant's card lists the jobs that get its money, in the order that they get it. "Pin this work"
   and "Grant lapses" go by those jobs.
 - A postponement adds the dearer repair, the rot in the timber, and any change in scaffolding. Rot

@@ -31,12 +31,13 @@ pub fn bids_for(plan: Plan, position: Size) -> List<Bid> {
   proof plan.keeps_ids(plan.seasons.size - 1)
   year = plan.current().year
   entry = plan.current().entries[position]
+  for_grants = worth_a_grant(plan, position)
   var due = List<Int>(), early = List<Int>()
   for part in entry.building.parts {
     invariant entry.building.has_parts(due) and entry.building.has_parts(early)
 
     if part.is_waiting_in(year) { continue }
-    if is_due(part) or is_worth_a_grant(plan, position, part) {
+    if is_due(part) or for_grants.has(part.id) {
       due.push(part.id)
     } else if is_worth_sharing(entry.building, part, plan.museum.last_year() - year) {
       early.push(part.id)
@@ -53,12 +54,37 @@ pub fn bids_for(plan: Plan, position: Size) -> List<Bid> {
 
 fn is_due(part: Part) -> Bool { part.condition - part.decay < due_below }
 
-// A worn part needn't wait until it's due if a grant would pay at least half.
-fn is_worth_a_grant(plan: Plan, position: Size, part: Part) -> Bool {
-  if wear.grade(part.condition) == :sound { return false }
-  price = wear.price(part)
-  granted = funding.payments(plan, position, [part.id], price).sum(payment => Int(payment.amount))
-  granted > 0 and granted * 2 >= price
+// A worn part needn't wait until it's due if the grants would pay at least half, once they've paid
+// for the work that's booked, the work that's due and fits, and the worn parts before it.
+fn worth_a_grant(plan: Plan, position: Size) -> List<Int> {
+  year = plan.current().year
+  entry = plan.current().entries[position]
+  if not plan.museum.grants.any(grant => grant.covers(entry.building.id, year)) { return [] }
+  free =
+    entry.building.parts.filter(it => not it.is_waiting_in(year) and not entry.repairs.has(it.id))
+  needed = free.filter(it => is_due(it) and fits(plan, position, it)).map(it => it.id)
+  var ahead = BuildingYear { building: entry.building, repairs: entry.repairs + needed }
+  var found = List<Int>()
+  for part in free {
+    if is_due(part) or wear.grade(part.condition) == :sound { continue }
+    price = wear.price(part)
+    payments = funding.payments(plan, position, [part.id], ahead.bill() + price)
+    granted = payments.sum(payment => Int(payment.amount)) - ahead.bill()
+    if granted > 0 and granted * 2 >= price {
+      found.push(part.id)
+      ahead.repairs.push(part.id)
+    }
+  }
+
+  found
+}
+
+// Whether the season, as it's booked so far, has room for this part's repair.
+fn fits(plan: Plan, position: Size, part: Part) -> Bool {
+  entry = plan.current().entries[position]
+  var work = BuildingYear { building: entry.building, repairs: entry.repairs + [part.id] }
+  work.payments = funding.payments(plan, position, [part.id], work.bill())
+  plan.current().limit_on(position, work) is none
 }
 
 // Repairing early throws away some of the part's life. That pays if it's worth less than the

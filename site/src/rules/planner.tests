@@ -89,6 +89,18 @@ test "a roof that isn't due isn't done for a grant that pinned work has used up"
   expect years_of(11, museum).is_empty() and granted(museum) == [(2027, 210_000)]
 }
 
+test "worn logs are done early for half their price, after a roof that's due and fits" {
+  // The roof and its scaffold cost 140,000, and the logs 206,000.
+  buildings = [house(1, [logs(12, 69), roof(11, 55)])]
+  for amount in [242_999, 243_000] {
+    museum = museum_of(buildings, grants: [grant_for(1, amount, 2027, 2027)])
+    expect years_of(12, museum).has(2027) == (amount == 243_000)
+  }
+
+  too_long = [house(1, [logs(12, 69), Part { ..roof(11, 55), weeks: 60 }])]
+  expect years_of(12, museum_of(too_long, grants: [grant_for(1, 103_000, 2027, 2027)])).has(2027)
+}
+
 test "the grant that lapses first is spent first" {
   grants = [grant_for(1, 100_000, 2027, 2035, id: 90), grant_for(1, 100_000, 2027, 2027, id: 91)]
   plan = propose(museum_of([house(1, [roof(11, 55)])], grants: grants)).plan
