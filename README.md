@@ -60,7 +60,8 @@ Of every museum, whatever is done to it:
 - No grant ends before it begins. A part's pins are in the plan's years, and in different ones.
   The plan ends by 9999, and one that ends then can't be moved on.
 - Pinning a job, unpinning it or typing in the survey changes no other part.
-- Postponing a job has its part wait until the new year, and no pinning shortens a wait.
+- Pinning or unpinning changes only the pin in that year, and any that a postponement passes.
+- A postponed part is marked as waiting until its new year, and no later pin shortens that wait.
 
 ### Where the proofs stop
 

@@ -10,6 +10,9 @@ pub fn pin(edit museum: Museum, jobs: [Job], job: Job, year: Int) {
     every part in building.parts { part.id != job.part or part.is_pinned_in(year) }
   }
 
+  // It takes the place of the pins that it passes, and of no others.
+  claim keeps_pins(museum, old museum, job.year, year)
+
   // The planner can't put the job back in any year that it has been postponed from, now or before.
   claim every at, building in old museum.buildings {
     every i, part in building.parts {
@@ -39,8 +42,21 @@ pub fn unpin(edit museum: Museum, job: Job) {
     every part in building.parts { part.id != job.part or not part.is_pinned_in(job.year) }
   }
 
+  claim keeps_pins(museum, old museum, job.year, job.year)
+
   part = museum.part(job.part) else return
   museum.set_pins(job.part, part.pins.filter(other => other.year != job.year))
+}
+
+// Whether the pins outside these years are just those that `before` had.
+spec fn keeps_pins(museum: Museum, before: Museum, from: Int, until: Int) -> Bool {
+  every at, building in before.buildings {
+    every i, part in building.parts {
+      every it: Pin {
+        from <= it.year <= until or museum.buildings[at].parts[i].pins.has(it) == part.pins.has(it)
+      }
+    }
+  }
 }
 
 pub fn previous_repair(jobs: [Job], job: Job) -> Job? {
