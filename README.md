@@ -9,6 +9,26 @@ It's written in Stet, whose pages are experimental, and has been tried only in C
     stet prove
     stet release        # writes the site to site/dist
 
+## Open questions
+
+The brief doesn't settle these. Each says what the page does today.
+
+1. **Should a new pin be able to take an older pin's grant?** It can, if it's in an earlier year.
+   With kr 250,000 held mostly for logs that are pinned in 2029, pinning a 2027 roof raises its share
+   from 40,000 to 140,000. If 2029 can't make that up, the logs are reported and left out, and
+   110,000 lapses. "Pin this work" can do that. The other way is to hold back against pins too.
+2. **Should a pin that doesn't fit still hold a grant back?** It does, so a leaking roof can become
+   critical while the money waits for work that's never done. The other way is to free the money,
+   and so leave less for the pin if room is found for it.
+3. **Should the page ask before work is dropped?** Escape closes a half-filled form, as Cancel does.
+   Opening another museum and marking a year as done rely on Undo, which a reload forgets.
+4. **Should "What moved" list every repair that moved?** It lists each part's first. So tarring that
+   goes from 2031 and 2038 to 2030 and 2041 is just "Sooner", and its later delay isn't priced.
+5. **Should a grant remember the years that are done?** It keeps only what's left. So one that's
+   spent shows "kr 0 of kr 0", and suggests pinning a repair, until it lapses.
+6. **Should a postponement's price be the whole change in the plan?** It leaves out a grant that
+   lapses, which only gets a warning, and a cheaper next repair. Its rot can be a saving.
+
 ## Using it
 
 It opens on an invented museum of sixty buildings. Every change replans at once, and can be undone.
@@ -81,7 +101,7 @@ On random museums, against a separate model or a rule about the whole plan:
 
 - The CSV, the totals of damage, scaffolding, backlog and critical parts, and what a postponement
   adds.
-- That a pin is never both kept and reported, and that its part waits for it.
+- That a pin is never both kept and reported, and that the planner leaves a waiting part alone.
 - The order of payment within the pinned jobs and within the others, which job carries the scaffold,
   and that a job's sums on the cards add up to its row in the year's list.
 - That grants hold back what later pins need and no more, and that splitting a grant in two changes
@@ -95,7 +115,8 @@ Against answers worked out by hand:
   reported every pin would keep every rule above. It goes a year at a time, and doesn't promise the
   cheapest plan.
 - Which grant pays which job, "What moved", and the year in which a critical part is repaired.
-- Saving, Undo, two tabs at once, reading typed sums, and everything that the page draws.
+- Saving, Undo, two tabs at once, reading typed sums, that a sheet saves only what was typed, and
+  everything that the page draws.
 
 ## What was decided here
 
@@ -125,8 +146,8 @@ The brief gives no rates, so these are a simple model, and not a conservator's f
   which may then be cheaper. The rot can be a saving, if the plan lets the part leak again later.
   "What moved" leaves scaffolding out of each job.
 - A part waits for its pin, from halfway since its previous repair. If the pin is then postponed,
-  the part keeps the wait that it had. A pin that doesn't fit is reported and left out, and pins
-  that were already in the plan go first.
+  the part keeps the wait that it had. A pin that doesn't fit is reported and left out. Among one
+  year's pins, those whose jobs were already in the plan go first.
 - Every field for kroner, in a sheet or a form, takes a whole sum, plain or with commas or spaces
   between all its thousands. "1200,50", "1 200,500" and "1 90 000" are refused, since they may be
   øre or a slip. "1,500" is fifteen hundred.
