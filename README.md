@@ -14,8 +14,8 @@ It's written in Stet, whose pages are experimental, and has been tried only in C
 The brief doesn't settle these. Each says what the page does today.
 
 1. **Should a new pin be able to take an older pin's grant?** It can, if it's in an earlier year.
-   With kr 250,000 held mostly for logs that are pinned in 2029, pinning a 2027 roof raises its share
-   from 40,000 to 140,000. If 2029 can't make that up, the logs are reported and left out, and
+   With kr 250,000 held mostly for logs that are pinned in 2029, pinning a 2027 roof raises its
+   share from 40,000 to 140,000. If 2029 can't make that up, the logs are reported and left out, and
    110,000 lapses. "Pin this work" can do that. The other way is to hold back against pins too.
 2. **Should a pin that doesn't fit still hold a grant back?** It does, so a leaking roof can become
    critical while the money waits for work that's never done. The other way is to free the money,
