@@ -78,3 +78,6 @@ pub fn two_funders(is_tar_pinned: Bool) -> Museum {
   grants = [grant_for(1, 100_000, 2027, 2030, id: 90), grant_for(1, 30_000, 2027, 2027, id: 91)]
   museum_of([house(1, [roof(11, 55), tarring])], grants: grants)
 }
+
+// Logs that are pinned in `year`, and take more weeks than any year has.
+pub fn endless_logs(id: Int, year: Int) -> Part { Part { ..pinned(logs(id, 90), year), weeks: 60 } }

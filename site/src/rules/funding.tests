@@ -1,6 +1,6 @@
 import ./audit { crowded_museum }
 import ./critical
-import ./fixtures { grant_for, house, logs, museum_of, pinned, roof, tar }
+import ./fixtures { endless_logs, grant_for, house, logs, museum_of, pinned, roof, tar }
 import ./museum { Kroner, Museum, Part }
 import ./plan { Job }
 import ./planner
@@ -48,6 +48,33 @@ test "a pin that doesn't fit gives other work no call on a later pin's money" {
   parts = [roof(11, 55), too_long, pinned(tar(13, 90), 2029)]
   plan = plan_for(parts, [grant_for(1, 50_000, 2027, 2030)], money: 1_000_000)
   expect cards(plan) == [[(11, 2027, 20_000), (13, 2029, 30_000)]]
+}
+
+fn missed(museum: Museum) -> List<Job> { planner.propose(museum).missed_pins.map(it => it.job) }
+
+test "a leaking roof doesn't wait for the money of a pin that doesn't fit" {
+  plan = plan_for(
+    [roof(11, 35), endless_logs(12, 2033)],
+    [grant_for(1, 210_000, 2027, 2035)],
+    money: 50_000,
+  )
+  expect plan.jobs() == [Job { part: 11, year: 2027 }] and cards(plan) == [[(11, 2027, 180_000)]]
+  expect critical.warnings(plan).is_empty()
+  expect missed(plan.museum) == [Job { part: 12, year: 2033 }]
+}
+
+test "a pin that doesn't fit holds no money, and holds it again once it does" {
+  var museum = museum_of([house(1, [roof(11, 55), endless_logs(12, 2029)])], grants: [
+    grant_for(1, 140_000, 2027, 2029),
+  ])
+  before = planner.propose(museum).plan
+  expect cards(before) == [[(11, 2027, 140_000)]]
+  expect missed(museum) == [Job { part: 12, year: 2029 }]
+
+  museum.resurvey(logs(12, 90))
+  after = planner.propose(museum, before.jobs())
+  expect cards(after.plan) == [[(12, 2029, 140_000)]] and after.missed_pins.is_empty()
+  expect after.plan.jobs().has(Job { part: 11, year: 2027 })
 }
 
 test "nothing is held back for rot that this summer's roof prevents" {

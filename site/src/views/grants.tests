@@ -1,5 +1,5 @@
 import test_tabs { BrowserTab, css, open_tab }
-import ../rules/fixtures { two_funders }
+import ../rules/fixtures { endless_logs, grant_for, house, museum_of, roof, two_funders }
 import ./opening { open_building, open_hamlet, open_museum, rows }
 
 with test_tabs
@@ -144,4 +144,15 @@ test "the church's fund pays two of three jobs, and lapses only for those" {
     == [2032, 2033, 2034].map(year => "Postpone to {year}")
   tab.click("Tarred walls in 2030: 57, repair")
   expect tab.is_visible("Postpone to 2032") and not tab.is_visible("Grant lapses")
+}
+
+test "a pin that doesn't fit is reported, and its grant goes to the roof" {
+  buildings = [house(1, [roof(11, 35), endless_logs(12, 2033)])]
+  tab = open_museum(museum_of(buildings, money: 50_000, grants: [
+    grant_for(1, 210_000, 2027, 2035),
+  ]))
+  tab.click("Grants")
+  expect card(tab, 1) == ["Roof in 2027 | kr 180,000"]
+  expect tab.texts(css(".use")) == ["kr 180,000 of kr 210,000 is used. The plan leaves kr 30,000."]
+  expect tab.has_text(css(".alert"), "House 1: Logs can't be done in 2033 as pinned")
 }
