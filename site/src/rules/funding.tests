@@ -1,7 +1,7 @@
 import ./audit { crowded_museum }
 import ./critical
 import ./fixtures { endless_logs, grant_for, house, logs, museum_of, pinned, roof, tar }
-import ./museum { Kroner, Museum, Part }
+import ./museum { Budget, Kroner, Museum, Part }
 import ./plan { Job }
 import ./planner
 import ./shares
@@ -104,15 +104,32 @@ fn left_after(plan: Plan, building: Building, is_chosen: fn(Job) -> Bool) -> Lis
   })
 }
 
-test "other work gets all that later pins can spare, and no more" (seed: u32) {
-  plan = planner.propose(crowded_museum(seed)).plan
+// The building's years as they're forecast with `jobs` done, but billed only for those in `held`.
+fn billed_for(held: [Job], building: Building, jobs: [Job]) -> List<audit.Account> {
+  var accounts = audit.accounts(building, jobs)
+  for index, edit account in accounts {
+    var prices = List<Int>()
+    for i, part in building.parts {
+      if held.has(Job { part: part.id, year: 2027 + index }) {
+        prices.push(audit.price(part, account.conditions[i]))
+      }
+    }
+
+    account.bill = if prices.is_empty() { 0 } else { prices.sum() + building.scaffold_cost }
+  }
+
+  accounts
+}
+
+// Other work gets all that the later pins in `held` can spare, and no more.
+fn expect_money_held_for(held: [Job], plan: Plan) {
   for position, building in plan.museum.buildings {
     pins = audit.pinned_jobs(building)
     for season in plan.seasons {
       (year, entry) = (season.year, season.entries[position])
       if not entry.has_work() { continue }
       jobs = plan.jobs().filter(job => job.year <= year) + pins.filter(job => job.year > year)
-      accounts = audit.accounts(building, jobs)
+      accounts = billed_for(held, building, jobs)
       before_others =
         left_after(plan, building, job => job.year < year or (job.year == year and pins.has(job)))
       left = left_after(plan, building, job => job.year <= year)
@@ -137,4 +154,20 @@ test "other work gets all that later pins can spare, and no more" (seed: u32) {
       }
     }
   }
+}
+
+test "other work gets all that later pins can spare, and no more" (seed: u32) {
+  plan = planner.propose(crowded_museum(seed)).plan
+  expect_money_held_for(plan.museum.buildings.flat_map(audit.pinned_jobs), plan)
+}
+
+test "where no pin depends on a grant, money is held only for pins that are in the plan" (
+  seed: u32,
+) {
+  // With this much money, only the weeks decide which pins fit.
+  var museum = crowded_museum(seed)
+  museum.budgets = museum.budgets.map(it => Budget { money: 100_000_000, weeks: it.weeks / 2 })
+  plan = planner.propose(museum).plan
+  pins = museum.buildings.flat_map(audit.pinned_jobs)
+  expect_money_held_for(pins.filter(pin => plan.jobs().has(pin)), plan)
 }
