@@ -17,16 +17,13 @@ The brief doesn't settle these. Each says what the page does today.
    With kr 250,000 held mostly for logs that are pinned in 2029, pinning a 2027 roof raises its
    share from 40,000 to 140,000. If 2029 can't make that up, the logs are reported and left out, and
    110,000 lapses. "Pin this work" can do that. The other way is to hold back against pins too.
-2. **Should a pin that doesn't fit still hold a grant back?** It does, so a leaking roof can become
-   critical while the money waits for work that's never done. The other way is to free the money,
-   and so leave less for the pin if room is found for it.
-3. **Should the page ask before work is dropped?** Escape closes a half-filled form, as Cancel does.
+2. **Should the page ask before work is dropped?** Escape closes a half-filled form, as Cancel does.
    Opening another museum and marking a year as done rely on Undo, which a reload forgets.
-4. **Should "What moved" list every repair that moved?** It lists each part's first. So tarring that
+3. **Should "What moved" list every repair that moved?** It lists each part's first. So tarring that
    goes from 2031 and 2038 to 2030 and 2041 is just "Sooner", and its later delay isn't priced.
-5. **Should a grant remember the years that are done?** It keeps only what's left. So one that's
+4. **Should a grant remember the years that are done?** It keeps only what's left. So one that's
    spent shows "kr 0 of kr 0", and suggests pinning a repair, until it lapses.
-6. **Should a postponement's price be the whole change in the plan?** It leaves out a grant that
+5. **Should a postponement's price be the whole change in the plan?** It leaves out a grant that
    lapses, which only gets a warning, and a cheaper next repair. Its rot can be a saving.
 
 ## Using it
@@ -55,7 +52,8 @@ Of every plan that the page can make:
   takes exactly its decay and the rot that's described below.
 - The list of critical parts has every part that becomes critical in the fifteen years, at each year
   that it does, and nothing else.
-- Each pin is kept or reported.
+- Each pin is kept or reported. One that fits with grant money held for every pin is never reported,
+  whatever money is then freed.
 - Decay never makes a repair cheaper.
 
 Of the figures that go to funders:
@@ -106,6 +104,8 @@ On random museums, against a separate model or a rule about the whole plan:
   and that a job's sums on the cards add up to its row in the year's list.
 - That grants hold back what later pins need and no more, and that splitting a grant in two changes
   no job's year and no total.
+- That no money is held for a pin that's left out, unless freeing it would cost another pin, and
+  that a museum whose pins all fit is planned with money held for each.
 - That work which is done early for a grant brings in at least half its price in grant money.
 - That a museum which is moved on fifteen times reads back from its file each time.
 
@@ -135,8 +135,11 @@ The brief gives no rates, so these are a simple model, and not a conservator's f
   The grant that lapses first is spent first, and of two that lapse together, the one entered first.
 - A building's grants together hold back what its later pins need, counted once, and less whatever
   grants that start later will pay. Unpinned work may use the rest. The need is reckoned as if this
-  summer's work and every later pin were done, and nothing else. So it can prove too high or too low
-  if a later pin doesn't fit, and too high if later work stops a leak.
+  summer's work and every later pin were done, and nothing else. So it can prove too low if a pin
+  before it doesn't fit, and too high if later work stops a leak.
+- Whether pins fit is judged afresh at each change, with money held for them all. The plan is then
+  made with nothing held for those that don't, unless freeing a pin's money would cost another pin.
+  Such a pin stays pinned and reported, and its part still waits. If it fits after all, it's kept.
 - A part falls due in the last summer before it would drop below 55. One that's below 70 is done
   sooner if the grants would pay half its price, on top of the building's pinned and due work.
 - A grant's card lists the jobs that get its money, in the order that they get it. "Pin this work"

@@ -1,7 +1,7 @@
 // Chooses what the grants pay for. The plan checks every payment that's proposed here.
 import ./building_year { BuildingYear, Payment }
 import ./museum { Building, Grant }
-import ./plan { Plan }
+import ./plan { Job, Plan }
 
 // Pays as much of this season's `bill` for the building at `position` as its grants can, if `parts`
 // are repaired along with the work that's booked there.
@@ -15,7 +15,7 @@ pub fn payments(plan: Plan, position: Size, parts: [Int], bill: Int) -> List<Pay
   work = BuildingYear { building: entry.building, repairs: entry.repairs + parts }
 
   // The running grants together hold back what later pins would lose without them.
-  later = later_pins(work, year)
+  later = later_pins(work, year, plan.freed)
   held_back = payable(later, grants) - payable(later, coming)
   spare = running.sum(grant => Int(grant.amount)) - held_back
 
@@ -49,13 +49,17 @@ fn pinned_in(building: Building, year: Int) -> List<Int> {
 
 data Bill { year: Int, amount: Int }
 
-// What each later year's pins will cost, if they're the only work that's done after `work`.
-fn later_pins(work: BuildingYear, this_year: Int) -> List<Bill> {
+// What each later year's pins will cost, if they're the only work that's done after `work`. Those
+// that are `freed` count as done too, but aren't billed.
+fn later_pins(work: BuildingYear, this_year: Int, freed: Set<Job>) -> List<Bill> {
   last_pin = work.building.parts.flat_map(it => it.pins.map(pin => pin.year)).max() else return []
   var state = copy work, bills = List<Bill>()
   for year in this_year + 1..=last_pin {
     state = BuildingYear { building: state.next_spring(), repairs: pinned_in(work.building, year) }
-    if state.has_work() { bills.push(Bill { year, amount: state.bill() }) }
+    held = state.repairs.filter(part => not freed.has(Job { part, year }))
+    if held.is_empty() { continue }
+    amount = BuildingYear { building: copy state.building, repairs: held }.bill()
+    bills.push(Bill { year, amount })
   }
 
   bills

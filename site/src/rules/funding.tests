@@ -77,6 +77,31 @@ test "a pin that doesn't fit holds no money, and holds it again once it does" {
   expect after.plan.jobs().has(Job { part: 11, year: 2027 })
 }
 
+test "a pin that fits once its money is freed is kept" {
+  // Six more years of the leak would make the logs cost 474,000, and 2033 has 440,000 at most.
+  var museum = museum_of([house(1, [roof(11, 26), pinned(logs(12, 72), 2033)])], money: 0, grants: [
+    grant_for(1, 340_000, 2027, 2033),
+  ])
+  museum.budgets[6].money = 100_000
+  proposal = planner.propose(museum)
+  expect cards(proposal.plan) == [[(11, 2027, 198_000), (12, 2033, 142_000)]]
+  expect proposal.missed_pins.is_empty()
+}
+
+test "money stays held where freeing it would cost another pin, and is freed elsewhere" {
+  // The logs' need is forecast as if the roof were done, at 252,000, but they come to 366,000. So
+  // they'd be lost if the roof's money went to 33,000 of tarring.
+  endless_roof = Part { ..pinned(roof(11, 26), 2028), weeks: 60 }
+  buildings = [
+    house(1, [endless_roof, pinned(logs(12, 72), 2031), tar(13, 55)]),
+    house(2, [roof(21, 35), endless_logs(22, 2033)]),
+  ]
+  grants = [grant_for(1, 380_000, 2027, 2031, id: 90), grant_for(2, 210_000, 2027, 2035, id: 91)]
+  museum = museum_of(buildings, money: 0, grants: grants)
+  expect cards(planner.propose(museum).plan) == [[(12, 2031, 366_000)], [(21, 2027, 180_000)]]
+  expect missed(museum) == [Job { part: 11, year: 2028 }, Job { part: 22, year: 2033 }]
+}
+
 test "nothing is held back for rot that this summer's roof prevents" {
   // Under the leak the logs would fall to 59, and cost 66,000 more.
   plan = plan_for([roof(11, 26), pinned(logs(12, 72), 2029)], [grant_for(1, 408_000, 2027, 2030)])
@@ -158,7 +183,8 @@ fn expect_money_held_for(held: [Job], plan: Plan) {
 
 test "other work gets all that later pins can spare, and no more" (seed: u32) {
   plan = planner.propose(crowded_museum(seed)).plan
-  expect_money_held_for(plan.museum.buildings.flat_map(audit.pinned_jobs), plan)
+  pins = plan.museum.buildings.flat_map(audit.pinned_jobs)
+  expect_money_held_for(pins.filter(pin => not plan.freed.has(pin)), plan)
 }
 
 test "where no pin depends on a grant, money is held only for pins that are in the plan" (

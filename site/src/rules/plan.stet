@@ -6,7 +6,12 @@ import ./museum { Grant, Museum, years_planned }
 import ./rulebook
 import ./season { Limit, Season }
 
-pub type Plan { pub readonly museum: Museum, pub readonly seasons: List<Season> }
+// `freed` has the pins that the grants hold nothing back for.
+pub type Plan {
+  pub readonly museum: Museum,
+  pub readonly seasons: List<Season>,
+  pub readonly freed: Set<Job>,
+}
   claim 1 <= @seasons.size <= years_planned
   // Each season is held to the limits that the curator gave for its year.
   claim every i, season in @seasons {
@@ -61,11 +66,11 @@ pub spec fn spent_on(entry: BuildingYear, grant: Int) -> Int {
 }
 
 // A plan that has only its first season, with no work in it.
-pub fn Plan.new(take museum: Museum) -> Plan {
+pub fn Plan.new(take museum: Museum, take freed: Set<Job> = Set()) -> Plan {
   claim identical(result.museum, museum) and result.seasons.size == 1
 
   first = Season(museum.first_year, museum.budgets[0], museum.min_open, museum.buildings)
-  Plan { museum, seasons: [first] }
+  Plan { museum, seasons: [first], freed }
 }
 
 // The season that's being planned.

@@ -13,8 +13,15 @@ const loyalty = 1.5
 // A pinned job that its year has no room for.
 pub data MissedPin { job: Job, limit: Limit }
 
-pub data Proposal { plan: Plan, missed_pins: List<MissedPin> }
+pub type Proposal { pub readonly plan: Plan, pub readonly missed_pins: List<MissedPin> }
+  claim @plan.seasons.size == 15
+  claim every job: Job {
+    if is_pinned(job, @plan.museum) { is_answered(job, @plan, @missed_pins) }
+  }
 
+pub fn Proposal.misses(self, job: Job) -> Bool { @missed_pins.any(missed => missed.job == job) }
+
+// Plans with grant money held for every pin, and then frees the money of those that don't fit.
 pub fn propose(museum: Museum, previous: [Job] = []) -> Proposal {
   claim identical(result.plan.museum, museum) and result.plan.seasons.size == 15
 
@@ -27,8 +34,63 @@ pub fn propose(museum: Museum, previous: [Job] = []) -> Proposal {
     }
   }
 
+  // A pin that fits with money held for them all is never left out.
+  claim every job: Job {
+    if result.misses(job) { draft(museum, Set.of(previous), Set()).misses(job) }
+  }
+
   promised = Set.of(previous)
-  var plan = Plan(museum), missed_pins = List<MissedPin>()
+  var proposal = draft(museum, promised, Set())
+
+  // Freeing one pin's money can make it safe to free another's, so this goes on while it helps.
+  loop {
+    if not free(edit proposal, idle_pins(proposal), promised) { return proposal }
+  }
+}
+
+// The pins that are left out, and that a grant may still be holding money for.
+fn idle_pins(proposal: Proposal) -> List<Job> {
+  museum = proposal.plan.museum
+  proposal.missed_pins.map(missed => missed.job).filter(job => {
+    not proposal.plan.freed.has(job) and museum.buildings.any(building => {
+      building.has_part(job.part)
+        and museum.grants.any(grant => grant.building == building.id and grant.from < job.year)
+    })
+  })
+}
+
+// Replans with nothing held for these pins, or if that costs another pin, for as many as it can.
+// Trying them by halves saves making a plan for each. Returns whether any was freed.
+fn free(edit proposal: Proposal, pins: [Job], promised: Set<Job>) -> Bool {
+  claim identical(proposal.plan.museum, old proposal.plan.museum)
+
+  // Freeing money never costs a pin.
+  claim every job: Job {
+    if proposal.misses(job) { (old proposal).misses(job) }
+  }
+
+  if pins.is_empty() { return false }
+  var freed = copy proposal.plan.freed
+  for pin in pins { freed.add(pin) }
+  trial = draft(proposal.plan.museum, promised, freed)
+  if trial.missed_pins.all(missed => proposal.misses(missed.job)) {
+    proposal = trial
+    return true
+  }
+
+  if pins.size == 1 { return false }
+  half = pins.size / 2
+  has_freed = free(edit proposal, pins[..half], promised)
+
+  // A pin that the first half has made room for keeps its money.
+  free(edit proposal, pins[half..].filter(pin => proposal.misses(pin)), promised) or has_freed
+}
+
+// One pass through the years, in which the grants hold money back for every pin that isn't `freed`.
+fn draft(museum: Museum, promised: Set<Job>, freed: Set<Job>) -> Proposal {
+  claim identical(result.plan.museum, museum)
+
+  var plan = Plan(museum, freed), missed_pins = List<MissedPin>()
   loop {
     invariant every job: Job {
       if is_pinned(job, museum) and job.year < plan.current().year {

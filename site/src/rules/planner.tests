@@ -151,6 +151,35 @@ test "every pin is either kept or reported, and its part waits for it" (seed: u3
   }
 }
 
+fn expect_money_freed_at_no_cost(museum: Museum) {
+  (all_held, proposal) = (draft(museum, Set(), Set()), propose(museum))
+  (fitting, kept) = (all_held.plan.jobs(), proposal.plan.jobs())
+  pins = museum.buildings.flat_map(audit.pinned_jobs)
+  for pin in pins {
+    if fitting.has(pin) { expect kept.has(pin) and not proposal.plan.freed.has(pin) }
+    if kept.has(pin) { continue }
+
+    // Either no money is held for this pin, or another pin would be lost without it.
+    var freed = copy proposal.plan.freed
+    freed.add(pin)
+    without = draft(museum, Set(), freed).plan
+    expect without.seasons == proposal.plan.seasons
+      or pins.any(other => kept.has(other) and not without.jobs().has(other))
+  }
+
+  if pins.all(pin => fitting.has(pin)) { expect proposal == all_held }
+}
+
+test "a pin that's left out holds money only to save another, and no pin that fits is lost" (
+  seed: u32,
+) {
+  expect_money_freed_at_no_cost(each(random_museum(seed), crowded_museum(seed)))
+}
+
+test "the same goes for the rare museums where money stays held, or a freed pin fits" {
+  expect_money_freed_at_no_cost(crowded_museum(each(3888, 13636, 15581, 17863, 3831, 4097)))
+}
+
 test "with means to spare, nothing that isn't pinned becomes critical" (seed: u32) {
   var museum = random_museum(seed)
   museum.budgets = List.filled(15, Budget { money: 100_000_000, weeks: 1_000 })
