@@ -2,6 +2,7 @@ import widgets/shortcuts { Command }
 import widgets/tabs
 import widgets/toasts
 import widgets/tooltips
+import ./rules/pins
 import ./selection
 import ./views/alerts { Alerts }
 import ./views/budgets { Budgets }
@@ -16,6 +17,9 @@ import ./views/village { Village }
 import ./views/year_chart { YearChart }
 import ./views/year_work { YearWork }
 import ./workspace
+
+// Nothing pins or postpones a job except by way of the functions that have to ask first.
+claim never uses pins.pin except [workspace.pin, workspace.pin_all]
 
 table Section | label: Str {
   years       | "Year by year"

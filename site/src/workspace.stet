@@ -1,6 +1,7 @@
 // The museum that's being planned, which is saved in the browser, and its plan.
 import storage
 import extra/undo
+import widgets/dialog
 import ./rules/document { Document }
 import ./rules/moves { Move }
 import ./rules/museum { Museum }
@@ -60,13 +61,24 @@ pub fn replace_with(next: Document) {
 }
 
 pub fn pin(job: Job, year: Int) {
+  claim before replace_with(next) { loses_no_job(next) or dialog.confirm returned true }
+
   planned = copy @jobs
   change(it => pins.pin(edit it, planned, job, year))
 }
 
 pub fn pin_all(take chosen: List<Job>) {
+  claim before replace_with(next) { loses_no_job(next) or dialog.confirm returned true }
+
   planned = copy @jobs
   change(it => for job in chosen { pins.pin(edit it, planned, job, job.year) })
+}
+
+// Whether no job from the plan before ends up as a pin that's left out.
+spec fn loses_no_job(next: Document) -> Bool {
+  every missed in planner.propose(next.museum, next.previous).missed_pins {
+    not next.previous.has(missed.job)
+  }
 }
 
 pub fn unpin(job: Job) { change(it => pins.unpin(edit it, job)) }

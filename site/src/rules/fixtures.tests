@@ -82,8 +82,8 @@ pub fn two_funders(is_tar_pinned: Bool) -> Museum {
 // Logs that are pinned in `year`, and take more weeks than any year has.
 pub fn endless_logs(id: Int, year: Int) -> Part { Part { ..pinned(logs(id, 90), year), weeks: 60 } }
 
-// House 1's grant pays 40,000 for its roof in 2027 and 210,000 for its logs in 2029. Pinning the roof
-// gives that 140,000, and then 2029 doesn't have the money for House 2's logs as well.
+// House 1's grant pays 40,000 for its roof in 2027 and 210,000 for its logs in 2029. Pinning the
+// roof gives that 140,000, and then 2029 doesn't have the money for House 2's logs as well.
 pub fn rival_pins() -> Museum {
   buildings = [
     house(1, [roof(11, 55), pinned(logs(12, 90), 2029)]),
