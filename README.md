@@ -13,17 +13,13 @@ It's written in Stet, whose pages are experimental, and has been tried only in C
 
 The brief doesn't settle these. Each says what the page does today.
 
-1. **Should a new pin be able to take an older pin's grant?** It can, if it's in an earlier year.
-   With kr 250,000 held mostly for logs that are pinned in 2029, pinning a 2027 roof raises its
-   share from 40,000 to 140,000. If 2029 can't make that up, the logs are reported and left out, and
-   110,000 lapses. "Pin this work" can do that. The other way is to hold back against pins too.
-2. **Should the page ask before work is dropped?** Escape closes a half-filled form, as Cancel does.
+1. **Should the page ask before work is dropped?** Escape closes a half-filled form, as Cancel does.
    Opening another museum and marking a year as done rely on Undo, which a reload forgets.
-3. **Should "What moved" list every repair that moved?** It lists each part's first. So tarring that
+2. **Should "What moved" list every repair that moved?** It lists each part's first. So tarring that
    goes from 2031 and 2038 to 2030 and 2041 is just "Sooner", and its later delay isn't priced.
-4. **Should a grant remember the years that are done?** It keeps only what's left. So one that's
+3. **Should a grant remember the years that are done?** It keeps only what's left. So one that's
    spent shows "kr 0 of kr 0", and suggests pinning a repair, until it lapses.
-5. **Should a postponement's price be the whole change in the plan?** It leaves out a grant that
+4. **Should a postponement's price be the whole change in the plan?** It leaves out a grant that
    lapses, which only gets a warning, and a cheaper next repair. Its rot can be a saving.
 
 ## Using it
@@ -80,6 +76,11 @@ Of every museum, whatever is done to it:
 - Pinning a job, unpinning it or typing in the survey changes no other part.
 - Pinning or unpinning changes only the pin in that year, and any that a postponement passes.
 - A postponed part is marked as waiting until its new year, and no later pin shortens that wait.
+
+Of the page:
+
+- If pinning or postponing would turn a planned job into a pin that's left out, it's saved only after
+  a yes. That it's judged against the plan on the screen, and what the question says, are only tested.
 
 ### Where the proofs stop
 
@@ -151,6 +152,13 @@ The brief gives no rates, so these are a simple model, and not a conservator's f
 - A part waits for its pin, from halfway since its previous repair. If the pin is then postponed,
   the part keeps the wait that it had. A pin that doesn't fit is reported and left out. Among one
   year's pins, those whose jobs were already in the plan go first.
+- A new pin may take grant money that a later pin was to get. So pinning, postponing and "Pin this
+  work" ask first whenever a job that's in the plan would end up as a pin that's left out, and name
+  each such job. Going ahead is one step of Undo, and cancelling changes nothing. If another tab or
+  Undo changes the museum while the question is open, a yes pins nothing, and the page says so.
+- Nothing is asked if grant money only shifts, if only unpinned jobs move, or if the only pin that
+  doesn't fit is a new one for work that wasn't in that year's plan. That includes postponing a
+  pinned job to a year that has no room for it. Unpinning and changing figures never ask.
 - Every field for kroner, in a sheet or a form, takes a whole sum, plain or with commas or spaces
   between all its thousands. "1200,50", "1 200,500" and "1 90 000" are refused, since they may be
   øre or a slip. "1,500" is fifteen hundred.

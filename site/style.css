@@ -68,6 +68,7 @@ dialog .content :is(h2, h3, p) { margin: 0 }
 dialog .content > header { display: flex; align-items: center; gap: 0.5rem 1rem }
 dialog .content > header > :is(hgroup, h2) { flex: 1; min-width: 0; overflow-wrap: anywhere }
 dialog h2 { font-size: 1.5rem }
+dialog.confirm p { white-space: pre-line; overflow-wrap: anywhere }
 
 .fields { display: grid; grid-template-columns: repeat(auto-fit, minmax(8.5rem, 1fr)); align-items: start; gap: 0.75rem }
 .fields :is(input, select), [role=combobox] { width: 100%; min-width: 0 }

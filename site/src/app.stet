@@ -1,3 +1,4 @@
+import widgets/dialog
 import widgets/shortcuts { Command }
 import widgets/tabs
 import widgets/toasts
@@ -18,8 +19,12 @@ import ./views/year_chart { YearChart }
 import ./views/year_work { YearWork }
 import ./workspace
 
-// Nothing pins or postpones a job except by way of the functions that have to ask first.
+// Pinning or postponing leaves no planned job out as a pin, unless the curator has said yes.
 claim never uses pins.pin except [workspace.pin, workspace.pin_all]
+
+claim before workspace.save_pins(next) {
+  workspace.loses_no_job(next) or dialog.confirm returned true
+}
 
 table Section | label: Str {
   years       | "Year by year"
@@ -64,6 +69,7 @@ view Page() {
       <Sections/>
     </main>
     if selection.building is some(id) { <BuildingPlan id={id} key={id}/> }
+    <dialog.ConfirmDialog/>
     <toasts.ToastList/>
     <tooltips.Tooltips/>
   </div>

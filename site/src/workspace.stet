@@ -2,6 +2,7 @@
 import storage
 import extra/undo
 import widgets/dialog
+import widgets/toasts
 import ./rules/document { Document }
 import ./rules/moves { Move }
 import ./rules/museum { Museum }
@@ -49,9 +50,13 @@ pub live can_redo = @history.can_redo()
 pub fn change<E>(make_change: fn(edit Museum) fails E) fails E {
   var changed = copy @museum
   make_change(edit changed)
-  if changed == @museum { return }
+  replan(Document { museum: changed, previous: @jobs })
+}
+
+fn replan(next: Document) {
+  if next.museum == @museum { return }
   before = copy @plan_totals
-  replace_with(Document { museum: changed, previous: @jobs })
+  replace_with(next)
   @totals_before = before
 }
 
@@ -60,22 +65,60 @@ pub fn replace_with(next: Document) {
   show(next)
 }
 
-pub fn pin(job: Job, year: Int) {
-  claim before replace_with(next) { loses_no_job(next) or dialog.confirm returned true }
+// Pins `job` in its own year or a later one. Returns whether that went ahead.
+pub fn pin(job: Job, year: Int) -> Bool {
+  claim never uses replace_with except [save_pins]
 
-  planned = copy @jobs
-  change(it => pins.pin(edit it, planned, job, year))
+  var changed = copy @museum
+  pins.pin(edit changed, @jobs, job, year)
+  await replan_if_agreed(changed)
 }
 
 pub fn pin_all(take chosen: List<Job>) {
-  claim before replace_with(next) { loses_no_job(next) or dialog.confirm returned true }
+  claim never uses replace_with except [save_pins]
 
-  planned = copy @jobs
-  change(it => for job in chosen { pins.pin(edit it, planned, job, job.year) })
+  var changed = copy @museum
+  for job in chosen { pins.pin(edit changed, @jobs, job, job.year) }
+  _ = await replan_if_agreed(changed)
+}
+
+// Asks first if work that's in the plan now would be left out.
+fn replan_if_agreed(take changed: Museum) -> Bool {
+  next = Document { museum: changed, previous: @jobs }
+  lost = planner.propose(next.museum, next.previous).lost_from(next.previous)
+  if not lost.is_empty() {
+    asked_about = copy @saved
+    is_agreed = await dialog.confirm(
+      "Go ahead, and leave this pinned work out of the plan?",
+      detail: lost.map(job => name_of(job, next.museum)).join("\n"),
+      accept: "Go ahead",
+      is_destructive: true,
+    )
+    if not is_agreed { return false }
+
+    // Saving `next` now would erase what another tab or Undo has done.
+    if @saved != asked_about {
+      toasts.show("The museum changed while the question was open, so nothing was pinned.")
+      return false
+    }
+  }
+
+  save_pins(next)
+  true
+}
+
+// New pins are saved only here, so that app.stet can claim when that's allowed.
+fn save_pins(next: Document) { replan(next) }
+
+fn name_of(job: Job, in_museum: Museum) -> Text {
+  building = in_museum.buildings.first_where(it => it.has_part(job.part))
+    else panic("a pinned part is on one of the buildings")
+  part = in_museum.part(job.part) else panic("a pinned part is in the museum")
+  "{building.name}: {part.name} in {job.year}"
 }
 
 // Whether no job from the plan before ends up as a pin that's left out.
-spec fn loses_no_job(next: Document) -> Bool {
+pub spec fn loses_no_job(next: Document) -> Bool {
   every missed in planner.propose(next.museum, next.previous).missed_pins {
     not next.previous.has(missed.job)
   }

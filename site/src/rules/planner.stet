@@ -21,6 +21,13 @@ pub type Proposal { pub readonly plan: Plan, pub readonly missed_pins: List<Miss
 
 pub fn Proposal.misses(self, job: Job) -> Bool { @missed_pins.any(missed => missed.job == job) }
 
+// The jobs among `planned` that end up as pins that are left out.
+pub fn Proposal.lost_from(self, planned: [Job]) -> List<Job> {
+  claim every job: Job { result.has(job) == (planned.has(job) and @misses(job)) }
+
+  @missed_pins.map(missed => missed.job).filter(job => planned.has(job))
+}
+
 // Plans with grant money held for every pin, and then frees the money of those that don't fit.
 pub fn propose(museum: Museum, previous: [Job] = []) -> Proposal {
   claim identical(result.plan.museum, museum) and result.plan.seasons.size == 15

@@ -77,7 +77,7 @@ view GrantCard(grant: Grant, building: Building, on.revise) {
       <p class="muted">"To use it, open the building and pin a repair in these years."</p>
     }
     <footer class="row">
-      <button disabled={@unpinned.is_empty()} on.click={workspace.pin_all(@unpinned)}>
+      <button disabled={@unpinned.is_empty()} on.click={await workspace.pin_all(@unpinned)}>
         <Icon name={icons.pin}/>"Pin this work"
       </button>
       <button class="ghost" aria-label="Edit {grant.name}" on.click={on.revise()}>"Edit"</button>

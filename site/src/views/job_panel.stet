@@ -59,7 +59,7 @@ view PinButton(job: Job, is_pinned: Bool) {
     on.click={
       // A double click would take back its own change.
       if event.click_count > 1 { return }
-      if is_pinned { workspace.unpin(job) } else { workspace.pin(job, job.year) }
+      if is_pinned { workspace.unpin(job) } else { _ = await workspace.pin(job, job.year) }
     }
   >
     if is_pinned {
@@ -103,8 +103,9 @@ view Delays(building: Building, job: Job, from: Int, to: Int) {
   live table = data_table.table(@delays, delay => "{delay.year}", @columns, is_paged: false)
 
   fn postpone(year: Int) {
-    workspace.pin(job, year)
-    selection.open_building(building.id, Job { part: job.part, year })
+    if await workspace.pin(job, year) {
+      selection.open_building(building.id, Job { part: job.part, year })
+    }
   }
 
   if @delays.is_empty() { return }
@@ -112,7 +113,9 @@ view Delays(building: Building, job: Job, from: Int, to: Int) {
     view cell(delay, field) {
       match field {
         "year" => {
-          <button class="small" on.click={postpone(delay.year)}>"Postpone to {delay.year}"</button>
+          <button class="small" on.click={await postpone(delay.year)}>
+            "Postpone to {delay.year}"
+          </button>
           if delay.cost.turns_critical { <span class="badge danger">"Turns critical"</span> }
           if @grants.any(grant => grant.until < delay.year) {
             <span class="badge warning">"Grant lapses"</span>
