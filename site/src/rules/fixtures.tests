@@ -91,3 +91,8 @@ pub fn rival_pins() -> Museum {
   ]
   museum_of(buildings, money: 100_000, grants: [grant_for(1, 250_000, 2027, 2030)])
 }
+
+// A roof that's repaired in 2027 for 140,000, which uses up its grant.
+pub fn granted_roof() -> Museum {
+  museum_of([house(1, [roof(11, 55)])], grants: [grant_for(1, 100_000, 2027, 2030)])
+}

@@ -1,5 +1,6 @@
 import test_tabs { BrowserTab, css }
-import ../rules/fixtures { hamlet }
+import ../rules/document
+import ../rules/fixtures { granted_roof, hamlet }
 import ../rules/museum { Museum }
 import ./opening { open_building, open_hamlet, open_museum, rows, total }
 
@@ -78,4 +79,25 @@ test "finishing a year makes its forecast the new survey" {
   tab.click("Survey")
   expect tab.is_visible("Work, 2028–2042")
   expect tab.texts(css("td .condition")).join(" ") == "37 69 92 97 84 63 27 85"
+}
+
+test "marking a year as done asks first, and can save a copy before it's cancelled" {
+  set_time_limit(120s)
+  tab = open_museum(granted_roof())
+  choose(tab, "Mark 2027's work as done")
+  expect tab.is_visible("Work, 2027–2041")
+  expect tab.texts(css("dialog :is(h2, p)")) == [
+    "Mark 2027's work as done?",
+    "2027 has 1 job, for kr 140,000 in all. The plan will then start in 2028, and its forecast will replace the survey.",
+    "This can't be undone once the page is closed or reloaded. Save a copy first",
+  ]
+
+  tab.click("Save a copy first")
+  expect document.parse(tab.downloads()[0].body.utf8_lossy())?.museum == granted_roof()
+  expect tab.count(css("dialog")) == 1
+
+  if each(true, false) { tab.click("Cancel") } else { tab.press("escape") }
+  expect tab.count(css("dialog")) == 0 and tab.is_disabled("Undo")
+  tab.reload()
+  expect tab.is_visible("Work, 2027–2041")
 }
