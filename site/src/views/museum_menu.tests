@@ -101,3 +101,14 @@ test "marking a year as done asks first, and can save a copy before it's cancell
   tab.reload()
   expect tab.is_visible("Work, 2027–2041")
 }
+
+test "no slip in the menu changes what's saved, even with Enter pressed after it" {
+  set_time_limit(240s)
+  tab = open_hamlet()
+  saved = tab.stored(:local, "museum")
+  tab.click("Museum")
+  commands = tab.texts(css("[role=menuitem]"))
+  tab.click(commands[each(0..commands.size)])
+  tab.press("enter")
+  expect tab.stored(:local, "museum") == saved
+}
