@@ -13,13 +13,11 @@ It's written in Stet, whose pages are experimental, and has been tried only in C
 
 The brief doesn't settle these. Each says what the page does today.
 
-1. **Should the page ask before work is dropped?** Escape closes a half-filled form, as Cancel does.
-   Opening another museum and marking a year as done rely on Undo, which a reload forgets.
-2. **Should "What moved" list every repair that moved?** It lists each part's first. So tarring that
+1. **Should "What moved" list every repair that moved?** It lists each part's first. So tarring that
    goes from 2031 and 2038 to 2030 and 2041 is just "Sooner", and its later delay isn't priced.
-3. **Should a grant remember the years that are done?** It keeps only what's left. So one that's
+2. **Should a grant remember the years that are done?** It keeps only what's left. So one that's
    spent shows "kr 0 of kr 0", and suggests pinning a repair, until it lapses.
-4. **Should a postponement's price be the whole change in the plan?** It leaves out a grant that
+3. **Should a postponement's price be the whole change in the plan?** It leaves out a grant that
    lapses, which only gets a warning, and a cheaper next repair. Its rot can be a saving.
 
 ## Using it
@@ -159,6 +157,9 @@ The brief gives no rates, so these are a simple model, and not a conservator's f
 - Nothing is asked if grant money only shifts, if only unpinned jobs move, or if the only pin that
   doesn't fit is a new one for work that wasn't in that year's plan. That includes postponing a
   pinned job to a year that has no room for it. Unpinning and changing figures never ask.
+- A reload forgets Undo. So marking a year as done asks first, gives that year's jobs and whole bill,
+  and offers to save a copy. Cancelling changes nothing, and the question goes if the museum changes.
+  "Another museum" offers a copy too, and asks nothing further. Escape drops a half-filled form.
 - Every field for kroner, in a sheet or a form, takes a whole sum, plain or with commas or spaces
   between all its thousands. "1200,50", "1 200,500" and "1 90 000" are refused, since they may be
   øre or a slip. "1,500" is fifteen hundred.

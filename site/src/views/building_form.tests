@@ -76,6 +76,7 @@ test "a form that's open doesn't bring back a year that another tab marks as don
   second = open_tab("/")
   second.click("Museum")
   second.click("Mark 2027's work as done")
+  second.click("Go ahead")
 
   // With the pin from 2027, what's saved couldn't be read again.
   first.click("Save and replan")

@@ -1,4 +1,4 @@
-// Commands for the museum as a whole. Undo takes any of their changes back, so none asks first.
+// Commands for the museum as a whole. A reload forgets Undo, so none changes it at one click.
 import browser
 import icons { Icon }
 import json
@@ -14,9 +14,18 @@ import ../workspace
 import ./amount { Amount }
 import ./field { Field }
 import ./marks { CloseButton }
+import ./words { kroner }
 
 pub view MuseumMenu() {
   var is_switching = false
+  var is_finishing = false
+
+  // If another tab or Undo changes the museum, a yes could end a year that wasn't asked about.
+  task withdraw_question {
+    restart on workspace.saved
+
+    @is_finishing = false
+  }
 
   <menus.Menu>
     view label() { "Museum" <Icon name={icons.chevron_down}/> }
@@ -27,11 +36,12 @@ pub view MuseumMenu() {
     >
       "Download the plan as CSV"
     </menus.MenuItem>
-    <menus.MenuItem disabled={not workspace.museum.can_move_on()} on.click={finish_year()}>
+    <menus.MenuItem disabled={not workspace.museum.can_move_on()} on.click={@is_finishing = true}>
       "Mark {workspace.museum.first_year}'s work as done"
     </menus.MenuItem>
   </menus.Menu>
   if @is_switching { <Switcher on.close={@is_switching = false}/> }
+  if @is_finishing { <YearEnd on.close={@is_finishing = false}/> }
 }
 
 fn save_copy() {
@@ -43,6 +53,38 @@ fn finish_year() {
   toasts.show(
     "The plan now starts in {workspace.museum.first_year}. Correct the survey wherever the forecast was wrong."
   )
+}
+
+view YearEnd(on.close) {
+  season = workspace.plan.seasons[0]
+  title = "Mark {season.year}'s work as done?"
+  job_count = workspace.jobs.count(job => job.year == season.year)
+
+  <dialog.AlertDialog aria-label={title} on.close={on.close()}>
+    <div class="content">
+      <h2>{title}</h2>
+      <p>
+        "{season.year} has {job_count.with_noun("job", "jobs")}, for {kroner(season.own_money() + season.granted())} in all. "
+        "The plan will then start in {season.year + 1}, and its forecast will replace the survey."
+      </p>
+      <p>
+        "This can't be undone once the page is closed or reloaded. "
+        <button class="link" on.click={save_copy()}>"Save a copy first"</button>
+      </p>
+      <footer class="row">
+        <button class="end" autofocus on.click={on.close()}>"Cancel"</button>
+        <button
+          class="danger"
+          on.click={
+            finish_year()
+            on.close()
+          }
+        >
+          "Go ahead"
+        </button>
+      </footer>
+    </div>
+  </dialog.AlertDialog>
 }
 
 type FirstYear = Int where 1900 <= it <= 2900, "Enter a year from 1900 to 2900."

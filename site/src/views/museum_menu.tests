@@ -1,4 +1,4 @@
-import test_tabs { BrowserTab, css }
+import test_tabs { BrowserTab, css, open_tab }
 import ../rules/document
 import ../rules/fixtures { granted_roof, hamlet }
 import ../rules/museum { Museum }
@@ -69,6 +69,7 @@ test "the spreadsheet has every job" {
 test "a plan that ends in 9999 can't be moved on" {
   tab = open_museum(Museum("Museum", 9984, hamlet().budgets))
   choose(tab, "Mark 9984's work as done")
+  tab.click("Go ahead")
   tab.click("Museum")
   expect tab.is_visible("Work, 9985–9999") and tab.is_disabled("Mark 9985's work as done")
 }
@@ -76,6 +77,8 @@ test "a plan that ends in 9999 can't be moved on" {
 test "finishing a year makes its forecast the new survey" {
   tab = open_hamlet()
   choose(tab, "Mark 2027's work as done")
+  expect tab.texts(css("dialog p"))[0].starts_with("2027 has 2 jobs, for kr 230,000 in all.")
+  tab.click("Go ahead")
   tab.click("Survey")
   expect tab.is_visible("Work, 2028–2042")
   expect tab.texts(css("td .condition")).join(" ") == "37 69 92 97 84 63 27 85"
@@ -111,4 +114,14 @@ test "no slip in the menu changes what's saved, even with Enter pressed after it
   tab.click(commands[each(0..commands.size)])
   tab.press("enter")
   expect tab.stored(:local, "museum") == saved
+}
+
+test "the question goes if another tab ends the year first" {
+  set_time_limit(120s)
+  first = open_hamlet()
+  choose(first, "Mark 2027's work as done")
+  second = open_tab("/")
+  choose(second, "Mark 2027's work as done")
+  second.click("Go ahead")
+  expect first.is_visible("Work, 2028–2042") and first.count(css("dialog")) == 0
 }

@@ -36,6 +36,7 @@ test "a cost that's being typed doesn't bring back last year's condition" {
   second = open_tab("/")
   second.click("Museum")
   second.click("Mark 2027's work as done")
+  second.click("Go ahead")
   first.press("enter")
   expect rows(first)[6] == "House 4 | Roof | 27 | 3 | 500,000 | 4 | kr 930,000"
 }
