@@ -1,5 +1,7 @@
 import test_tabs { BrowserTab, css, open_tab }
-import ../rules/fixtures { endless_logs, grant_for, house, museum_of, roof, two_funders }
+import ../rules/fixtures {
+  endless_logs, grant_for, granted_roof, house, museum_of, roof, two_funders,
+}
 import ./opening { open_building, open_hamlet, open_museum, rows }
 
 with test_tabs
@@ -155,4 +157,29 @@ test "a pin that doesn't fit is reported, and its grant goes to the roof" {
   expect card(tab, 1) == ["Roof in 2027 | kr 180,000"]
   expect tab.texts(css(".use")) == ["kr 180,000 of kr 210,000 is used. The plan leaves kr 30,000."]
   expect tab.has_text(css(".alert"), "House 1: Logs can't be done in 2033 as pinned")
+}
+
+// What the only card says about its grant's money.
+fn sentences(tab: BrowserTab) -> List<Text> { tab.texts(css(".grant > p")) }
+
+test "a grant that was spent in a year that's done has nothing left, and can still be edited" {
+  set_time_limit(120s)
+  tab = open_museum(granted_roof())
+  tab.click("Museum")
+  tab.click("Mark 2027's work as done")
+  tab.click("Go ahead")
+  tab.click("Survey")
+  expect tab.is_visible("Work, 2028–2042") and tab.texts(css("td .condition")) == ["97"]
+  tab.click("Grants")
+  expect sentences(tab) == ["Nothing is left of this grant."]
+
+  tab.click("Undo")
+  expect tab.is_visible("Work, 2027–2041") and tab.is_disabled("Undo")
+  expect sentences(tab) == ["kr 100,000 of kr 100,000 is used."]
+
+  tab.click("Redo")
+  tab.click("Edit Fund 90")
+  tab.type("Name", "County")
+  tab.click("Save and replan")
+  expect tab.texts(css(".grant h3")) == ["County"]
 }
