@@ -183,3 +183,16 @@ test "a grant that was spent in a year that's done has nothing left, and can sti
   tab.click("Save and replan")
   expect tab.texts(css(".grant h3")) == ["County"]
 }
+
+test "a card suggests a pin only if its grant has money and pays for nothing" {
+  set_time_limit(240s)
+
+  // The roof is repaired in 2027, and not in 2030.
+  (amount, year) = (each(0, 1), each(2027, 2030))
+  grants = [grant_for(1, amount, year, year)]
+  tab = open_museum(museum_of([house(1, [roof(11, 55)])], grants: grants))
+  tab.click("Grants")
+  expect tab.has_text(css(".grant"), "pin a repair") == (amount > 0 and year == 2030)
+  expect tab.has_text(css(".grant"), "is used") == (amount > 0)
+  expect tab.has_text(css(".grant"), "Nothing is left") == (amount == 0)
+}
