@@ -15,9 +15,7 @@ The brief doesn't settle these. Each says what the page does today.
 
 1. **Should "What moved" list every repair that moved?** It lists each part's first. So tarring that
    goes from 2031 and 2038 to 2030 and 2041 is just "Sooner", and its later delay isn't priced.
-2. **Should a grant remember the years that are done?** It keeps only what's left. So one that's
-   spent shows "kr 0 of kr 0", and suggests pinning a repair, until it lapses.
-3. **Should a postponement's price be the whole change in the plan?** It leaves out a grant that
+2. **Should a postponement's price be the whole change in the plan?** It leaves out a grant that
    lapses, which only gets a warning, and a cheaper next repair. Its rot can be a saving.
 
 ## Using it
@@ -142,7 +140,8 @@ The brief gives no rates, so these are a simple model, and not a conservator's f
 - A part falls due in the last summer before it would drop below 55. One that's below 70 is done
   sooner if the grants would pay half its price, on top of the building's pinned and due work.
 - A grant's card lists the jobs that get its money, in the order that they get it. "Pin this work"
-  and "Grant lapses" go by those jobs.
+  and "Grant lapses" go by those jobs. A grant doesn't remember the years that are done, and the
+  card of one of kr 0 just says that nothing is left.
 - A postponement adds the dearer repair, the rot in the timber, and any change in scaffolding. Rot
   counts even if its repair falls after the plan. Nothing is taken off for the part's next repair,
   which may then be cheaper. The rot can be a saving, if the plan lets the part leak again later.

@@ -57,24 +57,28 @@ view GrantCard(grant: Grant, building: Building, on.revise) {
         <p><BuildingLink id={building.id} name={building.name}/> ", {grant.from}–{grant.until}"</p>
       </hgroup>
     </header>
-    <progress
-      aria-label="Share of {grant.name} used"
-      max={max(1, grant.amount)}
-      value={grant.amount - @left}
-    ></progress>
-    <p class="use">
-      "{kroner(grant.amount - @left)} of {kroner(grant.amount)} is used."
-      if @left > 0 {
-        <span class="warning">" The plan leaves {kroner(@left)}."</span>
+    if grant.amount == 0 {
+      <p class="use">"Nothing is left of this grant."</p>
+    } else {
+      <progress
+        aria-label="Share of {grant.name} used"
+        max={max(1, grant.amount)}
+        value={grant.amount - @left}
+      ></progress>
+      <p class="use">
+        "{kroner(grant.amount - @left)} of {kroner(grant.amount)} is used."
+        if @left > 0 {
+          <span class="warning">" The plan leaves {kroner(@left)}."</span>
+        }
+      </p>
+      <ul>
+        for paid in @paid_jobs key (paid.job.part, paid.job.year) {
+          <PaidRow building={building} paid={paid}/>
+        }
+      </ul>
+      if @paid_jobs.is_empty() {
+        <p class="muted">"To use it, open the building and pin a repair in these years."</p>
       }
-    </p>
-    <ul>
-      for paid in @paid_jobs key (paid.job.part, paid.job.year) {
-        <PaidRow building={building} paid={paid}/>
-      }
-    </ul>
-    if @paid_jobs.is_empty() {
-      <p class="muted">"To use it, open the building and pin a repair in these years."</p>
     }
     <footer class="row">
       <button disabled={@unpinned.is_empty()} on.click={await workspace.pin_all(@unpinned)}>
