@@ -9,15 +9,6 @@ It's written in Stet, whose pages are experimental, and has been tried only in C
     stet prove
     stet release        # writes the site to site/dist
 
-## Open questions
-
-The brief doesn't settle these. Each says what the page does today.
-
-1. **Should "What moved" list every repair that moved?** It lists each part's first. So tarring that
-   goes from 2031 and 2038 to 2030 and 2041 is just "Sooner", and its later delay isn't priced.
-2. **Should a postponement's price be the whole change in the plan?** It leaves out a grant that
-   lapses, which only gets a warning, and a cheaper next repair. Its rot can be a saving.
-
 ## Using it
 
 It opens on an invented museum of sixty buildings. Every change replans at once, and can be undone.
@@ -75,8 +66,9 @@ Of every museum, whatever is done to it:
 
 Of the page:
 
-- If pinning or postponing would turn a planned job into a pin that's left out, it's saved only after
-  a yes. That it's judged against the plan on the screen, and what the question says, are only tested.
+- If pinning or postponing would turn a planned job into a pin that's left out, it's saved only
+  after a yes. That it's judged against the plan on the screen, and that the question names those
+  jobs, are only tested.
 
 ### Where the proofs stop
 
@@ -112,6 +104,8 @@ Against answers worked out by hand:
   reported every pin would keep every rule above. It goes a year at a time, and doesn't promise the
   cheapest plan.
 - Which grant pays which job, "What moved", and the year in which a critical part is repaired.
+- That the page asks only when it should, that a year isn't ended unasked, and that cancelling a
+  question changes nothing.
 - Saving, Undo, two tabs at once, reading typed sums, that a sheet saves only what was typed, and
   everything that the page draws.
 
@@ -137,6 +131,7 @@ The brief gives no rates, so these are a simple model, and not a conservator's f
 - Whether pins fit is judged afresh at each change, with money held for them all. The plan is then
   made with nothing held for those that don't, unless freeing a pin's money would cost another pin.
   Such a pin stays pinned and reported, and its part still waits. If it fits after all, it's kept.
+  If only some can be freed, earlier years' pins are tried first.
 - A part falls due in the last summer before it would drop below 55. One that's below 70 is done
   sooner if the grants would pay half its price, on top of the building's pinned and due work.
 - A grant's card lists the jobs that get its money, in the order that they get it. "Pin this work"
@@ -144,8 +139,10 @@ The brief gives no rates, so these are a simple model, and not a conservator's f
   card of one of kr 0 just says that nothing is left.
 - A postponement adds the dearer repair, the rot in the timber, and any change in scaffolding. Rot
   counts even if its repair falls after the plan. Nothing is taken off for the part's next repair,
-  which may then be cheaper. The rot can be a saving, if the plan lets the part leak again later.
-  "What moved" leaves scaffolding out of each job.
+  which may then be cheaper, and a grant that would lapse only gets a warning. The rot can be a
+  saving, if the plan lets the part leak again later.
+- "What moved" lists each part's first changed repair, and leaves scaffolding out of its price. So
+  tarring that goes from 2031 and 2038 to 2030 and 2041 is just "Sooner".
 - A part waits for its pin, from halfway since its previous repair. If the pin is then postponed,
   the part keeps the wait that it had. A pin that doesn't fit is reported and left out. Among one
   year's pins, those whose jobs were already in the plan go first.
@@ -156,9 +153,10 @@ The brief gives no rates, so these are a simple model, and not a conservator's f
 - Nothing is asked if grant money only shifts, if only unpinned jobs move, or if the only pin that
   doesn't fit is a new one for work that wasn't in that year's plan. That includes postponing a
   pinned job to a year that has no room for it. Unpinning and changing figures never ask.
-- A reload forgets Undo. So marking a year as done asks first, gives that year's jobs and whole bill,
-  and offers to save a copy. Cancelling changes nothing, and the question goes if the museum changes.
-  "Another museum" offers a copy too, and asks nothing further. Escape drops a half-filled form.
+- A reload forgets Undo. So marking a year as done asks first, gives that year's jobs and whole
+  bill, and offers to save a copy. Cancelling changes nothing, and the question goes if the museum
+  changes. "Another museum" offers a copy too, and asks nothing further.
+- Escape drops a half-filled form, as Cancel does.
 - Every field for kroner, in a sheet or a form, takes a whole sum, plain or with commas or spaces
   between all its thousands. "1200,50", "1 200,500" and "1 90 000" are refused, since they may be
   øre or a slip. "1,500" is fifteen hundred.
