@@ -167,6 +167,8 @@ fn expect_money_freed_at_no_cost(museum: Museum) {
       or pins.any(other => kept.has(other) and not without.jobs().has(other))
   }
 
+  // A pin is reported for what stops it while its money is held.
+  expect proposal.missed_pins.all(missed => all_held.missed_pins.has(missed))
   if pins.all(pin => fitting.has(pin)) { expect proposal == all_held }
 }
 
