@@ -130,8 +130,9 @@ The brief gives no rates, so these are a simple model, and not a conservator's f
   before it doesn't fit, and too high if later work stops a leak.
 - Whether pins fit is judged afresh at each change, with money held for them all. The plan is then
   made with nothing held for those that don't, unless freeing a pin's money would cost another pin.
-  Such a pin stays pinned and reported, and its part still waits. If it fits after all, it's kept.
-  If only some can be freed, earlier years' pins are tried first.
+  Such a pin stays pinned, its part still waits, and it's reported for what stopped it while its
+  money was held. If it fits after all, it's kept. If only some can be freed, earlier years' pins
+  are tried first.
 - A part falls due in the last summer before it would drop below 55. One that's below 70 is done
   sooner if the grants would pay half its price, on top of the building's pinned and due work.
 - A grant's card lists the jobs that get its money, in the order that they get it. "Pin this work"

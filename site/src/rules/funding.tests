@@ -77,6 +77,15 @@ test "a pin that doesn't fit holds no money, and holds it again once it does" {
   expect after.plan.jobs().has(Job { part: 11, year: 2027 })
 }
 
+test "a pin whose money is freed is still reported for its weeks" {
+  // Once the roof has had the grant, 2029 is short of money too, but more wouldn't help.
+  buildings = [house(1, [roof(11, 55), endless_logs(12, 2029)])]
+  museum = museum_of(buildings, money: 50_000, grants: [grant_for(1, 210_000, 2027, 2035)])
+  proposal = planner.propose(museum)
+  expect cards(proposal.plan) == [[(11, 2027, 140_000)]]
+  expect proposal.missed_pins.map(it => it.limit) == [:weeks]
+}
+
 test "a pin that fits once its money is freed is kept" {
   // Six more years of the leak would make the logs cost 474,000, and 2033 has 440,000 at most.
   var museum = museum_of([house(1, [roof(11, 26), pinned(logs(12, 72), 2033)])], money: 0, grants: [

@@ -81,7 +81,9 @@ fn free(edit proposal: Proposal, pins: [Job], promised: Set<Job>) -> Bool {
   for pin in pins { freed.add(pin) }
   trial = draft(proposal.plan.museum, promised, freed)
   if trial.missed_pins.all(missed => proposal.misses(missed.job)) {
-    proposal = trial
+    // Each keeps the limit that it met with its money held, or it might just seem to lack money.
+    missed_pins = proposal.missed_pins.filter(missed => trial.misses(missed.job))
+    proposal = Proposal { plan: trial.plan, missed_pins }
     return true
   }
 
