@@ -136,8 +136,11 @@ The brief gives no rates, so these are a simple model, and not a conservator's f
 - A part falls due in the last summer before it would drop below 55. One that's below 70 is done
   sooner if the grants would pay half its price, on top of the building's pinned and due work.
 - A grant's card lists the jobs that get its money, in the order that they get it. "Pin this work"
-  and "Grant lapses" go by those jobs. A grant doesn't remember the years that are done, and the
-  card of one of kr 0 just says that nothing is left.
+  and "Grant lapses" go by those jobs. It also lists what the grant paid in each closed year, and
+  counts that as used. If closed years have left kr 0, it says that nothing is left.
+- A grant keeps its full amount, and the plan uses only what closed years have left. Once it has
+  paid, an edit can't take its amount below that, change its building, or leave out a year in which
+  it paid. It can still be removed, and its card goes when it lapses.
 - A postponement adds the dearer repair, the rot in the timber, and any change in scaffolding. Rot
   counts even if its repair falls after the plan. Nothing is taken off for the part's next repair,
   which may then be cheaper, and a grant that would lapse only gets a warning. The rot can be a
@@ -154,9 +157,9 @@ The brief gives no rates, so these are a simple model, and not a conservator's f
 - Nothing is asked if grant money only shifts, if only unpinned jobs move, or if the only pin that
   doesn't fit is a new one for work that wasn't in that year's plan. That includes postponing a
   pinned job to a year that has no room for it. Unpinning and changing figures never ask.
-- A reload forgets Undo. So marking a year as done asks first, gives that year's jobs and whole
-  bill, and offers to save a copy. Cancelling changes nothing, and the question goes if the museum
-  changes. "Another museum" offers a copy too, and asks nothing further.
+- A reload forgets Undo. So marking a year as done opens a form, which offers to save a copy. It
+  starts on Cancel, and Enter in a field doesn't close the year. Cancelling changes nothing, and the
+  form goes if the museum changes. "Another museum" offers a copy too, and asks nothing further.
 - Escape drops a half-filled form, as Cancel does.
 - Every field for kroner, in a sheet or a form, takes a whole sum, plain or with commas or spaces
   between all its thousands. "1200,50", "1 200,500" and "1 90 000" are refused, since they may be
@@ -166,6 +169,27 @@ The brief gives no rates, so these are a simple model, and not a conservator's f
   says that it couldn't be read, and shows the sample.
 - A replan favors the years that jobs already had, so the same figures can give slightly different
   plans, depending on the order in which they were entered.
+
+### Closing a year
+
+- The form starts as the year was planned. A job can be unticked, and any other part's repair added,
+  at its price that spring. A new scaffold starts at the building's cost, and a grant that wasn't to
+  pay starts at kr 0. A building with no ticked job has no scaffold and no grant money.
+- A grant can't pay more than closed years have left of it, nor a building's grants more than its
+  real bill. Such a payment is refused, and never lowered for the curator. Money that's held for a
+  later pin may be spent.
+- Real work may break the year's limits of money, weeks and open buildings. No budget changes, nor
+  any cost in the survey. Only the ticked parts are reset, and then winter passes.
+- An unticked job's pin moves to the next year, unless the part has one there. Like a postponed pin,
+  it comes after those whose jobs were already in that year. A pin that didn't fit the closed year
+  had no job to untick, and goes with the year.
+- The form names each pinned job that's in the plan and would be left out, even if its pin moves,
+  and each grant that lapses with money left. A grant whose years were already over lapses then too.
+- The record keeps names, and each grant's terms, as they were. A payment of kr 0 isn't recorded,
+  nor is a repair that was added and then unticked. The planned total includes what wasn't done.
+- A file is refused unless its closed years run up to the plan's first, each building, job and
+  payment is there once, and every scaffold, payment and lapse keeps the rules above. A museum that
+  was saved before there was a record opens with an empty one, and its grants as they were left.
 
 ## The code
 
