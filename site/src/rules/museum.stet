@@ -1,5 +1,6 @@
 // What the curator enters: the buildings and their parts, each year's means, and the grants.
 import json { Json }
+import ./record { Record }
 
 pub const years_planned = 15
 pub const as_new = 100
@@ -59,7 +60,7 @@ pub data Budget { money: Kroner, weeks: Weeks }
 pub type Budgets = List<Budget> where it.size == years_planned, "There must be fifteen budgets."
 
 // The parts' conditions are those of the spring of `first_year`. Only this file can change the
-// buildings and the grants, and saved text that breaks a claim isn't read.
+// buildings, the grants and the record, and saved text that breaks a claim isn't read.
 pub type Museum {
   pub name: Name,
   pub readonly first_year: Year,
@@ -67,6 +68,7 @@ pub type Museum {
   pub min_open: Size,
   pub readonly buildings: List<Building> = [],
   pub readonly grants: List<Grant> = [],
+  pub readonly record: Record = Record(),
 }
   // All fifteen years have four digits, so that a grant can name any of them.
   claim @first_year + 14 <= 9999
@@ -76,6 +78,11 @@ pub type Museum {
   // allow(slow-guard): The same goes for this.
   claim are_for(@grants, @buildings)
   claim every building in @buildings { building.has_pins_that_fit(@first_year) }
+  claim @record.runs_up_to(@first_year)
+  // allow(slow-guard): And for this.
+  claim every grant in @grants { @record.agrees_with(grant) }
+  // No edit changes a closed year.
+  claim every method { identical(@record, old @record) }
 
 pub Museum is Json
 
@@ -143,7 +150,14 @@ pub spec fn pins_fit(pins: [Pin], first_year: Int) -> Bool {
 }
 
 // Why a building or a grant can't go into the museum.
-pub type Misfit = id_taken | no_such_building | backward_years | bad_pin
+pub type Misfit =
+  | id_taken
+  | no_such_building
+  | backward_years
+  | bad_pin
+  | has_paid_more
+  | has_paid_elsewhere
+  | has_paid_in_other_years
 
 pub fn Museum.new(
   take name: Name,
@@ -152,12 +166,15 @@ pub fn Museum.new(
   min_open: Size = 0,
   take buildings: List<Building> = [],
   take grants: List<Grant> = [],
+  take record: Record = Record(),
 ) -> Museum {
   proved require first_year + 14 <= 9999 and every grant in grants { grant.from <= grant.until }
   proved require have_own_ids(buildings) and are_for(grants, buildings)
   proved require every building in buildings { building.has_pins_that_fit(first_year) }
+  proved require record.runs_up_to(first_year)
+  proved require every grant in grants { record.agrees_with(grant) }
 
-  Museum { name, first_year, budgets, min_open, buildings, grants }
+  Museum { name, first_year, budgets, min_open, buildings, grants, record }
 }
 
 pub fn Museum.last_year(self) -> Int { @first_year + years_planned - 1 }
@@ -254,6 +271,7 @@ pub spec fn Museum.changes_only(self, before: Museum, id: Int) -> Bool {
   (@name, @first_year, @min_open) == (before.name, before.first_year, before.min_open)
     and identical(@budgets, before.budgets)
     and identical(@grants, before.grants)
+    and identical(@record, before.record)
     and @buildings.size == before.buildings.size
     and every at, building in before.buildings {
       identical(@buildings[at], Building { ..building, parts: @buildings[at].parts })
@@ -293,6 +311,7 @@ pub fn Museum.set_pins(edit self, part: Int, take pins: List<Pin>) {
 pub fn Museum.put_grant(edit self, take grant: Grant) {
   claim succeeds
     == (grant.from <= grant.until
+      and @record.agrees_with(grant)
       and (any building in @buildings { building.id == grant.building })
       and every building in @buildings { not building.uses(grant.id) })
 
@@ -303,11 +322,28 @@ pub fn Museum.put_grant(edit self, take grant: Grant) {
   if grant.until < grant.from { fail Misfit.backward_years }
   if @position_of(grant.building) is none { fail Misfit.no_such_building }
   if @buildings.any(building => building.has_id(grant.id)) { fail Misfit.id_taken }
+  if @clash_with_record(grant) is some(misfit) { fail misfit }
   if @grants.find_where(it => it.id == grant.id) is some(at) {
     @grants[at] = grant
   } else {
     @grants.push(grant)
   }
+}
+
+fn Museum.clash_with_record(self, grant: Grant) -> Misfit? {
+  claim (result is none) == @record.agrees_with(grant)
+
+  for closed in @record.years {
+    for it in closed.grants {
+      if it.grant.id != grant.id { continue }
+      if it.lapsed > 0 { return :id_taken }
+      if it.paid == 0 { continue }
+      if it.grant.building != grant.building { return :has_paid_elsewhere }
+      if not grant.from <= closed.year <= grant.until { return :has_paid_in_other_years }
+    }
+  }
+
+  if @record.left_of(grant) < 0 { :has_paid_more } else { none }
 }
 
 pub fn Museum.remove_grant(edit self, id: Int) {

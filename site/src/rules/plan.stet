@@ -3,6 +3,7 @@
 import json { Json }
 import ./building_year { BuildingYear, Payment }
 import ./museum { Grant, Museum, years_planned }
+import ./record { paid }
 import ./rulebook
 import ./season { Limit, Season }
 
@@ -51,7 +52,10 @@ pub type Plan {
   claim every season in @seasons {
     every entry in season.entries { rulebook.granted(entry) <= rulebook.bill(entry) }
   }
-  claim every grant in @museum.grants { spent(@seasons, grant.id) <= grant.amount }
+  // The closed years and the plan together stay within each grant.
+  claim every grant in @museum.grants {
+    paid(@museum.record.years, grant.id) + spent(@seasons, grant.id) <= grant.amount
+  }
 
 pub spec fn spent(seasons: [Season], grant: Int) -> Int {
   seasons.sum(season => spent_in(season, grant))
@@ -77,9 +81,9 @@ pub fn Plan.new(take museum: Museum, take freed: Set<Job> = Set()) -> Plan {
 pub fn Plan.current(self) -> read Season { @seasons[@seasons.size - 1] }
 
 pub fn Plan.left_of(self, grant: Grant) -> Int {
-  claim result == grant.amount - spent(@seasons, grant.id)
+  claim result == grant.amount - paid(@museum.record.years, grant.id) - spent(@seasons, grant.id)
 
-  grant.amount - @seasons.sum(season => season.paid_by(grant.id))
+  @museum.record.left_of(grant) - @seasons.sum(season => season.paid_by(grant.id))
 }
 
 // Lets a winter pass, and opens the next season.

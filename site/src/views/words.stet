@@ -19,11 +19,15 @@ pub fn rounded(amount: Int) -> Text {
 expect [0, 999, 1_500, 999_499, 999_500, 1_843_000].map(rounded)
   == ["0", "999", "2k", "999k", "1.00m", "1.84m"]
 
-// A form checks its own fields, so it meets these only if the museum is changed while it's open.
+// A form checks its own fields, so it meets the first three only if the museum is changed while
+// it's open.
 pub table refusal(misfit: Misfit) -> Str {
-  :no_such_building     => "That building has been removed. Choose another."
-  :backward_years       => "The last year can't be before the first."
-  :id_taken or :bad_pin => "The museum has changed since this form was opened. Cancel, and open it again."
+  :no_such_building        => "That building has been removed. Choose another."
+  :backward_years          => "The last year can't be before the first."
+  :id_taken or :bad_pin    => "The museum has changed since this form was opened. Cancel, and open it again."
+  :has_paid_more           => "The amount can't be less than this grant has already paid."
+  :has_paid_elsewhere      => "This grant has already paid for work, so its building can't change."
+  :has_paid_in_other_years => "The years have to include each one in which this grant has paid."
 }
 
 pub table obstacle(limit: Limit) -> Str {

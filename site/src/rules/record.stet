@@ -1,0 +1,144 @@
+// The years that are closed, as they really went. Each has its own copy of the names and of the
+// grants' terms, so it reads the same whatever is later renamed or removed.
+import json { Json }
+import ./museum { Condition, Grant, Kroner, Name, Year }
+
+// The dearest timber costs this much once it's ruined.
+pub type Price = Int where 0 <= it <= 3_100_000_000
+
+// `planned` is none for work that wasn't planned, and `real` for work that wasn't done.
+pub data Cost { planned: Price?, real: Price? }
+
+// `condition` is that spring's.
+pub data Repair { part: Int, name: Name, condition: Condition, cost: Cost }
+
+// One building's work in a year, whether it was planned, done or both.
+pub data Visit { building: Int, name: Name, repairs: List<Repair>, scaffold: Cost }
+
+// What a grant paid in a year, and what was left of it if it ended then.
+pub data GrantYear { grant: Grant, building: Name, paid: Kroner, lapsed: Kroner }
+
+pub data ClosedYear { year: Year, budget: Kroner, visits: List<Visit>, grants: List<GrantYear> }
+pub ClosedYear is Json
+
+// A file is tested by these claims as it's read, so they can't call std's spec functions, such as
+// all_distinct.
+pub type Record { pub readonly years: List<ClosedYear> }
+  // allow(slow-guard): A record gains one entry a year, and is tested only as it's read.
+  claim every closed in @years { closed.has_its_work_once() }
+  // allow(slow-guard): The same goes for this.
+  claim every closed in @years { closed.pays_only_its_bills() }
+  // allow(slow-guard): And for this.
+  claim every closed in @years {
+    every it in closed.grants { had_kept_terms(@years, it.grant, closed.year) }
+  }
+  // allow(slow-guard): And for this.
+  claim every closed in @years {
+    every it in closed.grants {
+      it.is_settled(closed.year, it.grant.amount - paid_until(@years, it.grant.id, closed.year))
+    }
+  }
+
+pub Record is Json
+
+pub fn Record.new() -> Record { Record { years: [] } }
+
+// The years are in order, and the last is the one before `year`.
+pub spec fn Record.runs_up_to(self, year: Int) -> Bool {
+  every i, closed in @years { closed.year == year - @years.size + i }
+}
+
+pub spec fn ClosedYear.has_its_work_once(self) -> Bool {
+  every i, visit in @visits {
+    visit.is_whole() and every j in 0..i { visit.is_apart_from(@visits[j]) }
+  }
+}
+
+// Each job was planned or done, and there's a scaffold just where there's work.
+pub spec fn Visit.is_whole(self) -> Bool {
+  @repairs.size > 0
+    and (every i, it in @repairs {
+      every j in 0..i { @repairs[j].part != it.part }
+    })
+    and (every it in @repairs { it.cost.planned is not none or it.cost.real is not none })
+    and (@scaffold.planned is none) == (every it in @repairs { it.cost.planned is none })
+    and (@scaffold.real is none) == (every it in @repairs { it.cost.real is none })
+}
+
+pub spec fn Visit.is_apart_from(self, other: Visit) -> Bool {
+  @building != other.building and every repair in @repairs {
+    every it in other.repairs { it.part != repair.part }
+  }
+}
+
+// Each grant is there once, and a building's grants pay no more than its real bill.
+pub spec fn ClosedYear.pays_only_its_bills(self) -> Bool {
+  (every visit in @visits { granted_to(@grants, visit.building) <= real_bill(visit) })
+    and every i, it in @grants {
+      (every j in 0..i { @grants[j].grant.id != it.grant.id })
+        and (it.paid == 0 or any visit in @visits { visit.building == it.grant.building })
+    }
+}
+
+// The grant isn't overspent, and if it has ended, what's `left` has lapsed.
+pub spec fn GrantYear.is_settled(self, year: Int, left: Int) -> Bool {
+  left >= 0 and @lapsed == if @grant.until <= year { left } else { 0 }
+}
+
+// Whether the grant had paid only as these terms allow up to `year`, and hadn't lapsed before it.
+pub spec fn had_kept_terms(years: [ClosedYear], grant: Grant, year: Int) -> Bool {
+  every closed in years {
+    every it in closed.grants {
+      it.grant.id != grant.id
+        or closed.year > year
+        or (it.is_within(grant, closed.year) and (it.lapsed == 0 or closed.year == year))
+    }
+  }
+}
+
+// Whether a grant on these terms could have paid what it did, and still be there.
+pub spec fn Record.agrees_with(self, grant: Grant) -> Bool {
+  paid(@years, grant.id) <= grant.amount and every closed in @years {
+    every it in closed.grants {
+      it.grant.id != grant.id or (it.is_within(grant, closed.year) and it.lapsed == 0)
+    }
+  }
+}
+
+// Whether what was paid in `year` went to this grant's building, in one of its years.
+pub spec fn GrantYear.is_within(self, grant: Grant, year: Int) -> Bool {
+  @paid == 0 or (@grant.building == grant.building and grant.from <= year <= grant.until)
+}
+
+pub spec fn paid(years: [ClosedYear], grant: Int) -> Int {
+  years.sum(closed => paid_in(closed.grants, grant))
+}
+
+pub spec fn paid_until(years: [ClosedYear], grant: Int, year: Int) -> Int {
+  years.sum(closed => if closed.year <= year { paid_in(closed.grants, grant) } else { 0 })
+}
+
+pub spec fn paid_in(grants: [GrantYear], grant: Int) -> Int {
+  grants.sum(it => if it.grant.id == grant { Int(it.paid) } else { 0 })
+}
+
+pub spec fn granted_to(grants: [GrantYear], building: Int) -> Int {
+  grants.sum(it => if it.grant.building == building { Int(it.paid) } else { 0 })
+}
+
+pub spec fn real_bill(visit: Visit) -> Int {
+  visit.repairs.sum(repair => Int(repair.cost.real else 0)) + (visit.scaffold.real else 0)
+}
+
+// What the closed years have left of the grant.
+pub fn Record.left_of(self, grant: Grant) -> Int {
+  claim result == grant.amount - paid(@years, grant.id)
+
+  grant.amount - @years.sum(closed => closed.paid_by(grant.id))
+}
+
+pub fn ClosedYear.paid_by(self, grant: Int) -> Int {
+  claim result == paid_in(@grants, grant)
+
+  @grants.sum(it => if it.grant.id == grant { Int(it.paid) } else { 0 })
+}
