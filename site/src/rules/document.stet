@@ -1,10 +1,12 @@
 // What's kept in the browser or in a file. The plan is worked out from it afresh, so nothing that's
 // saved can break the plan's rules.
 import json { Json }
-import ./museum {
-  Building, Grant, Museum, Part, Pin, are_for, ids_carry_over, pins_fit, years_planned,
-}
-import ./plan { Job, Plan, spent, spent_in, spent_on }
+import ./building_year { BuildingYear }
+import ./closing { Outcome }
+import ./museum { Building, Grant, Museum, Part, Pin, ids_carry_over, pins_fit, years_planned }
+import ./plan { Job, Plan, spent, spent_on }
+import ./record { paid }
+import ./rulebook
 
 // `previous` is the plan from before the latest change, which the next one stays close to.
 pub data Document { museum: Museum, previous: List<Job> = [] }
@@ -12,109 +14,96 @@ pub Document is Json
 
 pub fn parse(text: Str) -> Document? { json.try_decode<Document>(text) }
 
-// The museum a year on, if the first year's work is done as planned. It's none if the plan would
-// then run past 9999.
-pub fn next_year(plan: Plan) -> Document? {
-  claim (result is none) == (plan.museum.first_year + 15 > 9999)
-  claim if result is some(next) { is_a_year_on(plan, next.museum) }
+// The museum a year on, if the first year went as `outcome` says. It's none if a grant can't have
+// paid that, or if the plan would then run past 9999.
+pub fn next_year(plan: Plan, outcome: Outcome) -> Document? {
+  claim (result is none)
+    == (plan.museum.first_year + 15 > 9999 or not closing.is_allowed(plan, outcome))
 
-  if not plan.museum.can_move_on() { return none }
+  claim if result is some(next) { is_a_year_on(plan, outcome, next.museum) }
+
+  if not plan.museum.can_move_on() or not closing.is_allowed(plan, outcome) { return none }
   (before, year) = (plan.museum, plan.museum.first_year)
   budgets = before.budgets[1..] + [before.budgets[years_planned - 1]]
-  (buildings, grants) = (next_survey(plan), grants_left(plan))
+  buildings = plan.seasons[0].entries.map(entry => next_survey(entry, outcome, year))
+  grants = before.grants.filter(grant => grant.until > year)
+  with_year = before.record.with_year(closing.closed_year(plan, outcome))
   proof ids_carry_over(before, buildings, grants)
-  museum = Museum(before.name, year + 1, budgets, before.min_open, buildings, grants)
+  museum = Museum(before.name, year + 1, budgets, before.min_open, buildings, grants, with_year)
   Document { museum, previous: plan.jobs().filter(job => job.year > year) }
 }
 
-// Each budget keeps its year, and the year that's new gets the last one's.
-pub spec fn is_a_year_on(plan: Plan, later: Museum) -> Bool {
-  later.first_year == plan.museum.first_year + 1
-    and later.name == plan.museum.name
-    and later.min_open == plan.museum.min_open
-    and (every i in 0..15 { later.budgets[i] == plan.museum.budgets[min(i + 1, 14)] })
-    and is_second_spring(plan, later.buildings)
-    and are_left_over(plan, later.grants)
-}
-
-// The new survey is the old plan's second spring, with the pins that are still to come.
-pub spec fn is_second_spring(plan: Plan, survey: [Building]) -> Bool {
-  survey.size == plan.museum.buildings.size
-    and if plan.seasons.size > 1 {
-      every at, entry in plan.seasons[1].entries {
-        keeps_pins_after(entry.building, survey[at], plan.museum.first_year)
-      }
+// Each budget keeps its year, and the year that's new gets the last one's. The grants that haven't
+// lapsed keep their order and their terms, and the record only gains the year.
+pub spec fn is_a_year_on(plan: Plan, outcome: Outcome, later: Museum) -> Bool {
+  before = plan.museum
+  later.first_year == before.first_year + 1
+    and later.name == before.name
+    and later.min_open == before.min_open
+    and (every i in 0..15 { later.budgets[i] == before.budgets[min(i + 1, 14)] })
+    and identical(later.grants, before.grants.filter(grant => grant.until > before.first_year))
+    and identical(later.record.years, before.record.years + [closing.closed_year(plan, outcome)])
+    and later.buildings.size == before.buildings.size
+    and every at, entry in plan.seasons[0].entries {
+      is_next_survey(entry, outcome, before.first_year, later.buildings[at])
     }
 }
 
-// Whether `kept` is the building with just its pins after `year`.
-pub spec fn keeps_pins_after(building: Building, kept: Building, year: Int) -> Bool {
-  identical(kept, Building { ..building, parts: kept.parts })
-    and kept.parts.size == building.parts.size
-    and every i, part in building.parts {
-      identical(kept.parts[i], Part { ..part, pins: kept.parts[i].pins })
-        and identical(kept.parts[i].pins, part.pins.filter(pin => pin.year > year))
+// Only the parts that were really repaired are reset, and then a winter passes. No figure but a
+// condition changes, and the pins that are still to come stay.
+pub spec fn is_next_survey(
+  entry: BuildingYear,
+  outcome: Outcome,
+  year: Int,
+  found: Building,
+) -> Bool {
+  done = BuildingYear { building: entry.building, repairs: outcome.repairs.keys() }
+  identical(found, Building { ..entry.building, parts: found.parts })
+    and found.parts.size == entry.building.parts.size
+    and every i, part in entry.building.parts {
+      kept = found.parts[i]
+      identical(kept, Part { ..part, condition: kept.condition, pins: kept.pins })
+        and kept.condition == rulebook.next_condition(done, part)
+        and identical(kept.pins, part.pins.filter(pin => pin.year > year))
     }
 }
 
-// The grants that haven't lapsed keep their order and their terms, less what the first year spent.
-pub spec fn are_left_over(plan: Plan, left: [Grant]) -> Bool {
-  running = plan.museum.grants.filter(grant => grant.until > plan.museum.first_year)
-  left.size == running.size and every i, grant in running {
-    identical(left[i], Grant { ..grant, amount: left[i].amount })
-      and left[i].amount == grant.amount - spent_in(plan.seasons[0], grant.id)
+// If just the planned jobs were done, the new survey has the old plan's second spring.
+pub proof fn planned_work_gives_the_forecast(plan: Plan, outcome: Outcome, later: Museum, at: Int) {
+  require is_a_year_on(plan, outcome, later)
+  require plan.seasons.size > 1 and 0 <= at < later.buildings.size
+  require every part in plan.museum.buildings[at].parts {
+    outcome.repairs.has(part.id) == plan.seasons[0].entries[at].repairs.has(part.id)
+  }
+
+  claim every i, part in plan.seasons[1].entries[at].building.parts {
+    later.buildings[at].parts[i].condition == part.condition
   }
 }
 
-// However the museum is then planned, the year that's done and that plan stay within each grant.
-pub proof fn no_grant_is_spent_twice(plan: Plan, later: Plan, grant: Grant) {
-  require is_a_year_on(plan, later.museum) and plan.museum.grants.has(grant)
-  claim spent_in(plan.seasons[0], grant.id) + spent(later.seasons, grant.id) <= grant.amount
+// However the museum is then planned, the closed years and that plan stay within each grant, even
+// one that has lapsed.
+pub proof fn no_grant_is_spent_twice(plan: Plan, outcome: Outcome, later: Plan, grant: Grant) {
+  require is_a_year_on(plan, outcome, later.museum) and plan.museum.grants.has(grant)
+  claim paid(later.museum.record.years, grant.id) + spent(later.seasons, grant.id) <= grant.amount
 
-  spec running = plan.museum.grants.filter(it => it.until > plan.museum.first_year)
-  if running.find_where(it => it.id == grant.id) is some(at) {
-    prove running[at] == grant
-  } else {
+  if grant.until <= plan.museum.first_year {
     // It has lapsed, so the later plan has no such grant to spend.
     prove every left in later.museum.grants { left.id != grant.id }
     prove every season in later.seasons {
       every entry in season.entries { spent_on(entry, grant.id) == 0 }
     }
-
-    prove every season in plan.seasons { spent_in(season, grant.id) >= 0 }
-    prove spent_in(plan.seasons[0], grant.id) <= spent(plan.seasons, grant.id)
   }
 }
 
-fn next_survey(plan: Plan) -> List<Building> {
-  claim is_second_spring(plan, result)
-  claim every at, building in result {
-    building.has_ids_of(plan.museum.buildings[at])
-      and building.has_pins_that_fit(plan.museum.first_year + 1)
-  }
+fn next_survey(entry: BuildingYear, outcome: Outcome, year: Int) -> Building {
+  claim is_next_survey(entry, outcome, year, result)
+  claim result.has_ids_of(entry.building)
+  claim if entry.building.has_pins_that_fit(year) { result.has_pins_that_fit(year + 1) }
 
-  done = plan.seasons[0]
-  done.entries.map(entry => with_pins_after(entry.next_spring(), done.year))
-}
-
-fn grants_left(plan: Plan) -> List<Grant> {
-  claim are_left_over(plan, result)
-  claim are_for(result, plan.museum.buildings)
-    and every grant in result { grant.from <= grant.until }
-
-  done = plan.seasons[0]
-  plan.museum.grants.filter(grant => grant.until > done.year).map(grant => {
-    Grant { ..grant, amount: grant.amount - done.paid_by(grant.id) }
-  })
-}
-
-fn with_pins_after(building: Building, year: Int) -> Building {
-  claim keeps_pins_after(building, result, year)
-  claim result.has_ids_of(building)
-  claim if building.has_pins_that_fit(year) { result.has_pins_that_fit(year + 1) }
-
-  parts = building.parts.map(part => Part { ..part, pins: pins_after(part.pins, year) })
-  Building { ..building, parts }
+  spring = BuildingYear { building: entry.building, repairs: outcome.repairs.keys() }.next_spring()
+  parts = spring.parts.map(part => Part { ..part, pins: pins_after(part.pins, year) })
+  Building { ..spring, parts }
 }
 
 fn pins_after(pins: [Pin], year: Int) -> List<Pin> {

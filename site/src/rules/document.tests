@@ -1,4 +1,5 @@
 import ./audit { crowded_museum, random_museum }
+import ./closing { as_planned }
 import ./fixtures { grant_for, hamlet, house, museum_of, pinned, roof }
 import ./museum { Pin }
 import ./planner
@@ -67,23 +68,25 @@ test "a number that's out of range is refused" {
 }
 
 fn a_year_on(museum: Museum) -> Museum {
-  next_year(planner.propose(museum).plan)?.museum else panic("it can't move on")
+  plan = planner.propose(museum).plan
+  next_year(plan, as_planned(plan))?.museum else panic("it can't move on")
 }
 
 test "a museum moves on until its plan ends in 9999, and is then left as it is" {
   last = a_year_on(Museum("Museum", 9984, hamlet().budgets))
   expect last.last_year() == 9999 and reads_back(last)
-  expect next_year(planner.propose(last).plan) is none
+  plan = planner.propose(last).plan
+  expect next_year(plan, as_planned(plan)) is none
 }
 
-test "a year on, what was spent of a grant is gone, and the budgets keep their years" {
+test "a year on, a grant has its amount and what was left, and the budgets keep their years" {
   parts = [pinned(roof(11, 70), 2027), pinned(roof(12, 100), 2035)]
   grants = [grant_for(1, 10_000, 2027, 2027, id: 90), grant_for(1, 500_000, 2027, 2028, id: 91)]
   var museum = museum_of([house(1, parts)], grants: grants)
   museum.budgets[1].money = 1
   museum.budgets[14].money = 2
   later = a_year_on(museum)
-  expect later.grants == [grant_for(1, 400_000, 2027, 2028, id: 91)]
+  expect later.grants == [grants[1]] and later.record.left_of(grants[1]) == 400_000
   expect [0, 1, 13, 14].map(i => Int(later.budgets[i].money)) == [1, 1_000_000, 2, 2]
   expect later.buildings[0].parts.map(part => Int(part.pins.size)) == [0, 1]
 }
@@ -103,8 +106,9 @@ test "year after year, the survey is the auditor's, and each grant is spent once
 
     // A grant that had lapsed before the first year stays until that year is done.
     running = first.grants.filter(grant => index == 0 or grant.until >= year)
-    expect museum.grants.map(it => (it.id, it.amount + (paid.get(it.id) else 0)))
-      == running.map(it => (it.id, Int(it.amount)))
+    expect museum.grants == running
+    expect first.grants.map(it => museum.record.left_of(it))
+      == first.grants.map(it => it.amount - (paid.get(it.id) else 0))
 
     plan = planner.propose(museum, document.previous).plan
     done.append(plan.jobs().filter(job => job.year == year))
@@ -114,8 +118,39 @@ test "year after year, the survey is the auditor's, and each grant is spent once
       paid.get_or_insert(grant.id, 0) += card.filter(it => it.job.year == year).sum(it => it.amount)
     }
 
-    saved = json.encode(next_year(plan) else panic("it can't move on"))
+    saved = json.encode(next_year(plan, as_planned(plan)) else panic("it can't move on"))
     document = parse(saved) else panic("it can't read what it saved")
     expect document.previous == plan.jobs().filter(job => job.year != year)
+  }
+}
+
+// A year on as it was before there was a record, when each grant just lost what it had paid.
+fn without_a_record(plan: Plan) -> Museum {
+  (before, done) = (plan.museum, plan.seasons[0])
+  budgets = before.budgets[1..] + [before.budgets[14]]
+  var later = Museum(before.name, done.year + 1, budgets, before.min_open)
+  for entry in plan.seasons[1].entries {
+    var building = copy entry.building
+    for edit part in building.parts { part.pins.retain(pin => pin.year > done.year) }
+    later.put_building(building)
+  }
+
+  for grant in before.grants {
+    if grant.until <= done.year { continue }
+    later.put_grant(Grant { ..grant, amount: grant.amount - done.paid_by(grant.id) })
+  }
+
+  later
+}
+
+test "a year that goes as planned gives the plan that it did without a record" (seed: u32) {
+  var plan = planner.propose(each(random_museum(seed), crowded_museum(seed))).plan
+  var plain = copy plan
+  for year in 2027..2031 {
+    next = next_year(plan, as_planned(plan)) else panic("it can't move on")
+    found = planner.propose(next.museum, next.previous)
+    expected = planner.propose(without_a_record(plain), plain.jobs().filter(it => it.year > year))
+    expect found.plan.seasons == expected.plan.seasons and found.missed_pins == expected.missed_pins
+    (plan, plain) = (found.plan, expected.plan)
   }
 }

@@ -96,3 +96,17 @@ pub fn rival_pins() -> Museum {
 pub fn granted_roof() -> Museum {
   museum_of([house(1, [roof(11, 55)])], grants: [grant_for(1, 100_000, 2027, 2030)])
 }
+
+// A roof that's repaired in 2027 for 170,000 and a scaffold, all of which the grant pays.
+pub fn the_house(is_pinned: Bool = false, until: Year = 2030) -> Museum {
+  roofing = if is_pinned { pinned(roof(11, 35), 2027) } else { roof(11, 35) }
+  grants = [grant_for(1, 300_000, 2027, until)]
+  museum_of([house(1, [roofing, logs(12, 90)])], money: 100_000, grants: grants)
+}
+
+// The same, beside a barn that has no work until its tarring in 2028.
+pub fn house_and_barn() -> Museum {
+  before = the_house()
+  barn = Building { ..house(2, [roof(21, 90), tar(22, 65)]), name: "Barn" }
+  museum_of(before.buildings + [barn], money: 100_000, grants: before.grants)
+}

@@ -43,6 +43,12 @@ pub Record is Json
 
 pub fn Record.new() -> Record { Record { years: [] } }
 
+pub fn Record.with_year(self, take closed: ClosedYear) -> Record {
+  claim identical(result.years, @years + [closed])
+
+  Record { years: @years + [closed] }
+}
+
 // The years are in order, and the last is the one before `year`.
 pub spec fn Record.runs_up_to(self, year: Int) -> Bool {
   every i, closed in @years { closed.year == year - @years.size + i }
@@ -141,4 +147,21 @@ pub fn ClosedYear.paid_by(self, grant: Int) -> Int {
   claim result == paid_in(@grants, grant)
 
   @grants.sum(it => if it.grant.id == grant { Int(it.paid) } else { 0 })
+}
+
+pub data Payout { year: Int, amount: Int }
+
+// What the grant paid in each closed year, oldest first.
+pub fn Record.payouts(self, grant: Int) -> List<Payout> {
+  claim result.sum(payout => payout.amount) == paid(@years, grant)
+
+  @years
+    .map(closed => Payout { year: closed.year, amount: closed.paid_by(grant) })
+    .filter(payout => payout.amount != 0)
+}
+
+pub fn Visit.real(self) -> Int {
+  claim result == real_bill(self)
+
+  @repairs.sum(repair => Int(repair.cost.real else 0)) + (@scaffold.real else 0)
 }

@@ -57,7 +57,7 @@ view GrantCard(grant: Grant, building: Building, on.revise) {
         <p><BuildingLink id={building.id} name={building.name}/> ", {grant.from}–{grant.until}"</p>
       </hgroup>
     </header>
-    if grant.amount == 0 {
+    if workspace.museum.record.left_of(grant) == 0 {
       <p class="use">"Nothing is left of this grant."</p>
     } else {
       <progress
@@ -71,14 +71,19 @@ view GrantCard(grant: Grant, building: Building, on.revise) {
           <span class="warning">" The plan leaves {kroner(@left)}."</span>
         }
       </p>
-      <ul>
-        for paid in @paid_jobs key (paid.job.part, paid.job.year) {
-          <PaidRow building={building} paid={paid}/>
-        }
-      </ul>
-      if @paid_jobs.is_empty() {
-        <p class="muted">"To use it, open the building and pin a repair in these years."</p>
+    }
+    <ul>
+      for payout in workspace.museum.record.payouts(grant.id) key payout.year {
+        <li>
+          <span>"Paid in {payout.year}"</span><span class="number">{kroner(payout.amount)}</span>
+        </li>
       }
+      for paid in @paid_jobs key (paid.job.part, paid.job.year) {
+        <PaidRow building={building} paid={paid}/>
+      }
+    </ul>
+    if @left > 0 and @paid_jobs.is_empty() {
+      <p class="muted">"To use it, open the building and pin a repair in these years."</p>
     }
     <footer class="row">
       <button disabled={@unpinned.is_empty()} on.click={await workspace.pin_all(@unpinned)}>

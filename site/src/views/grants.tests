@@ -1,8 +1,8 @@
 import test_tabs { BrowserTab, css, open_tab }
 import ../rules/fixtures {
-  endless_logs, grant_for, granted_roof, house, museum_of, roof, two_funders,
+  endless_logs, grant_for, granted_roof, house, museum_of, house_and_barn, roof, two_funders,
 }
-import ./opening { open_building, open_hamlet, open_museum, rows }
+import ./opening { open_building, open_hamlet, open_museum, rows, start_closing }
 
 with test_tabs
 
@@ -111,7 +111,7 @@ test "a postponement beyond a grant's years says so" {
 
 // The jobs on the first card, or the second, each with its sum.
 fn card(tab: BrowserTab, number: Int) -> List<Text> {
-  cells = tab.texts(css(".grant:nth-child({number}) li :is(.link, .number)"))
+  cells = tab.texts(css(".grant:nth-child({number}) li > :not(.pin)"))
   List.filled_by(cells.size / 2, row => "{cells[row * 2]} | {cells[row * 2 + 1]}")
 }
 
@@ -173,6 +173,7 @@ test "a grant that was spent in a year that's done has nothing left, and can sti
   expect tab.is_visible("Work, 2028–2042") and tab.texts(css("td .condition")) == ["97"]
   tab.click("Grants")
   expect sentences(tab) == ["Nothing is left of this grant."]
+  expect card(tab, 1) == ["Paid in 2027 | kr 100,000"]
 
   tab.click("Undo")
   expect tab.is_visible("Work, 2027–2041") and tab.is_disabled("Undo")
@@ -196,4 +197,52 @@ test "a card suggests a pin only if its grant has money and pays for nothing" {
   expect tab.has_text(css(".grant"), "pin a repair") == (amount > 0 and year == 2030)
   expect tab.has_text(css(".grant"), "is used") == (amount > 0)
   expect tab.has_text(css(".grant"), "Nothing is left") == (amount == 0)
+}
+
+fn after_paying_for_the_house() -> BrowserTab {
+  tab = open_museum(house_and_barn())
+  start_closing(tab)
+  tab.click("Go ahead")
+  tab.click("Grants")
+  tab
+}
+
+test "a card counts what closed years paid as used" {
+  set_time_limit(120s)
+  tab = after_paying_for_the_house()
+  expect tab.texts(css(".use")) == ["kr 180,000 of kr 300,000 is used. The plan leaves kr 120,000."]
+  expect card(tab, 1) == ["Paid in 2027 | kr 180,000"]
+}
+
+test "a grant that has paid can't lose that sum, that year or its building" {
+  set_time_limit(120s)
+  tab = after_paying_for_the_house()
+  saved = tab.stored(:local, "museum")
+  tab.click("Edit Fund 90")
+  expect tab.value("Amount, kr") == "300,000"
+  for (amount, from, building, why) in [
+    ("179999", "2027", "House 1", "The amount can't be less than this grant has already paid."),
+    (
+      "180000",
+      "2028",
+      "House 1",
+      "The years have to include each one in which this grant has paid.",
+    ),
+    (
+      "180000",
+      "2027",
+      "Barn",
+      "This grant has already paid for work, so its building can't change.",
+    ),
+  ] {
+    tab.type("Amount, kr", amount)
+    tab.type("First year", from)
+    choose_building(tab, building)
+    tab.click("Save and replan")
+    expect tab.texts(css("dialog .alert")) == [why] and tab.stored(:local, "museum") == saved
+  }
+
+  choose_building(tab, "House 1")
+  tab.click("Save and replan")
+  expect sentences(tab) == ["Nothing is left of this grant."]
 }

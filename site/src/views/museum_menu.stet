@@ -6,6 +6,7 @@ import uploads
 import widgets/dialog
 import widgets/menus
 import widgets/toasts
+import ../rules/closing
 import ../rules/document { Document }
 import ../rules/museum { Budget, Museum, Name, Weeks, years_planned }
 import ../rules/sample
@@ -49,7 +50,8 @@ fn save_copy() {
 }
 
 fn finish_year() {
-  workspace.replace_with(document.next_year(workspace.plan) else return)
+  outcome = closing.as_planned(workspace.plan)
+  workspace.replace_with(document.next_year(workspace.plan, outcome) else return)
   toasts.show(
     "The plan now starts in {workspace.museum.first_year}. Correct the survey wherever the forecast was wrong."
   )

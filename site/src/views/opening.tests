@@ -20,6 +20,11 @@ pub fn rows(tab: BrowserTab, within: Str = "main") -> List<Text> {
   List.filled_by(cells.size / width, row => cells[row * width..(row + 1) * width].join(" | "))
 }
 
+pub fn start_closing(tab: BrowserTab, year: Int = 2027) {
+  tab.click("Museum")
+  tab.click("Mark {year}'s work as done")
+}
+
 pub fn open_building(tab: BrowserTab, name: Str) {
   tab.click(css(".hillside [aria-label='{name}']"))
 }
