@@ -1,6 +1,13 @@
-import ./document { Document, next_year }
-import ./fixtures { house_and_barn, the_house, two_funders }
-import ./museum { Museum }
+import json
+import random
+import ./audit { crowded_museum, random_museum }
+import ./document { Document, lost_pins, next_year }
+import ./fixtures {
+  endless_logs, held_for_logs, house, house_and_barn, logs, museum_of, pinned, roof, the_house,
+  two_funders,
+}
+import ./museum { Museum, Pin }
+import ./plan { Job }
 import ./planner
 
 fn plan_of(museum: Museum) -> Plan { planner.propose(museum).plan }
@@ -79,4 +86,107 @@ test "a repair that wasn't planned resets its own part, which then isn't due" {
   expect conditions(later) == [97, 89, 87, 92]
   expect later.jobs().first_where(job => job.part == 22)?.year == 2032
   expect later.museum.record.years[0].visits[1].scaffold == Cost { planned: none, real: 10_000 }
+}
+
+fn pin_years(plan: Plan, part: Int) -> List<Int> {
+  (plan.museum.part(part) else panic("there's no such part")).pins.map(pin => pin.year).sorted()
+}
+
+fn lost(plan: Plan, outcome: Outcome) -> List<Job> {
+  lost_pins(plan, outcome, next_year(plan, outcome) else panic("that year can't be closed"))
+}
+
+test "an unticked job's pin moves to the next year, unless the part has one there" {
+  other_year = each(2028, 2030)
+  pins: List<Pin> = [2027, other_year].map(year => Pin { year, waits_from: year })
+  plan = plan_of(museum_of([house(1, [Part { ..roof(11, 35), pins }])]))
+  expect pin_years(after(plan, as_planned(plan)), 11) == [other_year]
+  expect pin_years(after(plan, Outcome {}), 11)
+    == if other_year == 2028 { [2028] } else { [2028, 2030] }
+  expect lost(plan, Outcome {}).is_empty()
+}
+
+test "a pin that had no job in the closed year doesn't move, and an unpinned job gets none" {
+  plan = plan_of(museum_of([house(1, [roof(11, 35), endless_logs(12, 2027)])]))
+  later = after(plan, Outcome {})
+  expect pin_years(later, 11).is_empty() and pin_years(later, 12).is_empty()
+}
+
+test "a pin that moves can't push out one that was already in that year" {
+  buildings = [house(1, [pinned(logs(11, 90), 2027)]), house(2, [pinned(logs(21, 90), 2028)])]
+  plan = plan_of(museum_of(buildings, money: 210_000))
+  expect lost(plan, Outcome {}) == [Job { part: 11, year: 2028 }]
+}
+
+test "money that's held for a later pin may be spent, and the pin is named if that loses it" {
+  plan = plan_of(held_for_logs())
+  var outcome = as_planned(plan)
+  expect outcome.payments.get(90) == 40_000
+  outcome.payments[90] = 140_000
+  expect lost(plan, outcome).is_empty() and after(plan, outcome).seasons[1].granted() == 110_000
+  (outcome.repairs[11], outcome.payments[90]) = (150_000, 140_001)
+  expect lost(plan, outcome) == [Job { part: 12, year: 2029 }]
+}
+
+// A third of the jobs are dropped, a few are added, and the sums are anything at all.
+fn random_outcome(plan: Plan, edit dice: random.Rng) -> Outcome {
+  var outcome = Outcome {}
+  for entry in plan.seasons[0].entries {
+    outcome.scaffolds[entry.building.id] = dice.below(50_000)
+    for part in entry.building.parts {
+      chance = if entry.repairs.has(part.id) { 4 } else { 1 }
+      if dice.below(6) < chance { outcome.repairs[part.id] = dice.below(200_000) }
+    }
+  }
+
+  for grant in plan.museum.grants {
+    outcome.payments[grant.id] = dice.below(3) * dice.below(100_000)
+  }
+
+  outcome
+}
+
+// The auditor starts from the first survey, and knows only what was entered for each year.
+test "however the years go, the survey, the grants and the pins are the auditor's" (seed: u32) {
+  first = each(random_museum(seed), crowded_museum(seed))
+  var dice = random.new(seed), plan = plan_of(first), done = List<Job>()
+  var left = first.grants.map(grant => Int(grant.amount))
+  for year in 2027..2034 {
+    var outcome = random_outcome(plan, edit dice)
+    for building in first.buildings {
+      costs = building.parts.filter_map(part => outcome.repairs.get(part.id).map(it => Int(it)))
+      var unpaid = costs.sum() + (outcome.scaffolds.get(building.id) else 0)
+      for i, grant in first.grants {
+        if costs.is_empty() or grant.building != building.id { continue }
+        if year < grant.from or year > grant.until { continue }
+        most = min(left[i], unpaid)
+        if (outcome.payments.get(grant.id) else 0) > most {
+          expect next_year(plan, outcome) is none
+          outcome.payments[grant.id] = most
+        }
+
+        amount = outcome.payments.get(grant.id) else 0
+        (left[i], unpaid) = (left[i] - amount, unpaid - amount)
+      }
+    }
+
+    saved = json.encode(next_year(plan, outcome) else panic("the auditor allows that"))
+    next = document.parse(saved) else panic("it can't read what it saved")
+    later = planner.propose(next.museum, next.previous).plan
+    done.append(outcome.repairs.keys().map(part => Job { part, year }))
+    expect conditions(later)
+      == first.buildings.flat_map(it => audit.accounts(it, done)[year - 2026].conditions)
+    expect first.grants.map(grant => next.museum.record.left_of(grant)) == left
+    expect next.museum.record.years[..year - 2027] == plan.museum.record.years
+
+    // Each pinned job is done, or is still in the plan, or is named.
+    pins = plan.museum.buildings.flat_map(audit.pinned_jobs)
+    to_come = pins
+      .filter(job => plan.jobs().has(job) and not done.has(job))
+      .map(job => if job.year == year { Job { ..job, year: year + 1 } } else { job })
+    expect Set.of(lost_pins(plan, outcome, next))
+      == Set.of(to_come.filter(job => not later.jobs().has(job)))
+
+    plan = later
+  }
 }

@@ -5,6 +5,7 @@ import ./building_year { BuildingYear }
 import ./closing { Outcome }
 import ./museum { Building, Grant, Museum, Part, Pin, ids_carry_over, pins_fit, years_planned }
 import ./plan { Job, Plan, spent, spent_on }
+import ./planner { is_pinned }
 import ./record { paid }
 import ./rulebook
 
@@ -50,7 +51,7 @@ pub spec fn is_a_year_on(plan: Plan, outcome: Outcome, later: Museum) -> Bool {
 }
 
 // Only the parts that were really repaired are reset, and then a winter passes. No figure but a
-// condition changes, and the pins that are still to come stay.
+// condition changes.
 pub spec fn is_next_survey(
   entry: BuildingYear,
   outcome: Outcome,
@@ -62,10 +63,53 @@ pub spec fn is_next_survey(
     and found.parts.size == entry.building.parts.size
     and every i, part in entry.building.parts {
       kept = found.parts[i]
+      was_put_off = entry.repairs.has(part.id) and not outcome.repairs.has(part.id)
       identical(kept, Part { ..part, condition: kept.condition, pins: kept.pins })
         and kept.condition == rulebook.next_condition(done, part)
-        and identical(kept.pins, part.pins.filter(pin => pin.year > year))
+        and are_next_pins(part.pins, year, was_put_off, kept.pins)
     }
+}
+
+// The later pins stay. That of a job which was put off moves to the next year, unless one is there.
+pub spec fn are_next_pins(pins: [Pin], year: Int, was_put_off: Bool, found: [Pin]) -> Bool {
+  later = pins.filter(pin => pin.year > year)
+  is_moved = was_put_off
+    and (any pin in pins { pin.year == year })
+    and every pin in pins { pin.year != year + 1 }
+
+  if not is_moved { return identical(found, later) }
+  found.size == later.size + 1
+    and identical(found[..later.size], later)
+    and found[later.size].year == year + 1
+    and found[later.size].waits_from == year
+}
+
+// The pinned jobs that are in `plan`, and that the plan for `next` would leave out. One that wasn't
+// done is given in the year that its pin moves to.
+pub fn lost_pins(plan: Plan, outcome: Outcome, next: Document) -> List<Job> {
+  claim every lost: Job {
+    result.has(lost)
+      == (planner.propose(next.museum, next.previous).misses(lost)
+        and is_carried(plan, outcome, lost))
+  }
+
+  year = plan.museum.first_year
+  carried = plan.jobs()
+    .filter(job => job.year > year or not outcome.repairs.has(job.part))
+    .filter(job => plan.museum.has_pin(job.part, job.year))
+    .map(job => Job { ..job, year: max(job.year, year + 1) })
+  planner.propose(next.museum, next.previous).lost_from(carried)
+}
+
+// Whether `job` is a pinned one from the plan, either in its own later year or a year late.
+spec fn is_carried(plan: Plan, outcome: Outcome, job: Job) -> Bool {
+  year = plan.museum.first_year
+  put_off = Job { part: job.part, year }
+  (job.year > year and plan.has_job(job) and is_pinned(job, plan.museum))
+    or (job.year == year + 1
+      and plan.has_job(put_off)
+      and is_pinned(put_off, plan.museum)
+      and not outcome.repairs.has(job.part))
 }
 
 // If just the planned jobs were done, the new survey has the old plan's second spring.
@@ -102,13 +146,22 @@ fn next_survey(entry: BuildingYear, outcome: Outcome, year: Int) -> Building {
   claim if entry.building.has_pins_that_fit(year) { result.has_pins_that_fit(year + 1) }
 
   spring = BuildingYear { building: entry.building, repairs: outcome.repairs.keys() }.next_spring()
-  parts = spring.parts.map(part => Part { ..part, pins: pins_after(part.pins, year) })
+  parts = spring.parts.map(part => {
+    was_put_off = entry.repairs.has(part.id) and not outcome.repairs.has(part.id)
+    Part { ..part, pins: next_pins(part, year, was_put_off) }
+  })
+
   Building { ..spring, parts }
 }
 
-fn pins_after(pins: [Pin], year: Int) -> List<Pin> {
-  claim identical(result, pins.filter(pin => pin.year > year))
-  claim if pins_fit(pins, year) { pins_fit(result, year + 1) }
+fn next_pins(part: Part, year: Int, was_put_off: Bool) -> List<Pin> {
+  claim are_next_pins(part.pins, year, was_put_off, result)
+  claim if pins_fit(part.pins, year) { pins_fit(result, year + 1) }
 
-  pins.filter(pin => pin.year > year)
+  var pins = part.pins.filter(pin => pin.year > year)
+  if was_put_off and part.is_pinned_in(year) and not part.is_pinned_in(year + 1) {
+    pins.push(Pin { year: year + 1, waits_from: year })
+  }
+
+  pins
 }

@@ -110,3 +110,9 @@ pub fn house_and_barn() -> Museum {
   barn = Building { ..house(2, [roof(21, 90), tar(22, 65)]), name: "Barn" }
   museum_of(before.buildings + [barn], money: 100_000, grants: before.grants)
 }
+
+// The grant pays 40,000 for the roof in 2027, and holds the rest for the logs in 2029.
+pub fn held_for_logs() -> Museum {
+  buildings = [house(1, [roof(11, 55), pinned(logs(12, 90), 2029)])]
+  museum_of(buildings, money: 100_000, grants: [grant_for(1, 250_000, 2027, 2030)])
+}

@@ -183,6 +183,10 @@ pub fn Museum.can_move_on(self) -> Bool { Year.of(@last_year() + 1) is not none 
 
 pub fn Part.is_pinned_in(self, year: Int) -> Bool { @pins.any(pin => pin.year == year) }
 
+pub fn Museum.has_pin(self, part: Int, year: Int) -> Bool {
+  @buildings.any(building => building.parts.any(it => it.id == part and it.is_pinned_in(year)))
+}
+
 pub fn Grant.covers(self, building: Int, year: Int) -> Bool {
   @building == building and @from <= year <= @until
 }

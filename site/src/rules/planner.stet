@@ -118,7 +118,7 @@ spec fn is_answered(job: Job, plan: Plan, missed_pins: [MissedPin]) -> Bool {
   plan.has_job(job) or any missed in missed_pins { missed.job == job }
 }
 
-spec fn is_pinned(job: Job, museum: Museum) -> Bool {
+pub spec fn is_pinned(job: Job, museum: Museum) -> Bool {
   any building in museum.buildings {
     any part in building.parts {
       part.id == job.part and any pin in part.pins { pin.year == job.year }
