@@ -1,4 +1,6 @@
 // The museum that's being planned, which is saved in the browser, and its plan.
+import browser
+import json
 import storage
 import extra/undo
 import widgets/dialog
@@ -63,6 +65,10 @@ fn replan(next: Document) {
 pub fn replace_with(next: Document) {
   @history.record(@saved)
   show(next)
+}
+
+pub fn save_copy() {
+  Files.download(File([json.encode(@saved)], "museum.json"))
 }
 
 // Pins `job` in its own year or a later one. Returns whether that went ahead.

@@ -165,3 +165,13 @@ pub fn Visit.real(self) -> Int {
 
   @repairs.sum(repair => Int(repair.cost.real else 0)) + (@scaffold.real else 0)
 }
+
+pub fn ClosedYear.real(self) -> Int {
+  claim result == @visits.sum(real_bill)
+
+  @visits.sum(visit => visit.real())
+}
+
+pub fn ClosedYear.granted(self) -> Int { @grants.sum(it => Int(it.paid)) }
+
+pub fn ClosedYear.own_money(self) -> Int { @real() - @granted() }

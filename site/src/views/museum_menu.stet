@@ -1,12 +1,9 @@
 // Commands for the museum as a whole. A reload forgets Undo, so none changes it at one click.
 import browser
 import icons { Icon }
-import json
 import uploads
 import widgets/dialog
 import widgets/menus
-import widgets/toasts
-import ../rules/closing
 import ../rules/document { Document }
 import ../rules/museum { Budget, Museum, Name, Weeks, years_planned }
 import ../rules/sample
@@ -15,7 +12,7 @@ import ../workspace
 import ./amount { Amount }
 import ./field { Field }
 import ./marks { CloseButton }
-import ./words { kroner }
+import ./year_end { YearEnd }
 
 pub view MuseumMenu() {
   var is_switching = false
@@ -31,7 +28,7 @@ pub view MuseumMenu() {
   <menus.Menu>
     view label() { "Museum" <Icon name={icons.chevron_down}/> }
     <menus.MenuItem on.click={@is_switching = true}>"Start or open another…"</menus.MenuItem>
-    <menus.MenuItem on.click={save_copy()}>"Save a copy to a file"</menus.MenuItem>
+    <menus.MenuItem on.click={workspace.save_copy()}>"Save a copy to a file"</menus.MenuItem>
     <menus.MenuItem
       on.click={Files.download(File([spreadsheet.of(workspace.plan)], "repair-plan.csv"))}
     >
@@ -43,50 +40,6 @@ pub view MuseumMenu() {
   </menus.Menu>
   if @is_switching { <Switcher on.close={@is_switching = false}/> }
   if @is_finishing { <YearEnd on.close={@is_finishing = false}/> }
-}
-
-fn save_copy() {
-  Files.download(File([json.encode(workspace.saved)], "museum.json"))
-}
-
-fn finish_year() {
-  outcome = closing.as_planned(workspace.plan)
-  workspace.replace_with(document.next_year(workspace.plan, outcome) else return)
-  toasts.show(
-    "The plan now starts in {workspace.museum.first_year}. Correct the survey wherever the forecast was wrong."
-  )
-}
-
-view YearEnd(on.close) {
-  season = workspace.plan.seasons[0]
-  title = "Mark {season.year}'s work as done?"
-  job_count = workspace.jobs.count(job => job.year == season.year)
-
-  <dialog.AlertDialog aria-label={title} on.close={on.close()}>
-    <div class="content">
-      <h2>{title}</h2>
-      <p>
-        "{season.year} has {job_count.with_noun("job", "jobs")}, for {kroner(season.own_money() + season.granted())} in all. "
-        "The plan will then start in {season.year + 1}, and its forecast will replace the survey."
-      </p>
-      <p>
-        "This can't be undone once the page is closed or reloaded. "
-        <button class="link" on.click={save_copy()}>"Save a copy first"</button>
-      </p>
-      <footer class="row">
-        <button class="end" autofocus on.click={on.close()}>"Cancel"</button>
-        <button
-          class="danger"
-          on.click={
-            finish_year()
-            on.close()
-          }
-        >
-          "Go ahead"
-        </button>
-      </footer>
-    </div>
-  </dialog.AlertDialog>
 }
 
 type FirstYear = Int where 1900 <= it <= 2900, "Enter a year from 1900 to 2900."
@@ -119,7 +72,9 @@ view Switcher(on.close) {
       <header><h2>"Another museum"</h2><CloseButton on.click={on.close()}/></header>
       <p class="muted">
         "It takes the place of {workspace.museum.name} in this browser. "
-        <button type="button" class="link" on.click={save_copy()}>"Save a copy first"</button>
+        <button type="button" class="link" on.click={workspace.save_copy()}>
+          "Save a copy first"
+        </button>
       </p>
       <label>"Name" <input name="name" autofocus/></label>
       <div class="fields">

@@ -1,5 +1,6 @@
 // How figures are written on the page.
 import ../rules/museum { Misfit }
+import ../rules/record { ClosedYear }
 import ../rules/season { Limit }
 
 pub fn kroner(amount: Int) -> Text { "kr\u{a0}{amount.with_commas()}" }
@@ -8,6 +9,12 @@ pub fn kroner(amount: Int) -> Text { "kr\u{a0}{amount.with_commas()}" }
 pub fn difference(amount: Int) -> Text {
   sign = if amount > 0 { "+" } else if amount < 0 { "−" } else { "" }
   "{sign}{kroner(amount.abs())}"
+}
+
+pub fn against_budget(closed: ClosedYear) -> Text {
+  over = closed.own_money() - closed.budget
+  gap = if over > 0 { "{kroner(over)} over" } else if over < 0 { "{kroner(-over)} under" } else { "just" }
+  "{gap} the year's {kroner(closed.budget)}"
 }
 
 // An amount for a narrow column, such as 230k or 1.85m.

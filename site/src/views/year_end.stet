@@ -1,0 +1,209 @@
+// Closes the plan's first year, as it really went.
+import widgets/dialog
+import widgets/toasts
+import ../rules/building_year { BuildingYear }
+import ../rules/closing { Outcome, Overpayment }
+import ../rules/document
+import ../rules/museum { Grant, Kroner, Part }
+import ../rules/plan { Plan }
+import ../rules/record { ClosedYear, Price }
+import ../rules/wear
+import ../workspace
+import ./amount { Amount }
+import ./words { against_budget, kroner }
+
+// `ticks` has each part that's listed. `typed` has the fields that have been typed in, by the id of
+// the part, of the scaffold's building or of the grant.
+data Entries { ticks: Map<Int, Bool>, typed: Map<Int, Text> = Map() }
+
+// A field for kroner, and the sum that it starts with.
+data Sum { id: Int, start: Price }
+
+fn repair_sum(part: Part) -> Sum { Sum { id: part.id, start: wear.price(part) } }
+
+fn scaffold_sum(entry: BuildingYear) -> Sum {
+  Sum { id: entry.building.id, start: entry.building.scaffold_cost }
+}
+
+fn payment_sum(entry: BuildingYear, grant: Grant) -> Sum {
+  Sum { id: grant.id, start: entry.paid_by(grant.id) }
+}
+
+fn running_grants(plan: Plan, entry: BuildingYear) -> List<Grant> {
+  plan.museum.grants.filter(grant => grant.covers(entry.building.id, plan.museum.first_year))
+}
+
+fn Entries.is_ticked(self, part: Part) -> Bool { @ticks.get(part.id) == true }
+
+fn Entries.text(self, sum: Sum) -> Text { @typed.get(sum.id) else sum.start.with_commas() }
+
+// Damage can take a price beyond any sum that may be typed, so what was filled in always stands.
+fn Entries.read(self, sum: Sum) -> Price? {
+  if @text(sum) == sum.start.with_commas() { return sum.start }
+  (try Amount.read(@text(sum))).kroner
+}
+
+// It's none while a field that counts can't be read.
+fn Entries.outcome(self, plan: Plan) -> Outcome? {
+  var outcome = Outcome {}
+  for entry in plan.seasons[0].entries {
+    done = entry.building.parts.filter(part => @is_ticked(part))
+    if done.is_empty() { continue }
+    for part in done { outcome.repairs[part.id] = try @read(repair_sum(part)) }
+    outcome.scaffolds[entry.building.id] = try @read(scaffold_sum(entry))
+    for grant in running_grants(plan, entry) {
+      outcome.payments[grant.id] = Kroner(try @read(payment_sum(entry, grant)))
+    }
+  }
+
+  outcome
+}
+
+pub view YearEnd(on.close) {
+  var entries = Entries {
+    ticks: Map.of(workspace.plan.seasons[0].entries.flat_map(it => it.repairs), id => (id, true)),
+  }
+
+  live outcome = @entries.outcome(workspace.plan)
+  live next = @outcome.map(it => document.next_year(workspace.plan, it)) else none
+  season = workspace.plan.seasons[0]
+  title = "Mark {season.year}'s work as done?"
+  job_count = workspace.jobs.count(job => job.year == season.year)
+
+  fn finish() {
+    workspace.replace_with(copy (@next else return))
+    toasts.show(
+      "The plan now starts in {workspace.museum.first_year}. Correct the survey wherever the forecast was wrong."
+    )
+    on.close()
+  }
+
+  // This is no <form>, so that Enter in a field can't end the year.
+  <dialog.AlertDialog class="year-end" aria-label={title} on.close={on.close()}>
+    <div class="content">
+      <h2>{title}</h2>
+      <div class="work">
+        <p>
+          "{season.year} has {job_count.with_noun("job", "jobs")}, for {kroner(season.own_money() + season.granted())} in all. "
+          "Untick what wasn't done, and type the real sums in kroner. The plan will then start in {season.year + 1}."
+        </p>
+        for entry in season.entries key entry.building.id {
+          if entry.building.parts.any(part => @entries.ticks.has(part.id)) {
+            <VisitFields entry={entry} outcome={@outcome} entries={edit @entries}/>
+          }
+        }
+      </div>
+      <div class="result" role="status">
+        if @next is some(ready) and ready.museum.record.years.last() is some(closed) {
+          <Balance closed={closed}/>
+        } else {
+          <p class="alert danger">"Correct the sums that are marked above."</p>
+        }
+      </div>
+      <p>
+        "This can't be undone once the page is closed or reloaded. "
+        <button class="link" on.click={workspace.save_copy()}>"Save a copy first"</button>
+      </p>
+      <footer class="row">
+        <button class="end" autofocus on.click={on.close()}>"Cancel"</button>
+        <button class="danger" disabled={@next is none} on.click={finish()}>"Go ahead"</button>
+      </footer>
+    </div>
+  </dialog.AlertDialog>
+}
+
+view VisitFields(entry: BuildingYear, outcome: Outcome?, edit entries: Entries) {
+  building = entry.building
+
+  <fieldset>
+    <legend>{building.name}</legend>
+    for part in building.parts {
+      is_ticked = @entries.ticks.get(part.id) else continue
+      <SumField
+        sum={repair_sum(part)}
+        label="{building.name}: {part.name}, real cost"
+        is_used={is_ticked}
+        entries={edit @entries}
+      >
+        <label>
+          <input
+            type="checkbox"
+            aria-label="{building.name}: {part.name} was done"
+            checked={is_ticked}
+            on.change={@entries.ticks[part.id] = checked}
+          />
+          {part.name}
+        </label>
+      </SumField>
+    }
+    if not building.parts.any(part => @entries.is_ticked(part)) {
+      <p class="muted">"With no work, it has no scaffold and no grant money."</p>
+    } else {
+      <SumField
+        sum={scaffold_sum(entry)}
+        label="{building.name}: Scaffold, real cost"
+        entries={edit @entries}
+      >
+        "Scaffold"
+      </SumField>
+      for grant in running_grants(workspace.plan, entry) {
+        <SumField
+          sum={payment_sum(entry, grant)}
+          label="{building.name}: {grant.name}, real payment"
+          overpayment={outcome.map(it => closing.overpayment(workspace.plan, it, grant)) else none}
+          entries={edit @entries}
+        >
+          "Paid by {grant.name}"
+        </SumField>
+      }
+    }
+  </fieldset>
+}
+
+view SumField(
+  sum: Sum,
+  label: Str,
+  is_used: Bool = true,
+  overpayment: Overpayment? = none,
+  edit entries: Entries,
+  children: view(),
+) {
+  live problem: Text? = if is_used and @entries.read(sum) is none {
+    "Enter whole kroner, from 0 to 1,000,000,000."
+  } else {
+    overpayment.map(refusal)
+  }
+
+  <div class="sum">
+    <div>children()</div>
+    <input
+      id="sum-{sum.id}"
+      inputmode="numeric"
+      aria-label={label}
+      aria-invalid={@problem is not none}
+      aria-describedby="problem-{sum.id}"
+      disabled={not is_used}
+      value={@entries.text(sum)}
+      on.input={@entries.typed[sum.id] = value}
+    />
+    if @problem is some(why) {
+      <small id="problem-{sum.id}" class="field-error">{why}</small>
+    }
+  </div>
+}
+
+fn refusal(overpayment: Overpayment) -> Text {
+  match overpayment {
+    :over_grant(left) => "Only {kroner(left)} is left of this grant."
+    :over_bill(bill) => "The building's grants can't pay more than its bill of {kroner(bill)}."
+  }
+}
+
+view Balance(closed: ClosedYear) {
+  <p>
+    "The work cost {kroner(closed.real())}, and grants paid {kroner(closed.granted())}. "
+    <strong class.warning={closed.own_money() > closed.budget}>
+      "Our own money is {kroner(closed.own_money())}, {against_budget(closed)}."
+    </strong>
+  </p>
+}

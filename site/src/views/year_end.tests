@@ -1,0 +1,131 @@
+import test_tabs { BrowserTab, css }
+import ../rules/fixtures {
+  grant_for, hamlet, house, museum_of, pinned, roof, the_house, two_funders,
+}
+import ../rules/museum { Museum }
+import ./opening { open_museum, start_closing }
+
+with test_tabs
+
+const roof_tick = "House 1: Roof was done"
+const roof_cost = "House 1: Roof, real cost"
+const scaffold_cost = "House 1: Scaffold, real cost"
+const payment = "House 1: Fund 90, real payment"
+
+fn open_form(museum: Museum) -> BrowserTab {
+  tab = open_museum(museum)
+  start_closing(tab)
+  tab
+}
+
+fn saved(tab: BrowserTab) -> Museum {
+  (document.parse(tab.stored(:local, "museum") else "") else panic("no museum is saved")).museum
+}
+
+fn result(tab: BrowserTab) -> List<Text> { tab.texts(css(".result :is(p, li)")) }
+
+// The message beside a field.
+fn problem(tab: BrowserTab, field: Str) -> List<Text> {
+  tab.texts(css("[aria-label='{field}'] + .field-error"))
+}
+
+test "the form lists the year's jobs by building, ticked and filled in as planned" {
+  tab = open_form(hamlet())
+  expect tab.texts(css("dialog :is(legend, .sum > div)"))
+    == ["House 1", "Tar", "Scaffold", "House 2", "Roof", "Scaffold"]
+  expect tab.is_checked("House 1: Tar was done") and tab.is_checked("House 2: Roof was done")
+  expect ["House 1: Tar", "House 2: Roof", "House 2: Scaffold"].map(
+    it => tab.value("{it}, real cost")
+  ) == ["22,000", "188,000", "10,000"]
+}
+
+test "only the grants that are running have a field, even one that wasn't to pay" {
+  grants = [
+    grant_for(1, 500_000, 2027, 2027, id: 90),
+    grant_for(1, 500_000, 2026, 2030, id: 91),
+    grant_for(1, 500_000, 2028, 2030, id: 92),
+  ]
+  tab = open_form(museum_of([house(1, [roof(11, 35)])], grants: grants))
+  expect tab.texts(css(".sum > div")) == ["Roof", "Scaffold", "Paid by Fund 90", "Paid by Fund 91"]
+  expect tab.value(payment) == "180,000" and tab.value("House 1: Fund 91, real payment") == "0"
+}
+
+test "a payment over the bill or the grant is refused beside its field, and the rest stays typed" {
+  set_time_limit(120s)
+  tab = open_form(the_house())
+  expect [roof_cost, scaffold_cost, payment].map(it => tab.value(it))
+    == ["170,000", "10,000", "180,000"]
+  tab.type(roof_cost, "240000")
+  tab.type(scaffold_cost, "15,000")
+  tab.type(payment, "255001")
+  expect problem(tab, payment)
+    == ["The building's grants can't pay more than its bill of kr 255,000."]
+  expect tab.is_disabled("Go ahead")
+  expect [roof_cost, scaffold_cost, payment].map(it => tab.value(it))
+    == ["240000", "15,000", "255001"]
+
+  tab.type(roof_cost, "400 000")
+  tab.type(payment, "300001")
+  expect problem(tab, payment) == ["Only kr 300,000 is left of this grant."]
+  tab.type(payment, "300000")
+  expect problem(tab, payment).is_empty()
+  expect result(tab) == [
+    "The work cost kr 415,000, and grants paid kr 300,000. Our own money is kr 115,000, kr 15,000 over the year's kr 100,000.",
+  ]
+
+  tab.click("Go ahead")
+  expect saved(tab).budgets == the_house().budgets and saved(tab).part(11)?.cost == 100_000
+  tab.click("Grants")
+  expect tab.texts(css(".grant :is(.use, li > *)"))
+    == ["Nothing is left of this grant.", "Paid in 2027", "kr 300,000"]
+}
+
+test "each sum is read as the page's other sums are, and Enter doesn't end the year" {
+  set_time_limit(120s)
+  tab = open_form(the_house())
+  field = each(roof_cost, scaffold_cost, payment)
+  for text in ["", "1200,50", "1 90 000", "-5", "1 000 000 001"] {
+    tab.type(field, text)
+    expect problem(tab, field) == ["Enter whole kroner, from 0 to 1,000,000,000."]
+    expect tab.is_disabled("Go ahead")
+  }
+
+  tab.type(field, " 175\u{a0}000")
+  tab.type(payment, "175 000")
+  tab.press("enter")
+  expect not tab.is_disabled("Go ahead") and saved(tab) == the_house()
+}
+
+test "a building with no ticked job has no scaffold and no grant money, until it's ticked again" {
+  set_time_limit(120s)
+  tab = open_form(the_house())
+  tab.type(roof_cost, "many")
+  tab.type(payment, "999 999")
+  tab.click(roof_tick)
+  expect tab.count(css(".sum")) == 1 and tab.count(css(".field-error")) == 0
+  expect result(tab) == [
+    "The work cost kr 0, and grants paid kr 0. Our own money is kr 0, kr 100,000 under the year's kr 100,000.",
+  ]
+
+  tab.click(roof_tick)
+  expect tab.value(roof_cost) == "many" and tab.value(payment) == "999 999"
+  tab.click(roof_tick)
+  tab.click("Go ahead")
+  expect saved(tab).buildings[0].parts.map(part => Int(part.condition)) == [32, 86]
+}
+
+test "unticking one of two jobs refuses the payments that the rest can't take" {
+  tab = open_form(two_funders(is_tar_pinned: false))
+  tab.click(roof_tick)
+  expect tab.count(css(".field-error")) == 2
+  tab.type(payment, "2000")
+  expect tab.count(css(".field-error")) == 0 and not tab.is_disabled("Go ahead")
+}
+
+test "a price that's too large to type is taken as it's filled in" {
+  dear = Part { ..pinned(roof(11, 35), 2027), cost: 1_000_000_000 }
+  grants = [grant_for(1, 1_000_000_000, 2027, 2027)]
+  tab = open_form(museum_of([house(1, [dear])], money: 1_000_000_000, grants: grants))
+  tab.click("Go ahead")
+  expect saved(tab).record.years[0].real() == 1_700_010_000
+}
