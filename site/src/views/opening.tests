@@ -25,6 +25,12 @@ pub fn start_closing(tab: BrowserTab, year: Int = 2027) {
   tab.click("Mark {year}'s work as done")
 }
 
+// Adds a repair in the form that closes a year.
+pub fn add_repair(tab: BrowserTab, name: Str) {
+  tab.type("Add a repair", name)
+  tab.click(css("[role=option]", text: name))
+}
+
 pub fn open_building(tab: BrowserTab, name: Str) {
   tab.click(css(".hillside [aria-label='{name}']"))
 }

@@ -1,4 +1,6 @@
 // Closes the plan's first year, as it really went.
+import text_search
+import widgets/combobox
 import widgets/dialog
 import widgets/toasts
 import ../rules/building_year { BuildingYear }
@@ -93,6 +95,7 @@ pub view YearEnd(on.close) {
           }
         }
       </div>
+      <AddRepair entries={edit @entries}/>
       <div class="result" role="status">
         if @next is some(ready) and ready.museum.record.years.last() is some(closed) {
           <Balance closed={closed}/>
@@ -158,6 +161,38 @@ view VisitFields(entry: BuildingYear, outcome: Outcome?, edit entries: Entries) 
       }
     }
   </fieldset>
+}
+
+data Choice { part: Int, label: Text }
+
+// Offers every part that isn't listed yet.
+view AddRepair(edit entries: Entries) {
+  var typed = ""
+  live choices = workspace.museum.buildings.flat_map(building => {
+    building.parts
+      .filter(part => not @entries.ticks.has(part.id))
+      .map(part => Choice { part: part.id, label: "{building.name}: {part.name}" })
+  })
+
+  fn add(part: Int) {
+    @entries.ticks[part] = true
+    @typed = ""
+    Window.focus("sum-{part}")
+  }
+
+  <combobox.Combobox
+    aria-label="Add a repair"
+    placeholder="Add a repair: type a building or a part"
+    text={@typed}
+    options={@choices.filter(
+      it => @typed.words().all(word => text_search.contains(it.label, word))
+    )}
+    no_options="No other part has that name."
+    on.input={@typed = value}
+    on.pick={add(value.part)}
+  >
+    view row(choice) { {choice.label} }
+  </combobox.Combobox>
 }
 
 view SumField(

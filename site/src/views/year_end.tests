@@ -1,9 +1,9 @@
 import test_tabs { BrowserTab, css }
 import ../rules/fixtures {
-  grant_for, hamlet, house, museum_of, pinned, roof, the_house, two_funders,
+  grant_for, hamlet, house, house_and_barn, museum_of, pinned, roof, the_house, two_funders,
 }
 import ../rules/museum { Museum }
-import ./opening { open_museum, start_closing }
+import ./opening { add_repair, open_museum, start_closing }
 
 with test_tabs
 
@@ -128,4 +128,34 @@ test "a price that's too large to type is taken as it's filled in" {
   tab = open_form(museum_of([house(1, [dear])], money: 1_000_000_000, grants: grants))
   tab.click("Go ahead")
   expect saved(tab).record.years[0].real() == 1_700_010_000
+}
+
+test "any other part can be added, at its price that spring and with a scaffold" {
+  set_time_limit(120s)
+  tab = open_form(house_and_barn())
+  tab.type("Add a repair", "roof")
+  expect tab.texts(css("[role=option]")) == ["Barn: Roof"]
+  add_repair(tab, "Barn: Tar")
+  expect tab.is_focused("Barn: Tar, real cost") and tab.value("Barn: Tar, real cost") == "21,000"
+  expect tab.value("Barn: Scaffold, real cost") == "10,000"
+  tab.click("Go ahead")
+  expect saved(tab).buildings[1].parts.map(part => Int(part.condition)) == [87, 92]
+}
+
+test "an added repair shares its building's scaffold, and leaves no trace if it's unticked" {
+  set_time_limit(120s)
+  tab = open_form(house_and_barn())
+  add_repair(tab, "House 1: Logs")
+  add_repair(tab, "Barn: Tar")
+  tab.click("Barn: Tar was done")
+  expect result(tab)[0].starts_with("The work cost kr 380,000, and grants paid kr 180,000.")
+  tab.click("Go ahead")
+  expect saved(tab).record.years[0].visits.map(visit => visit.name) == ["House 1"]
+}
+
+test "Escape closes the list of parts, and not the form with it" {
+  tab = open_form(house_and_barn())
+  tab.type("Add a repair", each("Barn", "Palace"))
+  tab.press("escape")
+  expect tab.count(css("dialog")) == 1 and tab.count(css("[role=option]")) == 0
 }
