@@ -116,7 +116,7 @@ fn replan_if_agreed(take changed: Museum) -> Bool {
 // New pins are saved only here, so that app.stet can claim when that's allowed.
 fn save_pins(next: Document) { replan(next) }
 
-fn name_of(job: Job, in_museum: Museum) -> Text {
+pub fn name_of(job: Job, in_museum: Museum) -> Text {
   building = in_museum.buildings.first_where(it => it.has_part(job.part))
     else panic("a pinned part is on one of the buildings")
   part = in_museum.part(job.part) else panic("a pinned part is in the museum")

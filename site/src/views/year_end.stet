@@ -5,10 +5,10 @@ import widgets/dialog
 import widgets/toasts
 import ../rules/building_year { BuildingYear }
 import ../rules/closing { Outcome, Overpayment }
-import ../rules/document
+import ../rules/document { Document }
 import ../rules/museum { Grant, Kroner, Part }
 import ../rules/plan { Plan }
-import ../rules/record { ClosedYear, Price }
+import ../rules/record { Price }
 import ../rules/wear
 import ../workspace
 import ./amount { Amount }
@@ -97,8 +97,8 @@ pub view YearEnd(on.close) {
       </div>
       <AddRepair entries={edit @entries}/>
       <div class="result" role="status">
-        if @next is some(ready) and ready.museum.record.years.last() is some(closed) {
-          <Balance closed={closed}/>
+        if @outcome is some(entered) and @next is some(ready) {
+          <Consequences outcome={entered} next={ready}/>
         } else {
           <p class="alert danger">"Correct the sums that are marked above."</p>
         }
@@ -187,6 +187,7 @@ view AddRepair(edit entries: Entries) {
     options={@choices.filter(
       it => @typed.words().all(word => text_search.contains(it.label, word))
     )}
+    mode={:auto_highlight}
     no_options="No other part has that name."
     on.input={@typed = value}
     on.pick={add(value.part)}
@@ -222,7 +223,7 @@ view SumField(
       on.input={@entries.typed[sum.id] = value}
     />
     if @problem is some(why) {
-      <small id="problem-{sum.id}" class="field-error">{why}</small>
+      <small id="problem-{sum.id}" class="field-error danger">{why}</small>
     }
   </div>
 }
@@ -234,11 +235,22 @@ fn refusal(overpayment: Overpayment) -> Text {
   }
 }
 
-view Balance(closed: ClosedYear) {
+view Consequences(outcome: Outcome, next: Document) {
+  live lost = document.lost_pins(workspace.plan, outcome, next)
+  closed = next.museum.record.years.last() else panic("the year has gone into the record")
+  lapses = closed.grants.filter(it => it.lapsed > 0)
+
   <p>
     "The work cost {kroner(closed.real())}, and grants paid {kroner(closed.granted())}. "
     <strong class.warning={closed.own_money() > closed.budget}>
-      "Our own money is {kroner(closed.own_money())}, {against_budget(closed)}."
+      "Our own money is {kroner(closed.own_money())}, which is {against_budget(closed)}."
     </strong>
   </p>
+  if @lost.is_empty() and lapses.is_empty() { return }
+  <ul class="alert warning">
+    for job in @lost key (job.part, job.year) {
+      <li>"{workspace.name_of(job, next.museum)} is pinned, and will be left out of the plan."</li>
+    }
+    for it in lapses key it.grant.id { <li>"{kroner(it.lapsed)} of {it.grant.name} lapses."</li> }
+  </ul>
 }

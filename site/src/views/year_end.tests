@@ -1,6 +1,7 @@
 import test_tabs { BrowserTab, css }
 import ../rules/fixtures {
-  grant_for, hamlet, house, house_and_barn, museum_of, pinned, roof, the_house, two_funders,
+  grant_for, hamlet, held_for_logs, house, house_and_barn, museum_of, pinned, roof, the_house,
+  two_funders,
 }
 import ../rules/museum { Museum }
 import ./opening { add_repair, open_museum, start_closing }
@@ -70,7 +71,7 @@ test "a payment over the bill or the grant is refused beside its field, and the 
   tab.type(payment, "300000")
   expect problem(tab, payment).is_empty()
   expect result(tab) == [
-    "The work cost kr 415,000, and grants paid kr 300,000. Our own money is kr 115,000, kr 15,000 over the year's kr 100,000.",
+    "The work cost kr 415,000, and grants paid kr 300,000. Our own money is kr 115,000, which is kr 15,000 over the year's kr 100,000.",
   ]
 
   tab.click("Go ahead")
@@ -104,7 +105,7 @@ test "a building with no ticked job has no scaffold and no grant money, until it
   tab.click(roof_tick)
   expect tab.count(css(".sum")) == 1 and tab.count(css(".field-error")) == 0
   expect result(tab) == [
-    "The work cost kr 0, and grants paid kr 0. Our own money is kr 0, kr 100,000 under the year's kr 100,000.",
+    "The work cost kr 0, and grants paid kr 0. Our own money is kr 0, which is kr 100,000 under the year's kr 100,000.",
   ]
 
   tab.click(roof_tick)
@@ -158,4 +159,58 @@ test "Escape closes the list of parts, and not the form with it" {
   tab.type("Add a repair", each("Barn", "Palace"))
   tab.press("escape")
   expect tab.count(css("dialog")) == 1 and tab.count(css("[role=option]")) == 0
+}
+
+fn warnings(tab: BrowserTab) -> List<Text> { tab.texts(css(".result li")) }
+
+test "an unticked job's pin is in the next year afterward" {
+  set_time_limit(120s)
+  tab = open_form(the_house(is_pinned: true))
+  tab.click(roof_tick)
+  expect warnings(tab).is_empty()
+  tab.click("Go ahead")
+  expect tab.is_visible("Work in 2028") and tab.texts(css(".year-work td:has(.pin)")) == ["Roof"]
+}
+
+test "a pin that moves and won't fit is named, and so is the grant that lapses" {
+  tab = open_form(the_house(is_pinned: true, until: 2027))
+  expect warnings(tab) == ["kr 120,000 of Fund 90 lapses."]
+  tab.click(roof_tick)
+  expect warnings(tab) == [
+    "House 1: Roof in 2028 is pinned, and will be left out of the plan.",
+    "kr 300,000 of Fund 90 lapses.",
+  ]
+}
+
+test "a later pin is named once too much of its money is spent" {
+  set_time_limit(120s)
+  tab = open_form(held_for_logs())
+  expect tab.value(payment) == "40,000"
+  tab.type(payment, "140000")
+  expect warnings(tab).is_empty() and not tab.is_disabled("Go ahead")
+  tab.type(roof_cost, "150000")
+  tab.type(payment, "140001")
+  expect warnings(tab) == ["House 1: Logs in 2029 is pinned, and will be left out of the plan."]
+
+  if each(true, false) {
+    tab.click("Cancel")
+    expect saved(tab) == held_for_logs() and tab.is_disabled("Undo")
+    start_closing(tab)
+    expect tab.value(payment) == "40,000"
+  } else {
+    tab.click("Go ahead")
+    expect tab.texts(css(".alert"))
+      == ["House 1: Logs can't be done in 2029 as pinned, because the year doesn't have the money."]
+  }
+}
+
+test "the keys for Undo take back typing in a field, and leave the form open" {
+  set_time_limit(120s)
+  tab = open_form(the_house())
+  tab.click("Go ahead")
+  start_closing(tab, 2028)
+  add_repair(tab, "House 1: Roof")
+  tab.type(roof_cost, "5")
+  tab.press("control+z")
+  expect saved(tab).first_year == 2028 and tab.count(css("dialog")) == 1
 }
