@@ -15,6 +15,7 @@ import ./views/survey { Survey }
 import ./views/timeline { Timeline }
 import ./views/toolbar { Toolbar }
 import ./views/village { Village }
+import ./views/work_done { WorkDone }
 import ./views/year_chart { YearChart }
 import ./views/year_work { YearWork }
 import ./workspace
@@ -33,6 +34,7 @@ table Section | label: Str {
   survey      | "Survey"
   budget      | "Budget"
   grants      | "Grants"
+  done        | "Work done"
 }
 
 type Shortcut = undo | redo
@@ -99,6 +101,7 @@ view Sections() {
       :survey => <Survey/>
       :budget => <Budgets/>
       :grants => <Grants/>
+      :done => <WorkDone/>
     }
   </tabs.Panel>
 }

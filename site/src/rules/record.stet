@@ -132,6 +132,10 @@ pub spec fn granted_to(grants: [GrantYear], building: Int) -> Int {
   grants.sum(it => if it.grant.building == building { Int(it.paid) } else { 0 })
 }
 
+pub spec fn planned_bill(visit: Visit) -> Int {
+  visit.repairs.sum(repair => Int(repair.cost.planned else 0)) + (visit.scaffold.planned else 0)
+}
+
 pub spec fn real_bill(visit: Visit) -> Int {
   visit.repairs.sum(repair => Int(repair.cost.real else 0)) + (visit.scaffold.real else 0)
 }
@@ -160,10 +164,26 @@ pub fn Record.payouts(self, grant: Int) -> List<Payout> {
     .filter(payout => payout.amount != 0)
 }
 
+pub fn Record.last_repaired(self, part: Int) -> Int? {
+  closed = try @years.last_where(year => {
+    year.visits.any(visit => visit.repairs.any(it => it.part == part and it.cost.real is not none))
+  })
+
+  closed.year
+}
+
 pub fn Visit.real(self) -> Int {
   claim result == real_bill(self)
 
   @repairs.sum(repair => Int(repair.cost.real else 0)) + (@scaffold.real else 0)
+}
+
+pub fn ClosedYear.planned(self) -> Int {
+  claim result == @visits.sum(planned_bill)
+
+  @visits.sum(visit => {
+    visit.repairs.sum(repair => Int(repair.cost.planned else 0)) + (visit.scaffold.planned else 0)
+  })
 }
 
 pub fn ClosedYear.real(self) -> Int {

@@ -18,6 +18,9 @@ pub view BuildingPlan(id: Int) {
   building = workspace.museum.buildings[position]
   years = workspace.plan.seasons.map(season => season.entries[position])
   (bills, granted) = (years.sum(year => year.bill()), years.sum(year => year.granted()))
+  repaired = building.parts.filter_map(part => {
+    workspace.museum.record.last_repaired(part.id).map(year => "{part.name} in {year}")
+  })
 
   <dialog.Dialog
     class="wide"
@@ -32,6 +35,7 @@ pub view BuildingPlan(id: Int) {
           <p>
             "{kroner(bills)} of work, with {kroner(granted)} from grants. Each scaffold costs {kroner(building.scaffold_cost)}."
           </p>
+          if not repaired.is_empty() { <p class="last-repaired">"Last repaired: {repaired.join(", ")}."</p> }
         </hgroup>
         <button on.click={@is_editing = true}><Icon name={icons.pencil}/>"Edit"</button>
         <CloseButton on.click={selection.close_building()}/>
