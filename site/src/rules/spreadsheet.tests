@@ -1,6 +1,8 @@
 import ./audit { crowded_museum }
-import ./fixtures { house, museum_of, roof }
-import ./museum { Building, Part }
+import ./closing { Outcome }
+import ./document
+import ./fixtures { grant_for, house, museum_of, roof }
+import ./museum { Building, Grant, Part }
 import ./plan { Job }
 import ./planner
 import ./shares
@@ -47,5 +49,22 @@ test "a name can't shift the columns, or run as a formula" {
       "Pinned",
     ],
     ["2027", `Åsen, "øvre"`, "'=1+1", "55", "130000", "10000", "0", "5", "no"],
+  ]
+}
+
+test "the record's file has each figure under its heading, and its names are as safe" {
+  building = Building { ..house(1, [Part { ..roof(11, 90), name: "=1+1" }]), name: `Åsen, "øvre"` }
+  grant = Grant { ..grant_for(1, 50_000, 2027, 2027), name: "@fund" }
+  plan = planner.propose(museum_of([building], grants: [grant])).plan
+  var outcome = Outcome {}
+  (outcome.repairs[11], outcome.payments[90]) = (70_000, 30_000)
+  next = document.next_year(plan, outcome) else panic("that year can be closed")
+  expect csv.rows(of_record(next.museum.record), ',').map(row => row.join("|")) == [
+    "Year|Entry|Building|Name|Condition|Planned|Real|From grants|Lapsed|Own money|Budget|Note",
+    `2027|Repair|Åsen, "øvre"|'=1+1|90||70000|||||Not planned`,
+    `2027|Scaffold|Åsen, "øvre"|Scaffold|||10000|||||Not planned`,
+    `2027|Grant|Åsen, "øvre"|'@fund||||30000||||`,
+    `2027|Lapse|Åsen, "øvre"|'@fund|||||20000|||`,
+    "2027|Total||||0|80000|30000||50000|1000000|",
   ]
 }

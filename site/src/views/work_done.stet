@@ -1,6 +1,9 @@
 // The closed years, newest first.
+import browser
+import icons { Icon }
 import extra/data_table { column }
 import ../rules/record { ClosedYear, Price }
+import ../rules/spreadsheet
 import ../rules/work_done { Line }
 import ../workspace
 import ./marks { ConditionMark }
@@ -23,6 +26,9 @@ pub view WorkDone() {
         <h2>"The years as they really went"</h2>
         <p>"Each keeps the names that it had when it was closed."</p>
       </hgroup>
+      <button disabled={years.is_empty()} on.click={download()}>
+        <Icon name={icons.download}/>"Download the record as CSV"
+      </button>
     </header>
     if years.is_empty() {
       <p class="empty">"No year is closed yet. Mark one as done from the Museum menu."</p>
@@ -31,11 +37,15 @@ pub view WorkDone() {
   for closed in years.reversed() key closed.year { <Year closed={closed}/> }
 }
 
+fn download() {
+  Files.download(File([spreadsheet.of_record(workspace.museum.record)], "work-done.csv"))
+}
+
 view Year(closed: ClosedYear) {
   live lines = work_done.lines(closed)
   live table = data_table.table(
     @lines,
-    line => "{line.building_id} {line.part else line.building_id}",
+    line => line.part.map(id => "job {id}") else "scaffold {line.building_id}",
     columns,
     is_paged: false,
   )
