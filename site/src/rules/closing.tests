@@ -187,6 +187,15 @@ test "however the years go, the survey, the grants and the pins are the auditor'
     expect Set.of(lost_pins(plan, outcome, next))
       == Set.of(to_come.filter(job => not later.jobs().has(job)))
 
+    // The form relies on this, to find those pins without the costs.
+    uncosted = Outcome {
+      ..outcome,
+      repairs: Map.of(outcome.repairs.keys(), id => (id, Price(record.dearest))),
+    }
+
+    expect after(plan, uncosted).seasons == later.seasons
+    expect lost(plan, uncosted) == lost_pins(plan, outcome, next)
+
     plan = later
   }
 }

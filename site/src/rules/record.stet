@@ -4,7 +4,8 @@ import json { Json }
 import ./museum { Condition, Grant, Kroner, Name, Year }
 
 // The dearest timber costs this much once it's ruined.
-pub type Price = Int where 0 <= it <= 3_100_000_000
+pub const dearest = 3_100_000_000
+pub type Price = Int where 0 <= it <= dearest
 
 // `planned` is none for work that wasn't planned, and `real` for work that wasn't done.
 pub data Cost { planned: Price?, real: Price? }

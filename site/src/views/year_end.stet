@@ -7,8 +7,8 @@ import ../rules/building_year { BuildingYear }
 import ../rules/closing { Outcome, Overpayment }
 import ../rules/document { Document }
 import ../rules/museum { Grant, Kroner, Part }
-import ../rules/plan { Plan }
-import ../rules/record { Price }
+import ../rules/plan { Job, Plan }
+import ../rules/record { Price, dearest }
 import ../rules/wear
 import ../workspace
 import ./amount { Amount }
@@ -45,20 +45,27 @@ fn Entries.read(self, sum: Sum) -> Price? {
   (try Amount.read(@text(sum))).kroner
 }
 
-// It's none while a field that counts can't be read.
-fn Entries.outcome(self, plan: Plan) -> Outcome? {
+// It's none while a field that counts can't be read. `every_cost` takes the place of those typed.
+fn Entries.outcome(self, plan: Plan, every_cost: Price? = none) -> Outcome? {
   var outcome = Outcome {}
   for entry in plan.seasons[0].entries {
     done = entry.building.parts.filter(part => @is_ticked(part))
     if done.is_empty() { continue }
-    for part in done { outcome.repairs[part.id] = try @read(repair_sum(part)) }
-    outcome.scaffolds[entry.building.id] = try @read(scaffold_sum(entry))
+    for part in done {
+      outcome.repairs[part.id] = every_cost else try @read(repair_sum(part))
+    }
+
+    outcome.scaffolds[entry.building.id] = every_cost else try @read(scaffold_sum(entry))
     for grant in running_grants(plan, entry) {
       outcome.payments[grant.id] = Kroner(try @read(payment_sum(entry, grant)))
     }
   }
 
   outcome
+}
+
+fn lost_pins(plan: Plan, outcome: Outcome) -> List<Job> {
+  document.lost_pins(plan, outcome, document.next_year(plan, outcome) else return [])
 }
 
 pub view YearEnd(on.close) {
@@ -68,6 +75,11 @@ pub view YearEnd(on.close) {
 
   live outcome = @entries.outcome(workspace.plan)
   live next = @outcome.map(it => document.next_year(workspace.plan, it)) else none
+
+  // Costs make no difference to the next plan, which is too slow to make again at each key. So this
+  // has costs that any payment fits, and changes only with the ticks and the payments.
+  live uncosted = @entries.outcome(workspace.plan, every_cost: dearest)
+  live lost = @uncosted.map(it => lost_pins(workspace.plan, it)) else []
   season = workspace.plan.seasons[0]
   title = "Mark {season.year}'s work as done?"
   job_count = workspace.jobs.count(job => job.year == season.year)
@@ -97,8 +109,8 @@ pub view YearEnd(on.close) {
       </div>
       <AddRepair entries={edit @entries}/>
       <div class="result" role="status">
-        if @outcome is some(entered) and @next is some(ready) {
-          <Consequences outcome={entered} next={ready}/>
+        if @next is some(ready) {
+          <Consequences next={ready} lost={@lost}/>
         } else {
           <p class="alert danger">"Correct the sums that are marked above."</p>
         }
@@ -235,8 +247,7 @@ fn refusal(overpayment: Overpayment) -> Text {
   }
 }
 
-view Consequences(outcome: Outcome, next: Document) {
-  live lost = document.lost_pins(workspace.plan, outcome, next)
+view Consequences(next: Document, lost: [Job]) {
   closed = next.museum.record.years.last() else panic("the year has gone into the record")
   lapses = closed.grants.filter(it => it.lapsed > 0)
 
@@ -246,9 +257,9 @@ view Consequences(outcome: Outcome, next: Document) {
       "Our own money is {kroner(closed.own_money())}, which is {against_budget(closed)}."
     </strong>
   </p>
-  if @lost.is_empty() and lapses.is_empty() { return }
+  if lost.is_empty() and lapses.is_empty() { return }
   <ul class="alert warning">
-    for job in @lost key (job.part, job.year) {
+    for job in lost key (job.part, job.year) {
       <li>"{workspace.name_of(job, next.museum)} is pinned, and will be left out of the plan."</li>
     }
     for it in lapses key it.grant.id { <li>"{kroner(it.lapsed)} of {it.grant.name} lapses."</li> }
