@@ -67,9 +67,7 @@ pub fn replace_with(next: Document) {
   show(next)
 }
 
-pub fn save_copy() {
-  Files.download(File([json.encode(@saved)], "museum.json"))
-}
+pub fn save_copy() { Files.download(File([json.encode(@saved)], "museum.json")) }
 
 // Pins `job` in its own year or a later one. Returns whether that went ahead.
 pub fn pin(job: Job, year: Int) -> Bool {

@@ -4,8 +4,8 @@ import json { Json }
 import ./building_year { BuildingYear }
 import ./closing { Outcome }
 import ./museum { Building, Grant, Museum, Part, Pin, ids_carry_over, pins_fit, years_planned }
-import ./plan { Job, Plan, spent, spent_on }
-import ./planner { is_pinned }
+import ./plan { Job, Plan, only_its_own_job_resets_a_part, spent, spent_on }
+import ./planner { Proposal, is_pinned }
 import ./record { paid }
 import ./rulebook
 
@@ -18,8 +18,7 @@ pub fn parse(text: Str) -> Document? { json.try_decode<Document>(text) }
 // The museum a year on, if the first year went as `outcome` says. It's none if a grant can't have
 // paid that, or if the plan would then run past 9999.
 pub fn next_year(plan: Plan, outcome: Outcome) -> Document? {
-  claim (result is none)
-    == (plan.museum.first_year + 15 > 9999 or not closing.is_allowed(plan, outcome))
+  claim (result is none) == (plan.museum.first_year + 15 > 9999 or not outcome.is_possible(plan))
 
   claim if result is some(next) { is_a_year_on(plan, outcome, next.museum) }
 
@@ -43,7 +42,10 @@ pub spec fn is_a_year_on(plan: Plan, outcome: Outcome, later: Museum) -> Bool {
     and later.min_open == before.min_open
     and (every i in 0..15 { later.budgets[i] == before.budgets[min(i + 1, 14)] })
     and identical(later.grants, before.grants.filter(grant => grant.until > before.first_year))
-    and identical(later.record.years, before.record.years + [closing.closed_year(plan, outcome)])
+    and outcome.is_possible(plan)
+    and later.record.years.size == before.record.years.size + 1
+    and identical(later.record.years[..before.record.years.size], before.record.years)
+    and closing.is_record_of(later.record.years[before.record.years.size], plan, outcome)
     and later.buildings.size == before.buildings.size
     and every at, entry in plan.seasons[0].entries {
       is_next_survey(entry, outcome, before.first_year, later.buildings[at])
@@ -93,16 +95,29 @@ pub fn lost_pins(plan: Plan, outcome: Outcome, next: Document) -> List<Job> {
         and is_carried(plan, outcome, lost))
   }
 
+  planner.propose(next.museum, next.previous).lost_from(carried_pins(plan, outcome))
+}
+
+fn carried_pins(plan: Plan, outcome: Outcome) -> List<Job> {
+  claim every job: Job { result.has(job) == is_carried(plan, outcome, job) }
+
   year = plan.museum.first_year
-  carried = plan.jobs()
-    .filter(job => job.year > year or not outcome.repairs.has(job.part))
-    .filter(job => plan.museum.has_pin(job.part, job.year))
-    .map(job => Job { ..job, year: max(job.year, year + 1) })
-  planner.propose(next.museum, next.previous).lost_from(carried)
+  pinned = plan.jobs().filter(job => plan.museum.has_pin(job.part, job.year))
+  prove every job: Job {
+    pinned.has(job) == (plan.has_job(job) and is_pinned(job, plan.museum))
+  }
+
+  put_off = pinned.filter(job => job.year == year and not outcome.repairs.has(job.part))
+  moved = put_off.map(job => Job { ..job, year: year + 1 })
+  prove every job: Job {
+    moved.has(job) == (job.year == year + 1 and put_off.has(Job { part: job.part, year }))
+  }
+
+  moved + pinned.filter(job => job.year > year)
 }
 
 // Whether `job` is a pinned one from the plan, either in its own later year or a year late.
-spec fn is_carried(plan: Plan, outcome: Outcome, job: Job) -> Bool {
+pub spec fn is_carried(plan: Plan, outcome: Outcome, job: Job) -> Bool {
   year = plan.museum.first_year
   put_off = Job { part: job.part, year }
   (job.year > year and plan.has_job(job) and is_pinned(job, plan.museum))
@@ -110,6 +125,34 @@ spec fn is_carried(plan: Plan, outcome: Outcome, job: Job) -> Bool {
       and plan.has_job(put_off)
       and is_pinned(put_off, plan.museum)
       and not outcome.repairs.has(job.part))
+}
+
+// So no pinned job is lost unseen: it's done, or it's in the next plan, or that plan reports it.
+pub proof fn a_carried_pin_is_kept_or_reported(
+  plan: Plan,
+  outcome: Outcome,
+  later: Proposal,
+  job: Job,
+) {
+  require is_a_year_on(plan, outcome, later.plan.museum) and is_carried(plan, outcome, job)
+  require plan.seasons.size == 15
+  claim later.plan.has_job(job) or later.misses(job)
+
+  spec year = plan.museum.first_year
+  spec from = if job.year > year and is_pinned(job, plan.museum) { job.year } else { year }
+  if plan.museum.buildings.find_where(
+    it => it.parts.any(part => part.id == job.part and part.is_pinned_in(from))
+  ) is some(at) {
+    spec entry = plan.seasons[0].entries[at]
+    if entry.building.parts.find_where(part => part.id == job.part and part.is_pinned_in(from))
+        is some(place) {
+      only_its_own_job_resets_a_part(plan, 0, at, place)
+      prove from > year or entry.repairs.has(job.part)
+      prove is_next_survey(entry, outcome, year, later.plan.museum.buildings[at])
+      prove later.plan.museum.buildings[at].parts[place].is_pinned_in(job.year)
+      prove is_pinned(job, later.plan.museum)
+    }
+  }
 }
 
 // If just the planned jobs were done, the new survey has the old plan's second spring.
@@ -123,6 +166,28 @@ pub proof fn planned_work_gives_the_forecast(plan: Plan, outcome: Outcome, later
   claim every i, part in plan.seasons[1].entries[at].building.parts {
     later.buildings[at].parts[i].condition == part.condition
   }
+
+  spec entry = plan.seasons[0].entries[at]
+  spec done = BuildingYear { building: entry.building, repairs: outcome.repairs.keys() }
+  prove is_next_survey(entry, outcome, plan.museum.first_year, later.buildings[at])
+  prove rulebook.is_next_spring(entry, plan.seasons[1].entries[at].building)
+  prove every part in entry.building.parts {
+    done.repairs.has(part.id) == entry.repairs.has(part.id)
+  }
+
+  prove identical(
+    entry.building.parts.map(part => if done.repairs.has(part.id) {
+      0
+    } else {
+      rulebook.leak(part)
+    }),
+    entry.building.parts.map(part => if entry.repairs.has(part.id) {
+      0
+    } else {
+      rulebook.leak(part)
+    }),
+  )
+  prove rulebook.worst_leak(done) == rulebook.worst_leak(entry)
 }
 
 // However the museum is then planned, the closed years and that plan stay within each grant, even
@@ -137,6 +202,10 @@ pub proof fn no_grant_is_spent_twice(plan: Plan, outcome: Outcome, later: Plan, 
     prove every season in later.seasons {
       every entry in season.entries { spent_on(entry, grant.id) == 0 }
     }
+
+    prove spent(later.seasons, grant.id) == 0
+    prove paid(later.museum.record.years, grant.id)
+      == paid(plan.museum.record.years, grant.id) + outcome.payment(plan, grant)
   }
 }
 

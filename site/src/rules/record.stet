@@ -44,10 +44,48 @@ pub Record is Json
 
 pub fn Record.new() -> Record { Record { years: [] } }
 
-pub fn Record.with_year(self, take closed: ClosedYear) -> Record {
-  claim identical(result.years, @years + [closed])
+pub fn Record.with_year(self, closed: ClosedYear) -> Record {
+  proved require @can_take(closed)
+  claim identical(result.years, @years + [closed]) and result.runs_up_to(closed.year + 1)
+  claim every grant: Int {
+    paid(result.years, grant) == paid(@years, grant) + paid_in(closed.grants, grant)
+  }
 
-  Record { years: @years + [closed] }
+  years = @years + [closed]
+  prove every earlier in @years { earlier.year < closed.year }
+  prove every earlier in @years {
+    every grant: Int {
+      paid_until(years, grant, earlier.year) == paid_until(@years, grant, earlier.year)
+    }
+  }
+
+  prove every grant: Int {
+    paid_until(@years, grant, closed.year) == paid(@years, grant)
+  }
+
+  prove every it in closed.grants { paid_in(closed.grants, it.grant.id) == it.paid }
+  prove every it in closed.grants {
+    paid_until(years, it.grant.id, closed.year) == paid(@years, it.grant.id) + it.paid
+  }
+
+  prove every it in closed.grants { had_kept_terms(years, it.grant, closed.year) }
+  prove every earlier in @years {
+    every it in earlier.grants { had_kept_terms(years, it.grant, earlier.year) }
+  }
+
+  Record { years }
+}
+
+// Whether this year adds up, and follows from those that are closed.
+pub spec fn Record.can_take(self, closed: ClosedYear) -> Bool {
+  @runs_up_to(closed.year)
+    and closed.has_its_work_once()
+    and closed.pays_only_its_bills()
+    and every it in closed.grants {
+      @agrees_with(it.grant)
+        and it.is_within(it.grant, closed.year)
+        and it.is_settled(closed.year, it.grant.amount - paid(@years, it.grant.id) - it.paid)
+    }
 }
 
 // The years are in order, and the last is the one before `year`.
@@ -195,4 +233,45 @@ pub fn ClosedYear.real(self) -> Int {
 
 pub fn ClosedYear.granted(self) -> Int { @grants.sum(it => Int(it.paid)) }
 
-pub fn ClosedYear.own_money(self) -> Int { @real() - @granted() }
+pub fn ClosedYear.own_money(self) -> Int {
+  claim result + @grants.sum(it => Int(it.paid)) == @visits.sum(real_bill)
+
+  @real() - @granted()
+}
+
+// So the museum's own money is never below nothing.
+pub proof fn grants_pay_no_more_than_the_year_cost(record: Record, closed: ClosedYear) {
+  require record.years.has(closed)
+  claim closed.grants.sum(it => Int(it.paid)) <= closed.visits.sum(real_bill)
+
+  grants_go_to_their_visits(closed.grants, closed.visits)
+}
+
+proof fn grants_go_to_their_visits(grants: [GrantYear], visits: [Visit]) {
+  require every i, visit in visits {
+    every j in 0..i { visits[j].building != visit.building }
+  }
+
+  require every it in grants {
+    it.paid == 0 or any visit in visits { visit.building == it.grant.building }
+  }
+
+  claim visits.sum(visit => granted_to(grants, visit.building)) == grants.sum(it => Int(it.paid))
+
+  if grants.size > 0 {
+    spec rest = grants[..grants.size - 1]
+    spec last = grants[grants.size - 1]
+    grants_go_to_their_visits(rest, visits)
+    prove every building: Int {
+      granted_to(grants, building)
+        == granted_to(rest, building)
+          + if last.grant.building == building { Int(last.paid) } else { 0 }
+    }
+
+    prove visits.sum(visit => if last.grant.building == visit.building {
+      Int(last.paid)
+    } else {
+      0
+    }) == last.paid
+  }
+}

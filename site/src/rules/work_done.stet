@@ -4,7 +4,15 @@ import ./museum { Condition }
 import ./record { ClosedYear, Cost, Visit, planned_bill, real_bill }
 
 // `part` and `condition` are none for a scaffold.
-pub data Line { building_id: Int, building: Text, part: Int?, name: Text, condition: Condition?, cost: Cost }
+pub data Line {
+  building_id: Int,
+  building: Text,
+  part: Int?,
+  name: Text,
+  condition: Condition?,
+  cost: Cost,
+}
+
 pub Line is fields.Fields
 
 pub fn lines(closed: ClosedYear) -> List<Line> {

@@ -35,7 +35,9 @@ pub view BuildingPlan(id: Int) {
           <p>
             "{kroner(bills)} of work, with {kroner(granted)} from grants. Each scaffold costs {kroner(building.scaffold_cost)}."
           </p>
-          if not repaired.is_empty() { <p class="last-repaired">"Last repaired: {repaired.join(", ")}."</p> }
+          if not repaired.is_empty() {
+            <p class="last-repaired">"Last repaired: {repaired.join(", ")}."</p>
+          }
         </hgroup>
         <button on.click={@is_editing = true}><Icon name={icons.pencil}/>"Edit"</button>
         <CloseButton on.click={selection.close_building()}/>

@@ -13,7 +13,14 @@ pub fn difference(amount: Int) -> Text {
 
 pub fn against_budget(closed: ClosedYear) -> Text {
   over = closed.own_money() - closed.budget
-  gap = if over > 0 { "{kroner(over)} over" } else if over < 0 { "{kroner(-over)} under" } else { "just" }
+  gap = if over > 0 {
+    "{kroner(over)} over"
+  } else if over < 0 {
+    "{kroner(-over)} under"
+  } else {
+    "just"
+  }
+
   "{gap} the year's {kroner(closed.budget)}"
 }
 
