@@ -137,14 +137,12 @@ pub fn closed_year(plan: Plan, outcome: Outcome) -> ClosedYear {
   claim is_record_of(result, plan, outcome) and plan.museum.record.can_take(result)
   claim every it in result.grants { plan.museum.grants.has(it.grant) }
 
-  visits = visits_in(plan, outcome)
-  grants = grant_years(plan, outcome)
-  prove every visit in visits { granted_to(grants, visit.building) <= real_bill(visit) }
-  prove every it in grants {
-    it.paid == 0 or any visit in visits { visit.building == it.grant.building }
+  ClosedYear {
+    year: plan.museum.first_year,
+    budget: plan.museum.budgets[0].money,
+    visits: visits_in(plan, outcome),
+    grants: grant_years(plan, outcome),
   }
-
-  ClosedYear { year: plan.museum.first_year, budget: plan.museum.budgets[0].money, visits, grants }
 }
 
 fn visits_in(plan: Plan, outcome: Outcome) -> List<Visit> {
@@ -319,17 +317,14 @@ fn grant_years(plan: Plan, outcome: Outcome) -> List<GrantYear> {
 
   all = plan.museum.grants.map(grant => grant_year(plan, outcome, grant))
   found = all.filter(it => it.paid > 0 or it.lapsed > 0)
-  prove every id: Int { paid_in(found, id) == paid_in(all, id) }
   prove every i, it in all {
     every j in 0..i { all[j].grant.id != it.grant.id }
   }
 
-  prove every it in all { paid_in(all, it.grant.id) == it.paid }
   prove every i, grant in plan.museum.grants {
     all[i].grant == grant and all[i].paid == outcome.payment(plan, grant)
   }
 
-  prove every building: Int { granted_to(found, building) == granted_to(all, building) }
   found
 }
 

@@ -147,7 +147,6 @@ pub proof fn a_carried_pin_is_kept_or_reported(
     if entry.building.parts.find_where(part => part.id == job.part and part.is_pinned_in(from))
         is some(place) {
       only_its_own_job_resets_a_part(plan, 0, at, place)
-      prove from > year or entry.repairs.has(job.part)
       prove is_next_survey(entry, outcome, year, later.plan.museum.buildings[at])
       prove later.plan.museum.buildings[at].parts[place].is_pinned_in(job.year)
       prove is_pinned(job, later.plan.museum)

@@ -51,29 +51,7 @@ pub fn Record.with_year(self, closed: ClosedYear) -> Record {
     paid(result.years, grant) == paid(@years, grant) + paid_in(closed.grants, grant)
   }
 
-  years = @years + [closed]
-  prove every earlier in @years { earlier.year < closed.year }
-  prove every earlier in @years {
-    every grant: Int {
-      paid_until(years, grant, earlier.year) == paid_until(@years, grant, earlier.year)
-    }
-  }
-
-  prove every grant: Int {
-    paid_until(@years, grant, closed.year) == paid(@years, grant)
-  }
-
-  prove every it in closed.grants { paid_in(closed.grants, it.grant.id) == it.paid }
-  prove every it in closed.grants {
-    paid_until(years, it.grant.id, closed.year) == paid(@years, it.grant.id) + it.paid
-  }
-
-  prove every it in closed.grants { had_kept_terms(years, it.grant, closed.year) }
-  prove every earlier in @years {
-    every it in earlier.grants { had_kept_terms(years, it.grant, earlier.year) }
-  }
-
-  Record { years }
+  Record { years: @years + [closed] }
 }
 
 // Whether this year adds up, and follows from those that are closed.
@@ -267,11 +245,5 @@ proof fn grants_go_to_their_visits(grants: [GrantYear], visits: [Visit]) {
         == granted_to(rest, building)
           + if last.grant.building == building { Int(last.paid) } else { 0 }
     }
-
-    prove visits.sum(visit => if last.grant.building == visit.building {
-      Int(last.paid)
-    } else {
-      0
-    }) == last.paid
   }
 }
