@@ -18,15 +18,6 @@ pub data Outcome {
   payments: Map<Int, Kroner> = Map(),
 }
 
-pub fn as_planned(plan: Plan) -> Outcome {
-  season = plan.seasons[0]
-  jobs = season.entries.flat_map(entry => entry.jobs())
-  Outcome {
-    repairs: Map.of(jobs, part => (part.id, Price(wear.price(part)))),
-    payments: Map.of(plan.museum.grants, grant => (grant.id, Kroner(season.paid_by(grant.id)))),
-  }
-}
-
 pub fn Outcome.has_work_on(self, building: Building) -> Bool {
   building.parts.any(part => @repairs.has(part.id))
 }

@@ -3,8 +3,8 @@ import random
 import ./audit { crowded_museum, random_museum }
 import ./document { Document, lost_pins, next_year }
 import ./fixtures {
-  endless_logs, held_for_logs, house, house_and_barn, logs, museum_of, pinned, roof, the_house,
-  two_funders,
+  as_planned, endless_logs, held_for_logs, house, house_and_barn, logs, museum_of, pinned, roof,
+  the_house, two_funders,
 }
 import ./museum { Museum, Pin }
 import ./plan { Job }

@@ -1,6 +1,5 @@
 import ./audit { crowded_museum, random_museum }
-import ./closing { as_planned }
-import ./fixtures { grant_for, hamlet, house, museum_of, pinned, roof }
+import ./fixtures { as_planned, grant_for, hamlet, house, museum_of, pinned, roof }
 import ./museum { Pin }
 import ./planner
 import ./sample

@@ -1,7 +1,11 @@
 // Small museums with round numbers, so that the tests' answers can be worked out by hand.
+import ./closing { Outcome }
 import ./museum {
   Budget, Building, Condition, Grant, Kroner, Museum, Part, Pin, Weeks, Year, years_planned,
 }
+import ./plan { Plan }
+import ./record { Price }
+import ./wear
 
 pub fn roof(id: Int, condition: Condition) -> Part {
   Part { id, name: "Roof", trade: :turf, condition, decay: 3, cost: 100_000, weeks: 4 }
@@ -115,4 +119,14 @@ pub fn house_and_barn() -> Museum {
 pub fn held_for_logs() -> Museum {
   buildings = [house(1, [roof(11, 55), pinned(logs(12, 90), 2029)])]
   museum_of(buildings, money: 100_000, grants: [grant_for(1, 250_000, 2027, 2030)])
+}
+
+// The first year's outcome, if all goes as planned.
+pub fn as_planned(plan: Plan) -> Outcome {
+  season = plan.seasons[0]
+  jobs = season.entries.flat_map(entry => entry.jobs())
+  Outcome {
+    repairs: Map.of(jobs, part => (part.id, Price(wear.price(part)))),
+    payments: Map.of(plan.museum.grants, grant => (grant.id, Kroner(season.paid_by(grant.id)))),
+  }
 }

@@ -35,6 +35,10 @@ fn running_grants(plan: Plan, entry: BuildingYear) -> List<Grant> {
   plan.museum.grants.filter(grant => grant.covers(entry.building.id, plan.museum.first_year))
 }
 
+fn Entries.as_planned(plan: Plan) -> Entries {
+  Entries { ticks: Map.of(plan.seasons[0].entries.flat_map(it => it.repairs), id => (id, true)) }
+}
+
 fn Entries.is_ticked(self, part: Part) -> Bool { @ticks.get(part.id) == true }
 
 fn Entries.text(self, sum: Sum) -> Text { @typed.get(sum.id) else sum.start.with_commas() }
@@ -69,9 +73,7 @@ fn lost_pins(plan: Plan, outcome: Outcome) -> List<Job> {
 }
 
 pub view YearEnd(on.close) {
-  var entries = Entries {
-    ticks: Map.of(workspace.plan.seasons[0].entries.flat_map(it => it.repairs), id => (id, true)),
-  }
+  var entries = Entries.as_planned(workspace.plan)
 
   live outcome = @entries.outcome(workspace.plan)
   live next = @outcome.map(it => document.next_year(workspace.plan, it)) else none

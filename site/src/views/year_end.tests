@@ -1,10 +1,12 @@
-import test_tabs { BrowserTab, css }
+import test_tabs { BrowserTab, css, open_tab }
+import ../rules/audit { crowded_museum, random_museum }
 import ../rules/fixtures {
-  grant_for, hamlet, held_for_logs, house, house_and_barn, museum_of, pinned, roof, the_house,
-  two_funders,
+  as_planned, grant_for, hamlet, held_for_logs, house, house_and_barn, museum_of, pinned, roof,
+  the_house, two_funders,
 }
 import ../rules/museum { Museum }
-import ./opening { add_repair, open_museum, start_closing }
+import ../rules/planner
+import ./opening { add_repair, open_building, open_museum, start_closing }
 
 with test_tabs
 
@@ -213,4 +215,43 @@ test "the keys for Undo take back typing in a field, and leave the form open" {
   tab.type(roof_cost, "5")
   tab.press("control+z")
   expect saved(tab).first_year == 2028 and tab.count(css("dialog")) == 1
+}
+
+test "a form that's left as it is closes the year as planned" (seed: u32) {
+  plan = planner.propose(each(random_museum(seed), crowded_museum(seed))).plan
+  outcome = Entries.as_planned(plan).outcome(plan) else panic("every field can be read")
+  expected = document.next_year(plan, as_planned(plan)) else panic("a plan keeps the rules")
+  expect document.next_year(plan, outcome) == expected
+}
+
+test "the form goes if another tab removes what it lists" {
+  set_time_limit(120s)
+  first = open_form(the_house(is_pinned: true, until: 2027))
+  first.click(roof_tick)
+  second = open_tab("/")
+  open_building(second, "House 1")
+  second.click("Edit")
+  second.click("Remove building and its grants")
+  expect first.count(css("dialog")) == 0 and saved(first).first_year == 2027
+}
+
+test "a grant's form in another tab can't undo a payment, or bring back what lapsed" {
+  set_time_limit(240s)
+  until = each(2027, 2030)
+  first = open_form(the_house(until: until))
+  second = open_tab("/")
+  second.click("Grants")
+  second.click("Edit Fund 90")
+  second.type("Amount, kr", "100000")
+  first.click("Go ahead")
+  closed = saved(first)
+
+  // The first press may only point out what the other tab has changed.
+  for _ in 0..2 { second.click("Save and replan") }
+  expect saved(second) == closed and second.count(css("dialog")) == 1
+}
+
+test "clicking and typing at random in the form breaks nothing" {
+  set_time_limit(240s)
+  open_form(house_and_barn()).run_random_steps(40)
 }
