@@ -18,7 +18,8 @@ It opens on an invented museum of sixty buildings. Every change replans at once,
 - **Choose a building** to pin a repair, or to see what each year's postponement would add.
   **What moved** then lists the jobs that gave way, and what each of those adds.
 - Enter your figures under **Survey**, **Budget** and **Grants**.
-- The **Museum** menu starts your own, saves or opens a copy, exports the plan, and moves on a year.
+- The **Museum** menu starts your own, saves or opens a copy, exports the plan, and closes a year
+  as it really went. **Work done** has the closed years, and downloads them as CSV.
 
 ## The rules, and how they're checked
 
@@ -27,8 +28,8 @@ It opens on an invented museum of sixty buildings. Every change replans at once,
 Of every plan that the page can make:
 
 - No year's work exceeds its carpenter weeks, or its money once grants have paid their share.
-- A grant is spent only on its named building, in its years, and up to its amount. No building is
-  granted more than its bill.
+- A grant is spent only on its named building and in its years. With what it paid in closed years,
+  that's never more than its amount. No building is granted more than its bill.
 - Work never takes the number of open buildings below the curator's limit. Decay alone can, and
   then no work closes another.
 - A repair resets only the part repaired. A part that isn't repaired never improves, and each winter
@@ -45,19 +46,36 @@ Of the figures that go to funders:
   condition, price and weeks, and the rows add up to the year's bills, grants and weeks.
 - In a building's year, no unpinned job gets grant money while a pinned job is left short. The jobs'
   shares add up to what the building was granted, and none is more than its job costs.
-- A grant's card adds up to what that grant spent. It lists only jobs that are in the plan, on the
-  grant's building and in its years.
+- A grant's card adds up to what that grant paid in closed years and spends in the plan. It lists
+  only jobs that are in the plan, on the grant's building and in its years.
+- A closed year's rows add up to its planned and real totals. Its grants and our own money add up to
+  the real total, and the grants are never more than that.
 - The fifteen years' totals of work and of grants are the sums of those years.
 
-Of marking a year's work as done:
+Of closing a year, given its ticks and sums. That the form hands over what was typed is only tested.
 
-- The new survey is the old plan's second spring. Later pins stay, and each budget keeps its year.
-- Each grant that's still running loses just what that year spent of it, and the rest are dropped.
-  So no plan of that museum spends the money again, unless the curator then changes the grant.
+- It's refused just when a grant would pay more than is left of it, a building's grants would pay
+  more than its real bill, or the plan would run past 9999.
+- The ticked parts are reset and no others, and then a winter passes. No other figure in the survey
+  changes, and each budget keeps its year. If just the planned jobs were done, the conditions are
+  those of the old plan's second spring.
+- Later pins stay, and an unticked job's pin moves to the next year unless the part has one there.
+  Each pinned job in the plan is done, or is in the next plan, or is on the list of those left out.
+  That list has no others. The form works it out without the real costs, and that they make no
+  difference to it is only tested.
+- The record gains that year, and its earlier years stay as they were. The year has each job that
+  was planned or done, with its own name, condition, price and real cost, and each grant's payment
+  and lapse. Its totals are those of the plan and of the sums that were entered.
+- A grant that's still running keeps its terms, and the rest are dropped. No later plan spends what
+  was paid again.
 
 Of every museum, whatever is done to it:
 
 - No two buildings, parts or grants have the same id, and each grant names a building that's there.
+- No edit changes a closed year. In each, a building has a scaffold just where it had work, and its
+  grants paid no more than its real bill.
+- What a grant paid in closed years went to its building, in its years, and is within its amount,
+  however it's edited. One whose money has lapsed can't come back.
 - No grant ends before it begins. A part's pins are in the plan's years, and in different ones.
   The plan ends by 9999, and one that ends then can't be moved on.
 - Pinning a job, unpinning it or typing in the survey changes no other part.
@@ -80,13 +98,14 @@ Of the page:
   plan checks each job and payment that the planner offers, and the museum checks each building and
   grant from a form. A file, and what the browser saved, are checked as they're read. It's proved
   that a valid building or grant is accepted, and that money, weeks and open buildings never turn
-  away work that fits. That a valid payment or file is accepted is only tested.
+  away work that fits. That a valid file, or a valid payment from the planner, is accepted is only
+  tested.
 
 ### Only tested
 
 On random museums, against a separate model or a rule about the whole plan:
 
-- The CSV, the totals of damage, scaffolding, backlog and critical parts, and what a postponement
+- The plan's CSV, the totals of damage, scaffolding, backlog and critical parts, and what a postponement
   adds.
 - That a pin is never both kept and reported, and that the planner leaves a waiting part alone.
 - The order of payment within the pinned jobs and within the others, which job carries the scaffold,
@@ -96,7 +115,8 @@ On random museums, against a separate model or a rule about the whole plan:
 - That no money is held for a pin that's left out, unless freeing it would cost another pin, and
   that a museum whose pins all fit is planned with money held for each.
 - That work which is done early for a grant brings in at least half its price in grant money.
-- That a museum which is moved on fifteen times reads back from its file each time.
+- That a museum which is moved on year after year, as planned or not, reads back from its file.
+- That a form which is left as it is gives the plan that closing gave before there was a record.
 
 Against answers worked out by hand:
 
@@ -104,6 +124,7 @@ Against answers worked out by hand:
   reported every pin would keep every rule above. It goes a year at a time, and doesn't promise the
   cheapest plan.
 - Which grant pays which job, "What moved", and the year in which a critical part is repaired.
+- The record's CSV and its marks, when a part was last repaired, and which refusal a field shows.
 - That the page asks only when it should, that a year isn't ended unasked, and that cancelling a
   question changes nothing.
 - Saving, Undo, two tabs at once, reading typed sums, that a sheet saves only what was typed, and
@@ -174,7 +195,8 @@ The brief gives no rates, so these are a simple model, and not a conservator's f
 
 - The form starts as the year was planned. A job can be unticked, and any other part's repair added,
   at its price that spring. A new scaffold starts at the building's cost, and a grant that wasn't to
-  pay starts at kr 0. A building with no ticked job has no scaffold and no grant money.
+  pay starts at kr 0. A building with no ticked job has no scaffold and no grant money. A price that
+  damage has taken above kr 1,000,000,000 stands as it's filled in, though no such sum can be typed.
 - A grant can't pay more than closed years have left of it, nor a building's grants more than its
   real bill. Such a payment is refused, and never lowered for the curator. Money that's held for a
   later pin may be spent.
@@ -196,8 +218,9 @@ The brief gives no rates, so these are a simple model, and not a conservator's f
 site/src/rules has the rules and their claims. Begin with museum.stet and plan.stet, whose types
 can't hold a museum or a plan that breaks them, and then planner.stet, which fills a plan.
 funding.stet chooses what the grants pay for a building, and shares.stet divides that among its
-jobs. rulebook.stet and audit.tests repeat the planner's sums on purpose, so don't merge them with
-it. site/src/workspace.stet has the saved state, and site/src/views has the page.
+jobs. closing.stet turns a year's real outcome into an entry for record.stet, and document.stet
+moves the museum on. rulebook.stet and audit.tests repeat the planner's sums on purpose, so don't
+merge them with it. site/src/workspace.stet has the saved state, and site/src/views has the page.
 
 The tables, sheets, dialogs, tabs, menu, toasts, tooltips, shortcuts, search field, file button,
 icons and Undo are Stet's own parts. These were left out:
@@ -205,4 +228,5 @@ icons and Undo are Stet's own parts. These were left out:
 - sortable, since a job belongs to a year, and has no place in an order.
 - zoomable, since the hillside wraps to fit the window.
 - tree_view, since buildings and parts need columns, which the tables give.
+- a table for the form that closes a year, since its rows are labeled fields with their messages.
 - panes, since a building's fifteen years need the whole width.
