@@ -105,8 +105,8 @@ Of the page:
 
 On random museums, against a separate model or a rule about the whole plan:
 
-- The plan's CSV, the totals of damage, scaffolding, backlog and critical parts, and what a postponement
-  adds.
+- The plan's CSV, the totals of damage, scaffolding, backlog and critical parts, and what a
+  postponement adds.
 - That a pin is never both kept and reported, and that the planner leaves a waiting part alone.
 - The order of payment within the pinned jobs and within the others, which job carries the scaffold,
   and that a job's sums on the cards add up to its row in the year's list.
@@ -228,5 +228,5 @@ icons and Undo are Stet's own parts. These were left out:
 - sortable, since a job belongs to a year, and has no place in an order.
 - zoomable, since the hillside wraps to fit the window.
 - tree_view, since buildings and parts need columns, which the tables give.
-- a table for the form that closes a year, since its rows are labeled fields with their messages.
+- data_table in the form that closes a year, since its rows are fields, each with its own message.
 - panes, since a building's fifteen years need the whole width.
