@@ -137,7 +137,8 @@ The brief gives no rates, so these are a simple model, and not a conservator's f
 - Condition runs from 100 to 0, as found in spring, before that summer's work. A part is critical at
   20 or below, and is listed even if it's repaired the same year.
 - The cost that's entered is that of a repair made in time. Each point below 70 adds 1% to tarring,
-  2% to turf and 3% to timber. Weeks don't grow, there's no inflation, and unspent money lapses.
+  2% to turf and 3% to timber. Weeks don't grow, there's no inflation, and the plan lets unspent
+  money lapse.
 - Turf or tar below 50 leaks. The worst leak takes one more point a winter from the building's timber
   for each 5 that turf falls short, or each 15 for tar, rounded up.
 - A summer's jobs on one building share a scaffold. Turf and timber work close the building for that
@@ -200,8 +201,19 @@ The brief gives no rates, so these are a simple model, and not a conservator's f
 - A grant can't pay more than closed years have left of it, nor a building's grants more than its
   real bill. Such a payment is refused, and never lowered for the curator. Money that's held for a
   later pin may be spent.
-- Real work may break the year's limits of money, weeks and open buildings. No budget changes, nor
-  any cost in the survey. Only the ticked parts are reset, and then winter passes.
+- While a sum can't be read or is refused, the foot of the form names each building that has a
+  marked field, in the form's order. Payments are judged only once every sum can be read.
+- Real work may break the year's limits of money, weeks and open buildings. No cost in the survey
+  changes. Only the ticked parts are reset, and then winter passes.
+- "Carry the difference" always starts unticked, and no budget changes without it. With it, what our
+  own money is under the year's money is added to the next year's, and what it's over is taken off.
+  That stops at kr 0 and at kr 1,000,000,000, and the rest goes no further. Weeks aren't carried.
+- Ticked or not, the form says what the next year's money will be, and it judges pins by that money.
+  It also says how much can't be carried. One Undo takes back the closing and the carrying together.
+- A closed year is measured against its own money, which includes what was carried into it. It
+  records the sum that really reached the next year, and editing that year's money doesn't change
+  it. In the CSV that's a "Carried" row, whose note says whether it was added or taken off. The sum
+  has a last column of its own, so no other column moves or adds up differently.
 - An unticked job's pin moves to the next year, unless the part has one there. Like a postponed pin,
   it comes after those whose jobs were already in that year. A pin that didn't fit the closed year
   had no job to untick, and goes with the year.
@@ -210,8 +222,10 @@ The brief gives no rates, so these are a simple model, and not a conservator's f
 - The record keeps names, and each grant's terms, as they were. A payment of kr 0 isn't recorded,
   nor is a repair that was added and then unticked. The planned total includes what wasn't done.
 - A file is refused unless its closed years run up to the plan's first, each building, job and
-  payment is there once, and every scaffold, payment and lapse keeps the rules above. A museum that
-  was saved before there was a record opens with an empty one, and its grants as they were left.
+  payment is there once, every scaffold, payment and lapse keeps the rules above, and no year
+  carried more than its difference, or the wrong way. A museum that was saved before there was a
+  record opens with an empty one, and its grants as they were left. Years that were closed before
+  there was a box carried nothing.
 
 ## The code
 
