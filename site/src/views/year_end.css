@@ -9,5 +9,6 @@ legend { font-weight: 600; overflow-wrap: anywhere }
 .sum { display: grid; grid-template-columns: minmax(0, 1fr) 9rem; align-items: center; gap: 0.15rem 0.75rem; overflow-wrap: anywhere }
 .sum > input { width: 100%; min-width: 0; text-align: end; font-variant-numeric: tabular-nums }
 .field-error { grid-column: 1 / -1; text-align: end }
+.alert { overflow-wrap: anywhere }
 ul { display: grid; gap: 0.25rem; margin: 0; list-style: none; overflow-wrap: anywhere }
 li { margin: 0 }

@@ -68,6 +68,25 @@ fn Entries.outcome(self, plan: Plan, every_cost: Price? = none) -> Outcome? {
   outcome
 }
 
+// The names of the buildings that have a field which can't be read, or a payment that's refused.
+fn Entries.marked_buildings(self, plan: Plan, outcome: Outcome?) -> List<Text> {
+  plan.seasons[0].entries.filter_map(entry => {
+    done = entry.building.parts.filter(part => @is_ticked(part))
+    if done.is_empty() { return none }
+    grants = running_grants(plan, entry)
+    sums = done.map(repair_sum) + [scaffold_sum(entry)] + grants.map(it => payment_sum(entry, it))
+    is_marked = sums.any(sum => @read(sum) is none)
+      or grants.any(grant => overpayment_in(plan, outcome, grant) is not none)
+
+    if is_marked { entry.building.name } else { none }
+  })
+}
+
+// Payments are judged only once every field can be read.
+fn overpayment_in(plan: Plan, outcome: Outcome?, grant: Grant) -> Overpayment? {
+  closing.overpayment(plan, try outcome, grant)
+}
+
 fn lost_pins(plan: Plan, outcome: Outcome) -> List<Job> {
   document.lost_pins(plan, outcome, document.next_year(plan, outcome) else return [])
 }
@@ -114,7 +133,10 @@ pub view YearEnd(on.close) {
         if @next is some(ready) {
           <Consequences next={ready} lost={@lost}/>
         } else {
-          <p class="alert danger">"Correct the sums that are marked above."</p>
+          marked = @entries.marked_buildings(workspace.plan, @outcome)
+          <p class="alert danger">
+            "Correct the sums that are marked above, under {marked.join(", ")}."
+          </p>
         }
       </div>
       <p>
@@ -167,7 +189,7 @@ view VisitFields(entry: BuildingYear, outcome: Outcome?, edit entries: Entries) 
         <SumField
           sum={payment_sum(entry, grant)}
           label="{building.name}: {grant.name}, real payment"
-          overpayment={outcome.map(it => closing.overpayment(workspace.plan, it, grant)) else none}
+          overpayment={overpayment_in(workspace.plan, outcome, grant)}
           entries={edit @entries}
         >
           "Paid by {grant.name}"

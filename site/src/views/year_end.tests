@@ -125,6 +125,45 @@ test "unticking one of two jobs refuses the payments that the rest can't take" {
   expect tab.count(css(".field-error")) == 0 and not tab.is_disabled("Go ahead")
 }
 
+// The foot of the form names these buildings, and they're the ones that have a marked field.
+fn expect_marked(tab: BrowserTab, names: Str) {
+  expect result(tab) == ["Correct the sums that are marked above, under {names}."]
+  expect tab.texts(css("fieldset:has(.field-error) legend")).join(", ") == names
+}
+
+test "the foot of the sample's form names just the building whose grant is refused" {
+  set_time_limit(120s)
+  tab = open_tab("/")
+  start_closing(tab)
+  tab.type("Åsen farmhouse: Tarred walls, real cost", "50000")
+  expect tab.value(css("[aria-invalid=true]")) == "98,550"
+  expect_marked(tab, "Åsen farmhouse")
+}
+
+test "the foot of the form names each building that has a marked field, once" {
+  set_time_limit(120s)
+  tab = open_form(house_and_barn())
+  add_repair(tab, "Barn: Tar")
+  tab.type("Barn: Scaffold, real cost", "")
+  expect_marked(tab, "Barn")
+  tab.type(payment, "many")
+  expect_marked(tab, "House 1, Barn")
+  tab.type(roof_cost, "-5")
+  tab.type(payment, "180001")
+  expect_marked(tab, "House 1, Barn")
+  tab.click("Barn: Tar was done")
+  expect_marked(tab, "House 1")
+
+  // What's typed for an unticked job doesn't count.
+  add_repair(tab, "Barn: Roof")
+  tab.type("Barn: Scaffold, real cost", "1")
+  tab.click("Barn: Tar was done")
+  tab.type("Barn: Tar, real cost", "")
+  tab.click("Barn: Tar was done")
+  tab.type(roof_cost, "170000")
+  expect_marked(tab, "House 1")
+}
+
 test "a price that's too large to type is taken as it's filled in" {
   dear = Part { ..pinned(roof(11, 35), 2027), cost: 1_000_000_000 }
   grants = [grant_for(1, 1_000_000_000, 2027, 2027)]
