@@ -1,10 +1,10 @@
 // What really happened in a plan's first year, and how that goes into the record.
 import ./building_year { BuildingYear }
-import ./museum { Building, Grant, Kroner, Part }
+import ./museum { Building, Grant, Kroner, Part, most_kroner }
 import ./plan { Plan }
 import ./record {
-  ClosedYear, Cost, GrantYear, Price, Repair, Visit, granted_to, paid, paid_in, planned_bill,
-  real_bill,
+  Carried, ClosedYear, Cost, GrantYear, Price, Repair, Visit, granted_to, paid, paid_in,
+  planned_bill, real_bill,
 }
 import ./rulebook
 import ./wear
@@ -16,6 +16,7 @@ pub data Outcome {
   repairs: Map<Int, Price> = Map(),
   scaffolds: Map<Int, Price> = Map(),
   payments: Map<Int, Kroner> = Map(),
+  carries_difference: Bool = false,
 }
 
 pub fn Outcome.has_work_on(self, building: Building) -> Bool {
@@ -47,6 +48,15 @@ pub spec fn Outcome.bill(self, building: Building) -> Int {
 
 pub spec fn Outcome.granted(self, plan: Plan, building: Int) -> Int {
   plan.museum.grants.sum(it => if it.building == building { Int(@payment(plan, it)) } else { 0 })
+}
+
+// The next year's money, once this one is closed.
+pub spec fn Outcome.next_money(self, plan: Plan) -> Int {
+  if not @carries_difference { return plan.museum.budgets[1].money }
+  own_money = plan.seasons[0].entries.sum(it => @bill(it.building))
+    - plan.museum.grants.sum(it => Int(@payment(plan, it)))
+  wanted = plan.museum.budgets[1].money + plan.museum.budgets[0].money - own_money
+  if wanted < 0 { 0 } else if wanted > 1_000_000_000 { 1_000_000_000 } else { wanted }
 }
 
 // No grant pays more than is left of it, and no building's grants more than its bill.
@@ -92,6 +102,7 @@ pub fn is_allowed(plan: Plan, outcome: Outcome) -> Bool {
 pub spec fn is_record_of(closed: ClosedYear, plan: Plan, outcome: Outcome) -> Bool {
   closed.year == plan.museum.first_year
     and closed.budget == plan.museum.budgets[0].money
+    and closed.carried == outcome.next_money(plan) - plan.museum.budgets[1].money
     and closed.visits.sum(planned_bill) == plan.seasons[0].entries.sum(rulebook.bill)
     and closed.visits.sum(real_bill) == plan.seasons[0].entries.sum(it => outcome.bill(it.building))
     and are_visits_of(closed.visits, plan.seasons[0].entries, outcome)
@@ -128,12 +139,16 @@ pub fn closed_year(plan: Plan, outcome: Outcome) -> ClosedYear {
   claim is_record_of(result, plan, outcome) and plan.museum.record.can_take(result)
   claim every it in result.grants { plan.museum.grants.has(it.grant) }
 
-  ClosedYear {
+  closed = ClosedYear {
     year: plan.museum.first_year,
     budget: plan.museum.budgets[0].money,
     visits: visits_in(plan, outcome),
     grants: grant_years(plan, outcome),
   }
+
+  if not outcome.carries_difference { return closed }
+  money = Int(plan.museum.budgets[1].money)
+  ClosedYear { ..closed, carried: Carried(closed.difference().clamp(-money, most_kroner - money)) }
 }
 
 fn visits_in(plan: Plan, outcome: Outcome) -> List<Visit> {

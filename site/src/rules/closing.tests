@@ -4,9 +4,9 @@ import ./audit { crowded_museum, random_museum }
 import ./document { Document, lost_pins, next_year }
 import ./fixtures {
   as_planned, endless_logs, held_for_logs, house, house_and_barn, logs, museum_of, pinned, roof,
-  the_house, two_funders,
+  the_house, two_funders, ungranted_house,
 }
-import ./museum { Museum, Pin }
+import ./museum { Budget, Museum, Pin }
 import ./plan { Job }
 import ./planner
 
@@ -88,6 +88,47 @@ test "a repair that wasn't planned resets its own part, which then isn't due" {
   expect later.museum.record.years[0].visits[1].scaffold == Cost { planned: none, real: 10_000 }
 }
 
+fn carrying(outcome: Outcome) -> Outcome { Outcome { ..outcome, carries_difference: true } }
+
+test "the difference goes to the next year's money alone, which stops at both ends" {
+  // The grant pays 180,000 and the scaffold is 10,000, so a roof of 270,000 just uses the year's
+  // money.
+  (roofing, before, expected) = each(
+    (170_000, 100_000, 200_000),
+    (269_999, 100_000, 100_001),
+    (270_000, 100_000, 100_000),
+    (285_000, 100_000, 85_000),
+    (370_000, 100_000, 0),
+    (480_000, 100_000, 0),
+    (3_100_000_000, 1_000_000_000, 0),
+    (285_000, 0, 0),
+    (170_000, 999_950_000, 1_000_000_000),
+    (170_000, 1_000_000_000, 1_000_000_000),
+  )
+
+  var museum = the_house()
+  museum.budgets[1] = Budget { money: Kroner(before), weeks: 7 }
+  plan = plan_of(museum)
+  var outcome = as_planned(plan)
+  outcome.repairs[11] = Price(roofing)
+  later = after(plan, carrying(outcome)).museum
+  expect later.budgets[0] == Budget { money: Kroner(expected), weeks: 7 }
+  expect later.budgets[1..] == the_house().budgets[1..]
+  expect later.record.years[0].carried == expected - before
+  expect later.record.years[0].budget == 100_000
+}
+
+test "what's carried pays for a roof that no year could afford, and what's then left goes on" {
+  plan = plan_of(ungranted_house())
+  expect after(plan, Outcome {}).jobs().all(job => job.part != 11)
+  second = after(plan, carrying(Outcome {}))
+  expect second.museum.budgets[0].money == 360_000 and second.seasons[0].own_money() == 186_000
+  third = after(second, carrying(as_planned(second))).museum
+  expect third.budgets[0].money == 354_000
+  expect third.record.years.map(it => (Int(it.budget), Int(it.carried)))
+    == [(180_000, 180_000), (360_000, 174_000)]
+}
+
 fn pin_years(plan: Plan, part: Int) -> List<Int> {
   (plan.museum.part(part) else panic("there's no such part")).pins.map(pin => pin.year).sorted()
 }
@@ -130,7 +171,7 @@ test "money that's held for a later pin may be spent, and the pin is named if th
 
 // A third of the jobs are dropped, a few are added, and the sums are anything at all.
 fn random_outcome(plan: Plan, edit dice: random.Rng) -> Outcome {
-  var outcome = Outcome {}
+  var outcome = Outcome { carries_difference: dice.below(2) == 0 }
   for entry in plan.seasons[0].entries {
     outcome.scaffolds[entry.building.id] = dice.below(50_000)
     for part in entry.building.parts {
@@ -147,12 +188,13 @@ fn random_outcome(plan: Plan, edit dice: random.Rng) -> Outcome {
 }
 
 // The auditor starts from the first survey, and knows only what was entered for each year.
-test "however the years go, the survey, the grants and the pins are the auditor's" (seed: u32) {
+test "however the years go, the survey, money, grants and pins are the auditor's" (seed: u32) {
   first = each(random_museum(seed), crowded_museum(seed))
   var dice = random.new(seed), plan = plan_of(first), done = List<Job>()
   var left = first.grants.map(grant => Int(grant.amount))
+  var budgets = first.budgets + List.filled(7, first.budgets[14])
   for year in 2027..2034 {
-    var outcome = random_outcome(plan, edit dice)
+    var outcome = random_outcome(plan, edit dice), unspent = Int(budgets[year - 2027].money)
     for building in first.buildings {
       costs = building.parts.filter_map(part => outcome.repairs.get(part.id).map(it => Int(it)))
       var unpaid = costs.sum() + (outcome.scaffolds.get(building.id) else 0)
@@ -168,7 +210,12 @@ test "however the years go, the survey, the grants and the pins are the auditor'
         amount = outcome.payments.get(grant.id) else 0
         (left[i], unpaid) = (left[i] - amount, unpaid - amount)
       }
+
+      if not costs.is_empty() { unspent -= unpaid }
     }
+
+    carried = if outcome.carries_difference { max(unspent, -budgets[year - 2026].money) } else { 0 }
+    budgets[year - 2026].money = Kroner(budgets[year - 2026].money + carried)
 
     saved = json.encode(next_year(plan, outcome) else panic("the auditor allows that"))
     next = document.parse(saved) else panic("it can't read what it saved")
@@ -178,6 +225,8 @@ test "however the years go, the survey, the grants and the pins are the auditor'
       == first.buildings.flat_map(it => audit.accounts(it, done)[year - 2026].conditions)
     expect first.grants.map(grant => next.museum.record.left_of(grant)) == left
     expect next.museum.record.years[..year - 2027] == plan.museum.record.years
+    expect next.museum.budgets == budgets[year - 2026..year - 2011]
+    expect next.museum.record.years[year - 2027].carried == carried
 
     // Each pinned job is done, or is still in the plan, or is named.
     pins = plan.museum.buildings.flat_map(audit.pinned_jobs)
@@ -187,14 +236,15 @@ test "however the years go, the survey, the grants and the pins are the auditor'
     expect Set.of(lost_pins(plan, outcome, next))
       == Set.of(to_come.filter(job => not later.jobs().has(job)))
 
-    // The form relies on this, to find those pins without the costs.
+    // The form relies on this, to find those pins without the costs if nothing is to be carried.
+    uncarried = Outcome { ..outcome, carries_difference: false }
     uncosted = Outcome {
-      ..outcome,
+      ..uncarried,
       repairs: Map.of(outcome.repairs.keys(), id => (id, Price(record.dearest))),
     }
 
-    expect after(plan, uncosted).seasons == later.seasons
-    expect lost(plan, uncosted) == lost_pins(plan, outcome, next)
+    expect after(plan, uncosted).seasons == after(plan, uncarried).seasons
+    expect lost(plan, uncosted) == lost(plan, uncarried)
 
     plan = later
   }

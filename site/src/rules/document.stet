@@ -3,7 +3,9 @@
 import json { Json }
 import ./building_year { BuildingYear }
 import ./closing { Outcome }
-import ./museum { Building, Grant, Museum, Part, Pin, ids_carry_over, pins_fit, years_planned }
+import ./museum {
+  Building, Grant, Kroner, Museum, Part, Pin, ids_carry_over, pins_fit, years_planned,
+}
 import ./plan { Job, Plan, only_its_own_job_resets_a_part, spent, spent_on }
 import ./planner { Proposal, is_pinned }
 import ./record { paid }
@@ -21,31 +23,41 @@ pub fn next_year(plan: Plan, outcome: Outcome) -> Document? {
   claim (result is none) == (plan.museum.first_year + 15 > 9999 or not outcome.is_possible(plan))
 
   claim if result is some(next) { is_a_year_on(plan, outcome, next.museum) }
+  claim if result is some(next) and not outcome.carries_difference {
+    next.museum.budgets[0] == plan.museum.budgets[1]
+      and next.museum.record.years.last()?.carried == 0
+  }
 
   if not plan.museum.can_move_on() or not closing.is_allowed(plan, outcome) { return none }
   (before, year) = (plan.museum, plan.museum.first_year)
-  budgets = before.budgets[1..] + [before.budgets[years_planned - 1]]
+  closed = closing.closed_year(plan, outcome)
+  var budgets = before.budgets[1..] + [before.budgets[years_planned - 1]]
+  budgets[0].money = Kroner(budgets[0].money + closed.carried)
   buildings = plan.seasons[0].entries.map(entry => next_survey(entry, outcome, year))
   grants = before.grants.filter(grant => grant.until > year)
-  with_year = before.record.with_year(closing.closed_year(plan, outcome))
+  with_year = before.record.with_year(closed)
   proof ids_carry_over(before, buildings, grants)
   museum = Museum(before.name, year + 1, budgets, before.min_open, buildings, grants, with_year)
   Document { museum, previous: plan.jobs().filter(job => job.year > year) }
 }
 
-// Each budget keeps its year, and the year that's new gets the last one's. The grants that haven't
-// lapsed keep their order and their terms, and the record only gains the year.
+// Each budget keeps its year, and the year that's new gets the last one's. Only the next year's
+// money changes, by what the record says was carried. The grants that haven't lapsed keep their
+// order and their terms, and the record only gains the year.
 pub spec fn is_a_year_on(plan: Plan, outcome: Outcome, later: Museum) -> Bool {
   before = plan.museum
   later.first_year == before.first_year + 1
     and later.name == before.name
     and later.min_open == before.min_open
-    and (every i in 0..15 { later.budgets[i] == before.budgets[min(i + 1, 14)] })
+    and later.budgets[0].weeks == before.budgets[1].weeks
+    and (every i in 1..15 { later.budgets[i] == before.budgets[min(i + 1, 14)] })
     and identical(later.grants, before.grants.filter(grant => grant.until > before.first_year))
     and outcome.is_possible(plan)
     and later.record.years.size == before.record.years.size + 1
     and identical(later.record.years[..before.record.years.size], before.record.years)
     and closing.is_record_of(later.record.years[before.record.years.size], plan, outcome)
+    and later.budgets[0].money
+      == before.budgets[1].money + later.record.years[before.record.years.size].carried
     and later.buildings.size == before.buildings.size
     and every at, entry in plan.seasons[0].entries {
       is_next_survey(entry, outcome, before.first_year, later.buildings[at])

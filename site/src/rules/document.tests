@@ -1,5 +1,5 @@
 import ./audit { crowded_museum, random_museum }
-import ./fixtures { as_planned, grant_for, hamlet, house, museum_of, pinned, roof }
+import ./fixtures { as_planned, grant_for, hamlet, house, museum_of, pinned, roof, the_house }
 import ./museum { Pin }
 import ./planner
 import ./sample
@@ -64,6 +64,29 @@ test "a number that's out of range is refused" {
   text = json.encode(Document { museum: hamlet() })
   expect parse(text.replace(`"condition":40`, `"condition":140`)) is none
   expect parse(text.replace(`"budgets":[`, `"budgets":[{"money":1,"weeks":1},`)) is none
+}
+
+// The page wrote this before a difference could be carried. The house's roof was unticked in 2027.
+fn file_from_before_carrying() -> Text {
+  budgets = List.filled(15, Text(`{"money":100000,"weeks":50}`)).join(",")
+  `{"museum":{"name":"Test museum","first_year":2028,"budgets":[`
+    + budgets
+    + `],"min_open":0,`
+    + `"buildings":[{"id":1,"name":"House 1","shape":"farmhouse","scaffold_cost":10000,`
+    + `"scaffold_weeks":1,"parts":[{"id":11,"name":"Roof","trade":"turf","condition":32,"decay":3,`
+    + `"cost":100000,"weeks":4,"pins":[]},{"id":12,"name":"Logs","trade":"timber","condition":86,`
+    + `"decay":1,"cost":200000,"weeks":6,"pins":[]}]}],"grants":[{"id":90,"name":"Fund 90",`
+    + `"building":1,"amount":300000,"from":2027,"until":2030}],"record":{"years":[{"year":2027,`
+    + `"budget":100000,"visits":[{"building":1,"name":"House 1","repairs":[{"part":11,`
+    + `"name":"Roof","condition":35,"cost":{"planned":170000}}],"scaffold":{"planned":10000}}],`
+    + `"grants":[]}]}},"previous":[]}`
+}
+
+test "an older file has its budgets and its plan, and is what closing without carrying gives" {
+  older = parse(file_from_before_carrying()) else panic("it can't read an older file")
+  expect older.museum.budgets == the_house().budgets and older.museum.record.years[0].carried == 0
+  expect planner.propose(older.museum, older.previous).plan.jobs() == [Job { part: 11, year: 2028 }]
+  expect next_year(planner.propose(the_house()).plan, Outcome {}) == older
 }
 
 fn a_year_on(museum: Museum) -> Museum {

@@ -4,12 +4,13 @@ import ./record { Record }
 
 pub const years_planned = 15
 pub const as_new = 100
+pub const most_kroner = 1_000_000_000
 
 pub type Name = Text where not it.is_blank(), "Enter a name."
 pub type Year = Int where 1000 <= it <= 9999, "Enter a year with four digits."
 pub type Condition = Int where 0 <= it <= as_new, "Enter a condition from 0 to 100."
 pub type Decay = Int where 0 <= it <= as_new, "Enter 0 to 100 points a year."
-pub type Kroner = Int where 0 <= it <= 1_000_000_000, "Enter 0 to 1,000,000,000 kroner."
+pub type Kroner = Int where 0 <= it <= most_kroner, "Enter 0 to 1,000,000,000 kroner."
 pub type Weeks = Int where 0 <= it <= 10_000, "Enter 0 to 10,000 whole weeks."
 
 // `surcharge` is the percent that each point of damage adds to a repair.

@@ -1,7 +1,7 @@
 // The years that are closed, as they really went. Each has its own copy of the names and of the
 // grants' terms, so it reads the same whatever is later renamed or removed.
 import json { Json }
-import ./museum { Condition, Grant, Kroner, Name, Year }
+import ./museum { Condition, Grant, Kroner, Name, Year, most_kroner }
 
 // The dearest timber costs this much once it's ruined.
 pub const dearest = 3_100_000_000
@@ -19,16 +19,28 @@ pub data Visit { building: Int, name: Name, repairs: List<Repair>, scaffold: Cos
 // What a grant paid in a year, and what was left of it if it ended then.
 pub data GrantYear { grant: Grant, building: Name, paid: Kroner, lapsed: Kroner }
 
-pub data ClosedYear { year: Year, budget: Kroner, visits: List<Visit>, grants: List<GrantYear> }
+// What closing a year added to the next one's money. It's below 0 for a sum that was taken off.
+pub type Carried = Int where -most_kroner <= it <= most_kroner
+
+pub data ClosedYear {
+  year: Year,
+  budget: Kroner,
+  visits: List<Visit>,
+  grants: List<GrantYear>,
+  carried: Carried = 0,
+}
+
 pub ClosedYear is Json
 
 // A file is tested by these claims as it's read, so they can't call std's spec functions, such as
-// all_distinct.
+// all_distinct, or pass a spec function by name.
 pub type Record { pub readonly years: List<ClosedYear> }
   // allow(slow-guard): A record gains one entry a year, and is tested only as it's read.
   claim every closed in @years { closed.has_its_work_once() }
   // allow(slow-guard): The same goes for this.
   claim every closed in @years { closed.pays_only_its_bills() }
+  // allow(slow-guard): And for this.
+  claim every closed in @years { closed.carries_only_its_difference() }
   // allow(slow-guard): And for this.
   claim every closed in @years {
     every it in closed.grants { had_kept_terms(@years, it.grant, closed.year) }
@@ -59,6 +71,7 @@ pub spec fn Record.can_take(self, closed: ClosedYear) -> Bool {
   @runs_up_to(closed.year)
     and closed.has_its_work_once()
     and closed.pays_only_its_bills()
+    and closed.carries_only_its_difference()
     and every it in closed.grants {
       @agrees_with(it.grant)
         and it.is_within(it.grant, closed.year)
@@ -101,6 +114,12 @@ pub spec fn ClosedYear.pays_only_its_bills(self) -> Bool {
       (every j in 0..i { @grants[j].grant.id != it.grant.id })
         and (it.paid == 0 or any visit in @visits { visit.building == it.grant.building })
     }
+}
+
+// The next year gains no more than this one left unspent, and loses no more than it overran by.
+pub spec fn ClosedYear.carries_only_its_difference(self) -> Bool {
+  unspent = @budget + @grants.sum(it => Int(it.paid)) - @visits.sum(it => real_bill(it))
+  @carried == 0 or 0 < @carried <= unspent or unspent <= @carried < 0
 }
 
 // The grant isn't overspent, and if it has ended, what's `left` has lapsed.
@@ -216,6 +235,9 @@ pub fn ClosedYear.own_money(self) -> Int {
 
   @real() - @granted()
 }
+
+// What our own money is under the year's money. It's below 0 for an overrun.
+pub fn ClosedYear.difference(self) -> Int { @budget - @own_money() }
 
 // So the museum's own money is never below nothing.
 pub proof fn grants_pay_no_more_than_the_year_cost(record: Record, closed: ClosedYear) {

@@ -117,6 +117,16 @@ test "a year that doesn't add up is refused, even once its grant is gone" {
   expect opened(years, []) is none
 }
 
+test "a year can't have carried more than its difference, or the wrong way" {
+  // 2025 is 100,000 under its money, and 2026 is 10,000 over.
+  (at, least, most) = each((0, 0, 100_000), (1, -10_000, 0))
+  for carried in [least - 1, least, least + 1, most - 1, most, most + 1] {
+    var years = two_years()
+    years[at].carried = Carried(carried)
+    expect (opened(years) is not none) == (least <= carried <= most)
+  }
+}
+
 fn with_lapse(until: Year, amount: Kroner) -> List<ClosedYear> {
   var years = two_years()
   (years[1].grants[0].grant.until, years[1].grants[0].lapsed) = (until, amount)
