@@ -56,7 +56,7 @@ pub view Budgets() {
       <hgroup>
         <h2>"Each year's means"</h2>
         <p>
-          "Choose a year's money or weeks, and type. What a year doesn't use isn't carried over."
+          "Choose a year's money or weeks, and type. The plan doesn't carry over what a year leaves, but you can when you mark that year as done."
         </p>
       </hgroup>
       <grid.Grid

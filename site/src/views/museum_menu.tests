@@ -93,6 +93,7 @@ test "marking a year as done asks first, and can save a copy before it's cancell
     "Mark 2027's work as done?",
     "2027 has 1 job, for kr 140,000 in all. Untick what wasn't done, and type the real sums in kroner. The plan will then start in 2028.",
     "The work cost kr 140,000, and grants paid kr 100,000. Our own money is kr 40,000, which is kr 960,000 under the year's kr 1,000,000.",
+    "2028's money stays at kr 1,000,000.",
     "This can't be undone once the page is closed or reloaded. Save a copy first",
   ]
 

@@ -8,7 +8,7 @@ import ../rules/closing { Outcome, Overpayment }
 import ../rules/document { Document }
 import ../rules/museum { Grant, Kroner, Part }
 import ../rules/plan { Job, Plan }
-import ../rules/record { Price, dearest }
+import ../rules/record { ClosedYear, Price, dearest }
 import ../rules/wear
 import ../workspace
 import ./amount { Amount }
@@ -16,7 +16,11 @@ import ./words { against_budget, kroner }
 
 // `ticks` has each part that's listed. `typed` has the fields that have been typed in, by the id of
 // the part, of the scaffold's building or of the grant.
-data Entries { ticks: Map<Int, Bool>, typed: Map<Int, Text> = Map() }
+data Entries {
+  ticks: Map<Int, Bool>,
+  typed: Map<Int, Text> = Map(),
+  carries_difference: Bool = false,
+}
 
 // A field for kroner, and the sum that it starts with.
 data Sum { id: Int, start: Price }
@@ -51,7 +55,7 @@ fn Entries.read(self, sum: Sum) -> Price? {
 
 // It's none while a field that counts can't be read. `every_cost` takes the place of those typed.
 fn Entries.outcome(self, plan: Plan, every_cost: Price? = none) -> Outcome? {
-  var outcome = Outcome {}
+  var outcome = Outcome { carries_difference: @carries_difference }
   for entry in plan.seasons[0].entries {
     done = entry.building.parts.filter(part => @is_ticked(part))
     if done.is_empty() { continue }
@@ -97,10 +101,15 @@ pub view YearEnd(on.close) {
   live outcome = @entries.outcome(workspace.plan)
   live next = @outcome.map(it => document.next_year(workspace.plan, it)) else none
 
-  // Costs make no difference to the next plan, which is too slow to make again at each key. So this
-  // has costs that any payment fits, and changes only with the ticks and the payments.
-  live uncosted = @entries.outcome(workspace.plan, every_cost: dearest)
-  live lost = @uncosted.map(it => lost_pins(workspace.plan, it)) else []
+  // The next plan is too slow to make again at each key, and costs reach it only by what's carried.
+  // So without that, this has costs that any payment fits, and follows just the ticks and payments.
+  live to_replan = if @entries.carries_difference {
+    @outcome
+  } else {
+    @entries.outcome(workspace.plan, every_cost: dearest)
+  }
+
+  live lost = @to_replan.map(it => lost_pins(workspace.plan, it)) else []
   season = workspace.plan.seasons[0]
   title = "Mark {season.year}'s work as done?"
   job_count = workspace.jobs.count(job => job.year == season.year)
@@ -129,9 +138,13 @@ pub view YearEnd(on.close) {
         }
       </div>
       <AddRepair entries={edit @entries}/>
+      <label>
+        <input type="checkbox" checked={edit @entries.carries_difference}/>
+        "Carry the difference to {season.year + 1}"
+      </label>
       <div class="result" role="status">
         if @next is some(ready) {
-          <Consequences next={ready} lost={@lost}/>
+          <Consequences next={ready} carries_difference={@entries.carries_difference} lost={@lost}/>
         } else {
           marked = @entries.marked_buildings(workspace.plan, @outcome)
           <p class="alert danger">
@@ -271,7 +284,21 @@ fn refusal(overpayment: Overpayment) -> Text {
   }
 }
 
-view Consequences(next: Document, lost: [Job]) {
+fn next_money(closed: ClosedYear, money: Kroner, carries_difference: Bool) -> Text {
+  change = if closed.carried == 0 {
+    "{closed.year + 1}'s money stays at {kroner(money)}."
+  } else {
+    "{closed.year + 1}'s money goes from {kroner(money - closed.carried)} to {kroner(money)}."
+  }
+
+  if not carries_difference { return change }
+  if closed.difference() == 0 { return "There's nothing to carry, so {change}" }
+  rest = (closed.difference() - closed.carried).abs()
+  if rest == 0 { return change }
+  "{change} A year's money stops there, so {kroner(rest)} can't be carried."
+}
+
+view Consequences(next: Document, carries_difference: Bool, lost: [Job]) {
   closed = next.museum.record.years.last() else panic("the year has gone into the record")
   lapses = closed.grants.filter(it => it.lapsed > 0)
 
@@ -281,6 +308,7 @@ view Consequences(next: Document, lost: [Job]) {
       "Our own money is {kroner(closed.own_money())}, which is {against_budget(closed)}."
     </strong>
   </p>
+  <p>{next_money(closed, next.museum.budgets[0].money, carries_difference)}</p>
   if lost.is_empty() and lapses.is_empty() { return }
   <ul class="alert warning">
     for job in lost key (job.part, job.year) {

@@ -74,6 +74,7 @@ test "a payment over the bill or the grant is refused beside its field, and the 
   expect problem(tab, payment).is_empty()
   expect result(tab) == [
     "The work cost kr 415,000, and grants paid kr 300,000. Our own money is kr 115,000, which is kr 15,000 over the year's kr 100,000.",
+    "2028's money stays at kr 100,000.",
   ]
 
   tab.click("Go ahead")
@@ -108,6 +109,7 @@ test "a building with no ticked job has no scaffold and no grant money, until it
   expect tab.count(css(".sum")) == 1 and tab.count(css(".field-error")) == 0
   expect result(tab) == [
     "The work cost kr 0, and grants paid kr 0. Our own money is kr 0, which is kr 100,000 under the year's kr 100,000.",
+    "2028's money stays at kr 100,000.",
   ]
 
   tab.click(roof_tick)

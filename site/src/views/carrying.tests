@@ -1,0 +1,160 @@
+// Carrying a year's difference into the next, from the closing form onward.
+import csv
+import test_tabs { BrowserTab, css, open_tab }
+import ../rules/fixtures { house, logs, museum_of, pinned, roof, the_house, ungranted_house }
+import ../rules/museum { Museum }
+import ./opening { open_museum, rows, start_closing }
+
+with test_tabs
+
+const carry = "Carry the difference to 2028"
+const roof_cost = "House 1: Roof, real cost"
+const payment = "House 1: Fund 90, real payment"
+
+// The closing form, with its box ticked.
+fn start_carrying(museum: Museum) -> BrowserTab {
+  tab = open_museum(museum)
+  start_closing(tab)
+  tab.click(carry)
+  tab
+}
+
+fn next_money(tab: BrowserTab) -> Text { tab.texts(css(".result p"))[1] }
+
+// Each year under Budget, with its money and weeks.
+fn budgets(tab: BrowserTab) -> List<Text> {
+  tab.click("Budget")
+  rows(tab).map(row => row.split_text(" | ").list()[..3].join(" | "))
+}
+
+fn the_houses_budgets(first_year: Int) -> List<Text> {
+  List.filled_by(15, i => "{first_year + i} | 100,000 | 50")
+}
+
+test "what's unspent is added to the next year alone, and one Undo takes it all back" {
+  set_time_limit(120s)
+  tab = start_carrying(the_house())
+  expect next_money(tab) == "2028's money goes from kr 100,000 to kr 200,000."
+  tab.click("Go ahead")
+  expect budgets(tab)[0] == "2028 | 200,000 | 50"
+  expect budgets(tab)[1..] == the_houses_budgets(2028)[1..]
+  tab.click("Undo")
+  expect budgets(tab) == the_houses_budgets(2027) and tab.is_disabled("Undo")
+}
+
+test "a box that's unticked again, or whose form was cancelled, carries nothing" {
+  set_time_limit(120s)
+  tab = start_carrying(the_house())
+  if each(true, false) {
+    tab.click(carry)
+  } else {
+    tab.click("Cancel")
+    start_closing(tab)
+  }
+
+  expect not tab.is_checked(carry) and next_money(tab) == "2028's money stays at kr 100,000."
+  tab.click("Go ahead")
+  expect budgets(tab) == the_houses_budgets(2028)
+}
+
+test "the form keeps up with the sums, and an overrun is taken off" {
+  set_time_limit(120s)
+  tab = start_carrying(the_house())
+  tab.type(roof_cost, "")
+  expect tab.is_checked(carry) and tab.is_disabled("Go ahead")
+  tab.type(roof_cost, "385000")
+  tab.type("House 1: Scaffold, real cost", "15000")
+  tab.type(payment, "300000")
+  expect next_money(tab) == "There's nothing to carry, so 2028's money stays at kr 100,000."
+  tab.type(roof_cost, "400000")
+  expect next_money(tab) == "2028's money goes from kr 100,000 to kr 85,000."
+  tab.click("Go ahead")
+  expect budgets(tab)[0] == "2028 | 85,000 | 50"
+}
+
+test "an overrun stops at kr 0, and the rest goes no further" {
+  set_time_limit(120s)
+  tab = start_carrying(the_house())
+  tab.type(roof_cost, "600000")
+  tab.type(payment, "300000")
+  expect next_money(tab)
+    == "2028's money goes from kr 100,000 to kr 0. A year's money stops there, so kr 110,000 can't be carried."
+  tab.click("Go ahead")
+  expect budgets(tab)[..2] == ["2028 | 0 | 50", "2029 | 100,000 | 50"]
+}
+
+test "what's added stops at kr 1,000,000,000" {
+  set_time_limit(120s)
+  var museum = the_house()
+  museum.budgets[1].money = 999_950_000
+  tab = start_carrying(museum)
+  expect next_money(tab)
+    == "2028's money goes from kr 999,950,000 to kr 1,000,000,000. A year's money stops there, so kr 50,000 can't be carried."
+  tab.click("Go ahead")
+  expect budgets(tab)[..2] == ["2028 | 1,000,000,000 | 50", "2029 | 100,000 | 50"]
+}
+
+test "a year that's already at the limit takes none of it" {
+  var museum = the_house()
+  museum.budgets[1].money = 1_000_000_000
+  expect next_money(start_carrying(museum))
+    == "2028's money stays at kr 1,000,000,000. A year's money stops there, so kr 100,000 can't be carried."
+}
+
+test "a roof that's put off is paid for by what's carried, and the next form starts unticked" {
+  set_time_limit(120s)
+  tab = start_carrying(ungranted_house())
+  tab.click("House 1: Roof was done")
+  expect next_money(tab) == "2028's money goes from kr 180,000 to kr 360,000."
+  tab.click("Go ahead")
+  tab.click("Budget")
+  expect rows(tab)[0] == "2028 | 360,000 | 50 | 186,000 | 5"
+
+  start_closing(tab, 2028)
+  expect not tab.is_checked("Carry the difference to 2029")
+  tab.click("Carry the difference to 2029")
+  tab.click("Go ahead")
+  expect budgets(tab)[..2] == ["2029 | 354,000 | 50", "2030 | 180,000 | 50"]
+}
+
+test "the pins that would be left out are judged by the money that the next year will have" {
+  set_time_limit(120s)
+
+  // The roof takes all of 2027's money, and the logs and their scaffold all of 2028's.
+  var museum = museum_of([house(1, [roof(11, 35)]), house(2, [pinned(logs(21, 90), 2028)])])
+  (museum.budgets[0].money, museum.budgets[1].money) = (180_000, 210_000)
+  tab = start_carrying(museum)
+  expect tab.count(css(".result li")) == 0
+  tab.type(roof_cost, "170001")
+  expect tab.texts(css(".result li"))
+    == ["House 2: Logs in 2028 is pinned, and will be left out of the plan."]
+  tab.click(carry)
+  expect tab.count(css(".result li")) == 0
+}
+
+test "a pin that moves isn't named once what's carried pays for it" {
+  set_time_limit(120s)
+  tab = start_carrying(museum_of([house(1, [pinned(roof(11, 35), 2027)])], money: 180_000))
+  tab.click("House 1: Roof was done")
+  expect tab.count(css(".result li")) == 0
+  tab.click(carry)
+  expect tab.texts(css(".result li"))
+    == ["House 1: Roof in 2028 is pinned, and will be left out of the plan."]
+}
+
+test "with rain at Kleiva byre, what's carried brings its roof forward a year" {
+  set_time_limit(240s)
+  (is_carried, money, year, price) =
+    each((true, "2,263,410", 2028, 349_460), (false, "1,850,000", 2029, 356_380))
+  tab = open_tab("/")
+  start_closing(tab)
+  tab.click("Kleiva byre: Turf roof was done")
+  if is_carried { tab.click(carry) }
+  tab.click("Go ahead")
+  expect budgets(tab)[0] == "2028 | {money} | 52"
+  tab.click("Museum")
+  tab.click("Download the plan as CSV")
+  jobs = csv.rows(tab.downloads()[0].body.utf8_lossy(), ',')
+  found = jobs.first_where(row => row[1] == "Kleiva byre" and row[2] == "Turf roof")
+  expect found.map(row => (row[0].to_int(), row[4].to_int())) == (some(year), some(price))
+}
