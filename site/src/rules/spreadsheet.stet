@@ -42,13 +42,14 @@ data Row {
   own_money: Int? = none,
   budget: Int? = none,
   mark: Text = "",
+  carried: Int? = none,
 }
 
 pub fn of_record(closed_years: Record) -> Text {
   var writer = csv.Writer.for_people(',', [:general, :words, :words, :words])
   writer.write_row([
     "Year", "Entry", "Building", "Name", "Condition", "Planned", "Real", "From grants", "Lapsed",
-    "Own money", "Budget", "Note",
+    "Own money", "Budget", "Note", "Carried",
   ])
   for closed in reverse closed_years.years {
     for row in rows_for(closed) {
@@ -66,6 +67,7 @@ pub fn of_record(closed_years: Record) -> Text {
       }
 
       writer.write_cell(row.mark)
+      writer.write_cell(row.carried.map(it => "{it}") else "")
       writer.end_row()
     }
   }
@@ -98,6 +100,10 @@ fn rows_for(closed: ClosedYear) -> List<Row> {
     own_money: closed.own_money(),
     budget: closed.budget,
   })
+
+  if work_done.carry_mark(closed) is some(mark) {
+    rows.push(Row { entry: "Carried", mark, carried: closed.carried.abs() })
+  }
 
   rows
 }

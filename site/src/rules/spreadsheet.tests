@@ -56,15 +56,16 @@ test "the record's file has each figure under its heading, and its names are as 
   building = Building { ..house(1, [Part { ..roof(11, 90), name: "=1+1" }]), name: `Åsen, "øvre"` }
   grant = Grant { ..grant_for(1, 50_000, 2027, 2027), name: "@fund" }
   plan = planner.propose(museum_of([building], grants: [grant])).plan
-  var outcome = Outcome {}
+  var outcome = Outcome { carries_difference: true }
   (outcome.repairs[11], outcome.payments[90]) = (70_000, 30_000)
   next = document.next_year(plan, outcome) else panic("that year can be closed")
   expect csv.rows(of_record(next.museum.record), ',').map(row => row.join("|")) == [
-    "Year|Entry|Building|Name|Condition|Planned|Real|From grants|Lapsed|Own money|Budget|Note",
-    `2027|Repair|Åsen, "øvre"|'=1+1|90||70000|||||Not planned`,
-    `2027|Scaffold|Åsen, "øvre"|Scaffold|||10000|||||Not planned`,
-    `2027|Grant|Åsen, "øvre"|'@fund||||30000||||`,
-    `2027|Lapse|Åsen, "øvre"|'@fund|||||20000|||`,
-    "2027|Total||||0|80000|30000||50000|1000000|",
+    "Year|Entry|Building|Name|Condition|Planned|Real|From grants|Lapsed|Own money|Budget|Note|Carried",
+    `2027|Repair|Åsen, "øvre"|'=1+1|90||70000|||||Not planned|`,
+    `2027|Scaffold|Åsen, "øvre"|Scaffold|||10000|||||Not planned|`,
+    `2027|Grant|Åsen, "øvre"|'@fund||||30000|||||`,
+    `2027|Lapse|Åsen, "øvre"|'@fund|||||20000||||`,
+    "2027|Total||||0|80000|30000||50000|1000000||",
+    "2027|Carried||||||||||Added to 2028|950000",
   ]
 }

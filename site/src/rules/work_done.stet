@@ -52,3 +52,9 @@ pub fn Line.mark(self) -> Str? {
   if @cost.real is none { return "Not done" }
   if @cost.planned is none { "Not planned" } else { none }
 }
+
+// Where the sum that was carried went, if there was one.
+pub fn carry_mark(closed: ClosedYear) -> Text? {
+  if closed.carried == 0 { return none }
+  if closed.carried > 0 { "Added to {closed.year + 1}" } else { "Taken off {closed.year + 1}" }
+}

@@ -3,7 +3,7 @@ import csv
 import test_tabs { BrowserTab, css, open_tab }
 import ../rules/fixtures { house, logs, museum_of, pinned, roof, the_house, ungranted_house }
 import ../rules/museum { Museum }
-import ./opening { open_museum, rows, start_closing }
+import ./opening { open_museum, retype, rows, start_closing }
 
 with test_tabs
 
@@ -27,6 +27,12 @@ fn budgets(tab: BrowserTab) -> List<Text> {
   rows(tab).map(row => row.split_text(" | ").list()[..3].join(" | "))
 }
 
+// Our own money in a closed year and how that stood, and then what was carried.
+fn recorded(tab: BrowserTab, year: Int = 2027) -> List<Text> {
+  tab.click("Work done")
+  tab.texts(css("[aria-label='Work done in {year}'] dd"))[3..]
+}
+
 fn the_houses_budgets(first_year: Int) -> List<Text> {
   List.filled_by(15, i => "{first_year + i} | 100,000 | 50")
 }
@@ -38,6 +44,8 @@ test "what's unspent is added to the next year alone, and one Undo takes it all 
   tab.click("Go ahead")
   expect budgets(tab)[0] == "2028 | 200,000 | 50"
   expect budgets(tab)[1..] == the_houses_budgets(2028)[1..]
+  expect recorded(tab)
+    == ["kr 0", "kr 100,000 under the year's kr 100,000", "kr 100,000", "Added to 2028"]
   tab.click("Undo")
   expect budgets(tab) == the_houses_budgets(2027) and tab.is_disabled("Undo")
 }
@@ -55,10 +63,16 @@ test "a box that's unticked again, or whose form was cancelled, carries nothing"
   expect not tab.is_checked(carry) and next_money(tab) == "2028's money stays at kr 100,000."
   tab.click("Go ahead")
   expect budgets(tab) == the_houses_budgets(2028)
+  expect recorded(tab) == ["kr 0", "kr 100,000 under the year's kr 100,000"]
 }
 
-test "the form keeps up with the sums, and an overrun is taken off" {
-  set_time_limit(120s)
+fn expect_overrun_recorded(tab: BrowserTab) {
+  expect recorded(tab)
+    == ["kr 115,000", "kr 15,000 over the year's kr 100,000", "kr 15,000", "Taken off 2028"]
+}
+
+test "the form keeps up with the sums, and an overrun stays recorded as taken off" {
+  set_time_limit(240s)
   tab = start_carrying(the_house())
   tab.type(roof_cost, "")
   expect tab.is_checked(carry) and tab.is_disabled("Go ahead")
@@ -70,6 +84,28 @@ test "the form keeps up with the sums, and an overrun is taken off" {
   expect next_money(tab) == "2028's money goes from kr 100,000 to kr 85,000."
   tab.click("Go ahead")
   expect budgets(tab)[0] == "2028 | 85,000 | 50"
+  expect_overrun_recorded(tab)
+  tab.click("Download the record as CSV")
+  expect tab.downloads()[0].body.utf8_lossy().replace("\"", "").lines()[4..] == [
+    "2027,Total,,,,180000,415000,300000,,115000,100000,,",
+    "2027,Carried,,,,,,,,,,Taken off 2028,15000",
+  ]
+
+  tab.click("Budget")
+  retype(tab, "[aria-rowindex='2']", "85,000", "120000")
+  expect_overrun_recorded(tab)
+  tab.reload()
+  expect_overrun_recorded(tab)
+
+  tab.click("Museum")
+  tab.click("Save a copy to a file")
+  other = open_tab("/", browser: "office")
+  other.click("Museum")
+  other.click("Start or open another…")
+  other.add_file("museum.json", "application/json", tab.downloads()[1].body)
+  other.type(css("input[type=file]"), "museum.json")
+  expect_overrun_recorded(other)
+  expect budgets(other)[0] == "2028 | 120,000 | 50"
 }
 
 test "an overrun stops at kr 0, and the rest goes no further" {
@@ -81,6 +117,8 @@ test "an overrun stops at kr 0, and the rest goes no further" {
     == "2028's money goes from kr 100,000 to kr 0. A year's money stops there, so kr 110,000 can't be carried."
   tab.click("Go ahead")
   expect budgets(tab)[..2] == ["2028 | 0 | 50", "2029 | 100,000 | 50"]
+  expect recorded(tab)[1..]
+    == ["kr 210,000 over the year's kr 100,000", "kr 100,000", "Taken off 2028"]
 }
 
 test "what's added stops at kr 1,000,000,000" {
@@ -92,6 +130,7 @@ test "what's added stops at kr 1,000,000,000" {
     == "2028's money goes from kr 999,950,000 to kr 1,000,000,000. A year's money stops there, so kr 50,000 can't be carried."
   tab.click("Go ahead")
   expect budgets(tab)[..2] == ["2028 | 1,000,000,000 | 50", "2029 | 100,000 | 50"]
+  expect recorded(tab)[2..] == ["kr 50,000", "Added to 2028"]
 }
 
 test "a year that's already at the limit takes none of it" {
@@ -115,6 +154,8 @@ test "a roof that's put off is paid for by what's carried, and the next form sta
   tab.click("Carry the difference to 2029")
   tab.click("Go ahead")
   expect budgets(tab)[..2] == ["2029 | 354,000 | 50", "2030 | 180,000 | 50"]
+  expect recorded(tab, 2028)
+    == ["kr 186,000", "kr 174,000 under the year's kr 360,000", "kr 174,000", "Added to 2029"]
 }
 
 test "the pins that would be left out are judged by the money that the next year will have" {

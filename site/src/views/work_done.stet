@@ -67,6 +67,9 @@ view Year(closed: ClosedYear) {
         <dd>{kroner(closed.own_money())}</dd>
         <dd class.warning={closed.own_money() > closed.budget}>{against_budget(closed)}</dd>
       </div>
+      if work_done.carry_mark(closed) is some(mark) {
+        <div><dt>"Carried"</dt><dd>{kroner(closed.carried.abs())}</dd><dd>{mark}</dd></div>
+      }
     </dl>
     <data_table.Table
       table={@table}

@@ -73,16 +73,16 @@ test "a job that's put off a year is recorded twice, and what's left of its gran
   expect grants(tab, 2028) == ["Fund 90 paid kr 200,000 for House 1."]
   tab.click("Download the record as CSV")
   expect tab.downloads()[0].body.utf8_lossy().replace("\"", "").lines()[1..] == [
-    "2030,Lapse,House 1,Fund 90,,,,,100000,,,",
-    "2030,Total,,,,0,0,0,,0,100000,",
-    "2029,Total,,,,0,0,0,,0,100000,",
-    "2028,Repair,House 1,Roof,32,176000,190000,,,,,",
-    "2028,Scaffold,House 1,Scaffold,,10000,10000,,,,,",
-    "2028,Grant,House 1,Fund 90,,,,200000,,,,",
-    "2028,Total,,,,186000,200000,200000,,0,100000,",
-    "2027,Repair,House 1,Roof,35,170000,,,,,,Not done",
-    "2027,Scaffold,House 1,Scaffold,,10000,,,,,,Not done",
-    "2027,Total,,,,180000,0,0,,0,100000,",
+    "2030,Lapse,House 1,Fund 90,,,,,100000,,,,",
+    "2030,Total,,,,0,0,0,,0,100000,,",
+    "2029,Total,,,,0,0,0,,0,100000,,",
+    "2028,Repair,House 1,Roof,32,176000,190000,,,,,,",
+    "2028,Scaffold,House 1,Scaffold,,10000,10000,,,,,,",
+    "2028,Grant,House 1,Fund 90,,,,200000,,,,,",
+    "2028,Total,,,,186000,200000,200000,,0,100000,,",
+    "2027,Repair,House 1,Roof,35,170000,,,,,,Not done,",
+    "2027,Scaffold,House 1,Scaffold,,10000,,,,,,Not done,",
+    "2027,Total,,,,180000,0,0,,0,100000,,",
   ]
   expect rows(tab, within(2028))[0] == "House 1 | Roof | 32 | kr 176,000 | kr 190,000"
   expect rows(tab, within(2027)) == [
