@@ -317,6 +317,8 @@ fn grant_years(plan: Plan, outcome: Outcome) -> List<GrantYear> {
   }
 
   claim are_grants_of(result, plan, outcome)
+  claim result.sum(it => Int(it.paid))
+    == plan.museum.grants.sum(it => Int(outcome.payment(plan, it)))
   claim every building: Int {
     granted_to(result, building) == outcome.granted(plan, building)
   }
