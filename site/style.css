@@ -65,6 +65,7 @@ td .link { white-space: nowrap }
 dialog.wide { width: min(68rem, 100vw - 1rem); max-width: none; margin-top: min(4vh, 2rem); max-height: calc(100dvh - min(8vh, 4rem)) }
 dialog.year-end[open] { display: flex; flex-direction: column; width: min(42rem, 100vw - 1rem); max-width: none; margin-top: min(4vh, 2rem); max-height: calc(100dvh - min(8vh, 4rem)) }
 dialog .content { display: grid; grid-template-columns: minmax(0, 1fr); gap: 1rem }
+dialog.year-end .content { display: flex; gap: 0.75rem }
 dialog .content :is(h2, h3, p) { margin: 0 }
 dialog .content > header { display: flex; align-items: center; gap: 0.5rem 1rem }
 dialog .content > header > :is(hgroup, h2) { flex: 1; min-width: 0; overflow-wrap: anywhere }

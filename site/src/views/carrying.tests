@@ -199,3 +199,14 @@ test "with rain at Kleiva byre, what's carried brings its roof forward a year" {
   found = jobs.first_where(row => row[1] == "Kleiva byre" and row[2] == "Turf roof")
   expect found.map(row => (row[0].to_int(), row[4].to_int())) == (some(year), some(price))
 }
+
+test "on a phone, what's carried doesn't push a warning or the buttons out of sight" {
+  set_time_limit(120s)
+  tab = start_carrying(the_house(until: 2027))
+  tab.resize(390, 700)
+  tab.type(roof_cost, "600000")
+  (result, warning) = (tab.bounding_box(css(".result")), tab.bounding_box(css(".result li")))
+  button = tab.bounding_box("Go ahead")
+  expect warning.y + warning.height <= result.y + result.height
+  expect button.y + button.height <= 700.0
+}

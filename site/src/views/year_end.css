@@ -1,5 +1,5 @@
 /* Only the list scrolls, so that what follows from it stays in sight beside the buttons. */
-.content { display: flex; flex-direction: column; gap: 0.75rem; min-height: 0 }
+.content { flex-direction: column; min-height: 0 }
 .work { display: grid; gap: 0.75rem; min-height: 6rem; margin-inline: -0.25rem; padding-inline: 0.25rem; overflow-y: auto }
 .result { display: grid; flex: none; gap: 0.5rem; max-height: 30dvh; padding-top: 0.75rem; border-top: 1px solid var(--border); overflow-y: auto }
 
