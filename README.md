@@ -19,7 +19,8 @@ It opens on an invented museum of sixty buildings. Every change replans at once,
   **What moved** then lists the jobs that gave way, and what each of those adds.
 - Enter your figures under **Survey**, **Budget** and **Grants**.
 - The **Museum** menu starts your own, saves or opens a copy, exports the plan, and closes a year
-  as it really went. **Work done** has the closed years, and downloads them as CSV.
+  as it really went, with the choice of carrying its difference into the next. **Work done** has
+  the closed years, and downloads them as CSV.
 
 ## The rules, and how they're checked
 
@@ -57,12 +58,16 @@ Of closing a year, given its ticks and sums. That the form hands over what was t
 - It's refused just when a grant would pay more than is left of it, a building's grants would pay
   more than its real bill, or the plan would run past 9999.
 - The ticked parts are reset and no others, and then a winter passes. No other figure in the survey
-  changes, and each budget keeps its year. If just the planned jobs were done, the conditions are
-  those of the old plan's second spring.
+  changes. If just the planned jobs were done, the conditions are those of the old plan's second
+  spring.
+- Each budget keeps its year. The next year's money changes by just the sum that the record says was
+  carried, and no other money or weeks change.
+- With the box unticked, that sum is kr 0. With it ticked, it's the year's money less our own, or as
+  much of that as leaves the next year between kr 0 and kr 1,000,000,000.
 - Later pins stay, and an unticked job's pin moves to the next year unless the part has one there.
   Each pinned job in the plan is done, or is in the next plan, or is on the list of those left out.
-  That list has no others. The form works it out without the real costs, and that they make no
-  difference to it is only tested.
+  That list has no others. With the box unticked, the form works it out without the real costs, and
+  that they then make no difference to it is only tested.
 - The record gains that year, and its earlier years stay as they were. The year has each job that
   was planned or done, with its own name, condition, price and real cost, and each grant's payment
   and lapse. Its totals are those of the plan and of the sums that were entered.
@@ -73,7 +78,8 @@ Of every museum, whatever is done to it:
 
 - No two buildings, parts or grants have the same id, and each grant names a building that's there.
 - No edit changes a closed year. In each, a building has a scaffold just where it had work, and its
-  grants paid no more than its real bill.
+  grants paid no more than its real bill. None added more to the next year than it left unspent, or
+  took off more than it overran by.
 - What a grant paid in closed years went to its building, in its years, and is within its amount,
   however it's edited. One whose money has lapsed can't come back.
 - No grant ends before it begins. A part's pins are in the plan's years, and in different ones.
@@ -115,7 +121,7 @@ On random museums, against a separate model or a rule about the whole plan:
 - That no money is held for a pin that's left out, unless freeing it would cost another pin, and
   that a museum whose pins all fit is planned with money held for each.
 - That work which is done early for a grant brings in at least half its price in grant money.
-- That a museum which is moved on year after year, as planned or not, reads back from its file.
+- That a museum which is moved on year after year, however they go, reads back from its file.
 - That a form which is left as it is gives the plan that closing gave before there was a record.
 
 Against answers worked out by hand:
@@ -124,7 +130,10 @@ Against answers worked out by hand:
   reported every pin would keep every rule above. It goes a year at a time, and doesn't promise the
   cheapest plan.
 - Which grant pays which job, "What moved", and the year in which a critical part is repaired.
-- The record's CSV and its marks, when a part was last repaired, and which refusal a field shows.
+- The record's CSV and its marks, when a part was last repaired, which refusal a field shows, and
+  which buildings the foot of the form names.
+- That the box for carrying starts unticked, what the form says can't be carried, and that a file
+  from before there was a box opens as it was.
 - That the page asks only when it should, that a year isn't ended unasked, and that cancelling a
   question changes nothing.
 - Saving, Undo, two tabs at once, reading typed sums, that a sheet saves only what was typed, and
