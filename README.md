@@ -37,8 +37,8 @@ Of every plan that the page can make:
   takes exactly its decay and the rot that's described below.
 - The list of critical parts has every part that becomes critical in the fifteen years, at each year
   that it does, and nothing else.
-- Each pin is kept or reported. One that fits with grant money held for every pin is never reported,
-  whatever money is then freed.
+- Each pin is kept, or reported as left out. Freeing the grant money that was held for a pin that's
+  left out never costs another pin. That a pin which fits is kept is only tested.
 - Decay never makes a repair cheaper.
 
 Of the figures that go to funders:
@@ -60,39 +60,44 @@ Of closing a year, given its ticks and sums. That the form hands over what was t
 - The ticked parts are reset and no others, and then a winter passes. No other figure in the survey
   changes. If just the planned jobs were done, the conditions are those of the old plan's second
   spring.
-- Each budget keeps its year. The next year's money changes by just the sum that the record says was
-  carried, and no other money or weeks change.
-- With the box unticked, that sum is kr 0. With it ticked, it's the year's money less our own, or as
-  much of that as leaves the next year between kr 0 and kr 1,000,000,000.
+- The next year's money changes by just the sum that the record says was carried. No other year's
+  money changes, and no weeks do. The new fifteenth year gets the budget of the year before it.
+- With "Carry the difference" unticked, kr 0 is carried. With it ticked, the sum is the year's money
+  less what we paid ourselves, as far as the next year stays between kr 0 and kr 1,000,000,000.
 - Later pins stay, and an unticked job's pin moves to the next year unless the part has one there.
-  Each pinned job in the plan is done, or is in the next plan, or is on the list of those left out.
-  That list has no others. With the box unticked, the form works it out without the real costs, and
-  that they then make no difference to it is only tested.
+  A pin that didn't fit the closed year is dropped.
+- Each pinned job in the plan is done, or is in the next plan, or is on the form's list of those
+  left out. That list has no others. With "Carry the difference" unticked, the form makes the list
+  without the real costs, and that this gives the same list is only tested.
 - The record gains that year, and its earlier years stay as they were. The year has each job that
   was planned or done, with its own name, condition, price and real cost, and each grant's payment
   and lapse. Its totals are those of the plan and of the sums that were entered.
 - A grant that's still running keeps its terms, and the rest are dropped. No later plan spends what
   was paid again.
 
-Of every museum, whatever is done to it:
+Of every museum, however it's edited. Undo and opening another museum replace it whole, with its
+closed years. A grant that's removed and entered again is a new one, which has paid nothing.
 
 - No two buildings, parts or grants have the same id, and each grant names a building that's there.
-- No edit changes a closed year. In each, a building has a scaffold just where it had work, and its
-  grants paid no more than its real bill. None added more to the next year than it left unspent, or
-  took off more than it overran by.
-- What a grant paid in closed years went to its building, in its years, and is within its amount,
-  however it's edited. One whose money has lapsed can't come back.
+- No edit changes a closed year.
+- In a closed year, a building has a scaffold just where it had work, and its grants paid no more
+  than its real bill. No year added more to the next than it left unspent, or took off more than it
+  overran by.
+- What a grant paid in closed years went to its building, in its years, and is within its amount.
+  No edit brings back money that has lapsed.
 - No grant ends before it begins. A part's pins are in the plan's years, and in different ones.
   The plan ends by 9999, and one that ends then can't be moved on.
-- Pinning a job, unpinning it or typing in the survey changes no other part.
+- Pinning a job, unpinning it or typing in the survey changes no other part's figures or pins. The
+  replan may still move other jobs.
 - Pinning or unpinning changes only the pin in that year, and any that a postponement passes.
 - A postponed part is marked as waiting until its new year, and no later pin shortens that wait.
 
 Of the page:
 
-- If pinning or postponing would turn a planned job into a pin that's left out, it's saved only
-  after a yes. That it's judged against the plan on the screen, and that the question names those
-  jobs, are only tested.
+- If pinning or postponing would push a pinned job out of its year, it's saved only after a yes.
+  The job that you postpone isn't covered: if its new year has no room, it's left out and reported,
+  with no question. That the change is judged against the plan on the screen, and that the question
+  names the right jobs, are only tested.
 
 ### Where the proofs stop
 
