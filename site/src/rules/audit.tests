@@ -1,7 +1,7 @@
 // Checks a plan as an auditor would, from the survey and the list of jobs. It repeats the sums on
 // purpose, and calls none of the code that the plan's claims rely on.
 import random
-import ./fixtures { museum_of }
+import ./fixtures { grant_for, museum_of }
 import ./museum { Budget, Building, Grant, Museum, Part, Pin, Trade }
 import ./plan { Job }
 
@@ -56,6 +56,23 @@ fn pass_winter(parts: [Part], edit conditions: List<Int>) {
 
 pub fn pinned_jobs(building: Building) -> List<Job> {
   building.parts.flat_map(part => part.pins.map(pin => Job { part: part.id, year: pin.year }))
+}
+
+// The building's years as they're forecast with `jobs` done, but billed only for those in `held`.
+pub fn billed_for(held: [Job], building: Building, jobs: [Job]) -> List<Account> {
+  var years = accounts(building, jobs)
+  for index, edit account in years {
+    var prices = List<Int>()
+    for i, part in building.parts {
+      if held.has(Job { part: part.id, year: 2027 + index }) {
+        prices.push(price(part, account.conditions[i]))
+      }
+    }
+
+    account.bill = if prices.is_empty() { 0 } else { prices.sum() + building.scaffold_cost }
+  }
+
+  years
 }
 
 // The most that one building's grants could pay of its bills after a year, however they were spent.
@@ -130,6 +147,31 @@ pub fn crowded_museum(seed: u32) -> Museum {
   var museum = museum_of(buildings, grants: grants)
   museum.budgets =
     List.filled_by(15, _ => Budget { money: dice.below(4) * 150_000, weeks: dice.below(30) })
+  museum
+}
+
+// Buildings with no pins, whose parts are worn or leaking, and whose grants pay for some of them.
+pub fn worn_museum(seed: u32) -> Museum {
+  var dice = random.new(seed)
+  var buildings = List.filled_by(1 + dice.below(3), i => random_building(i * 10, edit dice))
+  for edit building in buildings {
+    for edit part in building.parts {
+      is_leaking = part.trade != :timber and dice.below(3) == 0
+      part.condition = if is_leaking { dice.below(50) } else { 58 + dice.below(14) }
+      part.decay = dice.below(4)
+      part.pins = []
+    }
+  }
+
+  grants = buildings.map(building => {
+    from = 2027 + dice.below(2)
+    amount = dice.below(400_000)
+    grant_for(building.id, amount, from, from + dice.below(3), id: 100 + building.id)
+  })
+
+  var museum = museum_of(buildings, min_open: dice.below(buildings.size), grants: grants)
+  museum.budgets =
+    List.filled_by(15, _ => Budget { money: dice.below(300_000), weeks: dice.below(20) })
   museum
 }
 

@@ -1,6 +1,7 @@
 // Which work the planner takes on, and that it leaves none undone that it should have done.
-import ./fixtures { grant_for, house, logs, museum_of, roof }
-import ./museum { Kroner }
+import ./audit { crowded_museum, random_museum, worn_museum }
+import ./fixtures { grant_for, house, logs, museum_of, roof, tar }
+import ./museum { Grant, Kroner }
 import ./plan { Job }
 import ./planner
 import ./sample
@@ -12,6 +13,10 @@ fn work(museum: Museum) -> List<(Int, Int, Int)> {
     jobs = season.entries.flat_map(entry => entry.jobs())
     jobs.map(part => (part.id, season.year, wear.price(part)))
   })
+}
+
+fn first_year(museum: Museum) -> List<Int> {
+  work(museum).filter(job => job.1 == 2027).map(job => job.0)
 }
 
 fn worn_house(money: Kroner, is_roof_first: Bool) -> Museum {
@@ -33,6 +38,15 @@ test "of two worn parts that both have room, the first gets the grant" {
   expect totals.of(planner.propose(museum).plan).granted == 200_000
 }
 
+test "a worn part that loses its turn leaves the grant to the next one, and not to the last" {
+  // After the roof's 120,000, the grant would pay half of the tar, and not of the logs' 230,000.
+  parts = [roof(11, 65), Part { ..logs(12, 65), weeks: 1 }, Part { ..tar(13, 65), decay: 1 }]
+  buildings = [house(1, parts), house(2, [roof(21, 22)])]
+  grants = [grant_for(1, 135_000, 2027, 2027)]
+  expect first_year(museum_of(buildings, weeks: 11, grants: grants)) == [11, 13, 21]
+  expect first_year(museum_of(buildings, weeks: 8, grants: grants)) == [12, 21]
+}
+
 test "a grant for the sample's Tofte loft pays for its tarred walls" {
   var museum = sample.museum()
   previous = planner.propose(museum).plan.jobs()
@@ -41,4 +55,111 @@ test "a grant for the sample's Tofte loft pays for its tarred walls" {
   plan = planner.propose(museum, each(previous, [])).plan
   expect plan.jobs().has(Job { part: 302, year: 2028 })
   expect plan.left_of(grant) == 100_000 - 59_240
+}
+
+// A part in a year when it's neither repaired nor waiting, though the year has room for it too.
+// `granted` is what the building's grants could then pay in all, and `bill` is without the part.
+data Undone { job: Job, position: Size, part: Part, price: Int, bill: Int, granted: Int }
+
+// Works that out as an auditor would, from the jobs and the payments alone.
+fn undone(plan: Plan) -> List<Undone> {
+  (museum, jobs) = (plan.museum, plan.jobs())
+  books = museum.buildings.map(building => audit.accounts(building, jobs))
+  var found = List<Undone>()
+  for index, season in plan.seasons {
+    (year, budget) = (books.map(accounts => accounts[index]), museum.budgets[index])
+    for position, building in museum.buildings {
+      for place, part in building.parts {
+        job = Job { part: part.id, year: season.year }
+        if jobs.has(job) or part.pins.any(it => it.waits_from <= job.year < it.year) { continue }
+        (before, after) = (year[position], audit.accounts(building, jobs + [job])[index])
+        granted = grant_money(plan, building, job)
+        others = year.sum(it => it.bill)
+          - before.bill
+          - season.granted()
+          + season.entries[position].granted()
+        has_room = others + max(0, after.bill - granted) <= budget.money
+          and year.sum(it => it.weeks) - before.weeks + after.weeks <= budget.weeks
+          and (after.is_open == before.is_open or year.count(it => it.is_open) > museum.min_open)
+        if not has_room { continue }
+        condition = before.conditions[place]
+        found.push(Undone {
+          job,
+          position,
+          part: Part { ..part, condition },
+          price: audit.price(part, condition),
+          bill: before.bill,
+          granted,
+        })
+      }
+    }
+  }
+
+  found
+}
+
+// What the grants could pay for the building in the job's year, if that's done too. It's what they
+// have beyond the need of later pins, though this year's pins come before those.
+fn grant_money(plan: Plan, building: Building, job: Job) -> Int {
+  (year, index) = (job.year, job.year - 2027)
+  grants = plan.museum.grants
+    .filter(it => it.building == building.id and it.until >= year)
+    .map(it => Grant {
+      ..it,
+      amount: it.amount - plan.seasons[..index].sum(past => past.paid_by(it.id)),
+    })
+
+  coming = grants.filter(it => it.from > year)
+  running = grants.sum(it => Int(it.amount)) - coming.sum(it => Int(it.amount))
+  if running == 0 { return 0 }
+  pins = audit.pinned_jobs(building)
+  jobs = plan.jobs().filter(it => it.year <= year) + [job] + pins.filter(it => it.year > year)
+  later = audit.billed_for(pins.filter(it => not plan.freed.has(it)), building, jobs)
+  held =
+    audit.most_payable(grants, later, after: year) - audit.most_payable(coming, later, after: year)
+  for_pins = audit.billed_for(pins.filter(it => jobs.has(it)), building, jobs)[index].bill
+  max(running - held, min(running, for_pins))
+}
+
+fn expect_no_grant_idle(museum: Museum) {
+  idle = undone(planner.propose(museum).plan).filter(it => {
+    it.part.condition < 70 and it.price > 0 and (it.granted - it.bill) * 2 >= it.price
+  })
+
+  expect idle == []
+}
+
+test "no worn part is left undone while there's room, and grant money for half of it" (seed: u32) {
+  expect_no_grant_idle(each(random_museum(seed), crowded_museum(seed), worn_museum(seed)))
+}
+
+test "a worn part that never fits changes no job, wherever it's listed" (seed: u32, at: u8) {
+  museum = worn_museum(seed)
+  var building = copy museum.buildings[0], with_it = copy museum
+  endless = Part { ..tar(9, 65), decay: 0, cost: 150_000, weeks: 60 }
+  building.parts.insert(at % (building.parts.size + 1), endless)
+  with_it.put_building(building)
+  expect work(with_it) == work(museum)
+}
+
+fn expect_grants_in_order(take museum: Museum) {
+  // With free scaffolds, a grant is the only reason to repair a part early.
+  for building in copy museum.buildings {
+    museum.put_building(Building { ..building, scaffold_cost: 0 })
+  }
+
+  plan = planner.propose(museum).plan
+  for it in undone(plan) {
+    if it.part.condition >= 70 or it.price == 0 { continue }
+
+    // A building's parts have rising ids.
+    entry = plan.seasons[it.job.year - 2027].entries[it.position]
+    behind = entry.jobs().filter(part => part.id > it.part.id and part.condition - part.decay >= 55)
+    ahead = it.bill - behind.sum(part => audit.price(part, part.condition))
+    expect (it.granted - ahead) * 2 < it.price
+  }
+}
+
+test "no worn part that has room loses its grant money to one that's listed after it" (seed: u32) {
+  expect_grants_in_order(worn_museum(seed))
 }

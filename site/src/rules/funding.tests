@@ -138,23 +138,6 @@ fn left_after(plan: Plan, building: Building, is_chosen: fn(Job) -> Bool) -> Lis
   })
 }
 
-// The building's years as they're forecast with `jobs` done, but billed only for those in `held`.
-fn billed_for(held: [Job], building: Building, jobs: [Job]) -> List<audit.Account> {
-  var accounts = audit.accounts(building, jobs)
-  for index, edit account in accounts {
-    var prices = List<Int>()
-    for i, part in building.parts {
-      if held.has(Job { part: part.id, year: 2027 + index }) {
-        prices.push(audit.price(part, account.conditions[i]))
-      }
-    }
-
-    account.bill = if prices.is_empty() { 0 } else { prices.sum() + building.scaffold_cost }
-  }
-
-  accounts
-}
-
 // Other work gets all that the later pins in `held` can spare, and no more.
 fn expect_money_held_for(held: [Job], plan: Plan) {
   for position, building in plan.museum.buildings {
@@ -163,7 +146,7 @@ fn expect_money_held_for(held: [Job], plan: Plan) {
       (year, entry) = (season.year, season.entries[position])
       if not entry.has_work() { continue }
       jobs = plan.jobs().filter(job => job.year <= year) + pins.filter(job => job.year > year)
-      accounts = billed_for(held, building, jobs)
+      accounts = audit.billed_for(held, building, jobs)
       before_others =
         left_after(plan, building, job => job.year < year or (job.year == year and pins.has(job)))
       left = left_after(plan, building, job => job.year <= year)
