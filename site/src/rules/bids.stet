@@ -16,16 +16,18 @@ const years_of_foresight = 5
 // Even a part that's cheap to repair is worth this many kroner to keep from becoming critical.
 const heritage_value = 100_000
 
-// A set of one building's parts to repair together. A higher `urgency` is booked sooner.
-pub data Bid { position: Size, parts: List<Int>, urgency: F64 }
+// A set of one building's parts to repair together. A higher `urgency` is booked sooner, but only
+// if the parts in `after` have been booked by then.
+pub data Bid { position: Size, parts: List<Int>, after: List<Int>, urgency: F64 }
 
 pub spec fn Bid.is_for(self, museum: Museum) -> Bool {
   @position < museum.buildings.size and museum.buildings[@position].has_parts(@parts)
 }
 
 // Each part that's due bids alone, and they all bid together, with and without the parts that are
-// worth doing early from the same scaffold.
-pub fn bids_for(plan: Plan, position: Size) -> List<Bid> {
+// worth doing early from the same scaffold. After a season's first round, only those that still
+// have room bid, and only alone.
+pub fn bids_for(plan: Plan, position: Size, is_first_round: Bool) -> List<Bid> {
   claim every bid in result { bid.is_for(plan.museum) }
 
   proof plan.keeps_ids(plan.seasons.size - 1)
@@ -38,50 +40,70 @@ pub fn bids_for(plan: Plan, position: Size) -> List<Bid> {
 
     if part.is_waiting_in(year) { continue }
     if is_due(part) or for_grants.has(part.id) {
-      due.push(part.id)
+      if is_first_round or can_add(plan, position, part) { due.push(part.id) }
     } else if is_worth_sharing(entry.building, part, plan.museum.last_year() - year) {
       early.push(part.id)
     }
   }
 
   var sets: List<List<Int>> = due.map(id => [id])
-  if due.size > 1 { sets.push(due) }
-  if not early.is_empty() and (entry.has_work() or not due.is_empty()) { sets.push(due + early) }
+  if is_first_round {
+    if due.size > 1 { sets.push(due) }
+    if not early.is_empty() and (entry.has_work() or not due.is_empty()) { sets.push(due + early) }
+  }
+
   prove every parts in sets { entry.building.has_parts(parts) }
   prove every parts in sets { plan.museum.buildings[position].has_parts(parts) }
-  sets.map(parts => Bid { position, urgency: urgency(plan, position, parts), parts })
+  sets.map(parts => {
+    after = parts.flat_map(id => for_grants.get(id) else []).filter(id => not parts.has(id))
+    Bid { position, urgency: urgency(plan, position, parts), after, parts }
+  })
 }
 
 fn is_due(part: Part) -> Bool { part.condition - part.decay < due_below }
 
-// A worn part needn't wait until it's due if the grants would pay at least half, once they've paid
-// for the work that's booked, the work that's due and fits, and the worn parts before it.
-fn worth_a_grant(plan: Plan, position: Size) -> List<Int> {
+// A worn part that fits needn't wait until it's due if the grants would pay at least half, once
+// they've paid for the work that's booked, the work that's due and fits, and the worn parts before
+// it. Each comes with the parts that have to be booked before it is.
+fn worth_a_grant(plan: Plan, position: Size) -> Map<Int, List<Int>> {
   year = plan.current().year
   entry = plan.current().entries[position]
-  if not plan.museum.grants.any(grant => grant.covers(entry.building.id, year)) { return [] }
-  free =
-    entry.building.parts.filter(it => not it.is_waiting_in(year) and not entry.repairs.has(it.id))
-  needed = free.filter(it => is_due(it) and fits(plan, position, it)).map(it => it.id)
+  if not plan.museum.grants.any(grant => grant.covers(entry.building.id, year)) { return Map() }
+  free = entry.building.parts.filter(it => {
+    not it.is_waiting_in(year)
+      and (is_due(it) or wear.grade(it.condition) != :sound)
+      and can_add(plan, position, it)
+  })
+
+  needed = free.filter(is_due).map(it => it.id)
   var ahead = BuildingYear { building: entry.building, repairs: entry.repairs + needed }
-  var found = List<Int>()
+  var after = List<Int>(), found = Map<Int, List<Int>>()
   for part in free {
-    if is_due(part) or wear.grade(part.condition) == :sound { continue }
-    price = wear.price(part)
-    payments = funding.payments(plan, position, [part.id], ahead.bill() + price)
-    granted = payments.sum(payment => Int(payment.amount)) - ahead.bill()
-    if granted > 0 and granted * 2 >= price {
-      found.push(part.id)
+    if is_due(part) { continue }
+    if is_half_paid(plan, position, part, ahead.bill()) {
+      found[part.id] = after
       ahead.repairs.push(part.id)
+    } else if is_half_paid(plan, position, part, entry.bill()) {
+      // If the work ahead loses its turn, its money goes to this part before any later one.
+      after = ahead.repairs
     }
   }
 
   found
 }
 
-// Whether the season, as it's booked so far, has room for this part's repair.
-fn fits(plan: Plan, position: Size, part: Part) -> Bool {
+// Whether the grants would pay half of the part's price, once they've paid `ahead` for other work.
+fn is_half_paid(plan: Plan, position: Size, part: Part, ahead: Int) -> Bool {
+  price = wear.price(part)
+  payments = funding.payments(plan, position, [part.id], ahead + price)
+  granted = payments.sum(payment => Int(payment.amount)) - ahead
+  granted > 0 and granted * 2 >= price
+}
+
+// Whether this part's repair isn't booked yet, and the season still has room for it.
+fn can_add(plan: Plan, position: Size, part: Part) -> Bool {
   entry = plan.current().entries[position]
+  if entry.repairs.has(part.id) { return false }
   var work = BuildingYear { building: entry.building, repairs: entry.repairs + [part.id] }
   work.payments = funding.payments(plan, position, [part.id], work.bill())
   plan.current().limit_on(position, work) is none

@@ -12,7 +12,10 @@ pub fn BuildingYear.jobs(self) -> List<Part> {
   @building.parts.filter(part => @repairs.has(part.id))
 }
 
-pub fn BuildingYear.has_work(self) -> Bool { @building.parts.any(part => @repairs.has(part.id)) }
+// The planner asks this of every building for every bid, and most have no repairs.
+pub fn BuildingYear.has_work(self) -> Bool {
+  not @repairs.is_empty() and @building.parts.any(part => @repairs.has(part.id))
+}
 
 // All of a summer's jobs on a building share one scaffold.
 pub fn BuildingYear.scaffolding(self) -> Int {
@@ -22,7 +25,8 @@ pub fn BuildingYear.scaffolding(self) -> Int {
 pub fn BuildingYear.bill(self) -> Int {
   claim result == rulebook.bill(self)
 
-  @jobs().sum(wear.price) + @scaffolding()
+  if not @has_work() { return 0 }
+  @jobs().sum(wear.price) + @building.scaffold_cost
 }
 
 pub fn BuildingYear.weeks(self) -> Int {

@@ -178,22 +178,36 @@ fn pinned_jobs(museum: Museum, year: Int) -> List<(Size, Job)> {
   found
 }
 
+// A bid counts on the work ahead of it, which may lose its turn. So the buildings bid again, for
+// the room that's left, until a round books nothing.
 fn book_bids(edit plan: Plan, promised: Set<Job>) {
   claim identical(plan.museum, old plan.museum) and plan.seasons.size == old plan.seasons.size
   claim plan.keeps_jobs_of(old plan)
 
-  for bid in ranked_bids(plan, promised) {
-    // Work that doesn't fit bids again next year.
-    add_work(edit plan, bid.position, bid.parts) catch _ { continue }
+  var is_first_round = true
+  loop {
+    booked = plan.current().job_count()
+    for bid in ranked_bids(plan, promised, is_first_round) {
+      if not bid.after.all(id => plan.current().entries[bid.position].repairs.has(id)) { continue }
+
+      // Work that doesn't fit bids again next year.
+      add_work(edit plan, bid.position, bid.parts) catch _ { continue }
+    }
+
+    if plan.current().job_count() == booked { return }
+    is_first_round = false
   }
 }
 
-fn ranked_bids(plan: Plan, promised: Set<Job>) -> List<Bid> {
+fn ranked_bids(plan: Plan, promised: Set<Job>, is_first_round: Bool) -> List<Bid> {
   claim every bid in result { bid.is_for(plan.museum) }
 
   year = plan.current().year
   var ranked = List<Bid>()
-  for position in 0..plan.museum.buildings.size { ranked.append(bids.bids_for(plan, position)) }
+  for position in 0..plan.museum.buildings.size {
+    ranked.append(bids.bids_for(plan, position, is_first_round))
+  }
+
   for edit bid in ranked {
     if bid.parts.all(part => promised.has(Job { part, year })) { bid.urgency *= loyalty }
   }

@@ -87,6 +87,8 @@ pub fn Season.book(edit self, position: Size, take work: BuildingYear) {
   @entries[position] = work
 }
 
+pub fn Season.job_count(self) -> Int { @entries.sum(entry => entry.repairs.size) }
+
 pub fn Season.scaffolding(self) -> Int { @entries.sum(entry => entry.scaffolding()) }
 
 pub fn Season.spent_on(self, trade: Trade) -> Int {
