@@ -1,7 +1,7 @@
 // Which work the planner takes on, and that it leaves none undone that it should have done.
 import ./audit { crowded_museum, random_museum, worn_museum }
-import ./fixtures { grant_for, house, logs, museum_of, roof, tar }
-import ./museum { Grant, Kroner }
+import ./fixtures { grant_for, house, logs, museum_of, pinned, roof, tar }
+import ./museum { Condition, Grant, Kroner }
 import ./plan { Job }
 import ./planner
 import ./sample
@@ -55,6 +55,38 @@ test "a grant for the sample's Tofte loft pays for its tarred walls" {
   plan = planner.propose(museum, each(previous, [])).plan
   expect plan.jobs().has(Job { part: 302, year: 2028 })
   expect plan.left_of(grant) == 100_000 - 59_240
+}
+
+fn under_a_pinned_leak(condition: Condition) -> Museum {
+  museum_of([house(1, [pinned(roof(11, 5), 2030), logs(12, condition)])])
+}
+
+test "logs under a roof that waits for its pin are repaired before the rot takes them below 55" {
+  expect work(under_a_pinned_leak(57)) == [(12, 2027, 278_000), (11, 2030, 240_000)]
+  expect totals.of(planner.propose(under_a_pinned_leak(57)).plan).bills == 538_000
+  expect work(under_a_pinned_leak(64))[0] == (12, 2027, 236_000)
+  expect work(under_a_pinned_leak(65))[0] == (12, 2028, 290_000)
+}
+
+test "so are logs under a roof that no year can pay for" {
+  museum =
+    museum_of([house(1, [Part { ..roof(11, 5), cost: 900_000 }, logs(12, 57)])], money: 500_000)
+  expect work(museum).map(job => (job.0, job.1)) == [(12, 2027), (12, 2031), (12, 2035), (12, 2039)]
+}
+
+test "so are logs under a roof that loses its turn" {
+  // Either roof takes 6 of the 8 weeks, and the other one has more timber to save.
+  long_roof = Part { ..roof(11, 5), weeks: 5 }
+  buildings = [
+    house(1, [long_roof, Part { ..logs(12, 64), weeks: 1 }]),
+    house(2, [Part { ..long_roof, id: 21 }, Part { ..logs(22, 70), cost: 900_000 }]),
+  ]
+  expect first_year(museum_of(buildings, weeks: 8)) == [12, 21]
+}
+
+test "a leak that's mended that summer doesn't make the logs due" {
+  museum = museum_of([house(1, [roof(11, 5), logs(12, 64)])])
+  expect work(museum).map(job => (job.0, job.1)) == [(11, 2027), (12, 2036)]
 }
 
 // A part in a year when it's neither repaired nor waiting, though the year has room for it too.
