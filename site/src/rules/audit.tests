@@ -54,6 +54,12 @@ fn pass_winter(parts: [Part], edit conditions: List<Int>) {
   }
 }
 
+// Whether the job's part would be below 55 next spring, if all of `jobs` were done but that one.
+pub fn is_due(job: Job, building: Building, jobs: [Job]) -> Bool {
+  place = building.parts.find_where(it => it.id == job.part) else panic("it's another building's")
+  accounts(building, jobs.filter(it => it != job))[job.year + 1 - 2027].conditions[place] < 55
+}
+
 pub fn pinned_jobs(building: Building) -> List<Job> {
   building.parts.flat_map(part => part.pins.map(pin => Job { part: part.id, year: pin.year }))
 }

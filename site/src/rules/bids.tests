@@ -153,6 +153,17 @@ fn grant_money(plan: Plan, building: Building, job: Job) -> Int {
   max(running - held, min(running, for_pins))
 }
 
+fn expect_nothing_overdue(museum: Museum) {
+  plan = planner.propose(museum).plan
+  overdue =
+    undone(plan).filter(it => audit.is_due(it.job, museum.buildings[it.position], plan.jobs()))
+  expect overdue == []
+}
+
+test "no part is left to be below 55 next spring while there's room to repair it" (seed: u32) {
+  expect_nothing_overdue(each(random_museum(seed), crowded_museum(seed), worn_museum(seed)))
+}
+
 fn expect_no_grant_idle(museum: Museum) {
   idle = undone(planner.propose(museum).plan).filter(it => {
     it.part.condition < 70 and it.price > 0 and (it.granted - it.bill) * 2 >= it.price
