@@ -126,6 +126,8 @@ On random museums, against a separate model or a rule about the whole plan:
 - That no money is held for a pin that's left out, unless freeing it would cost another pin, and
   that a museum whose pins all fit is planned with money held for each.
 - That work which is done early for a grant brings in at least half its price in grant money.
+- That no part is left to be below 55 next spring while its year has room for it, unless it's
+  waiting for a pin, and that a leak which is mended that summer makes no timber due.
 - That no part below 70 is left undone while its year has room for it and spare grant money would
   pay half its price, unless it's waiting for a pin. On museums with no pins, that the building's
   order decides between worn parts, and that one which never fits changes no job.
@@ -172,11 +174,15 @@ The brief gives no rates, so these are a simple model, and not a conservator's f
   Such a pin stays pinned, its part still waits, and it's reported for what stopped it while its
   money was held. If it fits after all, it's kept. If only some can be freed, earlier years' pins
   are tried first.
-- A part falls due in the last summer before it would drop below 55. One that's below 70 is done
-  sooner if the grants would pay half its price, on top of the building's pinned and due work and
-  the worn parts that are listed before it. A part that isn't repaired that year keeps no grant
-  money from the others, which then get the room that the year's other work has left. A repair that
-  costs nothing brings in no grant money, so it isn't done sooner.
+- A part falls due in the last summer before it would drop below 55, counting the rot from any leak
+  that the summer's work leaves. Timber under a leak that's waiting for a pin, or that can't fit,
+  takes its turn with the other due work. If the leak only loses its turn, the timber gets the room
+  that the year's other work has left.
+- A part that's below 70 is done sooner if the grants would pay half its price, on top of the
+  building's pinned and due work and the worn parts that are listed before it. A part that isn't
+  repaired that year keeps no grant money from the others, though if it only loses its turn, they
+  get just the room that's left. A repair that costs nothing brings in no grant money, so it isn't
+  done sooner.
 - A grant's card lists the jobs that get its money, in the order that they get it. "Pin this work"
   and "Grant lapses" go by those jobs. It also lists what the grant paid in each closed year, and
   counts that as used. If closed years have left kr 0, it says that nothing is left.

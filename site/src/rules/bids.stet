@@ -33,14 +33,15 @@ pub fn bids_for(plan: Plan, position: Size, is_first_round: Bool) -> List<Bid> {
   proof plan.keeps_ids(plan.seasons.size - 1)
   year = plan.current().year
   entry = plan.current().entries[position]
-  for_grants = worth_a_grant(plan, position)
+  water = lasting_leak(plan, position)
+  for_grants = worth_a_grant(plan, position, water)
   var due = List<Int>(), early = List<Int>()
   for part in entry.building.parts {
     invariant entry.building.has_parts(due) and entry.building.has_parts(early)
 
     if part.is_waiting_in(year) { continue }
-    if is_due(part) or for_grants.has(part.id) {
-      if is_first_round or can_add(plan, position, part) { due.push(part.id) }
+    if is_due(part, water) or for_grants.has(part.id) {
+      if is_first_round or can_add(plan, position, [part.id]) { due.push(part.id) }
     } else if is_worth_sharing(entry.building, part, plan.museum.last_year() - year) {
       early.push(part.id)
     }
@@ -60,28 +61,43 @@ pub fn bids_for(plan: Plan, position: Size, is_first_round: Bool) -> List<Bid> {
   })
 }
 
-fn is_due(part: Part) -> Bool { part.condition - part.decay < due_below }
+fn is_due(part: Part, water: Size) -> Bool { wear.after_winter(part, water).condition < due_below }
+
+// The worst leak that the summer's work will leave. One that can still be mended doesn't count,
+// since it's due, and will be booked unless it runs out of room.
+fn lasting_leak(plan: Plan, position: Size) -> Size {
+  leaks = unmended(plan.current().entries[position])
+  mendable = within_reach(plan, position, leaks)
+  leaks.filter(it => not mendable.has(it)).map(wear.leak).max() else 0
+}
+
+fn unmended(entry: BuildingYear) -> List<Part> {
+  entry.building.parts.filter(it => wear.leak(it) > 0 and not entry.repairs.has(it.id))
+}
 
 // A worn part that fits needn't wait until it's due if the grants would pay at least half, once
 // they've paid for the work that's booked, the work that's due and fits, and the worn parts before
 // it. Each comes with the parts that have to be booked before it is.
-fn worth_a_grant(plan: Plan, position: Size) -> Map<Int, List<Int>> {
+fn worth_a_grant(plan: Plan, position: Size, water: Size) -> Map<Int, List<Int>> {
   year = plan.current().year
   entry = plan.current().entries[position]
   if not plan.museum.grants.any(grant => grant.covers(entry.building.id, year)) { return Map() }
-  free = entry.building.parts.filter(it => {
-    not it.is_waiting_in(year)
-      and (is_due(it) or wear.grade(it.condition) != :sound)
-      and can_add(plan, position, it)
-  })
+  worst_leak = unmended(entry).map(wear.leak).max() else 0
+  worn =
+    entry.building.parts.filter(it => is_due(it, worst_leak) or wear.grade(it.condition) != :sound)
+  free = within_reach(plan, position, worn)
 
-  needed = free.filter(is_due).map(it => it.id)
+  // If these leaks lose their turn, this timber falls due, and its money comes first.
+  leaks = free.filter(it => wear.leak(it) > water).map(it => it.id)
+  at_risk = free.filter(it => is_due(it, worst_leak) and not is_due(it, water))
+
+  needed = free.filter(it => is_due(it, water)).map(it => it.id)
   var ahead = BuildingYear { building: entry.building, repairs: entry.repairs + needed }
   var after = List<Int>(), found = Map<Int, List<Int>>()
   for part in free {
-    if is_due(part) { continue }
+    if is_due(part, water) or wear.grade(part.condition) == :sound { continue }
     if is_half_paid(plan, position, part, ahead.bill()) {
-      found[part.id] = after
+      found[part.id] = if at_risk.any(it => it.id != part.id) { after + leaks } else { after }
       ahead.repairs.push(part.id)
     } else if is_half_paid(plan, position, part, entry.bill()) {
       // If the work ahead loses its turn, its money goes to this part before any later one.
@@ -100,12 +116,22 @@ fn is_half_paid(plan: Plan, position: Size, part: Part, ahead: Int) -> Bool {
   granted > 0 and granted * 2 >= price
 }
 
-// Whether this part's repair isn't booked yet, and the season still has room for it.
-fn can_add(plan: Plan, position: Size, part: Part) -> Bool {
+// Those of these parts that aren't booked or waiting, and that the season has room for. Mending the
+// leaks among them may make that room, by freeing money that's held for a later pin's rot.
+fn within_reach(plan: Plan, position: Size, parts: [Part]) -> List<Part> {
+  free = parts.filter(it => not it.is_waiting_in(plan.current().year))
+  alone = free.filter(it => can_add(plan, position, [it.id]))
+  leaks = alone.filter(it => wear.leak(it) > 0).map(it => it.id)
+  if leaks.is_empty() { return alone }
+  free.filter(it => alone.has(it) or can_add(plan, position, copy leaks + [it.id]))
+}
+
+// Whether none of these repairs is booked yet, and the season still has room for them.
+fn can_add(plan: Plan, position: Size, parts: [Int]) -> Bool {
   entry = plan.current().entries[position]
-  if entry.repairs.has(part.id) { return false }
-  var work = BuildingYear { building: entry.building, repairs: entry.repairs + [part.id] }
-  work.payments = funding.payments(plan, position, [part.id], work.bill())
+  if parts.any(id => entry.repairs.has(id)) { return false }
+  var work = BuildingYear { building: entry.building, repairs: entry.repairs + parts }
+  work.payments = funding.payments(plan, position, parts, work.bill())
   plan.current().limit_on(position, work) is none
 }
 

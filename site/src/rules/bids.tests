@@ -89,6 +89,32 @@ test "a leak that's mended that summer doesn't make the logs due" {
   expect work(museum).map(job => (job.0, job.1)) == [(11, 2027), (12, 2036)]
 }
 
+test "nor does one that's mended with the money that mending another sets free" {
+  // While either leaks, the grant holds back more for the pinned logs than the roof can spare.
+  parts = [
+    Part { ..roof(11, 5), cost: 120_000 },
+    Part { ..tar(12, 16), decay: 0 },
+    pinned(logs(13, 62), 2035),
+    Part { ..logs(14, 58), cost: 25_000 },
+  ]
+  building = Building { ..house(1, parts), scaffold_cost: 0 }
+  grants = [grant_for(1, 500_000, 2027, 2038)]
+  expect first_year(museum_of([building], money: 130_000, grants: grants)) == [11, 12]
+}
+
+test "logs that fall due as their roof loses its turn have the grant before worn tar does" {
+  // After the roof's 29,900, the grant would pay for the tar. After the logs it wouldn't.
+  parts = [
+    Part { ..roof(11, 5), cost: 13_000, weeks: 8 },
+    Part { ..logs(12, 64), weeks: 1 },
+    Part { ..tar(13, 65), decay: 1 },
+  ]
+  other = house(2, [Part { ..roof(21, 5), weeks: 5 }, Part { ..logs(22, 70), cost: 9_000_000 }])
+  grants = [grant_for(1, 70_000, 2027, 2027)]
+  building = Building { ..house(1, parts), scaffold_cost: 0 }
+  expect first_year(museum_of([building, other], weeks: 9, grants: grants)) == [12, 21]
+}
+
 // A part in a year when it's neither repaired nor waiting, though the year has room for it too.
 // `granted` is what the building's grants could then pay in all, and `bill` is without the part.
 data Undone { job: Job, position: Size, part: Part, price: Int, bill: Int, granted: Int }
@@ -197,7 +223,11 @@ fn expect_grants_in_order(take museum: Museum) {
 
     // A building's parts have rising ids.
     entry = plan.seasons[it.job.year - 2027].entries[it.position]
-    behind = entry.jobs().filter(part => part.id > it.part.id and part.condition - part.decay >= 55)
+    behind = entry.jobs().filter(part => {
+      job = Job { part: part.id, year: it.job.year }
+      part.id > it.part.id and not audit.is_due(job, museum.buildings[it.position], plan.jobs())
+    })
+
     ahead = it.bill - behind.sum(part => audit.price(part, part.condition))
     expect (it.granted - ahead) * 2 < it.price
   }

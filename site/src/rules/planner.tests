@@ -1,4 +1,4 @@
-import ./audit { crowded_museum, random_museum }
+import ./audit { crowded_museum, random_museum, worn_museum }
 import ./critical
 import ./fixtures { grant_for, house, logs, museum_of, pinned, roof, tar }
 import ./museum { Budget, Building, Part }
@@ -190,17 +190,19 @@ test "with means to spare, nothing that isn't pinned becomes critical" (seed: u3
   expect critical.warnings(plan).all(it => it.season == 0 or not it.part_in(plan).pins.is_empty())
 }
 
-test "work that isn't due is half paid by grant money that other work didn't need" (seed: u32) {
+fn expect_early_work_half_paid(take museum: Museum) {
   // With free scaffolds, a grant is the only reason to repair a part early.
-  var museum = each(random_museum(seed), crowded_museum(seed))
   for building in copy museum.buildings {
     museum.put_building(Building { ..building, scaffold_cost: 0 })
   }
 
-  for season in propose(museum).plan.seasons {
-    for entry in season.entries {
+  plan = propose(museum).plan
+  jobs = plan.jobs()
+  for season in plan.seasons {
+    for position, entry in season.entries {
       early = entry.jobs().filter(it => {
-        it.condition - it.decay >= 55 and not it.is_pinned_in(season.year)
+        job = Job { part: it.id, year: season.year }
+        not audit.is_due(job, museum.buildings[position], jobs) and not it.is_pinned_in(job.year)
       })
 
       price = early.sum(part => audit.price(part, part.condition))
@@ -208,4 +210,8 @@ test "work that isn't due is half paid by grant money that other work didn't nee
       expect early.is_empty() or left_for_it * 2 >= price
     }
   }
+}
+
+test "work that isn't due is half paid by grant money that other work didn't need" (seed: u32) {
+  expect_early_work_half_paid(each(random_museum(seed), crowded_museum(seed), worn_museum(seed)))
 }

@@ -88,7 +88,8 @@ pub fn weathered(building: Building) -> Building {
   Building { ..building, parts: building.parts.map(part => after_winter(part, water)) }
 }
 
-fn after_winter(part: Part, water: Size) -> Part {
+// `water` is the building's worst leak.
+pub fn after_winter(part: Part, water: Size) -> Part {
   loss = if part.trade == :timber { part.decay + water } else { part.decay }
   Part { ..part, condition: max(0, part.condition - loss) }
 }
