@@ -1,10 +1,10 @@
 import test_tabs { BrowserTab, css, open_tab }
 import ../rules/audit { crowded_museum, random_museum }
 import ../rules/fixtures {
-  as_planned, grant_for, hamlet, held_for_logs, house, house_and_barn, museum_of, pinned, roof,
-  the_house, two_funders,
+  as_planned, grant_for, hamlet, held_for_logs, house, house_and_barn, logs, museum_of, pinned,
+  roof, the_house, two_funders,
 }
-import ../rules/museum { Museum }
+import ../rules/museum { Museum, Pin }
 import ../rules/planner
 import ./opening { add_repair, open_building, open_museum, start_closing }
 
@@ -245,6 +245,39 @@ test "a later pin is named once too much of its money is spent" {
     expect tab.texts(css(".alert"))
       == ["House 1: Logs can't be done in 2029 as pinned, because the year doesn't have the money."]
   }
+}
+
+test "a repair that's added names its part's later pin, which stays" {
+  set_time_limit(120s)
+  tab = open_tab("/")
+  start_closing(tab)
+  expect warnings(tab).is_empty()
+  staves = "Granheim stave church: Staves and sills"
+  warning = "{staves} is also pinned in 2030. That pin stays until you unpin it."
+  add_repair(tab, staves)
+  expect warnings(tab) == [warning]
+  tab.click("{staves} was done")
+  expect warnings(tab).is_empty()
+  tab.click("{staves} was done")
+  expect warnings(tab) == [warning]
+  tab.click("Go ahead")
+  expect saved(tab).first_year == 2028 and saved(tab).has_pin(13, 2030)
+}
+
+test "an added repair's pins are all named, in order, and a planned job's aren't" {
+  set_time_limit(120s)
+  parts = [
+    Part { ..roof(11, 55), pins: [Pin { year: 2041, waits_from: 2035 }] },
+    Part {
+      ..logs(12, 90),
+      pins: [Pin { year: 2040, waits_from: 2036 }, Pin { year: 2030, waits_from: 2027 }],
+    },
+  ]
+  tab = open_form(museum_of([house(1, parts)], money: 500_000))
+  expect tab.is_checked(roof_tick) and warnings(tab).is_empty()
+  add_repair(tab, "House 1: Logs")
+  expect warnings(tab)
+    == ["House 1: Logs is also pinned in 2030 and 2040. Those pins stay until you unpin them."]
 }
 
 test "the keys for Undo take back typing in a field, and leave the form open" {
