@@ -4,7 +4,7 @@ import ../rules/fixtures {
   as_planned, grant_for, hamlet, held_for_logs, house, house_and_barn, logs, museum_of, pinned,
   roof, the_house, two_funders,
 }
-import ../rules/museum { Museum, Pin }
+import ../rules/museum { Building, Museum, Pin }
 import ../rules/planner
 import ./opening { add_repair, open_building, open_museum, start_closing }
 
@@ -278,6 +278,42 @@ test "an added repair's pins are all named, in order, and a planned job's aren't
   add_repair(tab, "House 1: Logs")
   expect warnings(tab)
     == ["House 1: Logs is also pinned in 2030 and 2040. Those pins stay until you unpin them."]
+}
+
+test "the form names just the pins that outlast an added repair, whatever their kind" {
+  set_time_limit(240s)
+
+  // There's a house for each mix of pins, with logs that fit and with logs that never do.
+  var buildings = List<Building>()
+  mixes: List<List<Int>> = [[], [2027], [2028], [2041], [2027, 2028], [2041, 2027, 2028]]
+  for mix, years in mixes {
+    pins = years.map(year => Pin { year, waits_from: 2027 })
+    id = mix * 10
+    endless = Part { ..logs(id + 2, 90), name: "Sills", weeks: 60, pins: copy pins }
+    buildings.push(house(id, [Part { ..logs(id + 1, 90), pins }, endless]))
+  }
+
+  museum = museum_of(buildings, money: 9_000_000)
+  planned = planner.propose(museum).plan.seasons[0].entries.flat_map(entry => entry.repairs)
+  tab = open_form(museum)
+  for building in buildings {
+    for part in building.parts {
+      if not planned.has(part.id) { add_repair(tab, "{building.name}: {part.name}") }
+    }
+  }
+
+  named = warnings(tab)
+  tab.click("Go ahead")
+  for building in saved(tab).buildings {
+    for part in building.parts {
+      lines = named.filter(it => it.starts_with("{building.name}: {part.name} is also pinned"))
+      is_named = not planned.has(part.id) and not part.pins.is_empty()
+      expect lines.size == if is_named { 1 } else { 0 }
+      for year in 2027..=2041 {
+        expect lines.any(it => it.contains("{year}")) == (is_named and part.is_pinned_in(year))
+      }
+    }
+  }
 }
 
 test "the keys for Undo take back typing in a field, and leave the form open" {
