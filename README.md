@@ -69,6 +69,8 @@ Of closing a year, given its ticks and sums. That the form hands over what was t
 - Each pinned job in the plan is done, or is in the next plan, or is on the form's list of those
   left out. That list has no others. With "Carry the difference" unticked, the form makes the list
   without the real costs, and that this gives the same list is only tested.
+- The years that are listed for an added repair are just its part's later pins, in order, and a job
+  that was planned or isn't ticked has none. That the form shows each such list is only tested.
 - The record gains that year, and its earlier years stay as they were. The year has each job that
   was planned or done, with its own name, condition, price and real cost, and each grant's payment
   and lapse. Its totals are those of the plan and of the sums that were entered.
@@ -245,6 +247,9 @@ The brief gives no rates, so these are a simple model, and not a conservator's f
   had no job to untick, and goes with the year.
 - The form names each pinned job that's in the plan and would be left out, even if its pin moves,
   and each grant that lapses with money left. A grant whose years were already over lapses then too.
+- It also names each added repair whose part has later pins, with its building and those years, even
+  if they don't fit. They stay until they're unpinned, and the warning never stops the closing.
+  Planned jobs get none. Like the other warnings, it shows once no sum is marked.
 - The record keeps names, and each grant's terms, as they were. A payment of kr 0 isn't recorded,
   nor is a repair that was added and then unticked. The planned total includes what wasn't done.
 - A file is refused unless its closed years run up to the plan's first, each building, job and

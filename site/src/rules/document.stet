@@ -110,6 +110,23 @@ pub fn lost_pins(plan: Plan, outcome: Outcome, next: Document) -> List<Job> {
   planner.propose(next.museum, next.previous).lost_from(carried_pins(plan, outcome))
 }
 
+// If the part's repair was added to the year's planned work, the later years in which it's pinned.
+// Closing keeps those pins, though the repair may have made them needless.
+pub fn pins_after_added_repair(plan: Plan, outcome: Outcome, part: Part) -> List<Int> {
+  spec is_added = outcome.repairs.has(part.id)
+    and not plan.has_job(Job { part: part.id, year: plan.museum.first_year })
+  claim every year: Int {
+    result.has(year)
+      == (is_added and year > plan.museum.first_year and any pin in part.pins { pin.year == year })
+  }
+
+  claim every i in 1..result.size { result[i - 1] <= result[i] }
+
+  if not outcome.repairs.has(part.id) { return [] }
+  if plan.seasons[0].entries.any(entry => entry.repairs.has(part.id)) { return [] }
+  part.pins.map(pin => pin.year).filter(year => year > plan.museum.first_year).sorted()
+}
+
 fn carried_pins(plan: Plan, outcome: Outcome) -> List<Job> {
   claim every job: Job { result.has(job) == is_carried(plan, outcome, job) }
 

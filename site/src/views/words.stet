@@ -33,6 +33,13 @@ pub fn rounded(amount: Int) -> Text {
 expect [0, 999, 1_500, 999_499, 999_500, 1_843_000].map(rounded)
   == ["0", "999", "2k", "999k", "1.00m", "1.84m"]
 
+pub fn listed(items: [Text]) -> Text {
+  if items.size < 2 { return items.join("") }
+  "{items[..items.size - 1].join(", ")} and {items[items.size - 1]}"
+}
+
+expect listed(["a"]) == "a" and listed(["a", "b", "c"]) == "a, b and c"
+
 // A form checks its own fields, so it meets the first three only if the museum is changed while
 // it's open.
 pub table refusal(misfit: Misfit) -> Str {

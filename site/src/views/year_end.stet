@@ -12,7 +12,7 @@ import ../rules/record { ClosedYear, Price, dearest }
 import ../rules/wear
 import ../workspace
 import ./amount { Amount }
-import ./words { against_budget, kroner }
+import ./words { against_budget, kroner, listed }
 
 // `ticks` has each part that's listed. `typed` has the fields that have been typed in, by the id of
 // the part, of the scaffold's building or of the grant.
@@ -95,6 +95,23 @@ fn lost_pins(plan: Plan, outcome: Outcome) -> List<Job> {
   document.lost_pins(plan, outcome, document.next_year(plan, outcome) else return [])
 }
 
+// A warning for each added repair whose part has later pins.
+fn kept_pins(plan: Plan, outcome: Outcome) -> List<Text> {
+  plan.museum.buildings.flat_map(building => {
+    building.parts.filter_map(part => {
+      years = document.pins_after_added_repair(plan, outcome, part).map(year => "{year}")
+      if years.is_empty() { return none }
+      stay = if years.size == 1 {
+        "That pin stays until you unpin it."
+      } else {
+        "Those pins stay until you unpin them."
+      }
+
+      "{building.name}: {part.name} is also pinned in {listed(years)}. {stay}"
+    })
+  })
+}
+
 pub view YearEnd(on.close) {
   var entries = Entries.as_planned(workspace.plan)
 
@@ -110,6 +127,7 @@ pub view YearEnd(on.close) {
   }
 
   live lost = @to_replan.map(it => lost_pins(workspace.plan, it)) else []
+  live kept = @outcome.map(it => kept_pins(workspace.plan, it)) else []
   season = workspace.plan.seasons[0]
   title = "Mark {season.year}'s work as done?"
   job_count = workspace.jobs.count(job => job.year == season.year)
@@ -144,7 +162,12 @@ pub view YearEnd(on.close) {
       </label>
       <div class="result" role="status">
         if @next is some(ready) {
-          <Consequences next={ready} carries_difference={@entries.carries_difference} lost={@lost}/>
+          <Consequences
+            next={ready}
+            carries_difference={@entries.carries_difference}
+            lost={@lost}
+            kept={@kept}
+          />
         } else {
           marked = @entries.marked_buildings(workspace.plan, @outcome)
           <p class="alert danger">
@@ -298,7 +321,7 @@ fn next_money(closed: ClosedYear, money: Kroner, carries_difference: Bool) -> Te
   "{change} A year's money stops there, so {kroner(rest)} can't be carried."
 }
 
-view Consequences(next: Document, carries_difference: Bool, lost: [Job]) {
+view Consequences(next: Document, carries_difference: Bool, lost: [Job], kept: [Text]) {
   closed = next.museum.record.years.last() else panic("the year has gone into the record")
   lapses = closed.grants.filter(it => it.lapsed > 0)
 
@@ -309,11 +332,12 @@ view Consequences(next: Document, carries_difference: Bool, lost: [Job]) {
     </strong>
   </p>
   <p>{next_money(closed, next.museum.budgets[0].money, carries_difference)}</p>
-  if lost.is_empty() and lapses.is_empty() { return }
+  if lost.is_empty() and kept.is_empty() and lapses.is_empty() { return }
   <ul class="alert warning">
     for job in lost key (job.part, job.year) {
       <li>"{workspace.name_of(job, next.museum)} is pinned, and will be left out of the plan."</li>
     }
+    for i, warning in kept key i { <li>{warning}</li> }
     for it in lapses key it.grant.id { <li>"{kroner(it.lapsed)} of {it.grant.name} lapses."</li> }
   </ul>
 }
