@@ -1,10 +1,10 @@
-// What the sheets save.
+// What the sheets save, and what they say of the rest.
 import json
-import test_tabs { css }
+import test_tabs { BrowserTab, css, open_blank_tab, open_tab, wait }
 import ../rules/document { Document }
-import ../rules/fixtures { hamlet }
+import ../rules/fixtures { hamlet, ungranted_house }
 import ../rules/museum { Budget, Museum, Part }
-import ./opening { open_hamlet, rows }
+import ./opening { open_hamlet, open_museum, rows }
 
 // Every column that can be typed in.
 table Column | section: Str | place: Int {
@@ -72,4 +72,136 @@ test "a pasted block saves every figure in it" with test_tabs {
   tab.click(css("[aria-rowindex='2'] > :nth-child(2)"))
   tab.paste(css("[role=grid]"), "1 000\t3\r\n2 000\t4\r\n")
   expect rows(tab)[..2] == ["2027 | 1,000 | 3 | 0 | 0", "2028 | 2,000 | 4 | 0 | 0"]
+}
+
+// Rows count from the sheet's first, which is 1.
+fn cell(row: Int, place: Int) -> Text { css("[aria-rowindex='{row + 1}'] > :nth-child({place})") }
+
+fn start_typing(tab: BrowserTab, column: Column, text: Str, row: Int = 1) {
+  tab.click(column.section)
+  tab.double_click(cell(row, column.place))
+  tab.type(css("td input"), text)
+}
+
+fn saved(tab: BrowserTab) -> Museum {
+  (document.parse(tab.stored(:local, "museum") else "") else panic("no museum is saved")).museum
+}
+
+fn refusals(tab: BrowserTab) -> List<Text> {
+  tab.texts(css(".toast[data-kind=error]")).map(text => Text(text.replace("×", "").trim()))
+}
+
+test "a refused sum is reported in the tab that's opened next" with test_tabs {
+  set_time_limit(120s)
+  tab = open_tab("/")
+  start_typing(tab, :money, "1.200.000")
+  tab.click("Year by year")
+  expect tab.is_visible("Work in 2027") and tab.is_disabled("Undo")
+  expect refusals(tab)
+    == ["2027's money wasn't saved. This must be whole kroner, from 0 to 1,000,000,000."]
+  tab.click("Budget")
+  expect rows(tab)[0].starts_with("2027 | 1,850,000 | ") and refusals(tab).size == 1
+}
+
+test "a refused condition is reported with its building and part, unless Escape dropped it"
+    with test_tabs {
+  set_time_limit(120s)
+  tab = open_museum(ungranted_house())
+  start_typing(tab, :condition, "135")
+  tab.press("escape")
+  tab.click("Timeline")
+  expect refusals(tab).is_empty()
+
+  start_typing(tab, :condition, "135")
+  tab.click("Timeline")
+  expect refusals(tab)
+    == ["The condition for House 1: Roof wasn't saved. Enter a condition from 0 to 100."]
+  expect tab.is_disabled("Undo")
+}
+
+test "a figure that's put right before the click is saved, with no such message" with test_tabs {
+  set_time_limit(120s)
+  tab = open_museum(ungranted_house())
+  start_typing(tab, :cost, "1.200.000", row: 2)
+  tab.press("enter")
+  tab.type(css("td input"), "1200000")
+  tab.click("Timeline")
+  expect refusals(tab).is_empty()
+  expect saved(tab).part(12)?.cost == 1_200_000
+}
+
+// Every way to go on from a cell, but Escape.
+type Exit =
+  | enter
+  | heading
+  | other_cell
+  | other_edit
+  | search
+  | sort
+  | tab_click
+  | tab_tap
+  | tab_keys
+
+fn leave(tab: BrowserTab, exit: Exit) {
+  match exit {
+    :enter => tab.press("enter")
+    :heading => tab.click(css("h1"))
+    :other_cell => tab.click(cell(3, 4))
+    :other_edit => tab.double_click(cell(3, 4))
+    :search => tab.type("Search", "House 4")
+    :sort => tab.click("Price today")
+    :tab_click => tab.click("Timeline")
+    :tab_tap => tab.tap("Timeline")
+    :tab_keys => tab.press_in("Survey", "left")
+  }
+
+  wait(1s)
+}
+
+// Whether a message with this text is inside a window of that height.
+fn is_in_sight(tab: BrowserTab, text: Str, height: F64) -> Bool {
+  messages = css(".toast, .grid-news")
+  for i, box in tab.bounding_boxes(messages) {
+    if tab.texts(messages)[i].contains(text) and box.y >= 0.0 and box.y + box.height <= height {
+      return true
+    }
+  }
+
+  false
+}
+
+test "however a cell is left, its figure is saved or the reason why not is in sight"
+    with test_tabs {
+  set_time_limit(240s)
+  exit = each(Exit.all)
+  tab = open_blank_tab()
+  tab.add_touch_screen()
+  tab.store(:local, "museum", json.encode(Document { museum: hamlet() }))
+  tab.visit("/")
+
+  // The foot of the sheet is below the window.
+  tab.resize(1280, 620)
+  if each(true, false) {
+    start_typing(tab, :condition, "7")
+    leave(tab, exit)
+    expect saved(tab) == with_seven_in(:condition, hamlet()) and refusals(tab).is_empty()
+  } else {
+    start_typing(tab, :condition, "135")
+    leave(tab, exit)
+    expect saved(tab) == hamlet() and tab.is_disabled("Undo")
+    expect is_in_sight(tab, "Enter a condition from 0 to 100.", 620.0)
+  }
+}
+
+test "in every column, another tab reports just what wasn't saved" with test_tabs {
+  set_time_limit(480s)
+  column = each(Column.all)
+  tab = open_hamlet()
+  for text in ["", "1.5", " 7 ", "1,000", "10001"] {
+    before = saved(tab)
+    start_typing(tab, column, text)
+    tab.click("Timeline")
+    expect refusals(tab).size == if saved(tab) == before { 1 } else { 0 }
+    wait(20s)
+  }
 }
