@@ -82,6 +82,9 @@ dialog h3 { font-size: 1.2rem }
    pointer. With these margins it already fills the window, so the page stays still. */
 .cells:active, .cells:active table { scroll-margin-block: 100vh }
 
+/* A sheet's foot may be below the window, so what it says there stays in sight. */
+.grid-news:not(:empty) { position: sticky; bottom: 0.5rem; z-index: 3; background: var(--card); box-shadow: 0 0 0 0.7rem var(--card) }
+
 .portrait { flex: none; width: 5rem; padding: 0.25rem; border-radius: 10px; background: light-dark(#d3e0ab, #66795a) }
 
 @media (max-width: 36rem) {

@@ -11,6 +11,7 @@ import ./views/building_plan { BuildingPlan }
 import ./views/critical_list { CriticalList }
 import ./views/figures { Figures }
 import ./views/grants { Grants }
+import ./views/refusals
 import ./views/survey { Survey }
 import ./views/timeline { Timeline }
 import ./views/toolbar { Toolbar }
@@ -85,7 +86,10 @@ view Sections() {
     aria-label="Sections"
     items={Section.all}
     selected={@section}
-    on.select={@section = value}
+    on.select={
+      if value != @section { refusals.report() }
+      @section = value
+    }
   >
     view label(it) { {it.label} }
   </tabs.Tabs>

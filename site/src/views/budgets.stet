@@ -7,6 +7,7 @@ import ../rules/season { Season }
 import ../workspace
 import ./amount { Amount }
 import ./field { Field }
+import ./refusals
 
 data Row { year: Int, money: Amount, spent: Int, weeks: Weeks, weeks_used: Int }
 Row is fields.Fields
@@ -39,6 +40,10 @@ fn save(edits: [grid.Edit<Row>]) {
       if change.fields.has("weeks") { budget.weeks = typed.weeks }
     }
   })
+}
+
+fn name_of(row: Row, field: Str) -> Text {
+  "{row.year}'s {if field == "money" { "money" } else { "number of weeks" }}"
 }
 
 pub view Budgets() {
@@ -74,6 +79,7 @@ pub view Budgets() {
           }
         }
       </grid.Grid>
+      <refusals.Watch cursor={@cursor} name_of={name_of}/>
     </section>
     <div class="stack"><EveryYear/><Settings/></div>
   </div>

@@ -119,6 +119,20 @@ test "a refused condition is reported with its building and part, unless Escape 
   expect tab.is_disabled("Undo")
 }
 
+test "Escape is silent after Enter was refused too, and after an edit that was reported"
+    with test_tabs {
+  set_time_limit(120s)
+  tab = open_hamlet()
+  start_typing(tab, :condition, "135")
+  tab.click(cell(3, 4))
+  tab.press("x")
+  if each(true, false) { tab.press("enter") }
+  tab.press("escape")
+  tab.click("Timeline")
+  expect refusals(tab)
+    == ["The condition for House 1: Roof wasn't saved. Enter a condition from 0 to 100."]
+}
+
 test "a figure that's put right before the click is saved, with no such message" with test_tabs {
   set_time_limit(120s)
   tab = open_museum(ungranted_house())

@@ -9,6 +9,7 @@ import ../workspace
 import ./amount { Amount }
 import ./building_form { AddBuilding }
 import ./marks { BuildingLink, ConditionMark }
+import ./refusals
 import ./words { kroner }
 
 data Row { building_id: Int, building: Text, part: Part, cost: Amount, price: Int }
@@ -58,6 +59,19 @@ fn save(edits: [grid.Edit<Row>]) {
   })
 }
 
+fn name_of(row: Row, field: Str) -> Text {
+  figure = match field {
+    "part.name" => "name"
+    "part.condition" => "condition"
+    "part.decay" => "decay"
+    "cost" => "cost"
+    "part.weeks" => "number of weeks"
+    else => panic("that column can't be typed in")
+  }
+
+  "The {figure} for {row.building}: {row.part.name}"
+}
+
 pub view Survey() {
   live table =
     data_table.table(rows_of(workspace.museum), row => "{row.part.id}", columns, is_paged: false)
@@ -86,6 +100,7 @@ pub view Survey() {
       cell={Cell}
       style.max-height="65vh"
     />
+    <refusals.Watch cursor={@cursor} name_of={name_of}/>
   </section>
 }
 
