@@ -1,5 +1,6 @@
 import test_tabs { css, open_blank_tab }
-import ../rules/fixtures { hamlet, house, museum_of, pinned, roof }
+import ../rules/fixtures { hamlet, house, logs, museum_of, pinned, roof }
+import ../rules/museum { Kroner }
 import ./opening { open_hamlet, open_museum }
 
 with test_tabs
@@ -13,6 +14,26 @@ test "a pin that doesn't fit is named on the front page" {
   expect tab.texts(css(".alert")) == [
     "House 1: Roof can't be done in 2028 as pinned, because the year doesn't have the carpenter weeks.",
   ]
+}
+
+fn expect_pin_reported(money: Kroner, min_open: Size, why: Str) {
+  buildings = [house(1, [pinned(logs(12, 90), 2029)])]
+  tab = open_museum(museum_of(buildings, money: money, weeks: 5, min_open: min_open))
+  expect tab.texts(css(".alert"))
+    == ["House 1: Logs can't be done in 2029 as pinned, because {why}."]
+  tab.click(css(".alert button"))
+  expect tab.texts(css("dialog .alert")) == ["This pin isn't in the plan, because {why}."]
+}
+
+test "a pin is reported for every limit that stops it, at the top and in its building" {
+  set_time_limit(120s)
+  money = "the year doesn't have the money"
+  weeks = "the year doesn't have the carpenter weeks"
+  match each(1, 2, 3) {
+    1 => expect_pin_reported(210_000, 0, weeks)
+    2 => expect_pin_reported(100_000, 0, "{money} and {weeks}")
+    else => expect_pin_reported(100_000, 1, "{money}, {weeks} and too few buildings would be open")
+  }
 }
 
 test "the years when decay closes too many buildings are named" {

@@ -1,6 +1,7 @@
 import test_tabs { BrowserTab, css, open_tab }
 import ../rules/fixtures {
-  endless_logs, grant_for, granted_roof, house, museum_of, house_and_barn, roof, two_funders,
+  endless_logs, grant_for, granted_roof, house, museum_of, house_and_barn, logs, roof, the_house,
+  two_funders,
 }
 import ./opening { open_building, open_hamlet, open_museum, rows, start_closing }
 
@@ -197,6 +198,28 @@ test "a card suggests a pin only if its grant has money and pays for nothing" {
   expect tab.has_text(css(".grant"), "pin a repair") == (amount > 0 and year == 2030)
   expect tab.has_text(css(".grant"), "is used") == (amount > 0)
   expect tab.has_text(css(".grant"), "Nothing is left") == (amount == 0)
+}
+
+const pin_advice = "To use it, open the building and pin a repair in these years."
+
+test "a grant whose years are over says so, and suggests no pin" {
+  set_time_limit(120s)
+  tab = open_museum(the_house())
+  start_closing(tab)
+  tab.click("Go ahead")
+  tab.click("Grants")
+  tab.click("Edit Fund 90")
+  tab.type("Last year", "2027")
+  tab.click("Save and replan")
+  expect card(tab, 1) == ["Paid in 2027 | kr 180,000"]
+  expect sentences(tab)[1..] == ["This grant's years are over."]
+}
+
+test "a grant that begins after the plan says so, and one in its last year suggests a pin" {
+  grants = [grant_for(1, 50_000, 2043, 2045, id: 90), grant_for(1, 50_000, 2041, 2045, id: 91)]
+  tab = open_museum(museum_of([house(1, [logs(12, 90)])], grants: grants))
+  tab.click("Grants")
+  expect tab.texts(css(".grant > .muted")) == ["This grant begins after the plan ends.", pin_advice]
 }
 
 fn after_paying_for_the_house() -> BrowserTab {
