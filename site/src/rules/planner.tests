@@ -151,6 +151,45 @@ test "every pin is either kept or reported, and its part waits for it" (seed: u3
   }
 }
 
+// The limits that the job's year would break, with just this job and the pins that it keeps.
+fn audited_limits(plan: Plan, job: Job) -> List<Limit> {
+  (museum, index) = (plan.museum, job.year - 2027)
+  jobs = plan.jobs().filter(it => it.year < job.year or museum.has_pin(it.part, it.year)) + [job]
+  var money = 0, weeks = 0, open = 0, safe = 0
+  for building in museum.buildings {
+    account = audit.accounts(building, jobs)[index]
+    grants = museum.grants.filter(it => it.covers(building.id, job.year))
+    left = grants.sum(it => it.amount - plan.seasons[..index].sum(past => past.paid_by(it.id)))
+    money += max(0, account.bill - left)
+    weeks += account.weeks
+    if account.is_open { open += 1 }
+    if account.is_safe { safe += 1 }
+  }
+
+  var limits = List<Limit>()
+  if money > museum.budgets[index].money { limits.push(:money) }
+  if weeks > museum.budgets[index].weeks { limits.push(:weeks) }
+  if open < min(museum.min_open, safe) { limits.push(:open_buildings) }
+  limits
+}
+
+test "a pin is reported for just the limits that it would break beside the other pins" (seed: u32) {
+  museum = each(random_museum(seed), crowded_museum(seed))
+  all_held = draft(museum, Set(), Set())
+  for missed in propose(museum).missed_pins {
+    expect [missed.limit] == audited_limits(all_held.plan, missed.job)
+  }
+}
+
+test "a pin is reported for the weeks that a pin behind it has taken" {
+  // Once it's in the plan, that one goes first. So finding the money wouldn't be enough.
+  buildings = [house(1, [pinned(logs(11, 90), 2027)]), house(2, [pinned(tar(21, 90), 2027)])]
+  proposal = propose(museum_of(buildings, money: 100_000, weeks: 8))
+  expect proposal.missed_pins.map(it => it.limit) == [:money, :weeks]
+  richer = propose(museum_of(buildings, weeks: 8), proposal.plan.jobs())
+  expect richer.missed_pins.map(it => it.job.part) == [11]
+}
+
 fn expect_money_freed_at_no_cost(museum: Museum) {
   (all_held, proposal) = (draft(museum, Set(), Set()), propose(museum))
   (fitting, kept) = (all_held.plan.jobs(), proposal.plan.jobs())

@@ -3,6 +3,7 @@ import ../rules/fixtures {
   endless_logs, grant_for, granted_roof, house, museum_of, house_and_barn, logs, roof, the_house,
   two_funders,
 }
+import ../rules/museum { Year }
 import ./opening { open_building, open_hamlet, open_museum, rows, start_closing }
 
 with test_tabs
@@ -220,6 +221,27 @@ test "a grant that begins after the plan says so, and one in its last year sugge
   tab = open_museum(museum_of([house(1, [logs(12, 90)])], grants: grants))
   tab.click("Grants")
   expect tab.texts(css(".grant > .muted")) == ["This grant begins after the plan ends.", pin_advice]
+}
+
+test "a card suggests a pin just when one of its years is in the plan" {
+  years: List<Year> = [2026, 2027, 2041, 2042]
+  var grants = List<Grant>()
+  for from in years {
+    for until in years.filter(it => it >= from) {
+      grants.push(grant_for(1, 50_000, from, until, id: 100 + grants.size))
+    }
+  }
+
+  tab = open_museum(museum_of([house(1, [logs(12, 90)])], grants: grants))
+  tab.click("Grants")
+  advice = tab.texts(css(".grant > .muted"))
+  expect advice.size == grants.size
+  for i, grant in grants {
+    can_pin = List.filled_by(15, it => 2027 + it).any(year => grant.from <= year <= grant.until)
+    expect (advice[i] == pin_advice) == can_pin
+    expect advice[i].contains("are over") == (not can_pin and grant.from == 2026)
+    expect advice[i].contains("after the plan ends") == (not can_pin and grant.from == 2042)
+  }
 }
 
 fn after_paying_for_the_house() -> BrowserTab {
