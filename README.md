@@ -121,6 +121,7 @@ On random museums, against a separate model or a rule about the whole plan:
 - The plan's CSV, the totals of damage, scaffolding, backlog and critical parts, and what a
   postponement adds.
 - That a pin is never both kept and reported, and that the planner leaves a waiting part alone.
+- That a pin is reported for just the limits that it would break beside its year's other pins.
 - The order of payment within the pinned jobs and within the others, which job carries the scaffold,
   and that a job's sums on the cards add up to its row in the year's list.
 - That grants hold back what later pins need and no more, and that splitting a grant in two changes
@@ -200,6 +201,8 @@ The brief gives no rates, so these are a simple model, and not a conservator's f
 - A part waits for its pin, from halfway since its previous repair. If the pin is then postponed,
   the part keeps the wait that it had. A pin that doesn't fit is reported and left out. Among one
   year's pins, those whose jobs were already in the plan go first.
+- A pin that's left out is reported for every limit that stops it: money, weeks and open buildings,
+  in that order. It's judged beside all the pins that its year keeps.
 - A new pin may take grant money that a later pin was to get. So pinning, postponing and "Pin this
   work" ask first whenever a job that's in the plan would end up as a pin that's left out, and name
   each such job. Going ahead is one step of Undo, and cancelling changes nothing. If another tab or

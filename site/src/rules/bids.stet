@@ -128,11 +128,8 @@ fn within_reach(plan: Plan, position: Size, parts: [Part]) -> List<Part> {
 
 // Whether none of these repairs is booked yet, and the season still has room for them.
 fn can_add(plan: Plan, position: Size, parts: [Int]) -> Bool {
-  entry = plan.current().entries[position]
-  if parts.any(id => entry.repairs.has(id)) { return false }
-  var work = BuildingYear { building: entry.building, repairs: entry.repairs + parts }
-  work.payments = funding.payments(plan, position, parts, work.bill())
-  plan.current().limit_on(position, work) is none
+  if parts.any(id => plan.current().entries[position].repairs.has(id)) { return false }
+  plan.current().limit_on(position, funding.with_repairs(plan, position, parts)) is none
 }
 
 // Repairing early throws away some of the part's life. That pays if it's worth less than the

@@ -3,6 +3,14 @@ import ./building_year { BuildingYear, Payment }
 import ./museum { Building, Grant }
 import ./plan { Job, Plan }
 
+// The building's season with these parts repaired too, and what its grants would pay for it all.
+pub fn with_repairs(plan: Plan, position: Size, parts: [Int]) -> BuildingYear {
+  entry = plan.current().entries[position]
+  var work = BuildingYear { building: entry.building, repairs: entry.repairs + parts }
+  work.payments = payments(plan, position, parts, work.bill())
+  work
+}
+
 // Pays as much of this season's `bill` for the building at `position` as its grants can, if `parts`
 // are repaired along with the work that's booked there.
 pub fn payments(plan: Plan, position: Size, parts: [Int], bill: Int) -> List<Payment> {

@@ -83,7 +83,7 @@ test "a pin whose money is freed is still reported for its weeks" {
   museum = museum_of(buildings, money: 50_000, grants: [grant_for(1, 210_000, 2027, 2035)])
   proposal = planner.propose(museum)
   expect cards(proposal.plan) == [[(11, 2027, 140_000)]]
-  expect proposal.missed_pins.map(it => it.limit) == [:weeks]
+  expect proposal.missed_pins.map(it => it.limits) == [[:weeks]]
 }
 
 test "a pin that fits once its money is freed is kept" {

@@ -130,6 +130,12 @@ pub fn Plan.book(edit self, position: Size, take repairs: List<Int>, take paymen
   }
 }
 
+// All that stops `work` from being the current season's on the building at `position`.
+pub fn Plan.limits_on(self, position: Size, work: BuildingYear) -> List<Limit> {
+  if not @can_grant(position, work) { return [:grant] }
+  Limit.all.filter(limit => @current().breaks(limit, position, work))
+}
+
 fn Plan.can_grant(self, position: Size, work: BuildingYear) -> Bool {
   year = @current().year
   replaced = @current().entries[position]

@@ -10,8 +10,8 @@ import ./season { Limit }
 // Otherwise one small change would reshuffle all fifteen years.
 const loyalty = 1.5
 
-// A pinned job that its year has no room for.
-pub data MissedPin { job: Job, limit: Limit }
+// A pinned job that its year has no room for, and every limit that stops it.
+pub data MissedPin { job: Job, limits: List<Limit> }
 
 pub type Proposal { pub readonly plan: Plan, pub readonly missed_pins: List<MissedPin> }
   claim @plan.seasons.size == 15
@@ -81,7 +81,7 @@ fn free(edit proposal: Proposal, pins: [Job], promised: Set<Job>) -> Bool {
   for pin in pins { freed.add(pin) }
   trial = draft(proposal.plan.museum, promised, freed)
   if trial.missed_pins.all(missed => proposal.misses(missed.job)) {
-    // Each keeps the limit that it met with its money held, or it might just seem to lack money.
+    // Each keeps the limits that it met with its money held, or it might just seem to lack money.
     missed_pins = proposal.missed_pins.filter(missed => trial.misses(missed.job))
     proposal = Proposal { plan: trial.plan, missed_pins }
     return true
@@ -143,13 +143,20 @@ fn book_pins(edit plan: Plan, promised: Set<Job>) -> List<MissedPin> {
     }
   }
 
-  var missed = List<MissedPin>()
   pinned = pinned_jobs(plan.museum, plan.current().year)
   queue = pinned.sorted_by(((_, it)) => not promised.has(it))
+  for (position, job) in queue {
+    add_work(edit plan, position, [job.part]) catch _ { continue }
+  }
+
+  // A pin that's left out is judged beside all that were kept, since next time they'll go first.
+  var missed = List<MissedPin>()
   for place, (position, job) in queue {
     invariant every i in 0..place { is_answered(queue[i].1, plan, missed) }
 
-    add_work(edit plan, position, [job.part]) catch limit { missed.push(MissedPin { job, limit }) }
+    if plan.current().entries[position].repairs.has(job.part) { continue }
+    limits = plan.limits_on(position, funding.with_repairs(plan, position, [job.part]))
+    missed.push(MissedPin { job, limits })
   }
 
   missed

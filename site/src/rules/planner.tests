@@ -47,7 +47,7 @@ test "a pinned job waits for its year, and then goes ahead of more urgent work" 
 
 test "a pin that doesn't fit is reported, and isn't forced in" {
   proposal = propose(museum_of([house(1, [pinned(roof(11, 90), 2028)])], weeks: 4))
-  expect proposal.missed_pins == [MissedPin { job: Job { part: 11, year: 2028 }, limit: :weeks }]
+  expect proposal.missed_pins == [MissedPin { job: Job { part: 11, year: 2028 }, limits: [:weeks] }]
   expect proposal.plan.jobs().is_empty()
 }
 
@@ -177,7 +177,7 @@ test "a pin is reported for just the limits that it would break beside the other
   museum = each(random_museum(seed), crowded_museum(seed))
   all_held = draft(museum, Set(), Set())
   for missed in propose(museum).missed_pins {
-    expect [missed.limit] == audited_limits(all_held.plan, missed.job)
+    expect missed.limits == audited_limits(all_held.plan, missed.job)
   }
 }
 
@@ -185,7 +185,7 @@ test "a pin is reported for the weeks that a pin behind it has taken" {
   // Once it's in the plan, that one goes first. So finding the money wouldn't be enough.
   buildings = [house(1, [pinned(logs(11, 90), 2027)]), house(2, [pinned(tar(21, 90), 2027)])]
   proposal = propose(museum_of(buildings, money: 100_000, weeks: 8))
-  expect proposal.missed_pins.map(it => it.limit) == [:money, :weeks]
+  expect proposal.missed_pins.map(it => it.limits) == [[:money, :weeks]]
   richer = propose(museum_of(buildings, weeks: 8), proposal.plan.jobs())
   expect richer.missed_pins.map(it => it.job.part) == [11]
 }

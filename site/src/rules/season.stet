@@ -57,7 +57,7 @@ pub fn Season.open_count(self) -> Int {
   @entries.count(entry => entry.is_open())
 }
 
-// The limit that would be broken if `work` took the place of the entry at `position`.
+// The first limit that would be broken if `work` took the place of the entry at `position`.
 pub fn Season.limit_on(self, position: Size, work: BuildingYear) -> Limit? {
   // Work that keeps the rules is never turned away.
   spec after = @entries.with_item_at(position, work)
@@ -68,14 +68,29 @@ pub fn Season.limit_on(self, position: Size, work: BuildingYear) -> Limit? {
         and after.count(rulebook.is_open) >= min(@min_open, @entries.count(rulebook.is_open)))
   }
 
-  current = @entries[position]
-  if @own_money() - current.own_money() + work.own_money() > @budget.money { return :money }
-  if @weeks() - current.weeks() + work.weeks() > @budget.weeks { return :weeks }
-  if current.is_open() and not work.is_open() and @open_count() <= @min_open {
-    return :open_buildings
+  Limit.all.first_where(limit => @breaks(limit, position, work))
+}
+
+// Whether this limit would be broken if `work` took the place of the entry at `position`.
+pub fn Season.breaks(self, limit: Limit, position: Size, work: BuildingYear) -> Bool {
+  spec after = @entries.with_item_at(position, work)
+  claim if identical(work.building, @entries[position].building) {
+    result == match limit {
+      :money => after.sum(rulebook.own_money) > @budget.money
+      :weeks => after.sum(rulebook.weeks) > @budget.weeks
+      :open_buildings =>
+        after.count(rulebook.is_open) < min(@min_open, @entries.count(rulebook.is_open))
+      :grant => false
+    }
   }
 
-  none
+  current = @entries[position]
+  match limit {
+    :money => @own_money() - current.own_money() + work.own_money() > @budget.money
+    :weeks => @weeks() - current.weeks() + work.weeks() > @budget.weeks
+    :open_buildings => current.is_open() and not work.is_open() and @open_count() <= @min_open
+    :grant => false  // Grants outlast a season, so the plan judges those.
+  }
 }
 
 pub fn Season.book(edit self, position: Size, take work: BuildingYear) {

@@ -2,7 +2,7 @@
 import ../rules/planner { MissedPin }
 import ../workspace
 import ./marks { BuildingLink }
-import ./words { obstacle }
+import ./words { obstacles }
 
 pub view Alerts() {
   live lean_years =
@@ -32,7 +32,7 @@ view Missed(pin: MissedPin) {
   <p class="alert warning">
     <span>
       <BuildingLink id={building.id} name={building.name} at={pin.job}/>
-      ": {part.name} can't be done in {pin.job.year} as pinned, because {obstacle(pin.limit)}."
+      ": {part.name} can't be done in {pin.job.year} as pinned, because {obstacles(pin.limits)}."
     </span>
   </p>
 }

@@ -158,8 +158,9 @@ test "a pin that doesn't fit is reported, and its grant goes to the roof" {
   tab.click("Grants")
   expect card(tab, 1) == ["Roof in 2027 | kr 180,000"]
   expect tab.texts(css(".use")) == ["kr 180,000 of kr 210,000 is used. The plan leaves kr 30,000."]
-  expect tab.texts(css(".alert"))
-    == ["House 1: Logs can't be done in 2033 as pinned, because the year doesn't have the money."]
+  expect tab.texts(css(".alert")) == [
+    "House 1: Logs can't be done in 2033 as pinned, because the year doesn't have the money and the year doesn't have the carpenter weeks.",
+  ]
 }
 
 // What the only card says about its grant's money.

@@ -10,7 +10,7 @@ import ../rules/shares
 import ../rules/wear
 import ../selection
 import ../workspace
-import ./words { difference, kroner, obstacle }
+import ./words { difference, kroner, obstacles }
 
 const delays_offered = 5
 
@@ -20,7 +20,7 @@ pub view JobPanel(position: Size, job: Job) {
   part = season.entries[position].building.parts.first_where(it => it.id == job.part) else return
   is_planned = workspace.jobs.has(job)
   is_pinned = part.is_pinned_in(job.year)
-  missed = workspace.proposal.missed_pins.first_where(it => it.job == job)
+  missed = copy workspace.proposal.missed_pins.first_where(it => it.job == job)
 
   <section class="job">
     <header>
@@ -37,7 +37,7 @@ pub view JobPanel(position: Size, job: Job) {
       <PinButton job={job} is_pinned={is_pinned}/>
     </header>
     if missed is some(pin) {
-      <p class="alert warning">"This pin isn't in the plan, because {obstacle(pin.limit)}."</p>
+      <p class="alert warning">"This pin isn't in the plan, because {obstacles(pin.limits)}."</p>
     } else if is_planned {
       limit = pins.next_repair(workspace.jobs, job).map(next => next.year - 1)
         else workspace.museum.last_year()

@@ -51,7 +51,9 @@ pub table refusal(misfit: Misfit) -> Str {
   :has_paid_in_other_years => "The years have to include each one in which this grant has paid."
 }
 
-pub table obstacle(limit: Limit) -> Str {
+pub fn obstacles(limits: [Limit]) -> Text { listed(limits.map(limit => Text(obstacle(limit)))) }
+
+table obstacle(limit: Limit) -> Str {
   :money          => "the year doesn't have the money"
   :weeks          => "the year doesn't have the carpenter weeks"
   :open_buildings => "too few buildings would be open"
