@@ -188,7 +188,8 @@ The brief gives no rates, so these are a simple model, and not a conservator's f
   done sooner.
 - A grant's card lists the jobs that get its money, in the order that they get it. "Pin this work"
   and "Grant lapses" go by those jobs. It also lists what the grant paid in each closed year, and
-  counts that as used. If closed years have left kr 0, it says that nothing is left.
+  counts that as used. If closed years have left kr 0, it says that nothing is left. A grant with no
+  year in the plan says that its years are over, or begin after the plan ends, and suggests no pin.
 - A grant keeps its full amount, and the plan uses only what closed years have left. Once it has
   paid, an edit can't take its amount below that, change its building, or leave out a year in which
   it paid. It can still be removed, and its card goes when it lapses.

@@ -82,7 +82,11 @@ view GrantCard(grant: Grant, building: Building, on.revise) {
         <PaidRow building={building} paid={paid}/>
       }
     </ul>
-    if @left > 0 and @paid_jobs.is_empty() {
+    if grant.until < workspace.museum.first_year {
+      <p class="muted">"This grant's years are over."</p>
+    } else if grant.from > workspace.museum.last_year() {
+      <p class="muted">"This grant begins after the plan ends."</p>
+    } else if @left > 0 and @paid_jobs.is_empty() {
       <p class="muted">"To use it, open the building and pin a repair in these years."</p>
     }
     <footer class="row">
