@@ -82,10 +82,16 @@ fn worth_a_grant(plan: Plan, position: Size, water: Size) -> Map<Int, List<Int>>
   year = plan.current().year
   entry = plan.current().entries[position]
   if not plan.museum.grants.any(grant => grant.covers(entry.building.id, year)) { return Map() }
+  hopeful = entry.building.parts.filter(it => {
+    not is_due(it, water)
+      and wear.grade(it.condition) != :sound
+      and is_half_paid(plan, position, it, entry.bill())
+  })
+
+  if hopeful.is_empty() { return Map() }
   worst_leak = unmended(entry).map(wear.leak).max() else 0
-  worn =
-    entry.building.parts.filter(it => is_due(it, worst_leak) or wear.grade(it.condition) != :sound)
-  free = within_reach(plan, position, worn)
+  wanted = entry.building.parts.filter(it => is_due(it, worst_leak) or hopeful.has(it))
+  free = within_reach(plan, position, wanted)
 
   // If these leaks lose their turn, this timber falls due, and its money comes first.
   leaks = free.filter(it => wear.leak(it) > water).map(it => it.id)
@@ -95,11 +101,11 @@ fn worth_a_grant(plan: Plan, position: Size, water: Size) -> Map<Int, List<Int>>
   var ahead = BuildingYear { building: entry.building, repairs: entry.repairs + needed }
   var after = List<Int>(), found = Map<Int, List<Int>>()
   for part in free {
-    if is_due(part, water) or wear.grade(part.condition) == :sound { continue }
+    if not hopeful.has(part) { continue }
     if is_half_paid(plan, position, part, ahead.bill()) {
       found[part.id] = if at_risk.any(it => it.id != part.id) { after + leaks } else { after }
       ahead.repairs.push(part.id)
-    } else if is_half_paid(plan, position, part, entry.bill()) {
+    } else {
       // If the work ahead loses its turn, its money goes to this part before any later one.
       after = ahead.repairs
     }

@@ -115,6 +115,19 @@ test "logs that fall due as their roof loses its turn have the grant before worn
   expect first_year(museum_of([building, other], weeks: 9, grants: grants)) == [12, 21]
 }
 
+test "a due roof that fits only once a leak is mended has the grant before worn logs do" {
+  // Tarring stops the rot in the pinned logs, and leaves 200,000 spare for 201,600 of due work.
+  parts = [
+    Part { ..roof(11, 56), cost: 135_000 },
+    tar(12, 26),
+    pinned(logs(13, 83), 2034),
+    Part { ..logs(14, 68), cost: 7_000 },
+  ]
+  grants = [grant_for(1, 400_000, 2027, 2035)]
+  building = Building { ..house(1, parts), scaffold_cost: 0 }
+  expect first_year(museum_of([building], money: 30_000, grants: grants)) == [11, 12]
+}
+
 // A part in a year when it's neither repaired nor waiting, though the year has room for it too.
 // `granted` is what the building's grants could then pay in all, and `bill` is without the part.
 data Undone { job: Job, position: Size, part: Part, price: Int, bill: Int, granted: Int }
