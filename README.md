@@ -266,14 +266,28 @@ The brief gives no rates, so these are a simple model, and not a conservator's f
   record opens with an empty one, and its grants as they were left. Years that were closed before
   there was a box carried nothing.
 
+### Limits
+
+These can cost the museum something, and the owner has settled that they stay.
+
+- Postponing a pinned job to a year with no room asks nothing, and its quote gives no warning. The
+  pin is then reported, and its part may never be repaired. Undo takes it back.
+- Closing a year drops a pin that didn't fit it, and the form doesn't say so, even if the next year
+  would have room. Pin it again there.
+- Removing a grant that has paid asks nothing. If it's entered again it has paid nothing, so the
+  plan may spend that money twice. Edit it instead.
+- A due job that never fits can keep the building's other jobs from sharing a scaffold, so that they
+  fall in different years and cost more.
+
 ## The code
 
 site/src/rules has the rules and their claims. Begin with museum.stet and plan.stet, whose types
-can't hold a museum or a plan that breaks them, and then planner.stet, which fills a plan.
-funding.stet chooses what the grants pay for a building, and shares.stet divides that among its
-jobs. closing.stet turns a year's real outcome into an entry for record.stet, and document.stet
-moves the museum on. rulebook.stet and audit.tests repeat the planner's sums on purpose, so don't
-merge them with it. site/src/workspace.stet has the saved state, and site/src/views has the page.
+can't hold a museum or a plan that breaks them, and then planner.stet, which fills a plan from the
+work that bids.stet asks for. funding.stet chooses what the grants pay for a building, and
+shares.stet divides that among its jobs. closing.stet turns a year's real outcome into an entry for
+record.stet, and document.stet moves the museum on. rulebook.stet and audit.tests repeat the
+planner's sums on purpose, so don't merge them with it. site/src/workspace.stet has the saved state,
+and site/src/views has the page.
 
 The tables, sheets, dialogs, tabs, menu, toasts, tooltips, shortcuts, search field, file button,
 icons and Undo are Stet's own parts. These were left out:
