@@ -218,10 +218,10 @@ The brief gives no rates, so these are a simple model, and not a conservator's f
 - Every field for kroner, in a sheet or a form, takes a whole sum, plain or with commas or spaces
   between all its thousands. "1200,50", "1 200,500" and "1 90 000" are refused, since they may be
   øre or a slip. "1,500" is fifteen hundred.
-- A sheet says at its foot why it refuses a figure, and that line stays in the window. If the edit is
-  then dropped, by going to another of the page's tabs, another cell or anywhere else, a message says
-  for 15 seconds what wasn't saved and why. Nothing changes, and Undo gains no step. Escape drops an
-  edit silently, and so does reloading or closing the page.
+- A sheet says at its foot why it refuses a figure, and that line stays in the window. If the edit
+  is then dropped, by going to another of the page's tabs, another cell or anywhere else, a message
+  says for 15 seconds what wasn't saved and why. Nothing changes, and Undo gains no step. Escape
+  drops an edit silently, and so does reloading or closing the page.
 - A file that breaks one of the museum's rules is refused whole, and not mended. The page's forms
   never made such a museum. If a browser holds one from a file that was changed by hand, the page
   says that it couldn't be read, and shows the sample.
