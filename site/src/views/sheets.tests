@@ -2,7 +2,7 @@
 import json
 import test_tabs { BrowserTab, css, open_blank_tab, open_tab, wait }
 import ../rules/document { Document }
-import ../rules/fixtures { hamlet, ungranted_house }
+import ../rules/fixtures { hamlet, museum_of, ungranted_house }
 import ../rules/museum { Budget, Museum, Part }
 import ./opening { open_hamlet, open_museum, rows }
 
@@ -218,4 +218,65 @@ test "in every column, another tab reports just what wasn't saved" with test_tab
     expect refusals(tab).size == if saved(tab) == before { 1 } else { 0 }
     wait(20s)
   }
+}
+
+// Types in the first row and goes to another tab, where this has to be the only message.
+fn expect_refusal(tab: BrowserTab, column: Column, text: Str, message: Str) {
+  before = saved(tab)
+  start_typing(tab, column, text)
+  tab.click("Timeline")
+  expect refusals(tab) == [message]
+  expect saved(tab) == before and tab.is_disabled("Undo")
+  wait(20s)
+}
+
+fn open_house() -> BrowserTab {
+  open_museum(museum_of(ungranted_house().buildings, money: 500_000))
+}
+
+test "a figure that isn't a whole number is asked for as one" with test_tabs {
+  set_time_limit(120s)
+  tab = open_house()
+  why = "wasn't saved. Enter a whole number."
+  for text in ["2.5", "2,5", "many"] {
+    expect_refusal(tab, :decay, text, "The decay for House 1: Roof {why}")
+  }
+
+  expect_refusal(tab, :condition, "35.5", "The condition for House 1: Roof {why}")
+  expect_refusal(tab, :part_weeks, "4 weeks", "The number of weeks for House 1: Roof {why}")
+  expect_refusal(tab, :year_weeks, "52,5", "2027's number of weeks {why}")
+}
+
+test "an emptied cell is said to be blank" with test_tabs {
+  set_time_limit(120s)
+  tab = open_house()
+  why = "wasn't saved. This can't be blank."
+  expect_refusal(tab, :money, "", "2027's money {why}")
+  for text in ["", " "] {
+    expect_refusal(tab, :name, text, "The name for House 1: Roof {why}")
+  }
+}
+
+test "a number that's out of range, and kroner that can't be read, are told their range"
+    with test_tabs {
+  set_time_limit(120s)
+  tab = open_house()
+  expect_refusal(
+    tab,
+    :decay,
+    "101",
+    "The decay for House 1: Roof wasn't saved. Enter 0 to 100 points a year.",
+  )
+  expect_refusal(
+    tab,
+    :year_weeks,
+    "10001",
+    "2027's number of weeks wasn't saved. Enter 0 to 10,000 whole weeks.",
+  )
+  expect_refusal(
+    tab,
+    :cost,
+    "2,5",
+    "The cost for House 1: Roof wasn't saved. This must be whole kroner, from 0 to 1,000,000,000.",
+  )
 }
