@@ -6,15 +6,15 @@ import ../rules/fixtures { hamlet, museum_of, ungranted_house }
 import ../rules/museum { Budget, Museum, Part }
 import ./opening { open_hamlet, open_museum, rows }
 
-// Every column that can be typed in.
-table Column | section: Str | place: Int {
-  name       | "Survey"     | 2
-  condition  | "Survey"     | 3
-  decay      | "Survey"     | 4
-  cost       | "Survey"     | 5
-  part_weeks | "Survey"     | 6
-  money      | "Budget"     | 2
-  year_weeks | "Budget"     | 3
+// Every column that can be typed in, and what a message calls the figure in its first row.
+table Column | section: Str | place: Int | figure: Str {
+  name       | "Survey"     | 2          | "The name for House 1: Roof"
+  condition  | "Survey"     | 3          | "The condition for House 1: Roof"
+  decay      | "Survey"     | 4          | "The decay for House 1: Roof"
+  cost       | "Survey"     | 5          | "The cost for House 1: Roof"
+  part_weeks | "Survey"     | 6          | "The number of weeks for House 1: Roof"
+  money      | "Budget"     | 2          | "2027's money"
+  year_weeks | "Budget"     | 3          | "2027's number of weeks"
 }
 
 // The hamlet, with other figures all along the first row of each sheet.
@@ -279,4 +279,35 @@ test "a number that's out of range, and kroner that can't be read, are told thei
     "2,5",
     "The cost for House 1: Roof wasn't saved. This must be whole kroner, from 0 to 1,000,000,000.",
   )
+}
+
+// Every way in which a cell's text can be wrong. A vast number is too long for an Int.
+table Slip     | texts: List<Text> {
+  blank        | ["", " ", "\u{a0}"]
+  not_whole    | ["0.5", "12,50", "ten", "1e3", "-", "--1", "99999999999999999999.5"]
+  out_of_range | ["-1", " 1000000001 "]
+  vast         | ["99999999999999999999", " -99999999999999999999 ", "+9223372036854775808"]
+}
+
+// It's none if the column takes such text.
+table right_reason(column: Column, slip: Slip) -> Str? {
+  _                          | :blank     => "This can't be blank."
+  :name                      | _          => none
+  :cost or :money            | _          => "This must be whole kroner, from 0 to 1,000,000,000."
+  _                          | :not_whole => "Enter a whole number."
+  :condition                 | _          => "Enter a condition from 0 to 100."
+  :decay                     | _          => "Enter 0 to 100 points a year."
+  :part_weeks or :year_weeks | _          => "Enter 0 to 10,000 whole weeks."
+}
+
+test "every slip in every column is reported in whole sentences that fit it" with test_tabs {
+  set_time_limit(480s)
+  column = each(Column.all)
+  tab = open_house()
+  for slip in Slip.all {
+    why = right_reason(column, slip) else continue
+    for text in slip.texts {
+      expect_refusal(tab, column, text, "{column.figure} wasn't saved. {why}")
+    }
+  }
 }
