@@ -222,6 +222,9 @@ The brief gives no rates, so these are a simple model, and not a conservator's f
   is then dropped, by going to another of the page's tabs, another cell or anywhere else, a message
   says for 15 seconds what wasn't saved and why. Nothing changes, and Undo gains no step. Escape
   drops an edit silently, and so does reloading or closing the page.
+- That message's reason is a whole sentence. A blank cell can't be blank. Kroner, and a whole number
+  that's out of range, however long it is, are told their range. Any other condition, decay or weeks
+  get "Enter a whole number.", and that includes "1,000", since only kroner may be grouped.
 - A file that breaks one of the museum's rules is refused whole, and not mended. The page's forms
   never made such a museum. If a browser holds one from a file that was changed by hand, the page
   says that it couldn't be read, and shows the sample.

@@ -1,6 +1,7 @@
 // Tells the curator of a refused figure that a sheet lets go. A sheet says why only while the cell
 // is open, and drops the edit if she goes to another cell or tab.
 import fields
+import unicode
 import extra/data_table/grid
 import widgets/toasts
 
@@ -31,7 +32,7 @@ pub view Watch<T: fields.Fields + Owned + Copy>(
 
     (row_id, field) = (editing.row_id, editing.column.field)
     if @pending?.row_id != row_id or @pending?.field != field { report() }
-    @pending = problem(editing).map(why => Refusal {
+    @pending = problem(editing, editing.text).map(why => Refusal {
       row_id,
       field,
       message: "{name_of(editing.record, field)} wasn't saved. {why}",
@@ -40,10 +41,24 @@ pub view Watch<T: fields.Fields + Owned + Copy>(
 }
 
 // The row's type judges the text, as it does for the sheet, which may drop an edit as it judges it.
-fn problem<T: fields.Fields + Owned + Copy>(editing: grid.Editing<T>) -> Text? {
+// The answer is a whole sentence.
+fn problem<T: fields.Fields + Owned + Copy>(editing: grid.Editing<T>, text: Str) -> Text? {
   var typed = Map.of(fields.values(editing.record), it => (it.name, it.text))
-  typed[editing.column.field] = editing.text
+  typed[editing.column.field] = text
   field = try fields.inspect<T>(typed).first_where(it => it.name == editing.column.field)
-  why = "{try field.problem}"
-  if why.starts_with("must") { "This {why}." } else { why }
+  error = try field.problem
+  match error {
+    :required => "This can't be blank."
+
+    // It's too long for an Int, so it's told the column's range, as the largest Int would be.
+    :unreadable if is_whole_number(text) => problem(editing, "{Int.max_value()}")
+    :unreadable => "Enter a whole number."
+    :breaks(_) => if "{error}".starts_with("must") { "This {error}." } else { "{error}" }
+  }
+}
+
+fn is_whole_number(text: Str) -> Bool {
+  typed = unicode.trim(text)
+  digits = typed.strip_prefix("-") else typed.strip_prefix("+") else typed
+  not digits.is_empty() and digits.bytes.all(it => it.is_digit())
 }
