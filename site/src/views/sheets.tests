@@ -7,7 +7,7 @@ import ../rules/museum { Budget, Museum, Part }
 import ./opening { open_hamlet, open_museum, rows }
 
 // Every column that can be typed in, and what a message calls the figure in its first row.
-table Column | section: Str | place: Int | figure: Str {
+pub table Column | section: Str | place: Int | figure: Str {
   name       | "Survey"     | 2          | "The name for House 1: Roof"
   condition  | "Survey"     | 3          | "The condition for House 1: Roof"
   decay      | "Survey"     | 4          | "The decay for House 1: Roof"
@@ -77,13 +77,13 @@ test "a pasted block saves every figure in it" with test_tabs {
 // Rows count from the sheet's first, which is 1.
 fn cell(row: Int, place: Int) -> Text { css("[aria-rowindex='{row + 1}'] > :nth-child({place})") }
 
-fn start_typing(tab: BrowserTab, column: Column, text: Str, row: Int = 1) {
+pub fn start_typing(tab: BrowserTab, column: Column, text: Str, row: Int = 1) {
   tab.click(column.section)
   tab.double_click(cell(row, column.place))
   tab.type(css("td input"), text)
 }
 
-fn saved(tab: BrowserTab) -> Museum {
+pub fn saved(tab: BrowserTab) -> Museum {
   (document.parse(tab.stored(:local, "museum") else "") else panic("no museum is saved")).museum
 }
 
