@@ -1,7 +1,9 @@
 // A click that saves a sheet's figure still reaches what it was aimed at.
-import test_tabs { css, open_tab }
-import ../rules/fixtures { house, logs, museum_of, pinned }
-import ../rules/museum { Museum }
+import json
+import test_tabs { BrowserTab, css, open_blank_tab, open_tab }
+import ../rules/document { Document }
+import ../rules/fixtures { hamlet, house, logs, museum_of, pinned }
+import ../rules/museum { Kroner, Museum }
 import ./opening { open_museum, total }
 import ./sheets { saved, start_typing }
 
@@ -10,8 +12,8 @@ with test_tabs
 const sample_line = "This is a sample to try. Start your own from the Museum menu."
 const open_section = css("[role=tab][aria-selected=true]")
 
-fn pinned_logs() -> Museum {
-  museum_of([house(1, [pinned(logs(12, 90), 2029)])], money: 500_000)
+fn pinned_logs(money: Kroner = 500_000) -> Museum {
+  museum_of([house(1, [pinned(logs(12, 90), 2029)])], money: money)
 }
 
 test "one click saves a figure and opens its tab, though the sample's line goes" {
@@ -40,4 +42,79 @@ test "one click saves a figure and opens its tab, though a warning comes or goes
   tab.click("Grants")
   expect tab.texts(open_section) == ["Grants"] and tab.count(css(".alert")) == 0
   expect total(tab) == "kr 210,000"
+}
+
+// Every way in which a saved figure moves what's under the pointer, or covers it. Each has a window
+// in which that happens, and a cost for the survey's first part that brings it about.
+table Upset            | width: Int | height: Int | cost: Kroner {
+  sample_line_goes     | 1280       | 800         | 1
+  unreadable_line_goes | 1280       | 800         | 1
+  warning_comes        | 390        | 900         | 1_000_000_000
+  warning_goes         | 1280       | 800         | 1
+  totals_wrap          | 960        | 800         | 1_000_000_000
+  toast_covers         | 390        | 400         | 1
+}
+
+fn stored_before(upset: Upset) -> Text? {
+  museum = match upset {
+    :sample_line_goes => return none
+    :unreadable_line_goes => return "not a museum"
+    :warning_comes => pinned_logs()
+    :warning_goes => pinned_logs(money: 100_000)
+    :totals_wrap | :toast_covers => hamlet()
+  }
+
+  json.encode(Document { museum })
+}
+
+// The cost is typed, and its cell is still open.
+fn about_to(upset: Upset) -> BrowserTab {
+  tab = open_blank_tab()
+  tab.add_touch_screen()
+  tab.resize(upset.width, upset.height)
+  tab.store(:local, "museum", stored_before(upset))
+  tab.visit("/")
+  start_typing(tab, :cost, "{upset.cost}")
+  tab.scroll_by(css("td input"), 0.0, -2000.0)
+  tab
+}
+
+fn first_cost(tab: BrowserTab) -> Kroner { saved(tab).buildings[0].parts[0].cost }
+
+fn click_or_tap(tab: BrowserTab, target: Str) {
+  if each(true, false) { tab.click(target) } else { tab.tap(target) }
+}
+
+test "whatever a figure does to the page, the click or tap that saves it opens its tab" {
+  set_time_limit(240s)
+  upset = each(Upset.all)
+  tab = about_to(upset)
+  click_or_tap(tab, "Timeline")
+  expect tab.texts(open_section) == ["Timeline"] and first_cost(tab) == upset.cost
+}
+
+// Controls above the sample's line, below it, and in the sheet itself.
+table Control   | selector: Str               | opens: Str {
+  menu          | "[aria-haspopup=menu]"      | "[role=menu]"
+  add_building  | ".panel button.primary"     | "dialog"
+  building_link | "[aria-rowindex='3'] .link" | "dialog"
+}
+
+test "any other control works at the click or tap that saves a figure" {
+  set_time_limit(240s)
+  control = each(Control.all)
+  tab = about_to(:sample_line_goes)
+  click_or_tap(tab, css(control.selector))
+  expect tab.is_visible(css(control.opens)) and first_cost(tab) == 1
+}
+
+test "the figure is saved before the click acts, so a click on Undo takes back that figure" {
+  set_time_limit(120s)
+  tab = about_to(:warning_goes)
+  tab.press("enter")
+  start_typing(tab, :cost, "200000")
+  click_or_tap(tab, "Undo")
+  expect first_cost(tab) == 1
+  tab.click("Redo")
+  expect first_cost(tab) == 200_000
 }

@@ -8,13 +8,13 @@ import ./opening { open_hamlet, open_museum, rows }
 
 // Every column that can be typed in, and what a message calls the figure in its first row.
 pub table Column | section: Str | place: Int | figure: Str {
-  name       | "Survey"     | 2          | "The name for House 1: Roof"
-  condition  | "Survey"     | 3          | "The condition for House 1: Roof"
-  decay      | "Survey"     | 4          | "The decay for House 1: Roof"
-  cost       | "Survey"     | 5          | "The cost for House 1: Roof"
-  part_weeks | "Survey"     | 6          | "The number of weeks for House 1: Roof"
-  money      | "Budget"     | 2          | "2027's money"
-  year_weeks | "Budget"     | 3          | "2027's number of weeks"
+  name           | "Survey"     | 2          | "The name for House 1: Roof"
+  condition      | "Survey"     | 3          | "The condition for House 1: Roof"
+  decay          | "Survey"     | 4          | "The decay for House 1: Roof"
+  cost           | "Survey"     | 5          | "The cost for House 1: Roof"
+  part_weeks     | "Survey"     | 6          | "The number of weeks for House 1: Roof"
+  money          | "Budget"     | 2          | "2027's money"
+  year_weeks     | "Budget"     | 3          | "2027's number of weeks"
 }
 
 // The hamlet, with other figures all along the first row of each sheet.
