@@ -11,6 +11,7 @@ import ./views/building_plan { BuildingPlan }
 import ./views/critical_list { CriticalList }
 import ./views/figures { Figures }
 import ./views/grants { Grants }
+import ./views/press
 import ./views/refusals
 import ./views/survey { Survey }
 import ./views/timeline { Timeline }
@@ -50,6 +51,7 @@ view Page() {
 
   <div
     class="page"
+    on.mousedown={press.begin()}
     on.keydown={match @listener.press(event, commands) {
       some(:undo) => workspace.step_back()
       some(:redo) => workspace.step_forward()

@@ -7,6 +7,7 @@ import ../rules/season { Season }
 import ../workspace
 import ./amount { Amount }
 import ./field { Field }
+import ./press
 import ./refusals
 
 data Row { year: Int, money: Amount, spent: Int, weeks: Weeks, weeks_used: Int }
@@ -31,7 +32,10 @@ fn row_of(season: Season) -> Row {
 }
 
 // An edit has its row as it was when the cell was opened, so only what was typed is taken from it.
-fn save(edits: [grid.Edit<Row>]) {
+action save(edits: List<grid.Edit<Row>>) {
+  queue if running
+
+  await press.wait_for_release()
   workspace.change(it => {
     for change in edits {
       typed = change.after

@@ -118,3 +118,25 @@ test "the figure is saved before the click acts, so a click on Undo takes back t
   tab.click("Redo")
   expect first_cost(tab) == 200_000
 }
+
+type NoClick = dragged_off | right_button | key_pressed
+
+test "a press that ends in no click still saves the figure" {
+  set_time_limit(120s)
+  tab = about_to(:warning_goes)
+  tab.hover("Timeline")
+  match each(NoClick.all) {
+    :dragged_off => {
+      tab.pointer_down()
+      tab.point_at(css("html"), 1.0, 1.0)
+      tab.pointer_up()
+    }
+    :right_button => tab.right_click("Timeline")
+    :key_pressed => {
+      tab.pointer_down()
+      tab.press("a")
+    }
+  }
+
+  expect first_cost(tab) == 1 and tab.texts(open_section) == ["Survey"]
+}

@@ -9,6 +9,7 @@ import ../workspace
 import ./amount { Amount }
 import ./building_form { AddBuilding }
 import ./marks { BuildingLink, ConditionMark }
+import ./press
 import ./refusals
 import ./words { kroner }
 
@@ -38,7 +39,10 @@ fn rows_of(museum: Museum) -> List<Row> {
 }
 
 // An edit has its row as it was when the cell was opened, so only what was typed is taken from it.
-fn save(edits: [grid.Edit<Row>]) {
+action save(edits: List<grid.Edit<Row>>) {
+  queue if running
+
+  await press.wait_for_release()
   workspace.change(it => {
     for change in edits {
       typed = change.after
@@ -106,7 +110,13 @@ pub view Survey() {
 
 view Cell(row: Row, field: Text) {
   match field {
-    "building" => <BuildingLink id={row.building_id} name={row.building} tabindex="-1"/>
+    // The sheet saves its open cell before the page hears of a press on another.
+    "building" => <BuildingLink
+      id={row.building_id}
+      name={row.building}
+      tabindex="-1"
+      on.mousedown={press.begin()}
+    />
     "part.name" => "{row.part.name}"
     "part.condition" => <ConditionMark condition={row.part.condition}/>
     "part.decay" => "{row.part.decay}"
