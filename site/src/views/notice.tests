@@ -1,6 +1,9 @@
 // The notice that follows the closing of a year.
+import json
 import test_tabs { BrowserTab, css, wait }
+import ../rules/document { Document }
 import ../rules/fixtures { museum_of, ungranted_house }
+import ../rules/museum { Museum, Year }
 import ./opening { open_museum, retype, start_closing }
 
 with test_tabs
@@ -29,9 +32,13 @@ fn just_closed() -> BrowserTab {
   tab
 }
 
-fn open_sample(tab: BrowserTab) {
+fn open_switcher(tab: BrowserTab) {
   tab.click("Museum")
   tab.click("Start or open another…")
+}
+
+fn open_sample(tab: BrowserTab) {
+  open_switcher(tab)
   tab.click("Open the sample")
 }
 
@@ -64,4 +71,54 @@ test "closing a second year leaves only the second notice" {
   tab = just_closed()
   close_year(tab, 2028)
   expect notices(tab) == [notice_of(2029)]
+}
+
+// Every way in which the museum is replaced. Those with a year may leave the plan's start as it is.
+type Step = close | undo | redo | sample | new_museum(Year) | file(Year) | other_tab(Year)
+
+const steps: List<Step> = [
+  :close, :undo, :redo, :sample, :new_museum(2028), :file(2029), :other_tab(2027), :other_tab(2028),
+]
+
+fn first_year(tab: BrowserTab) -> Int {
+  heading(tab)["Work, ".size..][..4].to_int() else panic("the heading has the plan's years")
+}
+
+fn file_from(year: Year) -> Text {
+  json.encode(Document { museum: Museum("Another", year, ungranted_house().budgets) })
+}
+
+fn carry_out(tab: BrowserTab, step: Step) {
+  match step {
+    :close => close_year(tab, first_year(tab))
+    :undo => tab.press("ctrl+z")
+    :redo => tab.press("ctrl+shift+z")
+    :sample => open_sample(tab)
+    :new_museum(year) => {
+      open_switcher(tab)
+      tab.type("Name", "Another")
+      tab.type("First year", "{year}")
+      tab.type("Kroner each year", "1")
+      tab.type("Carpenter weeks each year", "1")
+      tab.click("Start with no buildings")
+    }
+    :file(year) => {
+      open_switcher(tab)
+      tab.add_file("museum.json", "application/json", file_from(year).bytes)
+      tab.type(css("input[type=file]"), "museum.json")
+    }
+    :other_tab(year) => tab.store(:local, "museum", file_from(year))
+  }
+}
+
+test "a notice shows just while the plan has started in its year ever since the closing" {
+  set_time_limit(240s)
+  tab = just_closed()
+  var announced: Int? = 2028
+  for step in [each(steps), each(steps)] {
+    carry_out(tab, step)
+    year = first_year(tab)
+    announced = if step == :close or announced == year { year } else { none }
+    expect notices(tab) == if announced is none { [] } else { [notice_of(year)] }
+  }
 }
