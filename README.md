@@ -264,6 +264,8 @@ The brief gives no rates, so these are a simple model, and not a conservator's f
 - It also names each added repair whose part has later pins, with its building and those years, even
   if they don't fit. They stay until they're unpinned, and the warning never stops the closing.
   Planned jobs get none. Like the other warnings, it shows once no sum is marked.
+- A notice then says for 5 seconds where the plan starts. It goes sooner if the plan no longer starts
+  there, whether by Undo, another museum, another tab or the next closing. Redo doesn't bring it back.
 - The record keeps names, and each grant's terms, as they were. A payment of kr 0 isn't recorded,
   nor is a repair that was added and then unticked. The planned total includes what wasn't done.
 - A file is refused unless its closed years run up to the plan's first, each building, job and

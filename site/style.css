@@ -56,6 +56,10 @@ h1, h2, h3 { font-family: var(--font-heading); letter-spacing: -0.01em }
 [data-grade=critical] { background: #c4372b; color: white }
 
 .toasts { width: min(34rem, 100vw - 2rem) }
+
+/* A toast that can be withdrawn has to have a button. One with no label isn't shown, nor its key. */
+.toast > button:empty, .toast > button:empty + kbd { display: none }
+
 td .link { white-space: nowrap }
 
 .by-year td.year-cell { padding: 1px }

@@ -5,6 +5,7 @@ import ../rules/document { Document }
 import ../rules/fixtures { museum_of, ungranted_house }
 import ../rules/museum { Museum, Year }
 import ./opening { open_museum, retype, start_closing }
+import ./sheets { start_typing }
 
 with test_tabs
 
@@ -65,6 +66,17 @@ test "the notice outlasts a correction to the survey, and goes after its five se
   expect notices(tab) == [notice_of(2028)]
   wait(1s)
   expect notices(tab).is_empty()
+}
+
+test "the notice has no button but its ×, and another message stays when it goes" {
+  set_time_limit(120s)
+  tab = just_closed()
+  expect tab.texts(css(".toast button")) == ["×"]
+  start_typing(tab, :decay, "101")
+  tab.click("Timeline")
+  tab.click("Undo")
+  expect tab.texts(css(".toast > span"))
+    == ["The decay for House 1: Roof wasn't saved. Enter 0 to 100 points a year."]
 }
 
 test "closing a second year leaves only the second notice" {

@@ -2,7 +2,6 @@
 import text_search
 import widgets/combobox
 import widgets/dialog
-import widgets/toasts
 import ../rules/building_year { BuildingYear }
 import ../rules/closing { Outcome, Overpayment }
 import ../rules/document { Document }
@@ -12,6 +11,7 @@ import ../rules/record { ClosedYear, Price, dearest }
 import ../rules/wear
 import ../workspace
 import ./amount { Amount }
+import ./notice
 import ./words { against_budget, kroner, listed }
 
 // `ticks` has each part that's listed. `typed` has the fields that have been typed in, by the id of
@@ -134,9 +134,7 @@ pub view YearEnd(on.close) {
 
   fn finish() {
     workspace.replace_with(copy (@next else return))
-    toasts.show(
-      "The plan now starts in {workspace.museum.first_year}. Correct the survey wherever the forecast was wrong."
-    )
+    notice.announce_start()
     on.close()
   }
 
