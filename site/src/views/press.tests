@@ -5,7 +5,7 @@ import ../rules/document { Document }
 import ../rules/fixtures { hamlet, house, logs, museum_of, pinned }
 import ../rules/museum { Kroner, Museum }
 import ./opening { open_museum, total }
-import ./sheets { saved, start_typing }
+import ./sheets { cell, saved, start_typing }
 
 with test_tabs
 
@@ -117,6 +117,22 @@ test "the figure is saved before the click acts, so a click on Undo takes back t
   expect first_cost(tab) == 1
   tab.click("Redo")
   expect first_cost(tab) == 200_000
+}
+
+test "the click that saves a figure chooses its own cell, so the next figure goes there" {
+  set_time_limit(120s)
+  tab = open_tab("/")
+  start_typing(tab, :money, "1900000")
+  tab.hover(cell(2, 2))
+  (box, page) = (tab.bounding_box(cell(2, 2)), tab.bounding_box(css("html")))
+
+  // A hand is never quite still.
+  tab.pointer_down()
+  tab.point_at(css("html"), box.x + box.width / 2.0 + 1.0, box.y - page.y + box.height / 2.0)
+  tab.pointer_up()
+  tab.press("7")
+  tab.press("enter")
+  expect saved(tab).budgets[..3].map(it => it.money) == [1_900_000, 7, 1_850_000]
 }
 
 type NoClick = dragged_off | right_button | key_pressed
