@@ -225,9 +225,9 @@ The brief gives no rates, so these are a simple model, and not a conservator's f
 - That message's reason is a whole sentence. A blank cell can't be blank. Kroner, and a whole number
   that's out of range, however long it is, are told their range. Any other condition, decay or weeks
   get "Enter a whole number.", and that includes "1,000", since only kroner may be grouped.
-- A click or tap that leaves a sheet's cell for a tab or a button saves the figure as it's let go,
-  and then does its own job. Until then nothing is replanned, so no line, total or toast can move
-  what was pressed, or cover it. A press that's dragged away still saves the figure.
+- A click that leaves a sheet's cell saves the figure as it's let go, and then does its own job. So
+  does a tap on a tab or a button. Until then nothing is replanned, so no line, total or toast can
+  move what was pressed, or cover it. A press that's dragged away still saves the figure.
 - A file that breaks one of the museum's rules is refused whole, and not mended. The page's forms
   never made such a museum. If a browser holds one from a file that was changed by hand, the page
   says that it couldn't be read, and shows the sample.

@@ -51,6 +51,7 @@ view Page() {
 
   <div
     class="page"
+    on.pointerdown={press.begin()}
     on.mousedown={press.begin()}
     on.keydown={match @listener.press(event, commands) {
       some(:undo) => workspace.step_back()

@@ -7,7 +7,8 @@ const endings: List<Text> = [
   "pointerup", "mouseup", "pointercancel", "contextmenu", "keydown", "blur",
 ]
 
-// Call this from `on.mousedown`. It runs for as long as the press lasts.
+// It runs for as long as a press lasts. Call it from `on.pointerdown`, which comes before a sheet
+// hears of the mouse, and from `on.mousedown`, for a tap.
 pub action begin() {
   restart if running
 

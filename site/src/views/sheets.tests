@@ -75,7 +75,9 @@ test "a pasted block saves every figure in it" with test_tabs {
 }
 
 // Rows count from the sheet's first, which is 1.
-pub fn cell(row: Int, place: Int) -> Text { css("[aria-rowindex='{row + 1}'] > :nth-child({place})") }
+pub fn cell(row: Int, place: Int) -> Text {
+  css("[aria-rowindex='{row + 1}'] > :nth-child({place})")
+}
 
 pub fn start_typing(tab: BrowserTab, column: Column, text: Str, row: Int = 1) {
   tab.click(column.section)

@@ -110,7 +110,7 @@ pub view Survey() {
 
 view Cell(row: Row, field: Text) {
   match field {
-    // The sheet saves its open cell before the page hears of a press on another.
+    // The sheet saves its open cell before the page hears of a tap on another.
     "building" => <BuildingLink
       id={row.building_id}
       name={row.building}
