@@ -151,6 +151,8 @@ Against answers worked out by hand:
   question changes nothing.
 - Saving, Undo, two tabs at once, reading typed sums, that a sheet saves only what was typed and
   reports what it refuses, and everything that the page draws.
+- That a click which saves a figure reaches what it was aimed at, and that the closing's notice goes
+  once it's untrue.
 
 ## What was decided here
 
@@ -222,9 +224,9 @@ The brief gives no rates, so these are a simple model, and not a conservator's f
   is then dropped, by going to another of the page's tabs, another cell or anywhere else, a message
   says for 15 seconds what wasn't saved and why. Nothing changes, and Undo gains no step. Escape
   drops an edit silently, and so does reloading or closing the page.
-- That message's reason is a whole sentence. A blank cell can't be blank. Kroner, and a whole number
-  that's out of range, however long it is, are told their range. Any other condition, decay or weeks
-  get "Enter a whole number.", and that includes "1,000", since only kroner may be grouped.
+- That message's reason is a whole sentence. For a blank cell it's "This can't be blank." For other
+  kroner, and for a whole number that's out of range, however long, it gives the range. For the rest
+  it's "Enter a whole number." That includes "1,000" weeks, since only kroner may be grouped.
 - A click that leaves a sheet's cell saves the figure as it's let go, and then does its own job. So
   does a tap on a tab or a button. Until then nothing is replanned, so no line, total or toast can
   move what was pressed, or cover it. A press that's dragged away still saves the figure.
@@ -264,8 +266,9 @@ The brief gives no rates, so these are a simple model, and not a conservator's f
 - It also names each added repair whose part has later pins, with its building and those years, even
   if they don't fit. They stay until they're unpinned, and the warning never stops the closing.
   Planned jobs get none. Like the other warnings, it shows once no sum is marked.
-- A notice then says for 5 seconds where the plan starts. It goes sooner if the plan no longer starts
-  there, whether by Undo, another museum, another tab or the next closing. Redo doesn't bring it back.
+- Once a year is closed, a notice says for 5 seconds where the plan starts. It goes sooner if the
+  plan no longer starts there, whether by Undo, another museum, another tab or the next closing.
+  Redo doesn't bring it back.
 - The record keeps names, and each grant's terms, as they were. A payment of kr 0 isn't recorded,
   nor is a repair that was added and then unticked. The planned total includes what wasn't done.
 - A file is refused unless its closed years run up to the plan's first, each building, job and
