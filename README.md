@@ -289,6 +289,9 @@ These can cost the museum something, and the owner has settled that they stay.
   plan may spend that money twice. Edit it instead.
 - A due job that never fits can keep the building's other jobs from sharing a scaffold, so that they
   fall in different years and cost more.
+- If a double click leaves a cell with an unsaved figure, and saving it makes a line above the sheet
+  come or go, the second click can open another row. On the untouched sample, type 1900000 as 2027's
+  money and double-click 2028's: 2029's cell opens, and takes the next figure. Press Enter first.
 
 ## The code
 
