@@ -1,5 +1,5 @@
 import test_tabs { css, open_tab }
-import ./views/opening { open_hamlet }
+import ./views/helpers { open_hamlet }
 
 with test_tabs
 

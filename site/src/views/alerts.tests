@@ -1,7 +1,7 @@
 import test_tabs { css, open_blank_tab }
 import ../rules/fixtures { hamlet, house, logs, museum_of, pinned, roof }
 import ../rules/museum { Kroner }
-import ./opening { open_hamlet, open_museum }
+import ./helpers { open_hamlet, open_museum }
 
 with test_tabs
 

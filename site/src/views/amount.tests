@@ -1,7 +1,6 @@
 import test_tabs { BrowserTab, css }
-import ../rules/document
 import ../rules/museum { Museum }
-import ./opening { open_building, open_hamlet }
+import ./helpers { open_building, open_hamlet, open_switcher, saved }
 
 test "a sum with three decimals isn't read as a thousand times as much" {
   expect Amount.read(each("110000,000", "110 000,000", "0,500"))?.kroner is none
@@ -56,8 +55,7 @@ fn open(tab: BrowserTab, field: Field) -> Text {
       if field == :scaffold { "Scaffold cost, kr" } else { "Cost, kr" }
     }
     :new_museum => {
-      tab.click("Museum")
-      tab.click("Start or open another…")
+      open_switcher(tab)
       tab.type("Name", "Bygdetunet")
       tab.type("Carpenter weeks each year", "20")
       "Kroner each year"
@@ -72,10 +70,6 @@ table sum_in(museum: Museum, field: Field) -> Int {
   _ | :grant                     => museum.grants[0].amount
   _ | :scaffold                  => museum.buildings[2].scaffold_cost
   _ | :part                      => museum.buildings[2].parts[0].cost
-}
-
-fn saved(tab: BrowserTab) -> Museum {
-  (document.parse(tab.stored(:local, "museum") else "") else panic("no museum is saved")).museum
 }
 
 test "every field for kroner reads the same text as the same sum" with test_tabs {

@@ -1,5 +1,5 @@
 import test_tabs { css }
-import ./opening { open_hamlet, retype, rows }
+import ./helpers { open_hamlet, retype, rows }
 
 with test_tabs
 

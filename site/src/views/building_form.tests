@@ -1,6 +1,6 @@
 import test_tabs { css, open_tab }
 import ../rules/fixtures { museum_of }
-import ./opening { open_building, open_hamlet, open_museum, repairs, rows, total }
+import ./helpers { close_year, open_building, open_hamlet, open_museum, repairs, rows, total }
 
 with test_tabs
 
@@ -74,9 +74,7 @@ test "a form that's open doesn't bring back a year that another tab marks as don
   first.click("Edit")
   first.type("Name", "Loft")
   second = open_tab("/")
-  second.click("Museum")
-  second.click("Mark 2027's work as done")
-  second.click("Go ahead")
+  close_year(second)
 
   // With the pin from 2027, what's saved couldn't be read again.
   first.click("Save and replan")

@@ -1,5 +1,5 @@
 import test_tabs { css }
-import ./opening { open_building, open_hamlet, rows }
+import ./helpers { open_building, open_hamlet, rows }
 
 with test_tabs
 

@@ -3,13 +3,12 @@ import csv
 import test_tabs { BrowserTab, css, open_tab }
 import ../rules/fixtures { house, logs, museum_of, pinned, roof, the_house, ungranted_house }
 import ../rules/museum { Museum }
-import ./opening { open_museum, retype, rows, start_closing }
+import ./helpers {
+  carry, choose, open_file, open_museum, payment, retype, roof_cost, roof_tick, rows, scaffold_cost,
+  start_closing, warnings,
+}
 
 with test_tabs
-
-const carry = "Carry the difference to 2028"
-const roof_cost = "House 1: Roof, real cost"
-const payment = "House 1: Fund 90, real payment"
 
 // The closing form, with its box ticked.
 fn start_carrying(museum: Museum) -> BrowserTab {
@@ -77,7 +76,7 @@ test "the form keeps up with the sums, and an overrun stays recorded as taken of
   tab.type(roof_cost, "")
   expect tab.is_checked(carry) and tab.is_disabled("Go ahead")
   tab.type(roof_cost, "385000")
-  tab.type("House 1: Scaffold, real cost", "15000")
+  tab.type(scaffold_cost, "15000")
   tab.type(payment, "300000")
   expect next_money(tab) == "There's nothing to carry, so 2028's money stays at kr 100,000."
   tab.type(roof_cost, "400000")
@@ -97,13 +96,9 @@ test "the form keeps up with the sums, and an overrun stays recorded as taken of
   tab.reload()
   expect_overrun_recorded(tab)
 
-  tab.click("Museum")
-  tab.click("Save a copy to a file")
+  choose(tab, "Save a copy to a file")
   other = open_tab("/", browser: "office")
-  other.click("Museum")
-  other.click("Start or open another…")
-  other.add_file("museum.json", "application/json", tab.downloads()[1].body)
-  other.type(css("input[type=file]"), "museum.json")
+  open_file(other, tab.downloads()[1].body)
   expect_overrun_recorded(other)
   expect budgets(other)[0] == "2028 | 120,000 | 50"
 }
@@ -143,7 +138,7 @@ test "a year that's already at the limit takes none of it" {
 test "a roof that's put off is paid for by what's carried, and the next form starts unticked" {
   set_time_limit(120s)
   tab = start_carrying(ungranted_house())
-  tab.click("House 1: Roof was done")
+  tab.click(roof_tick)
   expect next_money(tab) == "2028's money goes from kr 180,000 to kr 360,000."
   tab.click("Go ahead")
   tab.click("Budget")
@@ -165,22 +160,20 @@ test "the pins that would be left out are judged by the money that the next year
   var museum = museum_of([house(1, [roof(11, 35)]), house(2, [pinned(logs(21, 90), 2028)])])
   (museum.budgets[0].money, museum.budgets[1].money) = (180_000, 210_000)
   tab = start_carrying(museum)
-  expect tab.count(css(".result li")) == 0
+  expect warnings(tab).is_empty()
   tab.type(roof_cost, "170001")
-  expect tab.texts(css(".result li"))
-    == ["House 2: Logs in 2028 is pinned, and will be left out of the plan."]
+  expect warnings(tab) == ["House 2: Logs in 2028 is pinned, and will be left out of the plan."]
   tab.click(carry)
-  expect tab.count(css(".result li")) == 0
+  expect warnings(tab).is_empty()
 }
 
 test "a pin that moves isn't named once what's carried pays for it" {
   set_time_limit(120s)
   tab = start_carrying(museum_of([house(1, [pinned(roof(11, 35), 2027)])], money: 180_000))
-  tab.click("House 1: Roof was done")
-  expect tab.count(css(".result li")) == 0
+  tab.click(roof_tick)
+  expect warnings(tab).is_empty()
   tab.click(carry)
-  expect tab.texts(css(".result li"))
-    == ["House 1: Roof in 2028 is pinned, and will be left out of the plan."]
+  expect warnings(tab) == ["House 1: Roof in 2028 is pinned, and will be left out of the plan."]
 }
 
 test "with rain at Kleiva byre, what's carried brings its roof forward a year" {
@@ -193,8 +186,7 @@ test "with rain at Kleiva byre, what's carried brings its roof forward a year" {
   if is_carried { tab.click(carry) }
   tab.click("Go ahead")
   expect budgets(tab)[0] == "2028 | {money} | 52"
-  tab.click("Museum")
-  tab.click("Download the plan as CSV")
+  choose(tab, "Download the plan as CSV")
   jobs = csv.rows(tab.downloads()[0].body.utf8_lossy(), ',')
   found = jobs.first_where(row => row[1] == "Kleiva byre" and row[2] == "Turf roof")
   expect found.map(row => (row[0].to_int(), row[4].to_int())) == (some(year), some(price))

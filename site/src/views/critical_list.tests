@@ -1,6 +1,6 @@
 import test_tabs { css, wait }
 import ../rules/fixtures { house, museum_of, pinned, roof }
-import ./opening { open_hamlet, open_museum, rows }
+import ./helpers { open_hamlet, open_museum, rows }
 
 with test_tabs
 

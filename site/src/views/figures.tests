@@ -1,6 +1,6 @@
 import test_tabs { css }
 import ../rules/fixtures { house, logs, museum_of, roof, tar }
-import ./opening { open_hamlet, open_museum }
+import ./helpers { open_hamlet, open_museum }
 
 with test_tabs
 

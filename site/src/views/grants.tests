@@ -4,7 +4,7 @@ import ../rules/fixtures {
   two_funders,
 }
 import ../rules/museum { Year }
-import ./opening { open_building, open_hamlet, open_museum, rows, start_closing }
+import ./helpers { close_year, open_building, open_hamlet, open_museum, rows }
 
 with test_tabs
 
@@ -169,9 +169,7 @@ fn sentences(tab: BrowserTab) -> List<Text> { tab.texts(css(".grant > p")) }
 test "a grant that was spent in a year that's done has nothing left, and can still be edited" {
   set_time_limit(120s)
   tab = open_museum(granted_roof())
-  tab.click("Museum")
-  tab.click("Mark 2027's work as done")
-  tab.click("Go ahead")
+  close_year(tab)
   tab.click("Survey")
   expect tab.is_visible("Work, 2028–2042") and tab.texts(css("td .condition")) == ["97"]
   tab.click("Grants")
@@ -207,8 +205,7 @@ const pin_advice = "To use it, open the building and pin a repair in these years
 test "a grant whose years are over says so, and suggests no pin" {
   set_time_limit(120s)
   tab = open_museum(the_house())
-  start_closing(tab)
-  tab.click("Go ahead")
+  close_year(tab)
   tab.click("Grants")
   tab.click("Edit Fund 90")
   tab.type("Last year", "2027")
@@ -247,8 +244,7 @@ test "a card suggests a pin just when one of its years is in the plan" {
 
 fn after_paying_for_the_house() -> BrowserTab {
   tab = open_museum(house_and_barn())
-  start_closing(tab)
-  tab.click("Go ahead")
+  close_year(tab)
   tab.click("Grants")
   tab
 }

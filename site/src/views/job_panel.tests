@@ -1,5 +1,5 @@
 import test_tabs { css, open_tab }
-import ./opening { open_building, open_hamlet, repairs, rows }
+import ./helpers { open_building, open_hamlet, repairs, rows }
 
 with test_tabs
 

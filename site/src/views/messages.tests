@@ -1,6 +1,6 @@
 // Where the forms' messages go.
 import test_tabs { BrowserTab, css }
-import ./opening { open_building, open_hamlet }
+import ./helpers { open_building, open_hamlet, open_switcher }
 
 // The forms that have fields side by side.
 type Form = every_year | grant | building | new_museum
@@ -17,8 +17,7 @@ fn open(tab: BrowserTab, form: Form) {
       tab.click("Edit")
     }
     :new_museum => {
-      tab.click("Museum")
-      tab.click("Start or open another…")
+      open_switcher(tab)
       tab.type("Name", "Bygdetunet")
     }
   }

@@ -2,20 +2,12 @@ import test_tabs { BrowserTab, css, open_tab }
 import ../rules/document
 import ../rules/fixtures { granted_roof, hamlet }
 import ../rules/museum { Museum }
-import ./opening { open_building, open_hamlet, open_museum, rows, total }
+import ./helpers {
+  choose, close_year, open_building, open_file, open_hamlet, open_museum, open_sample, rows,
+  start_closing, start_new_museum, total,
+}
 
 with test_tabs
-
-fn choose(tab: BrowserTab, command: Str) {
-  tab.click("Museum")
-  tab.click(command)
-}
-
-fn open_file(tab: BrowserTab, bytes: [u8]) {
-  choose(tab, "Start or open another…")
-  tab.add_file("museum.json", "application/json", bytes)
-  tab.type(css("input[type=file]"), "museum.json")
-}
 
 test "a saved copy brings the museum back, with its pins" {
   tab = open_hamlet()
@@ -23,8 +15,7 @@ test "a saved copy brings the museum back, with its pins" {
   tab.click("Postpone to 2031")
   tab.click("Close")
   choose(tab, "Save a copy to a file")
-  choose(tab, "Start or open another…")
-  tab.click("Open the sample")
+  open_sample(tab)
   expect tab.count(css(".hillside button")) == 60
   open_file(tab, tab.downloads()[0].body)
   expect total(tab) == "kr 740,000" and tab.count(css("dialog")) == 0
@@ -40,12 +31,7 @@ test "some other file changes nothing" {
 
 test "a new museum is empty, and asks for its first building" {
   tab = open_hamlet()
-  choose(tab, "Start or open another…")
-  tab.type("Name", "Bygdetunet")
-  tab.type("First year", "2030")
-  tab.type("Kroner each year", "500000")
-  tab.type("Carpenter weeks each year", "20")
-  tab.click("Start with no buildings")
+  start_new_museum(tab, first_year: 2030, money: 500_000, weeks: 20)
   expect tab.texts(css(".year-work header > *"))
     == ["Work in 2030", "kr 0 of kr 500,000 · 0 of 20 carpenter weeks"]
   tab.click("Add the first building")
@@ -68,15 +54,14 @@ test "the spreadsheet has every job" {
 
 test "a plan that ends in 9999 can't be moved on" {
   tab = open_museum(Museum("Museum", 9984, hamlet().budgets))
-  choose(tab, "Mark 9984's work as done")
-  tab.click("Go ahead")
+  close_year(tab, 9984)
   tab.click("Museum")
   expect tab.is_visible("Work, 9985–9999") and tab.is_disabled("Mark 9985's work as done")
 }
 
 test "finishing a year makes its forecast the new survey" {
   tab = open_hamlet()
-  choose(tab, "Mark 2027's work as done")
+  start_closing(tab)
   expect tab.texts(css("dialog p"))[0].starts_with("2027 has 2 jobs, for kr 230,000 in all.")
   tab.click("Go ahead")
   tab.click("Survey")
@@ -87,7 +72,7 @@ test "finishing a year makes its forecast the new survey" {
 test "marking a year as done asks first, and can save a copy before it's cancelled" {
   set_time_limit(120s)
   tab = open_museum(granted_roof())
-  choose(tab, "Mark 2027's work as done")
+  start_closing(tab)
   expect tab.is_visible("Work, 2027–2041")
   expect tab.texts(css("dialog :is(h2, p)")) == [
     "Mark 2027's work as done?",
@@ -121,9 +106,8 @@ test "no slip in the menu changes what's saved, even with Enter pressed after it
 test "the question goes if another tab ends the year first" {
   set_time_limit(120s)
   first = open_hamlet()
-  choose(first, "Mark 2027's work as done")
+  start_closing(first)
   second = open_tab("/")
-  choose(second, "Mark 2027's work as done")
-  second.click("Go ahead")
+  close_year(second)
   expect first.is_visible("Work, 2028–2042") and first.count(css("dialog")) == 0
 }

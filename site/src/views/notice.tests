@@ -4,7 +4,9 @@ import test_tabs { BrowserTab, css, wait }
 import ../rules/document { Document }
 import ../rules/fixtures { museum_of, ungranted_house }
 import ../rules/museum { Museum, Year }
-import ./opening { open_museum, retype, start_closing }
+import ./helpers {
+  close_year, open_file, open_museum, open_sample, retype, start_new_museum, store,
+}
 import ./sheets { start_typing }
 
 with test_tabs
@@ -21,26 +23,11 @@ fn notices(tab: BrowserTab) -> List<Text> {
 
 fn heading(tab: BrowserTab) -> Text { tab.texts(css("main > .stats dt"))[0] }
 
-fn close_year(tab: BrowserTab, year: Int) {
-  start_closing(tab, year)
-  tab.click("Go ahead")
-}
-
 fn just_closed() -> BrowserTab {
   tab = open_museum(museum_of(ungranted_house().buildings, money: 500_000))
   close_year(tab, 2027)
   expect notices(tab) == [notice_of(2028)]
   tab
-}
-
-fn open_switcher(tab: BrowserTab) {
-  tab.click("Museum")
-  tab.click("Start or open another…")
-}
-
-fn open_sample(tab: BrowserTab) {
-  open_switcher(tab)
-  tab.click("Open the sample")
 }
 
 test "the notice goes when the closing is undone, or the sample is opened" {
@@ -96,9 +83,7 @@ fn first_year(tab: BrowserTab) -> Int {
   heading(tab)["Work, ".size..][..4].to_int() else panic("the heading has the plan's years")
 }
 
-fn file_from(year: Year) -> Text {
-  json.encode(Document { museum: Museum("Another", year, ungranted_house().budgets) })
-}
+fn museum_from(year: Year) -> Museum { Museum("Another", year, ungranted_house().budgets) }
 
 fn carry_out(tab: BrowserTab, step: Step) {
   match step {
@@ -106,20 +91,9 @@ fn carry_out(tab: BrowserTab, step: Step) {
     :undo => tab.press("ctrl+z")
     :redo => tab.press("ctrl+shift+z")
     :sample => open_sample(tab)
-    :new_museum(year) => {
-      open_switcher(tab)
-      tab.type("Name", "Another")
-      tab.type("First year", "{year}")
-      tab.type("Kroner each year", "1")
-      tab.type("Carpenter weeks each year", "1")
-      tab.click("Start with no buildings")
-    }
-    :file(year) => {
-      open_switcher(tab)
-      tab.add_file("museum.json", "application/json", file_from(year).bytes)
-      tab.type(css("input[type=file]"), "museum.json")
-    }
-    :other_tab(year) => tab.store(:local, "museum", file_from(year))
+    :new_museum(year) => start_new_museum(tab, year, money: 1, weeks: 1)
+    :file(year) => open_file(tab, json.encode(Document { museum: museum_from(year) }).bytes)
+    :other_tab(year) => store(tab, museum_from(year))
   }
 }
 

@@ -2,7 +2,7 @@
 import test_tabs { BrowserTab, css, open_tab }
 import ../rules/fixtures { house, logs, museum_of, pinned, rival_pins, roof }
 import ../rules/museum { Part }
-import ./opening { open_building, open_museum, repairs, retype, total }
+import ./helpers { open_building, open_museum, repairs, retype, total }
 
 with test_tabs
 

@@ -4,8 +4,8 @@ import test_tabs { BrowserTab, css, open_blank_tab, open_tab }
 import ../rules/document { Document }
 import ../rules/fixtures { hamlet, house, logs, museum_of, pinned }
 import ../rules/museum { Kroner, Museum }
-import ./opening { open_museum, total }
-import ./sheets { cell, saved, start_typing }
+import ./helpers { open_museum, saved, total }
+import ./sheets { cell, start_typing }
 
 with test_tabs
 

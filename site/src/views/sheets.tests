@@ -1,10 +1,8 @@
 // What the sheets save, and what they say of the rest.
-import json
 import test_tabs { BrowserTab, css, open_blank_tab, open_tab, wait }
-import ../rules/document { Document }
 import ../rules/fixtures { hamlet, museum_of, ungranted_house }
 import ../rules/museum { Budget, Museum, Part }
-import ./opening { open_hamlet, open_museum, rows }
+import ./helpers { open_hamlet, open_museum, rows, saved, store }
 
 // Every column that can be typed in, and what a message calls the figure in its first row.
 pub table Column | section: Str | place: Int | figure: Str {
@@ -49,12 +47,9 @@ test "a cell saves its own figure and no other, whatever changed while it was op
   tab.click(column.section)
   tab.double_click(css("[aria-rowindex='2'] > :nth-child({column.place})"))
   tab.type(css("td input"), "7")
-
-  // The page hears this as another tab's change.
-  tab.store(:local, "museum", json.encode(Document { museum: revised() }))
+  store(tab, revised())
   tab.press("enter")
-  expect document.parse(tab.stored(:local, "museum") else "")?.museum
-    == with_seven_in(column, revised())
+  expect saved(tab) == with_seven_in(column, revised())
 }
 
 test "a pasted block saves every figure in it" with test_tabs {
@@ -83,10 +78,6 @@ pub fn start_typing(tab: BrowserTab, column: Column, text: Str, row: Int = 1) {
   tab.click(column.section)
   tab.double_click(cell(row, column.place))
   tab.type(css("td input"), text)
-}
-
-pub fn saved(tab: BrowserTab) -> Museum {
-  (document.parse(tab.stored(:local, "museum") else "") else panic("no museum is saved")).museum
 }
 
 fn refusals(tab: BrowserTab) -> List<Text> {
@@ -192,7 +183,7 @@ test "however a cell is left, its figure is saved or the reason why not is in si
   exit = each(Exit.all)
   tab = open_blank_tab()
   tab.add_touch_screen()
-  tab.store(:local, "museum", json.encode(Document { museum: hamlet() }))
+  store(tab, hamlet())
   tab.visit("/")
 
   // The foot of the sheet is below the window.

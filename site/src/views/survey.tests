@@ -1,5 +1,5 @@
 import test_tabs { css, open_tab }
-import ./opening { open_hamlet, retype, rows, total }
+import ./helpers { close_year, open_hamlet, retype, rows, total }
 
 with test_tabs
 
@@ -34,9 +34,7 @@ test "a cost that's being typed doesn't bring back last year's condition" {
   first.double_click(css("td", text: "400,000"))
   first.type(css("td input"), "500,000")
   second = open_tab("/")
-  second.click("Museum")
-  second.click("Mark 2027's work as done")
-  second.click("Go ahead")
+  close_year(second)
   first.press("enter")
   expect rows(first)[6] == "House 4 | Roof | 27 | 3 | 500,000 | 4 | kr 930,000"
 }

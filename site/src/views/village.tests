@@ -1,5 +1,5 @@
 import test_tabs { css, open_tab, wait }
-import ./opening { open_hamlet }
+import ./helpers { open_hamlet }
 
 with test_tabs
 

@@ -1,6 +1,9 @@
 import test_tabs { BrowserTab, css, open_tab }
 import ../rules/fixtures { house_and_barn, the_house }
-import ./opening { add_repair, open_building, open_museum, rows, start_closing, total }
+import ./helpers {
+  add_repair, choose, close_year, open_building, open_file, open_museum, payment, roof_cost,
+  roof_tick, rows, start_closing, total, warnings,
+}
 
 with test_tabs
 
@@ -23,8 +26,7 @@ fn last_repaired(tab: BrowserTab, building: Str) -> List<Text> {
 test "a year that went as planned is recorded, and one Undo takes it back" {
   set_time_limit(120s)
   tab = open_museum(the_house())
-  start_closing(tab)
-  tab.click("Go ahead")
+  close_year(tab)
   expect last_repaired(tab, "House 1") == ["Last repaired: Roof in 2027."]
   expect total(tab) == "kr 0"
   tab.click("Work done")
@@ -45,22 +47,21 @@ test "a job that's put off a year is recorded twice, and what's left of its gran
   set_time_limit(240s)
   tab = open_museum(the_house())
   start_closing(tab)
-  tab.click("House 1: Roof was done")
+  tab.click(roof_tick)
   tab.click("Go ahead")
   expect last_repaired(tab, "House 1").is_empty()
 
   start_closing(tab, 2028)
-  expect tab.value("House 1: Fund 90, real payment") == "186,000"
-  tab.type("House 1: Roof, real cost", "190000")
-  tab.type("House 1: Fund 90, real payment", "200000")
+  expect tab.value(payment) == "186,000"
+  tab.type(roof_cost, "190000")
+  tab.type(payment, "200000")
   tab.click("Go ahead")
   tab.click("Survey")
   expect tab.texts(css("td .condition")) == ["97", "85"]
 
   for year in [2029, 2030] {
     start_closing(tab, year)
-    expect tab.texts(css(".result li"))
-      == if year == 2030 { ["kr 100,000 of Fund 90 lapses."] } else { [] }
+    expect warnings(tab) == if year == 2030 { ["kr 100,000 of Fund 90 lapses."] } else { [] }
     tab.click("Go ahead")
   }
 
@@ -136,13 +137,9 @@ test "the record outlasts renaming, removing, a new budget, a reload and a copy"
   tab.reload()
   expect_house_and_barn(tab)
 
-  tab.click("Museum")
-  tab.click("Save a copy to a file")
+  choose(tab, "Save a copy to a file")
   other = open_tab("/", browser: "office")
-  other.click("Museum")
-  other.click("Start or open another…")
-  other.add_file("museum.json", "application/json", tab.downloads()[0].body)
-  other.type(css("input[type=file]"), "museum.json")
+  open_file(other, tab.downloads()[0].body)
   expect_house_and_barn(other)
 
   other.click("Grants")
@@ -162,8 +159,7 @@ test "the sample's year is closed as planned, or with rain at Kleiva byre" {
   set_time_limit(240s)
   tab = open_tab("/")
   tab.click("Work done")
-  start_closing(tab)
-  tab.click("Go ahead")
+  close_year(tab)
   expect tab.is_visible("Work, 2028–2042") and total(tab) == "kr 29,511,880"
   expect tab.is_visible("11 jobs done") and totals(tab, 2027)[1] == "kr 1,913,680"
 
@@ -184,7 +180,7 @@ test "the form and the record fit a phone" {
   tab = open_museum(the_house(is_pinned: true, until: 2027))
   tab.resize(390, 700)
   start_closing(tab)
-  tab.click("House 1: Roof was done")
+  tab.click(roof_tick)
   button = tab.bounding_box("Go ahead")
   expect not tab.overflows_horizontally(css("dialog")) and button.y + button.height <= 700.0
   tab.click("Go ahead")

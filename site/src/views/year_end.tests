@@ -6,23 +6,17 @@ import ../rules/fixtures {
 }
 import ../rules/museum { Building, Museum, Pin }
 import ../rules/planner
-import ./opening { add_repair, open_building, open_museum, start_closing }
+import ./helpers {
+  add_repair, open_building, open_museum, payment, roof_cost, roof_tick, saved, scaffold_cost,
+  start_closing, warnings,
+}
 
 with test_tabs
-
-const roof_tick = "House 1: Roof was done"
-const roof_cost = "House 1: Roof, real cost"
-const scaffold_cost = "House 1: Scaffold, real cost"
-const payment = "House 1: Fund 90, real payment"
 
 fn open_form(museum: Museum) -> BrowserTab {
   tab = open_museum(museum)
   start_closing(tab)
   tab
-}
-
-fn saved(tab: BrowserTab) -> Museum {
-  (document.parse(tab.stored(:local, "museum") else "") else panic("no museum is saved")).museum
 }
 
 fn result(tab: BrowserTab) -> List<Text> { tab.texts(css(".result :is(p, li)")) }
@@ -203,8 +197,6 @@ test "Escape closes the list of parts, and not the form with it" {
   tab.press("escape")
   expect tab.count(css("dialog")) == 1 and tab.count(css("[role=option]")) == 0
 }
-
-fn warnings(tab: BrowserTab) -> List<Text> { tab.texts(css(".result li")) }
 
 test "an unticked job's pin is in the next year afterward" {
   set_time_limit(120s)

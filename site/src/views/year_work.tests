@@ -1,6 +1,6 @@
 import test_tabs { css }
 import ../rules/fixtures { grant_for, house, museum_of, roof, tar, two_funders }
-import ./opening { open_hamlet, open_museum, rows }
+import ./helpers { open_hamlet, open_museum, rows }
 
 with test_tabs
 
