@@ -1,6 +1,6 @@
 import test_tabs { BrowserTab, css }
 import ../rules/museum { Museum }
-import ./helpers { open_building, open_hamlet, open_switcher, saved }
+import ./helpers { cell_editor, open_building, open_cell, open_hamlet, open_switcher, saved }
 
 test "a sum with three decimals isn't read as a thousand times as much" {
   expect Amount.read(each("110000,000", "110 000,000", "0,500"))?.kroner is none
@@ -35,10 +35,8 @@ type Field = budget_sheet | survey_sheet | every_year | grant | scaffold | part 
 fn open(tab: BrowserTab, field: Field) -> Text {
   match field {
     :budget_sheet | :survey_sheet => {
-      (section, column) = if field == :budget_sheet { ("Budget", 2) } else { ("Survey", 5) }
-      tab.click(section)
-      tab.double_click(css("[aria-rowindex='2'] > :nth-child({column})"))
-      css("td input")
+      open_cell(tab, if field == :budget_sheet { :money } else { :cost })
+      cell_editor
     }
     :every_year => {
       tab.click("Budget")

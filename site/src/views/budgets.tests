@@ -1,5 +1,5 @@
 import test_tabs { css }
-import ./helpers { open_hamlet, retype, rows }
+import ./helpers { cell, open_hamlet, rows, start_typing }
 
 with test_tabs
 
@@ -7,7 +7,9 @@ test "a year whose money is cut gives up work, and the report prices that" {
   tab = open_hamlet()
   tab.click("Budget")
   expect rows(tab)[3] == "2030 | 250,000 | 12 | 114,000 | 7"
-  retype(tab, "[aria-rowindex='3']", "250,000", "175 999")
+  expect tab.texts(cell(:money, row: 2)) == ["250,000"]
+  start_typing(tab, :money, "175 999", row: 2)
+  tab.press("enter")
   expect rows(tab)[1..3] == ["2028 | 175,999 | 12 | 0 | 0", "2029 | 250,000 | 12 | 182,000 | 5"]
 
   // The roof is 6,000 dearer, and the logs lose three points.

@@ -4,8 +4,8 @@ import test_tabs { BrowserTab, css, open_tab }
 import ../rules/fixtures { house, logs, museum_of, pinned, roof, the_house, ungranted_house }
 import ../rules/museum { Museum }
 import ./helpers {
-  carry, choose, open_file, open_museum, payment, retype, roof_cost, roof_tick, rows, scaffold_cost,
-  start_closing, warnings,
+  carry, cell, choose, open_file, open_museum, payment, roof_cost, roof_tick, rows, scaffold_cost,
+  start_closing, start_typing, warnings,
 }
 
 with test_tabs
@@ -91,7 +91,9 @@ test "the form keeps up with the sums, and an overrun stays recorded as taken of
   ]
 
   tab.click("Budget")
-  retype(tab, "[aria-rowindex='2']", "85,000", "120000")
+  expect tab.texts(cell(:money)) == ["85,000"]
+  start_typing(tab, :money, "120000")
+  tab.press("enter")
   expect_overrun_recorded(tab)
   tab.reload()
   expect_overrun_recorded(tab)

@@ -101,9 +101,34 @@ pub fn add_repair(tab: BrowserTab, name: Str) {
 
 pub fn warnings(tab: BrowserTab) -> List<Text> { tab.texts(css(".result li")) }
 
-// Types into the one cell of a sheet that shows `shown`.
-pub fn retype(tab: BrowserTab, within: Str, shown: Str, typed: Str) {
-  tab.double_click(css("{within} td", text: shown))
-  tab.type(css("td input"), typed)
-  tab.press("enter")
+// The sheets
+
+// Every column that can be typed in, and what a message calls the figure in its first row.
+pub table SheetColumn | section: Str | place: Int | figure: Str {
+  name                | "Survey"     | 2          | "The name for House 1: Roof"
+  condition           | "Survey"     | 3          | "The condition for House 1: Roof"
+  decay               | "Survey"     | 4          | "The decay for House 1: Roof"
+  cost                | "Survey"     | 5          | "The cost for House 1: Roof"
+  part_weeks          | "Survey"     | 6          | "The number of weeks for House 1: Roof"
+  money               | "Budget"     | 2          | "2027's money"
+  year_weeks          | "Budget"     | 3          | "2027's number of weeks"
+}
+
+// Rows count from the sheet's first, which is 1.
+pub fn cell(column: SheetColumn, row: Int = 1) -> Text {
+  css("[aria-rowindex='{row + 1}'] > :nth-child({column.place})")
+}
+
+// The field of the cell that's open.
+pub const cell_editor = css("td input")
+
+pub fn open_cell(tab: BrowserTab, column: SheetColumn, row: Int = 1) {
+  tab.click(column.section)
+  tab.double_click(cell(column, row: row))
+}
+
+// Leaves the cell open, so nothing is saved until the test presses Enter or goes elsewhere.
+pub fn start_typing(tab: BrowserTab, column: SheetColumn, text: Str, row: Int = 1) {
+  open_cell(tab, column, row: row)
+  tab.type(cell_editor, text)
 }

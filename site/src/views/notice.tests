@@ -5,9 +5,8 @@ import ../rules/document { Document }
 import ../rules/fixtures { museum_of, ungranted_house }
 import ../rules/museum { Museum, Year }
 import ./helpers {
-  close_year, open_file, open_museum, open_sample, retype, start_new_museum, store,
+  cell, close_year, open_file, open_museum, open_sample, start_new_museum, start_typing, store,
 }
-import ./sheets { start_typing }
 
 with test_tabs
 
@@ -47,7 +46,9 @@ test "the notice outlasts a correction to the survey, and goes after its five se
   tab = just_closed()
   tab.click("Survey")
   wait(2s)
-  retype(tab, "main", "89", "80")
+  expect tab.texts(cell(:condition, row: 2)) == ["89"]
+  start_typing(tab, :condition, "80", row: 2)
+  tab.press("enter")
   expect notices(tab) == [notice_of(2028)] and tab.is_visible("See what moved")
   wait(2s)
   expect notices(tab) == [notice_of(2028)]

@@ -2,7 +2,7 @@
 import test_tabs { BrowserTab, css, open_tab }
 import ../rules/fixtures { house, logs, museum_of, pinned, rival_pins, roof }
 import ../rules/museum { Part }
-import ./helpers { open_building, open_museum, repairs, retype, total }
+import ./helpers { cell, open_building, open_museum, repairs, start_typing, total }
 
 with test_tabs
 
@@ -131,7 +131,9 @@ test "nothing is asked where only unpinned work moves" {
 test "changing a figure doesn't ask, even if it costs a pin" {
   tab = open_museum(rival_pins())
   tab.click("Survey")
-  retype(tab, "main", "80,000", "95000")
+  expect tab.texts(cell(:cost, row: 3)) == ["80,000"]
+  start_typing(tab, :cost, "95000", row: 3)
+  tab.press("enter")
   expect named(tab).is_empty() and alerts(tab).size == 1
 }
 

@@ -4,8 +4,7 @@ import test_tabs { BrowserTab, css, open_blank_tab, open_tab }
 import ../rules/document { Document }
 import ../rules/fixtures { hamlet, house, logs, museum_of, pinned }
 import ../rules/museum { Kroner, Museum }
-import ./helpers { open_museum, saved, total }
-import ./sheets { cell, start_typing }
+import ./helpers { cell, cell_editor, open_museum, saved, start_typing, total }
 
 with test_tabs
 
@@ -75,7 +74,7 @@ fn about_to(upset: Upset) -> BrowserTab {
   tab.store(:local, "museum", stored_before(upset))
   tab.visit("/")
   start_typing(tab, :cost, "{upset.cost}")
-  tab.scroll_by(css("td input"), 0.0, -2000.0)
+  tab.scroll_by(cell_editor, 0.0, -2000.0)
   tab
 }
 
@@ -123,8 +122,8 @@ test "the click that saves a figure chooses its own cell, so the next figure goe
   set_time_limit(120s)
   tab = open_tab("/")
   start_typing(tab, :money, "1900000")
-  tab.hover(cell(2, 2))
-  (box, page) = (tab.bounding_box(cell(2, 2)), tab.bounding_box(css("html")))
+  tab.hover(cell(:money, row: 2))
+  (box, page) = (tab.bounding_box(cell(:money, row: 2)), tab.bounding_box(css("html")))
 
   // A hand is never quite still.
   tab.pointer_down()

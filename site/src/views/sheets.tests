@@ -2,17 +2,8 @@
 import test_tabs { BrowserTab, css, open_blank_tab, open_tab, wait }
 import ../rules/fixtures { hamlet, museum_of, ungranted_house }
 import ../rules/museum { Budget, Museum, Part }
-import ./helpers { open_hamlet, open_museum, rows, saved, store }
-
-// Every column that can be typed in, and what a message calls the figure in its first row.
-pub table Column | section: Str | place: Int | figure: Str {
-  name           | "Survey"     | 2          | "The name for House 1: Roof"
-  condition      | "Survey"     | 3          | "The condition for House 1: Roof"
-  decay          | "Survey"     | 4          | "The decay for House 1: Roof"
-  cost           | "Survey"     | 5          | "The cost for House 1: Roof"
-  part_weeks     | "Survey"     | 6          | "The number of weeks for House 1: Roof"
-  money          | "Budget"     | 2          | "2027's money"
-  year_weeks     | "Budget"     | 3          | "2027's number of weeks"
+import ./helpers {
+  SheetColumn, cell, cell_editor, open_hamlet, open_museum, rows, saved, start_typing, store,
 }
 
 // The hamlet, with other figures all along the first row of each sheet.
@@ -24,7 +15,7 @@ fn revised() -> Museum {
   museum
 }
 
-fn with_seven_in(column: Column, take museum: Museum) -> Museum {
+fn with_seven_in(column: SheetColumn, take museum: Museum) -> Museum {
   var roof = copy museum.buildings[0].parts[0]
   match column {
     :name => roof.name = "7"
@@ -42,11 +33,9 @@ fn with_seven_in(column: Column, take museum: Museum) -> Museum {
 
 test "a cell saves its own figure and no other, whatever changed while it was open" with test_tabs {
   set_time_limit(240s)
-  column = each(Column.all)
+  column = each(SheetColumn.all)
   tab = open_hamlet()
-  tab.click(column.section)
-  tab.double_click(css("[aria-rowindex='2'] > :nth-child({column.place})"))
-  tab.type(css("td input"), "7")
+  start_typing(tab, column, "7")
   store(tab, revised())
   tab.press("enter")
   expect saved(tab) == with_seven_in(column, revised())
@@ -56,7 +45,7 @@ test "a pasted block saves every figure in it" with test_tabs {
   set_time_limit(120s)
   tab = open_hamlet()
   tab.click("Survey")
-  tab.click(css("[aria-rowindex='2'] > :nth-child(2)"))
+  tab.click(cell(:name))
   tab.paste(css("[role=grid]"), "Turf\t70\t4\t110 000\t5\r\nSills\t73\t2\t210 000\t7\r\n")
   expect rows(tab)[..2] == [
     "House 1 | Turf | 70 | 4 | 110,000 | 5 | kr 110,000",
@@ -64,20 +53,9 @@ test "a pasted block saves every figure in it" with test_tabs {
   ]
 
   tab.click("Budget")
-  tab.click(css("[aria-rowindex='2'] > :nth-child(2)"))
+  tab.click(cell(:money))
   tab.paste(css("[role=grid]"), "1 000\t3\r\n2 000\t4\r\n")
   expect rows(tab)[..2] == ["2027 | 1,000 | 3 | 0 | 0", "2028 | 2,000 | 4 | 0 | 0"]
-}
-
-// Rows count from the sheet's first, which is 1.
-pub fn cell(row: Int, place: Int) -> Text {
-  css("[aria-rowindex='{row + 1}'] > :nth-child({place})")
-}
-
-pub fn start_typing(tab: BrowserTab, column: Column, text: Str, row: Int = 1) {
-  tab.click(column.section)
-  tab.double_click(cell(row, column.place))
-  tab.type(css("td input"), text)
 }
 
 fn refusals(tab: BrowserTab) -> List<Text> {
@@ -117,7 +95,7 @@ test "Escape is silent after Enter was refused too, and after an edit that was r
   set_time_limit(120s)
   tab = open_hamlet()
   start_typing(tab, :condition, "135")
-  tab.click(cell(3, 4))
+  tab.click(cell(:decay, row: 3))
   tab.press("x")
   if each(true, false) { tab.press("enter") }
   tab.press("escape")
@@ -131,7 +109,7 @@ test "a figure that's put right before the click is saved, with no such message"
   tab = open_museum(ungranted_house())
   start_typing(tab, :cost, "1.200.000", row: 2)
   tab.press("enter")
-  tab.type(css("td input"), "1200000")
+  tab.type(cell_editor, "1200000")
   tab.click("Timeline")
   expect refusals(tab).is_empty()
   expect saved(tab).part(12)?.cost == 1_200_000
@@ -153,8 +131,8 @@ fn leave(tab: BrowserTab, exit: Exit) {
   match exit {
     :enter => tab.press("enter")
     :heading => tab.click(css("h1"))
-    :other_cell => tab.click(cell(3, 4))
-    :other_edit => tab.double_click(cell(3, 4))
+    :other_cell => tab.click(cell(:decay, row: 3))
+    :other_edit => tab.double_click(cell(:decay, row: 3))
     :search => tab.type("Search", "House 4")
     :sort => tab.click("Price today")
     :tab_click => tab.click("Timeline")
@@ -202,7 +180,7 @@ test "however a cell is left, its figure is saved or the reason why not is in si
 
 test "in every column, another tab reports just what wasn't saved" with test_tabs {
   set_time_limit(480s)
-  column = each(Column.all)
+  column = each(SheetColumn.all)
   tab = open_hamlet()
   for text in ["", "1.5", " 7 ", "1,000", "10001"] {
     before = saved(tab)
@@ -214,7 +192,7 @@ test "in every column, another tab reports just what wasn't saved" with test_tab
 }
 
 // Types in the first row and goes to another tab, where this has to be the only message.
-fn expect_refusal(tab: BrowserTab, column: Column, text: Str, message: Str) {
+fn expect_refusal(tab: BrowserTab, column: SheetColumn, text: Str, message: Str) {
   before = saved(tab)
   start_typing(tab, column, text)
   tab.click("Timeline")
@@ -283,7 +261,7 @@ table Slip     | texts: List<Text> {
 }
 
 // It's none if the column takes such text.
-table right_reason(column: Column, slip: Slip) -> Str? {
+table right_reason(column: SheetColumn, slip: Slip) -> Str? {
   _                          | :blank     => "This can't be blank."
   :name                      | _          => none
   :cost or :money            | _          => "This must be whole kroner, from 0 to 1,000,000,000."
@@ -295,7 +273,7 @@ table right_reason(column: Column, slip: Slip) -> Str? {
 
 test "every slip in every column is reported in whole sentences that fit it" with test_tabs {
   set_time_limit(480s)
-  column = each(Column.all)
+  column = each(SheetColumn.all)
   tab = open_house()
   for slip in Slip.all {
     why = right_reason(column, slip) else continue
