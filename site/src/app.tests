@@ -1,7 +1,29 @@
 import test_tabs { css, open_tab }
-import ./views/helpers { open_hamlet }
+import ./views/helpers { open_building, open_hamlet, rows, total }
 
 with test_tabs
+
+test "README.md's example, of postponing Kleiva byre's roof, runs as shown" {
+  set_time_limit(120s)
+  tab = open_tab("/")
+  expect total(tab) == "kr 29,600,890"
+  open_building(tab, "Kleiva byre")
+  expect tab.texts(css(".job h3")) == ["Turf roof in 2027"]
+  expect tab.texts(css(".job hgroup p"))
+    == ["This repair costs kr 342,540 and 5 carpenter weeks, at condition 21."]
+  expect rows(tab, ".job")[0]
+    == "Postpone to 2028Turns critical | +kr 6,920 | +kr 40,680 | kr 0 | +kr 47,600"
+
+  tab.click("Postpone to 2028")
+  expect tab.texts(css(".toast > span"))
+    == ["Replanned. Postponing 11 jobs means +kr 140,570 in damage."]
+  tab.click("Close")
+  expect total(tab) == "kr 29,687,120"
+  tab.click("Undo")
+  expect total(tab) == "kr 29,600,890"
+  tab.press("ctrl+shift+z")
+  expect total(tab) == "kr 29,687,120"
+}
 
 test "the guide opens and closes" {
   tab = open_hamlet()

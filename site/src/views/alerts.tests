@@ -1,7 +1,7 @@
 import test_tabs { css, open_blank_tab }
-import ../rules/fixtures { hamlet, house, logs, museum_of, pinned, roof }
+import ../rules/fixtures { hamlet, house, logs, museum_of, pinned, roof, tar }
 import ../rules/museum { Kroner }
-import ./helpers { open_hamlet, open_museum }
+import ./helpers { open_building, open_hamlet, open_museum, repairs, rows, total }
 
 with test_tabs
 
@@ -40,6 +40,19 @@ test "the years when decay closes too many buildings are named" {
   tab = open_museum(museum_of([hamlet().buildings[3]], money: 0, min_open: 1))
   expect tab.has_text(css(".alert"), "fewer than 1 open in 2036, 2037, 2038, 2039, 2040, 2041.")
   expect tab.count(css(".too-few")) == 6
+}
+
+test "a museum with fewer buildings than are to stay open is told so, and gets only tarring" {
+  set_time_limit(120s)
+  tab = open_museum(museum_of([house(1, [roof(11, 55), tar(12, 60)])], min_open: 2))
+  expect tab.texts(css(".alert"))
+    == ["You've asked to keep 2 open, and the museum has 1 building. So no work may close one."]
+  expect total(tab) == "kr 96,000"
+  open_building(tab, "House 1")
+  expect repairs(tab, "Tar") == [2027, 2032, 2037] and repairs(tab, "Roof").is_empty()
+  tab.click("Close")
+  tab.click("Critical parts")
+  expect rows(tab) == ["House 1 | Roof | 2039 | 19 | kr 202,000 | Not in this plan"]
 }
 
 test "a damaged save is reported" {

@@ -4,8 +4,8 @@ import test_tabs { BrowserTab, css, open_tab }
 import ../rules/fixtures { house, logs, museum_of, pinned, roof, the_house, ungranted_house }
 import ../rules/museum { Museum }
 import ./helpers {
-  carry, cell, choose, open_file, open_museum, payment, roof_cost, roof_tick, rows, scaffold_cost,
-  start_closing, start_typing, warnings,
+  carry, cell, choose, open_file, open_museum, payment, roof_cost, roof_tick, rows, saved,
+  scaffold_cost, start_closing, start_typing, total, warnings,
 }
 
 with test_tabs
@@ -176,6 +176,21 @@ test "a pin that moves isn't named once what's carried pays for it" {
   expect warnings(tab).is_empty()
   tab.click(carry)
   expect warnings(tab) == ["House 1: Roof in 2028 is pinned, and will be left out of the plan."]
+}
+
+test "a pin that didn't fit goes unannounced, though what's carried then pays for its job" {
+  set_time_limit(120s)
+  tab = open_museum(museum_of([house(1, [pinned(roof(11, 35), 2027)])], money: 100_000))
+  tab.click("Timeline")
+  expect tab.is_visible("Roof in 2027: 35, pin doesn't fit") and tab.count(css(".alert")) == 1
+  start_closing(tab)
+  tab.click(carry)
+  expect warnings(tab).is_empty()
+  tab.click("Go ahead")
+  expect tab.is_visible("Roof in 2028: 32, repair") and tab.count(css(".alert")) == 0
+  expect saved(tab).part(11)?.pins == [] and total(tab) == "kr 186,000"
+  tab.click("Work done")
+  expect tab.is_visible("No work was planned or done.")
 }
 
 test "with rain at Kleiva byre, what's carried brings its roof forward a year" {

@@ -8,9 +8,16 @@ import ./helpers { close_year, open_building, open_hamlet, open_museum, rows }
 
 with test_tabs
 
-fn fill_in(tab: BrowserTab, building: Str, amount: Str, from: Str, until: Str) {
+fn fill_in(
+  tab: BrowserTab,
+  building: Str,
+  amount: Str,
+  from: Str,
+  until: Str,
+  name: Str = "County",
+) {
   tab.click("Add grant")
-  tab.type("Name", "County")
+  tab.type("Name", name)
   tab.type("For the building", building)
   tab.press("enter")
   tab.type("Amount, kr", amount)
@@ -287,4 +294,19 @@ test "a grant that has paid can't lose that sum, that year or its building" {
   choose_building(tab, "House 1")
   tab.click("Save and replan")
   expect sentences(tab) == ["Nothing is left of this grant."]
+}
+
+test "a grant that has paid is removed unasked, and has paid nothing once it's entered again" {
+  set_time_limit(120s)
+  tab = open_museum(the_house())
+  close_year(tab)
+  tab.click("Grants")
+  tab.click("Edit Fund 90")
+  tab.click("Remove grant")
+  expect tab.count(css("dialog")) == 0 and tab.is_visible("No building has a grant yet.")
+  fill_in(tab, "House 1", "300000", "2027", "2030", name: "Fund 90")
+  expect tab.count(css("dialog")) == 0
+  expect tab.texts(css(".use")) == ["kr 0 of kr 300,000 is used. The plan leaves kr 300,000."]
+  tab.click("Work done")
+  expect tab.texts(css(".closed-year li")) == ["Fund 90 paid kr 180,000 for House 1."]
 }

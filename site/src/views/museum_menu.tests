@@ -3,7 +3,7 @@ import ../rules/document
 import ../rules/fixtures { granted_roof, hamlet }
 import ../rules/museum { Museum }
 import ./helpers {
-  choose, close_year, open_building, open_file, open_hamlet, open_museum, open_sample, rows,
+  choose, close_year, open_building, open_file, open_hamlet, open_museum, open_sample, rows, saved,
   start_closing, start_new_museum, total,
 }
 
@@ -37,6 +37,20 @@ test "a new museum is empty, and asks for its first building" {
   tab.click("Add the first building")
   tab.click("Save and replan")
   expect tab.count(css(".hillside svg")) == 1
+}
+
+test "a new museum can't start before 1900 or after 2900" {
+  tab = open_hamlet()
+  start_new_museum(tab, first_year: each(1899, 2901), money: 1_000_000, weeks: 50)
+  expect tab.texts(css(".field-error")) == ["Enter a year from 1900 to 2900."]
+  expect saved(tab) == hamlet()
+}
+
+test "a new museum can start in 1900 or in 2900" {
+  (first_year, heading) = each((1900, "Work, 1900–1914"), (2900, "Work, 2900–2914"))
+  tab = open_hamlet()
+  start_new_museum(tab, first_year, money: 1_000_000, weeks: 50)
+  expect tab.is_visible(heading)
 }
 
 test "the spreadsheet has every job" {
@@ -95,12 +109,12 @@ test "marking a year as done asks first, and can save a copy before it's cancell
 test "no slip in the menu changes what's saved, even with Enter pressed after it" {
   set_time_limit(240s)
   tab = open_hamlet()
-  saved = tab.stored(:local, "museum")
+  before = tab.stored(:local, "museum")
   tab.click("Museum")
   commands = tab.texts(css("[role=menuitem]"))
   tab.click(commands[each(0..commands.size)])
   tab.press("enter")
-  expect tab.stored(:local, "museum") == saved
+  expect tab.stored(:local, "museum") == before
 }
 
 test "the question goes if another tab ends the year first" {

@@ -134,6 +134,17 @@ test "the click that saves a figure chooses its own cell, so the next figure goe
   expect saved(tab).budgets[..3].map(it => it.money) == [1_900_000, 7, 1_850_000]
 }
 
+test "after Enter, a double click opens its own row, though the sample's line has gone" {
+  set_time_limit(120s)
+  tab = open_tab("/")
+  start_typing(tab, :money, "1900000")
+  tab.press("enter")
+  tab.double_click(cell(:money, row: 2))
+  tab.type(cell_editor, "7")
+  tab.press("enter")
+  expect saved(tab).budgets[..3].map(it => it.money) == [1_900_000, 7, 1_850_000]
+}
+
 type NoClick = dragged_off | right_button | key_pressed
 
 test "a press that ends in no click still saves the figure" {

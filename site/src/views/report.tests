@@ -1,5 +1,6 @@
 import test_tabs { css }
-import ./helpers { open_building, open_hamlet, rows }
+import ../rules/fixtures { house, logs, museum_of, roof }
+import ./helpers { open_building, open_hamlet, open_museum, rows, total }
 
 with test_tabs
 
@@ -41,4 +42,16 @@ test "pinning a job where it is moves nothing, and a second change replaces the 
   expect tab.is_visible("Replanned. No job had to move.")
   tab.click("Postpone to 2031")
   expect tab.count(css(".toast")) == 1 and not tab.is_visible("Replanned. No job had to move.")
+}
+
+test "a job that more money brings into the plan is reported as sooner" {
+  set_time_limit(120s)
+  tab = open_museum(museum_of([house(1, [roof(11, 35), logs(12, 90)])], money: 100_000))
+  expect total(tab) == "kr 0"
+  tab.click("Budget")
+  tab.type("Kroner a year", "180000")
+  tab.click("Set every year")
+  expect tab.is_visible("Replanned, with 1 job sooner and none postponed.")
+  tab.click("What moved")
+  expect rows(tab, ".report") == ["House 1 | Roof | Not planned | 2027 | Sooner"]
 }
