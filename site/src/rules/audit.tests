@@ -1,9 +1,8 @@
-// Checks a plan as an auditor would, from the survey and the list of jobs. It repeats the sums on
-// purpose, and calls none of the code that the plan's claims rely on.
-import random
-import ./fixtures { grant_for, museum_of }
-import ./museum { Budget, Building, Grant, Museum, Part, Pin, Trade }
-import ./plan { Job }
+// Checks a plan as an auditor would, from the survey and the plan's jobs and payments. It repeats
+// the sums on purpose, and calls none of the code that prices work, ages a part or judges a limit.
+import ./museum { Building, Grant, Part }
+import ./plan { Job, Plan }
+import ./season { Limit }
 
 // One building's year.
 pub data Account { conditions: List<Int>, bill: Int, weeks: Int, is_safe: Bool, is_open: Bool }
@@ -84,7 +83,7 @@ pub fn billed_for(held: [Job], building: Building, jobs: [Job]) -> List<Account>
 // The most that one building's grants could pay of its bills after a year, however they were spent.
 // Any set of them pays at most what it holds, and the rest at most the bills in their years. The
 // least of those limits can always be reached, as a largest flow equals a smallest cut.
-pub fn most_payable(grants: [Grant], accounts: [Account], after: Int) -> Int {
+pub fn most_payable(grants: [Grant], years: [Account], after: Int) -> Int {
   var least = Int.max_value()
   for set in 0..1 << grants.size {
     var limit = 0, rest = List<Grant>()
@@ -93,9 +92,7 @@ pub fn most_payable(grants: [Grant], accounts: [Account], after: Int) -> Int {
     }
 
     for year in after + 1..=2041 {
-      if rest.any(grant => grant.from <= year <= grant.until) {
-        limit += accounts[year - 2027].bill
-      }
+      if rest.any(grant => grant.from <= year <= grant.until) { limit += years[year - 2027].bill }
     }
 
     least = min(least, limit)
@@ -104,110 +101,103 @@ pub fn most_payable(grants: [Grant], accounts: [Account], after: Int) -> Int {
   least
 }
 
-// A small museum in which money, weeks and open buildings all run short now and then.
-pub fn random_museum(seed: u32) -> Museum {
-  var dice = random.new(seed)
-  count = 1 + dice.below(6)
-  buildings = List.filled_by(count, i => random_building(i * 10, edit dice))
-  budgets = List.filled_by(15, _ => Budget { money: dice.below(600_000), weeks: dice.below(20) })
-  grants = List.filled_by(dice.below(4), i => {
-    from = 2025 + dice.below(18)
-    Grant {
-      id: 100 + i,
-      name: "Fund",
-      building: dice.below(count) * 10,
-      amount: dice.below(500_000),
-      from,
-      until: from + dice.below(8),
-    }
-  })
+// A part in a year when it's neither repaired nor waiting, though the year has room for it too.
+// `granted` is what the building's grants could then pay in all, and `bill` is without the part.
+pub data Undone { job: Job, position: Size, part: Part, price: Int, bill: Int, granted: Int }
 
-  var museum = museum_of(buildings, min_open: dice.below(count + 2), grants: grants)
-  museum.budgets = budgets
-  museum
-}
-
-// One or two buildings whose pins and grants crowd into the first years, and compete.
-pub fn crowded_museum(seed: u32) -> Museum {
-  var dice = random.new(seed)
-  var buildings = List.filled_by(1 + dice.below(2), i => random_building(i * 10, edit dice))
-  for edit building in buildings {
-    for edit part in building.parts {
-      year = 2027 + dice.below(5)
-      if dice.below(2) == 0 { part.pins = [Pin { year, waits_from: year - dice.below(4) }] }
-    }
-  }
-
-  grants = List.filled_by(1 + dice.below(4), i => {
-    from = 2026 + dice.below(5)
-    Grant {
-      id: 100 + i,
-      name: "Fund",
-      building: dice.below(buildings.size) * 10,
-      amount: dice.below(400_000),
-      from,
-      until: from + dice.below(5),
-    }
-  })
-
-  var museum = museum_of(buildings, grants: grants)
-  museum.budgets =
-    List.filled_by(15, _ => Budget { money: dice.below(4) * 150_000, weeks: dice.below(30) })
-  museum
-}
-
-// Buildings with no pins, whose parts are worn or leaking, and whose grants pay for some of them.
-pub fn worn_museum(seed: u32) -> Museum {
-  var dice = random.new(seed)
-  var buildings = List.filled_by(1 + dice.below(3), i => random_building(i * 10, edit dice))
-  for edit building in buildings {
-    for edit part in building.parts {
-      is_leaking = part.trade != :timber and dice.below(3) == 0
-      part.condition = if is_leaking { dice.below(50) } else { 58 + dice.below(14) }
-      part.decay = dice.below(4)
-      part.pins = []
+pub fn undone(plan: Plan) -> List<Undone> {
+  (museum, jobs) = (plan.museum, plan.jobs())
+  books = museum.buildings.map(building => accounts(building, jobs))
+  var found = List<Undone>()
+  for index, season in plan.seasons {
+    (year, budget) = (books.map(it => it[index]), museum.budgets[index])
+    for position, building in museum.buildings {
+      for place, part in building.parts {
+        job = Job { part: part.id, year: season.year }
+        if jobs.has(job) or part.pins.any(it => it.waits_from <= job.year < it.year) { continue }
+        (before, after) = (year[position], accounts(building, jobs + [job])[index])
+        granted = grant_money(plan, building, job)
+        others = year.sum(it => it.bill)
+          - before.bill
+          - season.granted()
+          + season.entries[position].granted()
+        has_room = others + max(0, after.bill - granted) <= budget.money
+          and year.sum(it => it.weeks) - before.weeks + after.weeks <= budget.weeks
+          and (after.is_open == before.is_open or year.count(it => it.is_open) > museum.min_open)
+        if not has_room { continue }
+        condition = before.conditions[place]
+        found.push(Undone {
+          job,
+          position,
+          part: Part { ..part, condition },
+          price: price(part, condition),
+          bill: before.bill,
+          granted,
+        })
+      }
     }
   }
 
-  grants = buildings.map(building => {
-    from = 2027 + dice.below(2)
-    amount = dice.below(400_000)
-    grant_for(building.id, amount, from, from + dice.below(3), id: 100 + building.id)
-  })
-
-  var museum = museum_of(buildings, min_open: dice.below(buildings.size), grants: grants)
-  museum.budgets =
-    List.filled_by(15, _ => Budget { money: dice.below(300_000), weeks: dice.below(20) })
-  museum
+  found
 }
 
-fn random_building(id: Int, edit dice: random.Rng) -> Building {
-  parts = List.filled_by(dice.below(5), i => {
-    year = 2027 + dice.below(15)
-    pins: List<Pin> = if dice.below(4) == 0 {
-      [Pin { year, waits_from: year - dice.below(6) }]
+// What the grants could pay for the building in the job's year, if that's done too. It's what they
+// have beyond the need of later pins, though this year's pins come before those.
+fn grant_money(plan: Plan, building: Building, job: Job) -> Int {
+  (year, index) = (job.year, job.year - 2027)
+  grants = plan.museum.grants
+    .filter(it => it.building == building.id and it.until >= year)
+    .map(it => Grant {
+      ..it,
+      amount: it.amount - plan.seasons[..index].sum(past => past.paid_by(it.id)),
+    })
+
+  coming = grants.filter(it => it.from > year)
+  running = grants.sum(it => Int(it.amount)) - coming.sum(it => Int(it.amount))
+  if running == 0 { return 0 }
+  pins = pinned_jobs(building)
+  jobs = plan.jobs().filter(it => it.year <= year) + [job] + pins.filter(it => it.year > year)
+  later = billed_for(pins.filter(it => not plan.freed.has(it)), building, jobs)
+  held = most_payable(grants, later, after: year) - most_payable(coming, later, after: year)
+  for_pins = billed_for(pins.filter(it => jobs.has(it)), building, jobs)[index].bill
+  max(running - held, min(running, for_pins))
+}
+
+// The limits that the job's year would break, with just this job and the pins that it keeps.
+pub fn broken_limits(plan: Plan, job: Job) -> List<Limit> {
+  (museum, index) = (plan.museum, job.year - 2027)
+  jobs = plan.jobs().filter(it => it.year < job.year or museum.has_pin(it.part, it.year)) + [job]
+  var money = 0, weeks = 0, open = 0, safe = 0
+  for building in museum.buildings {
+    account = accounts(building, jobs)[index]
+    grants = museum.grants.filter(it => it.covers(building.id, job.year))
+    left = grants.sum(it => it.amount - plan.seasons[..index].sum(past => past.paid_by(it.id)))
+    money += max(0, account.bill - left)
+    weeks += account.weeks
+    if account.is_open { open += 1 }
+    if account.is_safe { safe += 1 }
+  }
+
+  var limits = List<Limit>()
+  if money > museum.budgets[index].money { limits.push(:money) }
+  if weeks > museum.budgets[index].weeks { limits.push(:weeks) }
+  if open < min(museum.min_open, safe) { limits.push(:open_buildings) }
+  limits
+}
+
+// The building's bills, and what its other parts would cost to put right once the plan is over.
+// The part's other repairs are left out, as README.md says.
+pub fn outlay(building: Building, jobs: [Job], job: Job) -> Int {
+  years = accounts(building, jobs)
+  var total = years[..15].sum(it => it.bill)
+  for i, part in building.parts {
+    if part.id != job.part {
+      total += price(part, years[15].conditions[i])
     } else {
-      []
+      others = jobs.filter(it => it.part == job.part and it != job)
+      total -= others.sum(it => price(part, years[it.year - 2027].conditions[i]))
     }
-
-    Part {
-      id: id + 1 + i,
-      name: "Part",
-      trade: Trade.all[dice.below(3)],
-      condition: dice.below(101),
-      decay: dice.below(12),
-      cost: dice.below(200_000),
-      weeks: dice.below(8),
-      pins,
-    }
-  })
-
-  Building {
-    id,
-    name: "House",
-    shape: :hut,
-    scaffold_cost: dice.below(50_000),
-    scaffold_weeks: dice.below(3),
-    parts,
   }
+
+  total
 }

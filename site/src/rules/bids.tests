@@ -1,9 +1,10 @@
 // Which work the planner takes on, and that it leaves none undone that it should have done.
-import ./audit { crowded_museum, random_museum, worn_museum }
+import ./audit
 import ./fixtures { grant_for, house, logs, museum_of, pinned, roof, tar }
 import ./museum { Condition, Grant, Kroner }
 import ./plan { Job }
 import ./planner
+import ./random_museums { crowded_museum, random_museum, worn_museum }
 import ./sample
 import ./totals
 
@@ -128,74 +129,10 @@ test "a due roof that fits only once a leak is mended has the grant before worn 
   expect first_year(museum_of([building], money: 30_000, grants: grants)) == [11, 12]
 }
 
-// A part in a year when it's neither repaired nor waiting, though the year has room for it too.
-// `granted` is what the building's grants could then pay in all, and `bill` is without the part.
-data Undone { job: Job, position: Size, part: Part, price: Int, bill: Int, granted: Int }
-
-// Works that out as an auditor would, from the jobs and the payments alone.
-fn undone(plan: Plan) -> List<Undone> {
-  (museum, jobs) = (plan.museum, plan.jobs())
-  books = museum.buildings.map(building => audit.accounts(building, jobs))
-  var found = List<Undone>()
-  for index, season in plan.seasons {
-    (year, budget) = (books.map(accounts => accounts[index]), museum.budgets[index])
-    for position, building in museum.buildings {
-      for place, part in building.parts {
-        job = Job { part: part.id, year: season.year }
-        if jobs.has(job) or part.pins.any(it => it.waits_from <= job.year < it.year) { continue }
-        (before, after) = (year[position], audit.accounts(building, jobs + [job])[index])
-        granted = grant_money(plan, building, job)
-        others = year.sum(it => it.bill)
-          - before.bill
-          - season.granted()
-          + season.entries[position].granted()
-        has_room = others + max(0, after.bill - granted) <= budget.money
-          and year.sum(it => it.weeks) - before.weeks + after.weeks <= budget.weeks
-          and (after.is_open == before.is_open or year.count(it => it.is_open) > museum.min_open)
-        if not has_room { continue }
-        condition = before.conditions[place]
-        found.push(Undone {
-          job,
-          position,
-          part: Part { ..part, condition },
-          price: audit.price(part, condition),
-          bill: before.bill,
-          granted,
-        })
-      }
-    }
-  }
-
-  found
-}
-
-// What the grants could pay for the building in the job's year, if that's done too. It's what they
-// have beyond the need of later pins, though this year's pins come before those.
-fn grant_money(plan: Plan, building: Building, job: Job) -> Int {
-  (year, index) = (job.year, job.year - 2027)
-  grants = plan.museum.grants
-    .filter(it => it.building == building.id and it.until >= year)
-    .map(it => Grant {
-      ..it,
-      amount: it.amount - plan.seasons[..index].sum(past => past.paid_by(it.id)),
-    })
-
-  coming = grants.filter(it => it.from > year)
-  running = grants.sum(it => Int(it.amount)) - coming.sum(it => Int(it.amount))
-  if running == 0 { return 0 }
-  pins = audit.pinned_jobs(building)
-  jobs = plan.jobs().filter(it => it.year <= year) + [job] + pins.filter(it => it.year > year)
-  later = audit.billed_for(pins.filter(it => not plan.freed.has(it)), building, jobs)
-  held =
-    audit.most_payable(grants, later, after: year) - audit.most_payable(coming, later, after: year)
-  for_pins = audit.billed_for(pins.filter(it => jobs.has(it)), building, jobs)[index].bill
-  max(running - held, min(running, for_pins))
-}
-
 fn expect_nothing_overdue(museum: Museum) {
   plan = planner.propose(museum).plan
-  overdue =
-    undone(plan).filter(it => audit.is_due(it.job, museum.buildings[it.position], plan.jobs()))
+  overdue = audit.undone(plan)
+    .filter(it => audit.is_due(it.job, museum.buildings[it.position], plan.jobs()))
   expect overdue == []
 }
 
@@ -204,7 +141,7 @@ test "no part is left to be below 55 next spring while there's room to repair it
 }
 
 fn expect_no_grant_idle(museum: Museum) {
-  idle = undone(planner.propose(museum).plan).filter(it => {
+  idle = audit.undone(planner.propose(museum).plan).filter(it => {
     it.part.condition < 70 and it.price > 0 and (it.granted - it.bill) * 2 >= it.price
   })
 
@@ -231,7 +168,7 @@ fn expect_grants_in_order(take museum: Museum) {
   }
 
   plan = planner.propose(museum).plan
-  for it in undone(plan) {
+  for it in audit.undone(plan) {
     if it.part.condition >= 70 or it.price == 0 { continue }
 
     // A building's parts have rising ids.

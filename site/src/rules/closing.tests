@@ -1,6 +1,6 @@
 import json
 import random
-import ./audit { crowded_museum, random_museum }
+import ./audit
 import ./document { Document, lost_pins, next_year }
 import ./fixtures {
   as_planned, endless_logs, held_for_logs, house, house_and_barn, logs, museum_of, pinned, roof,
@@ -9,6 +9,7 @@ import ./fixtures {
 import ./museum { Budget, Museum, Pin }
 import ./plan { Job }
 import ./planner
+import ./random_museums { crowded_museum, random_museum }
 
 fn plan_of(museum: Museum) -> Plan { planner.propose(museum).plan }
 

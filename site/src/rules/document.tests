@@ -1,7 +1,8 @@
-import ./audit { crowded_museum, random_museum }
+import ./audit
 import ./fixtures { as_planned, grant_for, hamlet, house, museum_of, pinned, roof, the_house }
 import ./museum { Pin }
 import ./planner
+import ./random_museums { crowded_museum, random_museum }
 import ./sample
 import ./shares
 

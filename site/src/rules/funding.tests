@@ -1,9 +1,10 @@
-import ./audit { crowded_museum }
+import ./audit
 import ./critical
 import ./fixtures { endless_logs, grant_for, house, logs, museum_of, pinned, roof, tar }
 import ./museum { Budget, Kroner, Museum, Part }
 import ./plan { Job }
 import ./planner
+import ./random_museums { crowded_museum }
 import ./shares
 import ./totals
 

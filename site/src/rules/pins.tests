@@ -1,6 +1,6 @@
-import ./audit { random_museum }
 import ./fixtures { hamlet }
 import ./planner
+import ./random_museums { random_museum }
 
 const tarrings: List<Job> = [2027, 2032, 2037].map(year => Job { part: 13, year })
 

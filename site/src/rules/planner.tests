@@ -1,7 +1,8 @@
-import ./audit { crowded_museum, random_museum, worn_museum }
+import ./audit
 import ./critical
 import ./fixtures { grant_for, house, logs, museum_of, pinned, roof, tar }
 import ./museum { Budget, Building, Part }
+import ./random_museums { crowded_museum, random_museum, worn_museum }
 
 fn years_of(part: Int, museum: Museum, previous: [Job] = []) -> List<Int> {
   propose(museum, previous).plan.jobs().filter(job => job.part == part).map(job => job.year)
@@ -151,33 +152,11 @@ test "every pin is either kept or reported, and its part waits for it" (seed: u3
   }
 }
 
-// The limits that the job's year would break, with just this job and the pins that it keeps.
-fn audited_limits(plan: Plan, job: Job) -> List<Limit> {
-  (museum, index) = (plan.museum, job.year - 2027)
-  jobs = plan.jobs().filter(it => it.year < job.year or museum.has_pin(it.part, it.year)) + [job]
-  var money = 0, weeks = 0, open = 0, safe = 0
-  for building in museum.buildings {
-    account = audit.accounts(building, jobs)[index]
-    grants = museum.grants.filter(it => it.covers(building.id, job.year))
-    left = grants.sum(it => it.amount - plan.seasons[..index].sum(past => past.paid_by(it.id)))
-    money += max(0, account.bill - left)
-    weeks += account.weeks
-    if account.is_open { open += 1 }
-    if account.is_safe { safe += 1 }
-  }
-
-  var limits = List<Limit>()
-  if money > museum.budgets[index].money { limits.push(:money) }
-  if weeks > museum.budgets[index].weeks { limits.push(:weeks) }
-  if open < min(museum.min_open, safe) { limits.push(:open_buildings) }
-  limits
-}
-
 test "a pin is reported for just the limits that it would break beside the other pins" (seed: u32) {
   museum = each(random_museum(seed), crowded_museum(seed))
   all_held = draft(museum, Set(), Set())
   for missed in propose(museum).missed_pins {
-    expect missed.limits == audited_limits(all_held.plan, missed.job)
+    expect missed.limits == audit.broken_limits(all_held.plan, missed.job)
   }
 }
 

@@ -1,6 +1,7 @@
-import ./audit { random_museum }
+import ./audit
 import ./fixtures { house, logs, roof, tar }
 import ./planner
+import ./random_museums { random_museum }
 
 const roofing = Job { part: 11, year: 2027 }
 
@@ -47,23 +48,6 @@ test "a last tarring that waits also lasts a year longer, which spares the logs"
   expect cost(building, 2027, [roofing], roofing, 2028).timber == -24_000
 }
 
-// The building's bills, and what its other parts would cost to put right once the plan is over.
-// The part's other repairs are left out, as README.md says.
-fn outlay(building: Building, jobs: [Job], job: Job) -> Int {
-  accounts = audit.accounts(building, jobs)
-  var total = accounts[..15].sum(it => it.bill)
-  for i, part in building.parts {
-    if part.id != job.part {
-      total += audit.price(part, accounts[15].conditions[i])
-    } else {
-      others = jobs.filter(it => it.part == job.part and it != job)
-      total -= others.sum(it => audit.price(part, accounts[it.year - 2027].conditions[i]))
-    }
-  }
-
-  total
-}
-
 test "a postponement adds what the auditor finds, and the job is no cheaper" (seed: u32, wait: u8) {
   plan = planner.propose(random_museum(seed)).plan
   for building in plan.museum.buildings {
@@ -77,7 +61,8 @@ test "a postponement adds what the auditor finds, and the job is no cheaper" (se
       added = cost(building, 2027, jobs, job, until)
       expect added.repair >= 0
 
-      expect added.total() == outlay(building, moved, later) - outlay(building, jobs, job)
+      expect added.total()
+        == audit.outlay(building, moved, later) - audit.outlay(building, jobs, job)
     }
   }
 }

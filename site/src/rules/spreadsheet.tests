@@ -1,10 +1,11 @@
-import ./audit { crowded_museum }
+import ./audit
 import ./closing { Outcome }
 import ./document
 import ./fixtures { grant_for, house, museum_of, roof }
 import ./museum { Building, Grant, Part }
 import ./plan { Job }
 import ./planner
+import ./random_museums { crowded_museum }
 import ./shares
 
 fn rows_of(plan: Plan) -> List<List<Text>> { csv.rows(of(plan), ',') }

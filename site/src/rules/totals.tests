@@ -1,8 +1,9 @@
-import ./audit { random_museum }
+import ./audit
 import ./fixtures { grant_for, house, logs, museum_of }
 import ./museum { Part }
 import ./plan { Job }
 import ./planner
+import ./random_museums { random_museum }
 
 test "the totals are the auditor's" (seed: u32) {
   plan = planner.propose(random_museum(seed)).plan

@@ -1,6 +1,6 @@
-import ./audit { crowded_museum }
 import ./fixtures { grant_for, house, museum_of, roof, tar }
 import ./planner
+import ./random_museums { crowded_museum }
 
 test "grant money and the scaffold go to the pinned jobs first, in the parts' order" (seed: u32) {
   plan = planner.propose(crowded_museum(seed)).plan

@@ -1,11 +1,11 @@
 import test_tabs { BrowserTab, css, open_tab }
-import ../rules/audit { crowded_museum, random_museum }
 import ../rules/fixtures {
   as_planned, grant_for, hamlet, held_for_logs, house, house_and_barn, logs, museum_of, pinned,
   roof, the_house, two_funders,
 }
 import ../rules/museum { Building, Museum, Pin }
 import ../rules/planner
+import ../rules/random_museums { crowded_museum, random_museum }
 import ./helpers {
   add_repair, open_building, open_museum, payment, roof_cost, roof_tick, saved, scaffold_cost,
   start_closing, warnings,
