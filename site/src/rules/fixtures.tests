@@ -58,6 +58,15 @@ pub fn pinned(part: Part, year: Int) -> Part {
   Part { ..part, pins: [Pin { year, waits_from: 2027 }] }
 }
 
+// With free scaffolds, a grant is the only reason to repair a part early.
+pub fn with_free_scaffolds(take museum: Museum) -> Museum {
+  for building in copy museum.buildings {
+    museum.put_building(Building { ..building, scaffold_cost: 0 })
+  }
+
+  museum
+}
+
 // The museum that the page's tests open. It has kr 250,000 and 12 weeks a year, and this plan:
 // - 2027: House 1's tar for 22,000, and House 2's roof for 188,000.
 // - 2028: House 1's roof for 166,000.

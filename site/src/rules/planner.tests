@@ -2,16 +2,8 @@ import ./audit
 import ./critical
 import ./fixtures { grant_for, house, logs, museum_of, pinned, roof, tar }
 import ./museum { Budget, Building, Part }
-import ./random_museums { crowded_museum, random_museum, worn_museum }
-
-fn years_of(part: Int, museum: Museum, previous: [Job] = []) -> List<Int> {
-  propose(museum, previous).plan.jobs().filter(job => job.part == part).map(job => job.year)
-}
-
-fn granted(museum: Museum) -> List<(Int, Int)> {
-  seasons = propose(museum).plan.seasons.filter(season => season.granted() > 0)
-  seasons.map(season => (season.year, season.granted()))
-}
+import ./proposed { granted, years_of }
+import ./random_museums { crowded_museum, random_museum }
 
 test "a museum with no buildings gets fifteen empty years" {
   expect propose(museum_of([])).plan.jobs().is_empty()
@@ -25,13 +17,6 @@ test "with money for one roof, the one that's rotting logs goes first" {
   museum =
     museum_of([house(1, [roof(11, 40)]), house(2, [roof(21, 42), logs(22, 72)])], money: 200_000)
   expect years_of(21, museum) == [2027] and years_of(11, museum) == [2028]
-}
-
-test "tarring is brought forward to share the roofer's scaffold, if that saves money" {
-  var museum = museum_of([house(1, [roof(11, 55), tar(12, 76)])])
-  expect years_of(12, museum)[0] == 2027
-  museum.put_building(Building { ..museum.buildings[0], scaffold_cost: 1_000 })
-  expect years_of(12, museum)[0] == 2029
 }
 
 test "roofs take turns when only one building may close" {
@@ -82,24 +67,6 @@ test "a grant is kept for the work that's pinned to it" {
   buildings = [house(1, [roof(11, 55), pinned(logs(12, 90), 2029)])]
   museum = museum_of(buildings, grants: [grant_for(1, 250_000, 2027, 2030)])
   expect granted(museum) == [(2027, 40_000), (2029, 210_000)]
-}
-
-test "a roof that isn't due isn't done for a grant that pinned work has used up" {
-  parts = [Part { ..roof(11, 69), decay: 0, cost: 400_000 }, pinned(logs(12, 90), 2027)]
-  museum = museum_of([house(1, parts)], grants: [grant_for(1, 210_000, 2027, 2027)])
-  expect years_of(11, museum).is_empty() and granted(museum) == [(2027, 210_000)]
-}
-
-test "worn logs are done early for half their price, after a roof that's due and fits" {
-  // The roof and its scaffold cost 140,000, and the logs 206,000.
-  buildings = [house(1, [logs(12, 69), roof(11, 55)])]
-  for amount in [242_999, 243_000] {
-    museum = museum_of(buildings, grants: [grant_for(1, amount, 2027, 2027)])
-    expect years_of(12, museum).has(2027) == (amount == 243_000)
-  }
-
-  too_long = [house(1, [logs(12, 69), Part { ..roof(11, 55), weeks: 60 }])]
-  expect years_of(12, museum_of(too_long, grants: [grant_for(1, 103_000, 2027, 2027)])).has(2027)
 }
 
 test "the grant that lapses first is spent first" {
@@ -206,30 +173,4 @@ test "with means to spare, nothing that isn't pinned becomes critical" (seed: u3
   museum.min_open = 0
   plan = propose(museum).plan
   expect critical.warnings(plan).all(it => it.season == 0 or not it.part_in(plan).pins.is_empty())
-}
-
-fn expect_early_work_half_paid(take museum: Museum) {
-  // With free scaffolds, a grant is the only reason to repair a part early.
-  for building in copy museum.buildings {
-    museum.put_building(Building { ..building, scaffold_cost: 0 })
-  }
-
-  plan = propose(museum).plan
-  jobs = plan.jobs()
-  for season in plan.seasons {
-    for position, entry in season.entries {
-      early = entry.jobs().filter(it => {
-        job = Job { part: it.id, year: season.year }
-        not audit.is_due(job, museum.buildings[position], jobs) and not it.is_pinned_in(job.year)
-      })
-
-      price = early.sum(part => audit.price(part, part.condition))
-      left_for_it = entry.granted() - (entry.bill() - price)
-      expect early.is_empty() or left_for_it * 2 >= price
-    }
-  }
-}
-
-test "work that isn't due is half paid by grant money that other work didn't need" (seed: u32) {
-  expect_early_work_half_paid(each(random_museum(seed), crowded_museum(seed), worn_museum(seed)))
 }

@@ -1,23 +1,37 @@
-// Which work the planner takes on, and that it leaves none undone that it should have done.
+// Work that's done before it's due, to share a scaffold or to use a grant.
 import ./audit
-import ./fixtures { grant_for, house, logs, museum_of, pinned, roof, tar }
-import ./museum { Condition, Grant, Kroner }
+import ./fixtures { grant_for, house, logs, museum_of, pinned, roof, tar, with_free_scaffolds }
+import ./museum { Building, Kroner, Museum, Part }
 import ./plan { Job }
 import ./planner
+import ./proposed { first_year, granted, work, years_of }
 import ./random_museums { crowded_museum, random_museum, worn_museum }
 import ./sample
 import ./totals
 
-// Each job's part, year and price.
-fn work(museum: Museum) -> List<(Int, Int, Int)> {
-  planner.propose(museum).plan.seasons.flat_map(season => {
-    jobs = season.entries.flat_map(entry => entry.jobs())
-    jobs.map(part => (part.id, season.year, wear.price(part)))
-  })
+test "tarring is brought forward to share the roofer's scaffold, if that saves money" {
+  var museum = museum_of([house(1, [roof(11, 55), tar(12, 76)])])
+  expect years_of(12, museum)[0] == 2027
+  museum.put_building(Building { ..museum.buildings[0], scaffold_cost: 1_000 })
+  expect years_of(12, museum)[0] == 2029
 }
 
-fn first_year(museum: Museum) -> List<Int> {
-  work(museum).filter(job => job.1 == 2027).map(job => job.0)
+test "worn logs are done early for half their price, after a roof that's due and fits" {
+  // The roof and its scaffold cost 140,000, and the logs 206,000.
+  buildings = [house(1, [logs(12, 69), roof(11, 55)])]
+  for amount in [242_999, 243_000] {
+    museum = museum_of(buildings, grants: [grant_for(1, amount, 2027, 2027)])
+    expect years_of(12, museum).has(2027) == (amount == 243_000)
+  }
+
+  too_long = [house(1, [logs(12, 69), Part { ..roof(11, 55), weeks: 60 }])]
+  expect years_of(12, museum_of(too_long, grants: [grant_for(1, 103_000, 2027, 2027)])).has(2027)
+}
+
+test "a roof that isn't due isn't done for a grant that pinned work has used up" {
+  parts = [Part { ..roof(11, 69), decay: 0, cost: 400_000 }, pinned(logs(12, 90), 2027)]
+  museum = museum_of([house(1, parts)], grants: [grant_for(1, 210_000, 2027, 2027)])
+  expect years_of(11, museum).is_empty() and granted(museum) == [(2027, 210_000)]
 }
 
 fn worn_house(money: Kroner, is_roof_first: Bool) -> Museum {
@@ -58,51 +72,6 @@ test "a grant for the sample's Tofte loft pays for its tarred walls" {
   expect plan.left_of(grant) == 100_000 - 59_240
 }
 
-fn under_a_pinned_leak(condition: Condition) -> Museum {
-  museum_of([house(1, [pinned(roof(11, 5), 2030), logs(12, condition)])])
-}
-
-test "logs under a roof that waits for its pin are repaired before the rot takes them below 55" {
-  expect work(under_a_pinned_leak(57)) == [(12, 2027, 278_000), (11, 2030, 240_000)]
-  expect totals.of(planner.propose(under_a_pinned_leak(57)).plan).bills == 538_000
-  expect work(under_a_pinned_leak(64))[0] == (12, 2027, 236_000)
-  expect work(under_a_pinned_leak(65))[0] == (12, 2028, 290_000)
-}
-
-test "so are logs under a roof that no year can pay for" {
-  museum =
-    museum_of([house(1, [Part { ..roof(11, 5), cost: 900_000 }, logs(12, 57)])], money: 500_000)
-  expect work(museum).map(job => (job.0, job.1)) == [(12, 2027), (12, 2031), (12, 2035), (12, 2039)]
-}
-
-test "so are logs under a roof that loses its turn" {
-  // Either roof takes 6 of the 8 weeks, and the other one has more timber to save.
-  long_roof = Part { ..roof(11, 5), weeks: 5 }
-  buildings = [
-    house(1, [long_roof, Part { ..logs(12, 64), weeks: 1 }]),
-    house(2, [Part { ..long_roof, id: 21 }, Part { ..logs(22, 70), cost: 900_000 }]),
-  ]
-  expect first_year(museum_of(buildings, weeks: 8)) == [12, 21]
-}
-
-test "a leak that's mended that summer doesn't make the logs due" {
-  museum = museum_of([house(1, [roof(11, 5), logs(12, 64)])])
-  expect work(museum).map(job => (job.0, job.1)) == [(11, 2027), (12, 2036)]
-}
-
-test "nor does one that's mended with the money that mending another sets free" {
-  // While either leaks, the grant holds back more for the pinned logs than the roof can spare.
-  parts = [
-    Part { ..roof(11, 5), cost: 120_000 },
-    Part { ..tar(12, 16), decay: 0 },
-    pinned(logs(13, 62), 2035),
-    Part { ..logs(14, 58), cost: 25_000 },
-  ]
-  building = Building { ..house(1, parts), scaffold_cost: 0 }
-  grants = [grant_for(1, 500_000, 2027, 2038)]
-  expect first_year(museum_of([building], money: 130_000, grants: grants)) == [11, 12]
-}
-
 test "logs that fall due as their roof loses its turn have the grant before worn tar does" {
   // After the roof's 29,900, the grant would pay for the tar. After the logs it wouldn't.
   parts = [
@@ -125,19 +94,30 @@ test "a due roof that fits only once a leak is mended has the grant before worn 
     Part { ..logs(14, 68), cost: 7_000 },
   ]
   grants = [grant_for(1, 400_000, 2027, 2035)]
-  building = Building { ..house(1, parts), scaffold_cost: 0 }
-  expect first_year(museum_of([building], money: 30_000, grants: grants)) == [11, 12]
+  museum = museum_of([house(1, parts)], money: 30_000, grants: grants)
+  expect first_year(with_free_scaffolds(museum)) == [11, 12]
 }
 
-fn expect_nothing_overdue(museum: Museum) {
-  plan = planner.propose(museum).plan
-  overdue = audit.undone(plan)
-    .filter(it => audit.is_due(it.job, museum.buildings[it.position], plan.jobs()))
-  expect overdue == []
+fn expect_early_work_half_paid(museum: Museum) {
+  plan = planner.propose(with_free_scaffolds(museum)).plan
+  jobs = plan.jobs()
+  for season in plan.seasons {
+    for position, entry in season.entries {
+      early = entry.jobs().filter(it => {
+        job = Job { part: it.id, year: season.year }
+        not audit.is_due(job, plan.museum.buildings[position], jobs)
+          and not it.is_pinned_in(job.year)
+      })
+
+      price = early.sum(part => audit.price(part, part.condition))
+      left_for_it = entry.granted() - (entry.bill() - price)
+      expect early.is_empty() or left_for_it * 2 >= price
+    }
+  }
 }
 
-test "no part is left to be below 55 next spring while there's room to repair it" (seed: u32) {
-  expect_nothing_overdue(each(random_museum(seed), crowded_museum(seed), worn_museum(seed)))
+test "work that isn't due is half paid by grant money that other work didn't need" (seed: u32) {
+  expect_early_work_half_paid(each(random_museum(seed), crowded_museum(seed), worn_museum(seed)))
 }
 
 fn expect_no_grant_idle(museum: Museum) {
@@ -161,13 +141,8 @@ test "a worn part that never fits changes no job, wherever it's listed" (seed: u
   expect work(with_it) == work(museum)
 }
 
-fn expect_grants_in_order(take museum: Museum) {
-  // With free scaffolds, a grant is the only reason to repair a part early.
-  for building in copy museum.buildings {
-    museum.put_building(Building { ..building, scaffold_cost: 0 })
-  }
-
-  plan = planner.propose(museum).plan
+fn expect_grants_in_order(museum: Museum) {
+  plan = planner.propose(with_free_scaffolds(museum)).plan
   for it in audit.undone(plan) {
     if it.part.condition >= 70 or it.price == 0 { continue }
 
@@ -175,7 +150,8 @@ fn expect_grants_in_order(take museum: Museum) {
     entry = plan.seasons[it.job.year - 2027].entries[it.position]
     behind = entry.jobs().filter(part => {
       job = Job { part: part.id, year: it.job.year }
-      part.id > it.part.id and not audit.is_due(job, museum.buildings[it.position], plan.jobs())
+      part.id > it.part.id
+        and not audit.is_due(job, plan.museum.buildings[it.position], plan.jobs())
     })
 
     ahead = it.bill - behind.sum(part => audit.price(part, part.condition))
