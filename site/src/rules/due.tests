@@ -18,13 +18,13 @@ test "logs under a roof that waits for its pin are repaired before the rot takes
   expect work(under_a_pinned_leak(65))[0] == (12, 2028, 290_000)
 }
 
-test "so are logs under a roof that no year can pay for" {
+test "logs under a roof that no year can pay for are repaired each time that they fall due" {
   museum =
     museum_of([house(1, [Part { ..roof(11, 5), cost: 900_000 }, logs(12, 57)])], money: 500_000)
   expect work(museum).map(job => (job.0, job.1)) == [(12, 2027), (12, 2031), (12, 2035), (12, 2039)]
 }
 
-test "so are logs under a roof that loses its turn" {
+test "logs under a roof that loses its turn are repaired in the room that's left" {
   // Either roof takes 6 of the 8 weeks, and the other one has more timber to save.
   long_roof = Part { ..roof(11, 5), weeks: 5 }
   buildings = [
@@ -39,7 +39,7 @@ test "a leak that's mended that summer doesn't make the logs due" {
   expect work(museum).map(job => (job.0, job.1)) == [(11, 2027), (12, 2036)]
 }
 
-test "nor does one that's mended with the money that mending another sets free" {
+test "a leak that's mended with the money that mending another sets free doesn't make logs due" {
   // While either leaks, the grant holds back more for the pinned logs than the roof can spare.
   parts = [
     Part { ..roof(11, 5), cost: 120_000 },

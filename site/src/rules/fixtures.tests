@@ -117,10 +117,10 @@ pub fn the_house(is_pinned: Bool = false, until: Year = 2030) -> Museum {
   museum_of([house(1, [roofing, logs(12, 90)])], money: 100_000, grants: grants)
 }
 
-// The same house with no grant, and with just the money for its roof in 2027.
+// `the_house` with no grant, and with just the money for its roof in 2027.
 pub fn ungranted_house() -> Museum { museum_of(the_house().buildings, money: 180_000) }
 
-// The first of those, beside a barn that has no work until its tarring in 2028.
+// `the_house` and its grant, beside a barn that has no work until its tarring in 2028.
 pub fn house_and_barn() -> Museum {
   before = the_house()
   barn = Building { ..house(2, [roof(21, 90), tar(22, 65)]), name: "Barn" }

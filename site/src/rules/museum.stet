@@ -74,13 +74,13 @@ pub type Museum {
   // All fifteen years have four digits, so that a grant can name any of them.
   claim @first_year + 14 <= 9999
   claim every grant in @grants { grant.from <= grant.until }
-  // allow(slow-guard): It's tested only as a museum is read, which is far quicker than planning it.
+  // allow(slow-guard): Ids are tested only as a museum is read, which is quicker than planning it.
   claim have_own_ids(@buildings)
-  // allow(slow-guard): The same goes for this.
+  // allow(slow-guard): The grants' ids and buildings are tested only as a museum is read.
   claim are_for(@grants, @buildings)
   claim every building in @buildings { building.has_pins_that_fit(@first_year) }
   claim @record.runs_up_to(@first_year)
-  // allow(slow-guard): And for this.
+  // allow(slow-guard): The grants are compared with the record only as a museum is read.
   claim every grant in @grants { @record.agrees_with(grant) }
   // No edit changes a closed year.
   claim every method { identical(@record, old @record) }

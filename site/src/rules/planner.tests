@@ -163,7 +163,7 @@ test "a pin that's left out holds money only to save another, and no pin that fi
   expect_money_freed_at_no_cost(each(random_museum(seed), crowded_museum(seed)))
 }
 
-test "the same goes for the rare museums where money stays held, or a freed pin fits" {
+test "no pin that fits is lost in the rare museums where money stays held, or a freed pin fits" {
   expect_money_freed_at_no_cost(crowded_museum(each(3888, 13636, 15581, 17863, 3831, 4097)))
 }
 

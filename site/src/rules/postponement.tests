@@ -27,7 +27,7 @@ test "leaving a shared scaffold costs one, and joining another saves one" {
     == -10_000
 }
 
-test "it says when the wait lets a part become critical" {
+test "a postponement's cost says when the wait lets a part become critical" {
   building = house(1, [roof(11, 26)])
   expect not cost(building, 2027, [roofing], roofing, 2028).turns_critical
   expect cost(building, 2027, [roofing], roofing, 2029).turns_critical

@@ -37,15 +37,15 @@ pub ClosedYear is Json
 pub type Record { pub readonly years: List<ClosedYear> }
   // allow(slow-guard): A record gains one entry a year, and is tested only as it's read.
   claim every closed in @years { closed.has_its_work_once() }
-  // allow(slow-guard): The same goes for this.
+  // allow(slow-guard): Payments are compared with bills only as a record is read.
   claim every closed in @years { closed.pays_only_its_bills() }
-  // allow(slow-guard): And for this.
+  // allow(slow-guard): What was carried is tested only as a record is read.
   claim every closed in @years { closed.carries_only_its_difference() }
-  // allow(slow-guard): And for this.
+  // allow(slow-guard): The grants' terms are tested only as a record is read.
   claim every closed in @years {
     every it in closed.grants { had_kept_terms(@years, it.grant, closed.year) }
   }
-  // allow(slow-guard): And for this.
+  // allow(slow-guard): The grants' lapses are tested only as a record is read.
   claim every closed in @years {
     every it in closed.grants {
       it.is_settled(closed.year, it.grant.amount - paid_until(@years, it.grant.id, closed.year))

@@ -39,7 +39,7 @@ pub spec fn is_safe(entry: BuildingYear) -> Bool {
   every part in entry.building.parts { part.trade != :timber or part.condition > 20 }
 }
 
-// So does any work but tarring.
+// A building is open if it's safe, and has no work but tarring.
 pub spec fn is_open(entry: BuildingYear) -> Bool {
   is_safe(entry)
     and every part in entry.building.parts { part.trade == :tar or not entry.repairs.has(part.id) }

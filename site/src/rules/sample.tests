@@ -7,7 +7,7 @@ test "the sample has sixty buildings, each with a name of its own" {
   expect Set.of(museum().buildings.map(building => building.name)).size == 60
 }
 
-test "its plan keeps the pin, and saves most of what neglect would lose" {
+test "the sample's plan keeps its pin, and saves most of what neglect would lose" {
   proposal = planner.propose(museum())
   expect proposal.missed_pins.is_empty()
   expect critical.warnings(proposal.plan).size * 10

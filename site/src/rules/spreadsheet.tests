@@ -12,7 +12,7 @@ fn rows_of(plan: Plan) -> List<List<Text>> { csv.rows(of(plan), ',') }
 
 fn figure(row: [Text], column: Int) -> Int { row[column].to_int() else panic("that's no number") }
 
-test "the file has the auditor's jobs, bills and weeks, and the cards' sums" (seed: u32) {
+test "the plan's CSV has the auditor's jobs, bills and weeks, and the cards' sums" (seed: u32) {
   var museum = crowded_museum(seed)
   for building in copy museum.buildings {
     parts = building.parts.map(part => Part { ..part, name: "Part {part.id}" })

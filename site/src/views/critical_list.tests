@@ -19,7 +19,7 @@ test "a part that's repaired later says when" {
   expect rows(tab) == ["House 1 | Roof | 2028 | 20 | kr 200,000 | 2033"]
 }
 
-test "an empty list says so" {
+test "a plan with no critical part says so" {
   tab = open_museum(museum_of([house(1, [roof(11, 21)])]))
   tab.click("Critical parts")
   expect tab.is_visible("With this plan, no part becomes critical.")

@@ -21,7 +21,7 @@ test "a saved copy brings the museum back, with its pins" {
   expect total(tab) == "kr 740,000" and tab.count(css("dialog")) == 0
 }
 
-test "some other file changes nothing" {
+test "opening a file that isn't a museum changes nothing" {
   tab = open_hamlet()
   open_file(tab, `{"museum": 7}`)
   expect tab.is_visible("That isn't a museum that this page saved.")
@@ -117,7 +117,7 @@ test "no slip in the menu changes what's saved, even with Enter pressed after it
   expect tab.stored(:local, "museum") == before
 }
 
-test "the question goes if another tab ends the year first" {
+test "the closing form goes if another tab ends the year first" {
   set_time_limit(120s)
   first = open_hamlet()
   start_closing(first)

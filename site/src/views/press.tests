@@ -99,7 +99,7 @@ table Control   | selector: Str               | opens: Str {
   building_link | "[aria-rowindex='3'] .link" | "dialog"
 }
 
-test "any other control works at the click or tap that saves a figure" {
+test "a menu, a button or a link works at the click or tap that saves a figure" {
   set_time_limit(240s)
   control = each(Control.all)
   tab = about_to(:sample_line_goes)

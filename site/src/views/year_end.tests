@@ -168,7 +168,7 @@ test "a price that's too large to type is taken as it's filled in" {
   expect saved(tab).record.years[0].real() == 1_700_010_000
 }
 
-test "any other part can be added, at its price that spring and with a scaffold" {
+test "a part that wasn't planned can be added, at its price that spring and with a scaffold" {
   set_time_limit(120s)
   tab = open_form(house_and_barn())
   tab.type("Add a repair", "roof")
