@@ -56,6 +56,9 @@ pub fn leak(part: Part) -> Size {
   }
 }
 
+// Leaks don't add up, so this is the rot under all of these parts.
+pub fn worst_leak(parts: [Part]) -> Size { parts.map(leak).max() else 0 }
+
 // The building once the parts that have these ids have been repaired.
 pub fn repaired(building: Building, ids: [Int]) -> Building {
   claim identical(result, Building { ..building, parts: result.parts })
@@ -84,12 +87,12 @@ pub fn weathered(building: Building) -> Building {
       and result.parts[i].condition <= max(0, part.condition - part.decay)
   }
 
-  water = building.parts.map(leak).max() else 0
-  Building { ..building, parts: building.parts.map(part => after_winter(part, water)) }
+  rot = worst_leak(building.parts)
+  Building { ..building, parts: building.parts.map(part => after_winter(part, rot)) }
 }
 
-// `water` is the building's worst leak.
-pub fn after_winter(part: Part, water: Size) -> Part {
-  loss = if part.trade == :timber { part.decay + water } else { part.decay }
+// `rot` is what the leaks take from the building's timber that winter.
+pub fn after_winter(part: Part, rot: Size) -> Part {
+  loss = if part.trade == :timber { part.decay + rot } else { part.decay }
   Part { ..part, condition: max(0, part.condition - loss) }
 }
