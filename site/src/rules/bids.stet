@@ -1,7 +1,7 @@
 // The work that each building asks for in a season, and how badly it needs it.
 import ./building_year { BuildingYear }
 import ./due
-import ./early_work
+import ./early_work { Request }
 import ./funding
 import ./museum { Building, Museum, Part }
 import ./plan { Plan }
@@ -21,46 +21,96 @@ pub spec fn Bid.is_for(self, museum: Museum) -> Bool {
   @position < museum.buildings.size and museum.buildings[@position].has_parts(@parts)
 }
 
-// Each part that's due bids alone, and they all bid together, with and without the parts that are
-// worth doing early from the same scaffold. After a season's first round, only those that still
-// have room bid, and only alone.
-pub fn bids_for(plan: Plan, position: Size, is_first_round: Bool) -> List<Bid> {
+// Every building's bids in a season's first round.
+pub fn opening(plan: Plan) -> List<Bid> {
   claim every bid in result { bid.is_for(plan.museum) }
+
+  var found = List<Bid>()
+  for position in 0..plan.museum.buildings.size {
+    found.append(opening_sets(plan, position).map(requests => bid_for(plan, position, requests)))
+  }
+
+  found
+}
+
+// The bids in a later round, where each part that's wanted and still has room bids alone.
+pub fn for_room_left(plan: Plan) -> List<Bid> {
+  claim every bid in result { bid.is_for(plan.museum) }
+
+  var found = List<Bid>()
+  for position in 0..plan.museum.buildings.size {
+    for request in wanted(plan, position) {
+      if room.can_add(plan, position, [request.part]) {
+        found.push(bid_for(plan, position, [request]))
+      }
+    }
+  }
+
+  found
+}
+
+// Each part that's wanted bids alone, and they all bid together, with and without the parts that
+// are worth doing early from the same scaffold.
+fn opening_sets(plan: Plan, position: Size) -> List<List<Request>> {
+  claim every requests in result { are_on(requests, plan.museum.buildings[position]) }
+
+  requests = wanted(plan, position)
+  var sets: List<List<Request>> = requests.map(request => [request])
+  if requests.size > 1 { sets.push(requests) }
+
+  has_scaffold = not requests.is_empty() or plan.current().entries[position].has_work()
+  if not has_scaffold { return sets }
+  sharing = worth_sharing(plan, position, requests)
+  if not sharing.is_empty() { sets.push(requests + sharing) }
+  sets
+}
+
+// The parts that are due or worth a grant, in the building's order.
+fn wanted(plan: Plan, position: Size) -> List<Request> {
+  claim are_on(result, plan.museum.buildings[position])
+
+  proof plan.keeps_ids(plan.seasons.size - 1)
+  rot = due.expected_rot(plan, position)
+  for_grants = early_work.worth_a_grant(plan, position, rot)
+  var found = List<Request>()
+  for part in plan.current().entries[position].building.parts {
+    if part.is_waiting_in(plan.current().year) { continue }
+    if due.is_due(part, rot) {
+      found.push(Request { part: part.id })
+    } else if for_grants.first_where(it => it.part == part.id) is some(request) {
+      found.push(request)
+    }
+  }
+
+  found
+}
+
+// The other parts that are worth doing from the scaffold that these `requests` need.
+fn worth_sharing(plan: Plan, position: Size, requests: [Request]) -> List<Request> {
+  claim are_on(result, plan.museum.buildings[position])
 
   proof plan.keeps_ids(plan.seasons.size - 1)
   year = plan.current().year
-  entry = plan.current().entries[position]
-  rot = due.expected_rot(plan, position)
-  for_grants = early_work.worth_a_grant(plan, position, rot)
-  var wanted = List<Int>(), early = List<Int>()
-  for part in entry.building.parts {
-    invariant entry.building.has_parts(wanted) and entry.building.has_parts(early)
-
-    if part.is_waiting_in(year) { continue }
-    if due.is_due(part, rot) or for_grants.any(it => it.part == part.id) {
-      if is_first_round or room.can_add(plan, position, [part.id]) { wanted.push(part.id) }
-    } else if early_work.is_worth_sharing(entry.building, part, plan.museum.last_year() - year) {
-      early.push(part.id)
-    }
-  }
-
-  var sets: List<List<Int>> = wanted.map(id => [id])
-  if is_first_round {
-    if wanted.size > 1 { sets.push(wanted) }
-    if not early.is_empty() and (entry.has_work() or not wanted.is_empty()) {
-      sets.push(wanted + early)
-    }
-  }
-
-  prove every parts in sets { entry.building.has_parts(parts) }
-  prove every parts in sets { plan.museum.buildings[position].has_parts(parts) }
-  sets.map(parts => {
-    after = for_grants
-      .filter(it => parts.has(it.part))
-      .flat_map(it => it.after)
-      .filter(id => not parts.has(id))
-    Bid { position, urgency: urgency(plan, position, parts), after, parts }
+  building = plan.current().entries[position].building
+  parts = building.parts.filter(part => {
+    not part.is_waiting_in(year)
+      and not requests.any(it => it.part == part.id)
+      and early_work.is_worth_sharing(building, part, plan.museum.last_year() - year)
   })
+
+  parts.map(part => Request { part: part.id })
+}
+
+spec fn are_on(requests: [Request], building: Building) -> Bool {
+  every request in requests {
+    any part in building.parts { part.id == request.part }
+  }
+}
+
+fn bid_for(plan: Plan, position: Size, requests: [Request]) -> Bid {
+  parts = requests.map(request => request.part)
+  after = requests.flat_map(request => request.after).filter(id => not parts.has(id))
+  Bid { position, urgency: urgency(plan, position, parts), after, parts }
 }
 
 // The harm that the work prevents, for each share of the year's money and weeks that it takes.

@@ -1,6 +1,5 @@
 // Proposes a plan: year by year, the pinned work first, and then the most urgent bids that fit.
 import ./bids { Bid }
-import ./building_year { BuildingYear }
 import ./funding
 import ./museum { Museum, years_planned }
 import ./plan { Job, Plan }
@@ -191,10 +190,10 @@ fn book_bids(edit plan: Plan, promised: Set<Job>) {
   claim identical(plan.museum, old plan.museum) and plan.seasons.size == old plan.seasons.size
   claim plan.keeps_jobs_of(old plan)
 
-  var is_first_round = true
+  var round = bids.opening(plan)
   loop {
     booked = plan.current().job_count()
-    for bid in ranked_bids(plan, promised, is_first_round) {
+    for bid in ranked(round, promised, plan.current().year) {
       if not bid.after.all(id => plan.current().entries[bid.position].repairs.has(id)) { continue }
 
       // Work that doesn't fit bids again next year.
@@ -202,25 +201,18 @@ fn book_bids(edit plan: Plan, promised: Set<Job>) {
     }
 
     if plan.current().job_count() == booked { return }
-    is_first_round = false
+    round = bids.for_room_left(plan)
   }
 }
 
-fn ranked_bids(plan: Plan, promised: Set<Job>, is_first_round: Bool) -> List<Bid> {
-  claim every bid in result { bid.is_for(plan.museum) }
-
-  year = plan.current().year
-  var ranked = List<Bid>()
-  for position in 0..plan.museum.buildings.size {
-    ranked.append(bids.bids_for(plan, position, is_first_round))
-  }
-
-  for edit bid in ranked {
+// The most urgent comes first, with a favor to work that was promised this year.
+fn ranked(take round: List<Bid>, promised: Set<Job>, year: Int) -> List<Bid> {
+  for edit bid in round {
     if bid.parts.all(part => promised.has(Job { part, year })) { bid.urgency *= loyalty }
   }
 
-  ranked.sort_with((a, b) => a.urgency > b.urgency)
-  ranked
+  round.sort_with((a, b) => a.urgency > b.urgency)
+  round
 }
 
 // Adds these parts to whatever is already booked on the building this season.
@@ -234,10 +226,8 @@ fn add_work(edit plan: Plan, position: Size, parts: [Int]) {
   }
 
   proof plan.keeps_ids(plan.seasons.size - 1)
-  entry = plan.current().entries[position]
-  repairs = entry.repairs + parts.filter(part => not entry.repairs.has(part))
-  if repairs.size == entry.repairs.size { return }
-  bill = BuildingYear { building: entry.building, repairs }.bill()
-  payments = funding.payments(plan, position, parts, bill)
-  plan.book(position, repairs, payments)
+  unbooked = parts.filter(part => not plan.current().entries[position].repairs.has(part))
+  if unbooked.is_empty() { return }
+  work = funding.with_repairs(plan, position, unbooked)
+  plan.book(position, work.repairs, work.payments)
 }
