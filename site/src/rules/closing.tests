@@ -1,11 +1,13 @@
 import json
 import random
 import ./audit
-import ./document { Document, lost_pins, next_year }
+import ./closing_pins { lost_pins }
+import ./document
 import ./fixtures {
   as_planned, endless_logs, held_for_logs, house, house_and_barn, logs, museum_of, pinned, roof,
   the_house, two_funders, ungranted_house,
 }
+import ./moving_on { next_year }
 import ./museum { Budget, Museum, Pin }
 import ./plan { Job }
 import ./planner

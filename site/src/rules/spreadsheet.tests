@@ -1,7 +1,7 @@
 import ./audit
 import ./closing { Outcome }
-import ./document
 import ./fixtures { grant_for, house, museum_of, roof }
+import ./moving_on
 import ./museum { Building, Grant, Part }
 import ./plan { Job }
 import ./planner
@@ -59,7 +59,7 @@ test "the record's file has each figure under its heading, and its names are as 
   plan = planner.propose(museum_of([building], grants: [grant])).plan
   var outcome = Outcome { carries_difference: true }
   (outcome.repairs[11], outcome.payments[90]) = (70_000, 30_000)
-  next = document.next_year(plan, outcome) else panic("that year can be closed")
+  next = moving_on.next_year(plan, outcome) else panic("that year can be closed")
   expect csv.rows(of_record(next.museum.record), ',').map(row => row.join("|")) == [
     "Year|Entry|Building|Name|Condition|Planned|Real|From grants|Lapsed|Own money|Budget|Note|Carried",
     `2027|Repair|Åsen, "øvre"|'=1+1|90||70000|||||Not planned|`,

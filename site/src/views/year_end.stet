@@ -4,7 +4,9 @@ import widgets/combobox
 import widgets/dialog
 import ../rules/building_year { BuildingYear }
 import ../rules/closing { Outcome, Overpayment }
+import ../rules/closing_pins
 import ../rules/document { Document }
+import ../rules/moving_on
 import ../rules/museum { Grant, Kroner, Part }
 import ../rules/plan { Job, Plan }
 import ../rules/record { ClosedYear, Price, dearest }
@@ -92,14 +94,14 @@ fn overpayment_in(plan: Plan, outcome: Outcome?, grant: Grant) -> Overpayment? {
 }
 
 fn lost_pins(plan: Plan, outcome: Outcome) -> List<Job> {
-  document.lost_pins(plan, outcome, document.next_year(plan, outcome) else return [])
+  closing_pins.lost_pins(plan, outcome, moving_on.next_year(plan, outcome) else return [])
 }
 
 // A warning for each added repair whose part has later pins.
 fn kept_pins(plan: Plan, outcome: Outcome) -> List<Text> {
   plan.museum.buildings.flat_map(building => {
     building.parts.filter_map(part => {
-      years = document.pins_after_added_repair(plan, outcome, part).map(year => "{year}")
+      years = closing_pins.pins_after_added_repair(plan, outcome, part).map(year => "{year}")
       if years.is_empty() { return none }
       stay = if years.size == 1 {
         "That pin stays until you unpin it."
@@ -116,7 +118,7 @@ pub view YearEnd(on.close) {
   var entries = Entries.as_planned(workspace.plan)
 
   live outcome = @entries.outcome(workspace.plan)
-  live next = @outcome.map(it => document.next_year(workspace.plan, it)) else none
+  live next = @outcome.map(it => moving_on.next_year(workspace.plan, it)) else none
 
   // The next plan is too slow to make again at each key, and costs reach it only by what's carried.
   // So without that, this has costs that any payment fits, and follows just the ticks and payments.

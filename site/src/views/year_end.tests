@@ -322,8 +322,8 @@ test "the keys for Undo take back typing in a field, and leave the form open" {
 test "a form that's left as it is closes the year as planned" (seed: u32) {
   plan = planner.propose(each(random_museum(seed), crowded_museum(seed))).plan
   outcome = Entries.as_planned(plan).outcome(plan) else panic("every field can be read")
-  expected = document.next_year(plan, as_planned(plan)) else panic("a plan keeps the rules")
-  expect document.next_year(plan, outcome) == expected
+  expected = moving_on.next_year(plan, as_planned(plan)) else panic("a plan keeps the rules")
+  expect moving_on.next_year(plan, outcome) == expected
 }
 
 test "the form goes if another tab removes what it lists" {
