@@ -2,96 +2,17 @@
 import text_search
 import widgets/combobox
 import widgets/dialog
-import ../rules/building_year { BuildingYear }
-import ../rules/closing { Outcome, Overpayment }
+import ../rules/closing { Outcome }
 import ../rules/closing_pins
 import ../rules/document { Document }
 import ../rules/moving_on
-import ../rules/museum { Grant, Kroner, Part }
+import ../rules/museum { Kroner }
 import ../rules/plan { Job, Plan }
-import ../rules/record { ClosedYear, Price, dearest }
-import ../rules/wear
+import ../rules/record { ClosedYear, dearest }
 import ../workspace
-import ./amount { Amount }
+import ./closing_entries { Entries, Problem, Sum }
 import ./notice
 import ./words { against_budget, kroner, listed }
-
-// `ticks` has each part that's listed. `typed` has the fields that have been typed in, by the id of
-// the part, of the scaffold's building or of the grant.
-data Entries {
-  ticks: Map<Int, Bool>,
-  typed: Map<Int, Text> = Map(),
-  carries_difference: Bool = false,
-}
-
-// A field for kroner, and the sum that it starts with.
-data Sum { id: Int, start: Price }
-
-fn repair_sum(part: Part) -> Sum { Sum { id: part.id, start: wear.price(part) } }
-
-fn scaffold_sum(entry: BuildingYear) -> Sum {
-  Sum { id: entry.building.id, start: entry.building.scaffold_cost }
-}
-
-fn payment_sum(entry: BuildingYear, grant: Grant) -> Sum {
-  Sum { id: grant.id, start: entry.paid_by(grant.id) }
-}
-
-fn running_grants(plan: Plan, entry: BuildingYear) -> List<Grant> {
-  plan.museum.grants.filter(grant => grant.covers(entry.building.id, plan.museum.first_year))
-}
-
-fn Entries.as_planned(plan: Plan) -> Entries {
-  Entries { ticks: Map.of(plan.seasons[0].entries.flat_map(it => it.repairs), id => (id, true)) }
-}
-
-fn Entries.is_ticked(self, part: Part) -> Bool { @ticks.get(part.id) == true }
-
-fn Entries.text(self, sum: Sum) -> Text { @typed.get(sum.id) else sum.start.with_commas() }
-
-// Damage can take a price beyond any sum that may be typed, so what was filled in always stands.
-fn Entries.read(self, sum: Sum) -> Price? {
-  if @text(sum) == sum.start.with_commas() { return sum.start }
-  (try Amount.read(@text(sum))).kroner
-}
-
-// It's none while a field that counts can't be read. `every_cost` takes the place of those typed.
-fn Entries.outcome(self, plan: Plan, every_cost: Price? = none) -> Outcome? {
-  var outcome = Outcome { carries_difference: @carries_difference }
-  for entry in plan.seasons[0].entries {
-    done = entry.building.parts.filter(part => @is_ticked(part))
-    if done.is_empty() { continue }
-    for part in done {
-      outcome.repairs[part.id] = every_cost else try @read(repair_sum(part))
-    }
-
-    outcome.scaffolds[entry.building.id] = every_cost else try @read(scaffold_sum(entry))
-    for grant in running_grants(plan, entry) {
-      outcome.payments[grant.id] = Kroner(try @read(payment_sum(entry, grant)))
-    }
-  }
-
-  outcome
-}
-
-// The names of the buildings that have a field which can't be read, or a payment that's refused.
-fn Entries.marked_buildings(self, plan: Plan, outcome: Outcome?) -> List<Text> {
-  plan.seasons[0].entries.filter_map(entry => {
-    done = entry.building.parts.filter(part => @is_ticked(part))
-    if done.is_empty() { return none }
-    grants = running_grants(plan, entry)
-    sums = done.map(repair_sum) + [scaffold_sum(entry)] + grants.map(it => payment_sum(entry, it))
-    is_marked = sums.any(sum => @read(sum) is none)
-      or grants.any(grant => overpayment_in(plan, outcome, grant) is not none)
-
-    if is_marked { entry.building.name } else { none }
-  })
-}
-
-// Payments are judged only once every field can be read.
-fn overpayment_in(plan: Plan, outcome: Outcome?, grant: Grant) -> Overpayment? {
-  closing.overpayment(plan, try outcome, grant)
-}
 
 fn lost_pins(plan: Plan, outcome: Outcome) -> List<Job> {
   closing_pins.lost_pins(plan, outcome, moving_on.next_year(plan, outcome) else return [])
@@ -150,8 +71,14 @@ pub view YearEnd(on.close) {
           "Untick what wasn't done, and type the real sums in kroner. The plan will then start in {season.year + 1}."
         </p>
         for entry in season.entries key entry.building.id {
-          if entry.building.parts.any(part => @entries.ticks.has(part.id)) {
-            <VisitFields entry={entry} outcome={@outcome} entries={edit @entries}/>
+          sums = @entries.sums(workspace.plan, entry)
+          if not sums.is_empty() {
+            <VisitFields
+              building={entry.building.name}
+              sums={sums}
+              outcome={@outcome}
+              entries={edit @entries}
+            />
           }
         }
       </div>
@@ -187,52 +114,56 @@ pub view YearEnd(on.close) {
   </dialog.AlertDialog>
 }
 
-view VisitFields(entry: BuildingYear, outcome: Outcome?, edit entries: Entries) {
-  building = entry.building
-
+view VisitFields(building: Str, sums: [Sum], outcome: Outcome?, edit entries: Entries) {
   <fieldset>
-    <legend>{building.name}</legend>
-    for part in building.parts {
-      is_ticked = @entries.ticks.get(part.id) else continue
-      <SumField
-        sum={repair_sum(part)}
-        label="{building.name}: {part.name}, real cost"
-        is_used={is_ticked}
-        entries={edit @entries}
-      >
-        <label>
-          <input
-            type="checkbox"
-            aria-label="{building.name}: {part.name} was done"
-            checked={is_ticked}
-            on.change={@entries.ticks[part.id] = checked}
-          />
-          {part.name}
-        </label>
-      </SumField>
+    <legend>{building}</legend>
+    for sum in sums {
+      <SumField building={building} sum={sum} outcome={outcome} entries={edit @entries}/>
     }
-    if not building.parts.any(part => @entries.is_ticked(part)) {
+    if not sums.any(sum => sum.counts) {
       <p class="muted">"With no work, it has no scaffold and no grant money."</p>
-    } else {
-      <SumField
-        sum={scaffold_sum(entry)}
-        label="{building.name}: Scaffold, real cost"
-        entries={edit @entries}
-      >
-        "Scaffold"
-      </SumField>
-      for grant in running_grants(workspace.plan, entry) {
-        <SumField
-          sum={payment_sum(entry, grant)}
-          label="{building.name}: {grant.name}, real payment"
-          overpayment={overpayment_in(workspace.plan, outcome, grant)}
-          entries={edit @entries}
-        >
-          "Paid by {grant.name}"
-        </SumField>
-      }
     }
   </fieldset>
+}
+
+view SumField(building: Str, sum: Sum, outcome: Outcome?, edit entries: Entries) {
+  live problem = @entries.problem(workspace.plan, outcome, sum)
+  label = match sum.subject {
+    :repair(part) => "{building}: {part}, real cost"
+    :scaffold => "{building}: Scaffold, real cost"
+    :payment(grant) => "{building}: {grant.name}, real payment"
+  }
+
+  <div class="sum">
+    <div>
+      match sum.subject {
+        :repair(part) => <label>
+          <input
+            type="checkbox"
+            aria-label="{building}: {part} was done"
+            checked={sum.counts}
+            on.change={@entries.ticks[sum.id] = checked}
+          />
+          {part}
+        </label>
+        :scaffold => "Scaffold"
+        :payment(grant) => "Paid by {grant.name}"
+      }
+    </div>
+    <input
+      id="sum-{sum.id}"
+      inputmode="numeric"
+      aria-label={label}
+      aria-invalid={@problem is not none}
+      aria-describedby="problem-{sum.id}"
+      disabled={not sum.counts}
+      value={@entries.text(sum)}
+      on.input={@entries.typed[sum.id] = value}
+    />
+    if @problem is some(why) {
+      <small id="problem-{sum.id}" class="field-error danger">{problem_message(why)}</small>
+    }
+  </div>
 }
 
 data Choice { part: Int, label: Text }
@@ -268,42 +199,12 @@ view AddRepair(edit entries: Entries) {
   </combobox.Combobox>
 }
 
-view SumField(
-  sum: Sum,
-  label: Str,
-  is_used: Bool = true,
-  overpayment: Overpayment? = none,
-  edit entries: Entries,
-  children: view(),
-) {
-  live problem: Text? = if is_used and @entries.read(sum) is none {
-    "Enter whole kroner, from 0 to 1,000,000,000."
-  } else {
-    overpayment.map(refusal)
-  }
-
-  <div class="sum">
-    <div>children()</div>
-    <input
-      id="sum-{sum.id}"
-      inputmode="numeric"
-      aria-label={label}
-      aria-invalid={@problem is not none}
-      aria-describedby="problem-{sum.id}"
-      disabled={not is_used}
-      value={@entries.text(sum)}
-      on.input={@entries.typed[sum.id] = value}
-    />
-    if @problem is some(why) {
-      <small id="problem-{sum.id}" class="field-error danger">{why}</small>
-    }
-  </div>
-}
-
-fn refusal(overpayment: Overpayment) -> Text {
-  match overpayment {
-    :over_grant(left) => "Only {kroner(left)} is left of this grant."
-    :over_bill(bill) => "The building's grants can't pay more than its bill of {kroner(bill)}."
+fn problem_message(problem: Problem) -> Text {
+  match problem {
+    :unreadable => "Enter whole kroner, from 0 to 1,000,000,000."
+    :overpaid(:over_grant(left)) => "Only {kroner(left)} is left of this grant."
+    :overpaid(:over_bill(bill)) =>
+      "The building's grants can't pay more than its bill of {kroner(bill)}."
   }
 }
 

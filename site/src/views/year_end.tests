@@ -3,7 +3,7 @@ import ../rules/fixtures {
   as_planned, grant_for, hamlet, held_for_logs, house, house_and_barn, logs, museum_of, pinned,
   roof, the_house, two_funders,
 }
-import ../rules/museum { Building, Museum, Pin }
+import ../rules/museum { Building, Museum, Part, Pin }
 import ../rules/planner
 import ../rules/random_museums { crowded_museum, random_museum }
 import ./helpers {
