@@ -12,11 +12,11 @@ pub fn difference(amount: Int) -> Text {
 }
 
 pub fn against_budget(closed: ClosedYear) -> Text {
-  over = closed.own_money() - closed.budget
-  gap = if over > 0 {
-    "{kroner(over)} over"
-  } else if over < 0 {
-    "{kroner(-over)} under"
+  unspent = closed.difference()
+  gap = if unspent > 0 {
+    "{kroner(unspent)} under"
+  } else if unspent < 0 {
+    "{kroner(-unspent)} over"
   } else {
     "just"
   }

@@ -1,39 +1,16 @@
-// Closes the plan's first year, as it really went.
+// Draws the form that closes the plan's first year, as it really went.
 import text_search
 import widgets/combobox
 import widgets/dialog
 import ../rules/closing { Outcome }
-import ../rules/closing_pins
-import ../rules/document { Document }
 import ../rules/moving_on
 import ../rules/museum { Kroner }
-import ../rules/plan { Job, Plan }
 import ../rules/record { ClosedYear, dearest }
 import ../workspace
-import ./closing_entries { Entries, Problem, Sum }
+import ./closing_entries { Entries, Sum }
+import ./closing_words
 import ./notice
-import ./words { against_budget, kroner, listed }
-
-fn lost_pins(plan: Plan, outcome: Outcome) -> List<Job> {
-  closing_pins.lost_pins(plan, outcome, moving_on.next_year(plan, outcome) else return [])
-}
-
-// A warning for each added repair whose part has later pins.
-fn kept_pins(plan: Plan, outcome: Outcome) -> List<Text> {
-  plan.museum.buildings.flat_map(building => {
-    building.parts.filter_map(part => {
-      years = closing_pins.pins_after_added_repair(plan, outcome, part).map(year => "{year}")
-      if years.is_empty() { return none }
-      stay = if years.size == 1 {
-        "That pin stays until you unpin it."
-      } else {
-        "Those pins stay until you unpin them."
-      }
-
-      "{building.name}: {part.name} is also pinned in {listed(years)}. {stay}"
-    })
-  })
-}
+import ./words { against_budget, kroner }
 
 pub view YearEnd(on.close) {
   var entries = Entries.as_planned(workspace.plan)
@@ -49,11 +26,10 @@ pub view YearEnd(on.close) {
     @entries.outcome(workspace.plan, every_cost: dearest)
   }
 
-  live lost = @to_replan.map(it => lost_pins(workspace.plan, it)) else []
-  live kept = @outcome.map(it => kept_pins(workspace.plan, it)) else []
+  live lost = @to_replan.map(it => closing_words.lost_pins(workspace.plan, it)) else []
+  live kept = @outcome.map(it => closing_words.kept_pins(workspace.plan, it)) else []
   season = workspace.plan.seasons[0]
   title = "Mark {season.year}'s work as done?"
-  job_count = workspace.jobs.count(job => job.year == season.year)
 
   fn finish() {
     workspace.replace_with(copy (@next else return))
@@ -67,7 +43,7 @@ pub view YearEnd(on.close) {
       <h2>{title}</h2>
       <div class="work">
         <p>
-          "{season.year} has {job_count.with_noun("job", "jobs")}, for {kroner(season.own_money() + season.granted())} in all. "
+          "{season.year} has {season.job_count().with_noun("job", "jobs")}, for {kroner(season.own_money() + season.granted())} in all. "
           "Untick what wasn't done, and type the real sums in kroner. The plan will then start in {season.year + 1}."
         </p>
         for entry in season.entries key entry.building.id {
@@ -89,11 +65,12 @@ pub view YearEnd(on.close) {
       </label>
       <div class="result" role="status">
         if @next is some(ready) {
+          closed = ready.museum.record.years.last() else panic("the year has gone into the record")
           <Consequences
-            next={ready}
+            closed={closed}
+            next_money={ready.museum.budgets[0].money}
             carries_difference={@entries.carries_difference}
-            lost={@lost}
-            kept={@kept}
+            warnings={@lost + @kept + closing_words.lapses(closed)}
           />
         } else {
           marked = @entries.marked_buildings(workspace.plan, @outcome)
@@ -161,7 +138,9 @@ view SumField(building: Str, sum: Sum, outcome: Outcome?, edit entries: Entries)
       on.input={@entries.typed[sum.id] = value}
     />
     if @problem is some(why) {
-      <small id="problem-{sum.id}" class="field-error danger">{problem_message(why)}</small>
+      <small id="problem-{sum.id}" class="field-error danger">
+        {closing_words.problem_message(why)}
+      </small>
     }
   </div>
 }
@@ -199,46 +178,21 @@ view AddRepair(edit entries: Entries) {
   </combobox.Combobox>
 }
 
-fn problem_message(problem: Problem) -> Text {
-  match problem {
-    :unreadable => "Enter whole kroner, from 0 to 1,000,000,000."
-    :overpaid(:over_grant(left)) => "Only {kroner(left)} is left of this grant."
-    :overpaid(:over_bill(bill)) =>
-      "The building's grants can't pay more than its bill of {kroner(bill)}."
-  }
-}
-
-fn next_money(closed: ClosedYear, money: Kroner, carries_difference: Bool) -> Text {
-  change = if closed.carried == 0 {
-    "{closed.year + 1}'s money stays at {kroner(money)}."
-  } else {
-    "{closed.year + 1}'s money goes from {kroner(money - closed.carried)} to {kroner(money)}."
-  }
-
-  if not carries_difference { return change }
-  if closed.difference() == 0 { return "There's nothing to carry, so {change}" }
-  rest = (closed.difference() - closed.carried).abs()
-  if rest == 0 { return change }
-  "{change} A year's money stops there, so {kroner(rest)} can't be carried."
-}
-
-view Consequences(next: Document, carries_difference: Bool, lost: [Job], kept: [Text]) {
-  closed = next.museum.record.years.last() else panic("the year has gone into the record")
-  lapses = closed.grants.filter(it => it.lapsed > 0)
-
+view Consequences(
+  closed: ClosedYear,
+  next_money: Kroner,
+  carries_difference: Bool,
+  warnings: [Text],
+) {
   <p>
     "The work cost {kroner(closed.real())}, and grants paid {kroner(closed.granted())}. "
     <strong class.warning={closed.own_money() > closed.budget}>
       "Our own money is {kroner(closed.own_money())}, which is {against_budget(closed)}."
     </strong>
   </p>
-  <p>{next_money(closed, next.museum.budgets[0].money, carries_difference)}</p>
-  if lost.is_empty() and kept.is_empty() and lapses.is_empty() { return }
+  <p>{closing_words.next_money(closed, next_money, carries_difference)}</p>
+  if warnings.is_empty() { return }
   <ul class="alert warning">
-    for job in lost key (job.part, job.year) {
-      <li>"{workspace.name_of(job, next.museum)} is pinned, and will be left out of the plan."</li>
-    }
-    for i, warning in kept key i { <li>{warning}</li> }
-    for it in lapses key it.grant.id { <li>"{kroner(it.lapsed)} of {it.grant.name} lapses."</li> }
+    for i, warning in warnings key i { <li>{warning}</li> }
   </ul>
 }

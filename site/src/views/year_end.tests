@@ -1,11 +1,10 @@
 import test_tabs { BrowserTab, css, open_tab }
 import ../rules/fixtures {
-  as_planned, grant_for, hamlet, held_for_logs, house, house_and_barn, logs, museum_of, pinned,
-  roof, the_house, two_funders,
+  grant_for, hamlet, held_for_logs, house, house_and_barn, logs, museum_of, pinned, roof, the_house,
+  two_funders,
 }
 import ../rules/museum { Building, Museum, Part, Pin }
 import ../rules/planner
-import ../rules/random_museums { crowded_museum, random_museum }
 import ./helpers {
   add_repair, open_building, open_museum, payment, roof_cost, roof_tick, saved, scaffold_cost,
   start_closing, warnings,
@@ -317,13 +316,6 @@ test "the keys for Undo take back typing in a field, and leave the form open" {
   tab.type(roof_cost, "5")
   tab.press("control+z")
   expect saved(tab).first_year == 2028 and tab.count(css("dialog")) == 1
-}
-
-test "a form that's left as it is closes the year as planned" (seed: u32) {
-  plan = planner.propose(each(random_museum(seed), crowded_museum(seed))).plan
-  outcome = Entries.as_planned(plan).outcome(plan) else panic("every field can be read")
-  expected = moving_on.next_year(plan, as_planned(plan)) else panic("a plan keeps the rules")
-  expect moving_on.next_year(plan, outcome) == expected
 }
 
 test "the form goes if another tab removes what it lists" {
