@@ -1,25 +1,42 @@
 // Each year's money and carpenter weeks, and how many buildings have to stay open.
 import fields
-import extra/data_table { column }
+import extra/data_table { Width, column }
 import extra/data_table/grid
-import ../rules/museum { Budget, Name, Weeks }
+import ../rules/museum { Budget, Museum, Name, Weeks }
 import ../rules/season { Season }
 import ../workspace
 import ./amount { Amount }
 import ./field { Field }
-import ./press
 import ./refusals
+import ./sheets
 
 data Row { year: Int, money: Amount, spent: Int, weeks: Weeks, weeks_used: Int }
 Row is fields.Fields
 
-const columns = [
-  column("year", "Year", sortable: false, width: 64),
-  column("money", "Money, kr", sortable: false, numeric: true),
-  column("weeks", "Carpenter weeks", sortable: false),
-  column("spent", "Money used", sortable: false, cell_class: "muted"),
-  column("weeks_used", "Weeks used", sortable: false, cell_class: "muted"),
-]
+// Each column has the name of its field in Row. `figure` is what a message calls one of its cells,
+// and is none if they can't be typed in.
+table Column | label: Str        | figure: Str?      | width: Width? | cell_class: HtmlName? {
+  year       | "Year"            | none              | 64            | none
+  money      | "Money, kr"       | "money"           | none          | none
+  weeks      | "Carpenter weeks" | "number of weeks" | none          | none
+  spent      | "Money used"      | none              | none          | "muted"
+  weeks_used | "Weeks used"      | none              | none          | "muted"
+}
+
+const columns = Column.all.map(it => {
+  column(
+    it.name,
+    it.label,
+    sortable: false,
+    width: it.width,
+    numeric: it == :money,
+    cell_class: it.cell_class,
+  )
+})
+
+fn Column.of(field: Str) -> Column {
+  Column.from_name(field) else panic("the sheet has no such column")
+}
 
 fn row_of(season: Season) -> Row {
   Row {
@@ -31,23 +48,21 @@ fn row_of(season: Season) -> Row {
   }
 }
 
-// An edit has its row as it was when the cell was opened, so only what was typed is taken from it.
-action save(edits: List<grid.Edit<Row>>) {
-  queue if running
-
-  await press.wait_for_release()
-  workspace.change(it => {
-    for change in edits {
-      typed = change.after
-      edit budget = it.budgets[typed.year - it.first_year]
-      if change.fields.has("money") { budget.money = typed.money.kroner }
-      if change.fields.has("weeks") { budget.weeks = typed.weeks }
+fn apply_edit(edit museum: Museum, change: grid.Edit<Row>) {
+  typed = change.after
+  edit budget = museum.budgets[typed.year - museum.first_year]
+  for field in change.fields {
+    match Column.of(field) {
+      :money => budget.money = typed.money.kroner
+      :weeks => budget.weeks = typed.weeks
+      :year | :spent | :weeks_used => panic("that column can't be typed in")
     }
-  })
+  }
 }
 
 fn name_of(row: Row, field: Str) -> Text {
-  "{row.year}'s {if field == "money" { "money" } else { "number of weeks" }}"
+  figure = Column.of(field).figure else panic("that column can't be typed in")
+  "{row.year}'s {figure}"
 }
 
 pub view Budgets() {
@@ -57,8 +72,11 @@ pub view Budgets() {
     columns,
     is_paged: false,
   )
-  live cursor =
-    grid.cursor(@table, can_edit: (_, field) => field is "money" | "weeks", on.edit: save(value))
+  live cursor = grid.cursor(
+    @table,
+    can_edit: (_, field) => Column.of(field).figure is not none,
+    on.edit: sheets.save(value, apply_edit),
+  )
 
   <div class="budgets">
     <section class="card panel">
@@ -76,7 +94,7 @@ pub view Budgets() {
         label="Money and weeks by year"
       >
         view cell(row, field) {
-          if field == "spent" {
+          if Column.of(field) == :spent {
             "{row.spent.with_commas()}"
           } else {
             "{@table.cell_text(row, field)}"

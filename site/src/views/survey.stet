@@ -11,20 +11,32 @@ import ./building_form { AddBuilding }
 import ./marks { BuildingLink, ConditionMark }
 import ./press
 import ./refusals
+import ./sheets
 import ./words { kroner }
 
 data Row { building_id: Int, building: Text, part: Part, cost: Amount, price: Int }
 Row is fields.Fields
 
-const columns = [
-  column("building", "Building"),
-  column("part.name", "Part"),
-  column("part.condition", "Condition"),
-  column("part.decay", "Decay a year"),
-  column("cost", "Cost if in time, kr", sortable: false, numeric: true),
-  column("part.weeks", "Carpenter weeks"),
-  column("price", "Price today"),
-]
+// `field` is the column's in Row. `figure` is what a message calls one of its cells, and is none if
+// they can't be typed in.
+table Column | field: Str       | label: Str            | figure: Str? {
+  building   | "building"       | "Building"            | none
+  name       | "part.name"      | "Part"                | "name"
+  condition  | "part.condition" | "Condition"           | "condition"
+  decay      | "part.decay"     | "Decay a year"        | "decay"
+  cost       | "cost"           | "Cost if in time, kr" | "cost"
+  weeks      | "part.weeks"     | "Carpenter weeks"     | "number of weeks"
+  price      | "price"          | "Price today"         | none
+}
+
+const columns = Column.all.map(it => {
+  is_amount = it == :cost
+  column(it.field, it.label, sortable: not is_amount, numeric: is_amount)
+})
+
+fn Column.of(field: Str) -> Column {
+  Column.all.first_where(it => it.field == field) else panic("the sheet has no such column")
+}
 
 fn rows_of(museum: Museum) -> List<Row> {
   museum.buildings.flat_map(building => {
@@ -38,41 +50,25 @@ fn rows_of(museum: Museum) -> List<Row> {
   })
 }
 
-// An edit has its row as it was when the cell was opened, so only what was typed is taken from it.
-action save(edits: List<grid.Edit<Row>>) {
-  queue if running
-
-  await press.wait_for_release()
-  workspace.change(it => {
-    for change in edits {
-      typed = change.after
-      var part = copy (it.part(typed.part.id) else continue)
-      for field in change.fields {
-        match field {
-          "part.name" => part.name = typed.part.name
-          "part.condition" => part.condition = typed.part.condition
-          "part.decay" => part.decay = typed.part.decay
-          "cost" => part.cost = typed.cost.kroner
-          "part.weeks" => part.weeks = typed.part.weeks
-          else => panic("that column can't be typed in")
-        }
-      }
-
-      it.resurvey(part)
+fn apply_edit(edit museum: Museum, change: grid.Edit<Row>) {
+  typed = change.after
+  var part = copy (museum.part(typed.part.id) else return)
+  for field in change.fields {
+    match Column.of(field) {
+      :name => part.name = typed.part.name
+      :condition => part.condition = typed.part.condition
+      :decay => part.decay = typed.part.decay
+      :cost => part.cost = typed.cost.kroner
+      :weeks => part.weeks = typed.part.weeks
+      :building | :price => panic("that column can't be typed in")
     }
-  })
+  }
+
+  museum.resurvey(part)
 }
 
 fn name_of(row: Row, field: Str) -> Text {
-  figure = match field {
-    "part.name" => "name"
-    "part.condition" => "condition"
-    "part.decay" => "decay"
-    "cost" => "cost"
-    "part.weeks" => "number of weeks"
-    else => panic("that column can't be typed in")
-  }
-
+  figure = Column.of(field).figure else panic("that column can't be typed in")
   "The {figure} for {row.building}: {row.part.name}"
 }
 
@@ -81,8 +77,8 @@ pub view Survey() {
     data_table.table(rows_of(workspace.museum), row => "{row.part.id}", columns, is_paged: false)
   live cursor = grid.cursor(
     @table,
-    can_edit: (_, field) => field is not "building" | "price",
-    on.edit: save(value),
+    can_edit: (_, field) => Column.of(field).figure is not none,
+    on.edit: sheets.save(value, apply_edit),
     on.open: selection.open_building(value.building_id),
   )
 
@@ -109,19 +105,19 @@ pub view Survey() {
 }
 
 view Cell(row: Row, field: Text) {
-  match field {
+  match Column.of(field) {
     // The sheet saves its open cell before the page hears of a tap on another.
-    "building" => <BuildingLink
+    :building => <BuildingLink
       id={row.building_id}
       name={row.building}
       tabindex="-1"
       on.mousedown={press.begin()}
     />
-    "part.name" => "{row.part.name}"
-    "part.condition" => <ConditionMark condition={row.part.condition}/>
-    "part.decay" => "{row.part.decay}"
-    "cost" => "{row.cost}"
-    "part.weeks" => "{row.part.weeks}"
-    else => <span class="muted">{kroner(row.price)}</span>
+    :name => "{row.part.name}"
+    :condition => <ConditionMark condition={row.part.condition}/>
+    :decay => "{row.part.decay}"
+    :cost => "{row.cost}"
+    :weeks => "{row.part.weeks}"
+    :price => <span class="muted">{kroner(row.price)}</span>
   }
 }
