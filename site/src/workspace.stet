@@ -115,8 +115,7 @@ fn replan_if_agreed(take changed: Museum) -> Bool {
 fn save_pins(next: Document) { replan(next) }
 
 pub fn name_of(job: Job, in_museum: Museum) -> Text {
-  building = in_museum.buildings.first_where(it => it.has_part(job.part))
-    else panic("a pinned part is on one of the buildings")
+  building = in_museum.building_of(job.part) else panic("a pinned part is on one of the buildings")
   part = in_museum.part(job.part) else panic("a pinned part is in the museum")
   "{building.name}: {part.name} in {job.year}"
 }

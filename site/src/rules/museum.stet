@@ -184,21 +184,29 @@ pub fn Museum.can_move_on(self) -> Bool { Year.of(@last_year() + 1) is not none 
 
 pub fn Part.is_pinned_in(self, year: Int) -> Bool { @pins.any(pin => pin.year == year) }
 
+pub fn Building.has_pin(self, part: Int, year: Int) -> Bool {
+  @parts.any(it => it.id == part and it.is_pinned_in(year))
+}
+
 pub fn Museum.has_pin(self, part: Int, year: Int) -> Bool {
-  @buildings.any(building => building.parts.any(it => it.id == part and it.is_pinned_in(year)))
+  @buildings.any(building => building.has_pin(part, year))
 }
 
 pub fn Grant.covers(self, building: Int, year: Int) -> Bool {
   @building == building and @from <= year <= @until
 }
 
-// Whether a pin keeps the planner from repairing this part in `year`.
-pub fn Part.is_waiting_in(self, year: Int) -> Bool {
-  @pins.any(pin => pin.waits_from <= year < pin.year)
-}
+// Whether this pin keeps the planner from repairing its part in `year`.
+pub fn Pin.is_awaited_in(self, year: Int) -> Bool { @waits_from <= year < @year }
+
+pub fn Part.is_waiting_in(self, year: Int) -> Bool { @pins.any(pin => pin.is_awaited_in(year)) }
 
 pub fn Museum.position_of(self, building: Int) -> Size? {
   @buildings.find_where(it => it.id == building)
+}
+
+pub fn Museum.building_of(self, part: Int) -> read Building? {
+  @buildings.first_where(building => building.has_part(part))
 }
 
 pub fn Museum.part(self, id: Int) -> read Part? {

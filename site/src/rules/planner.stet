@@ -58,10 +58,9 @@ pub fn propose(museum: Museum, previous: [Job] = []) -> Proposal {
 fn idle_pins(proposal: Proposal) -> List<Job> {
   museum = proposal.plan.museum
   proposal.missed_pins.map(missed => missed.job).filter(job => {
-    not proposal.plan.freed.has(job) and museum.buildings.any(building => {
-      building.has_part(job.part)
-        and museum.grants.any(grant => grant.building == building.id and grant.from < job.year)
-    })
+    if proposal.plan.freed.has(job) { return false }
+    building = museum.building_of(job.part) else panic("a pinned part is on one of the buildings")
+    museum.grants.any(grant => grant.building == building.id and grant.from < job.year)
   })
 }
 

@@ -26,7 +26,7 @@ pub view Alerts() {
 }
 
 view Missed(pin: MissedPin) {
-  building = workspace.museum.buildings.first_where(it => it.has_part(pin.job.part)) else return
+  building = workspace.museum.building_of(pin.job.part) else return
   part = workspace.museum.part(pin.job.part) else return
 
   <p class="alert warning">

@@ -43,11 +43,8 @@ pub view Grants() {
 view GrantCard(grant: Grant, building: Building, on.revise) {
   live left = workspace.plan.left_of(grant)
   live paid_jobs = shares.jobs_paid_by(workspace.plan, grant.id)
-  live unpinned = @paid_jobs
-    .map(paid => paid.job)
-    .filter(
-      job => not building.parts.any(part => part.id == job.part and part.is_pinned_in(job.year))
-    )
+  live unpinned =
+    @paid_jobs.map(paid => paid.job).filter(job => not building.has_pin(job.part, job.year))
 
   <article class="grant">
     <header>

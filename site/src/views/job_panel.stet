@@ -30,7 +30,7 @@ pub view JobPanel(position: Size, job: Job) {
           if is_planned { "This repair costs" } else { "Nothing is planned. A repair would cost" }
           " {kroner(wear.price(part))} and {part.weeks.with_noun("carpenter week", "carpenter weeks")}, at condition {part.condition}."
         </p>
-        if part.pins.first_where(it => it.waits_from <= job.year < it.year) is some(later) {
+        if part.pins.first_where(it => it.is_awaited_in(job.year)) is some(later) {
           <p>"It's waiting for the repair that's pinned in {later.year}."</p>
         }
       </hgroup>
