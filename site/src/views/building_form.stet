@@ -9,7 +9,7 @@ import ../selection
 import ../workspace
 import ./amount { Amount }
 import ./field { Field }
-import ./marks { Refusal }
+import ./marks { MisfitAlert }
 
 // A building and its parts as they're entered, where each cost is an Amount.
 data BuildingEntry {
@@ -152,7 +152,7 @@ pub view BuildingForm(building: Building, on.close) {
           <Icon name={icons.plus}/>"Add a part"
         </button>
       </div>
-      <Refusal misfit={@misfit}/>
+      <MisfitAlert misfit={@misfit}/>
       <footer class="row">
         if not is_new {
           <button type="button" class="ghost danger" on.click={remove()}>

@@ -9,7 +9,7 @@ import ../rules/museum { Grant, Misfit, Name, Year }
 import ../workspace
 import ./amount { Amount }
 import ./field { Field }
-import ./marks { Refusal }
+import ./marks { MisfitAlert }
 
 // A grant as it's entered, where the search field gives the building's id as text.
 data Terms { name: Name, building: Text?, amount: Amount, from: Year, until: Year }
@@ -62,7 +62,7 @@ pub view GrantForm(id: Int, on.close) {
         <Field label="First year"><input inputmode="numeric" value={edit @draft.from}/></Field>
         <Field label="Last year"><input inputmode="numeric" value={edit @draft.until}/></Field>
       </div>
-      <Refusal misfit={@misfit}/>
+      <MisfitAlert misfit={@misfit}/>
       <footer class="row">
         if @saved is not none {
           <button type="button" class="ghost danger" on.click={remove()}>"Remove grant"</button>

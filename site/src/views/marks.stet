@@ -4,7 +4,7 @@ import ../rules/museum { Condition, Misfit }
 import ../rules/plan { Job }
 import ../rules/wear
 import ../selection
-import ./words { refusal }
+import ./words { misfit_message }
 
 pub view ConditionMark(condition: Condition) {
   grade = wear.grade(condition)
@@ -20,8 +20,10 @@ pub view BuildingLink(id: Int, name: Str, at: Job? = none, ...button) {
   <button class="link" on.click={selection.open_building(id, at)} ...>{name}</button>
 }
 
-pub view Refusal(misfit: Misfit?) {
-  if misfit is some(why) { <p class="alert danger" role="alert">{refusal(why)}</p> }
+pub view MisfitAlert(misfit: Misfit?) {
+  if misfit is some(why) {
+    <p class="alert danger" role="alert">{misfit_message(why)}</p>
+  }
 }
 
 pub view CloseButton(...button) {

@@ -42,7 +42,7 @@ expect listed(["a"]) == "a" and listed(["a", "b", "c"]) == "a, b and c"
 
 // A form checks its own fields, so it meets the first three only if the museum is changed while
 // it's open.
-pub table refusal(misfit: Misfit) -> Str {
+pub table misfit_message(misfit: Misfit) -> Str {
   :no_such_building        => "That building has been removed. Choose another."
   :backward_years          => "The last year can't be before the first."
   :id_taken or :bad_pin    => "The museum has changed since this form was opened. Cancel, and open it again."
