@@ -192,7 +192,7 @@ fn book_bids(edit plan: Plan, promised: Set<Job>) {
   var round = bids.opening(plan)
   loop {
     booked = plan.current().job_count()
-    for bid in ranked(round, promised, plan.current().year) {
+    for bid in ranked(plan, round, promised) {
       if not bid.after.all(id => plan.current().entries[bid.position].repairs.has(id)) { continue }
 
       // Work that doesn't fit bids again next year.
@@ -204,8 +204,12 @@ fn book_bids(edit plan: Plan, promised: Set<Job>) {
   }
 }
 
-// The most urgent comes first, with a favor to work that was promised this year.
-fn ranked(take round: List<Bid>, promised: Set<Job>, year: Int) -> List<Bid> {
+// The most urgent comes first, favoring the work that the previous plan had in this year.
+fn ranked(plan: Plan, take round: List<Bid>, promised: Set<Job>) -> List<Bid> {
+  proved require every bid in round { bid.is_for(plan.museum) }
+  claim every bid in result { bid.is_for(plan.museum) }
+
+  year = plan.current().year
   for edit bid in round {
     if bid.parts.all(part => promised.has(Job { part, year })) { bid.urgency *= loyalty }
   }
