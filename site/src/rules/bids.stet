@@ -27,23 +27,19 @@ pub fn opening(plan: Plan) -> List<Bid> {
 
   var found = List<Bid>()
   for position in 0..plan.museum.buildings.size {
-    found.append(opening_sets(plan, position).map(requests => bid_for(plan, position, requests)))
+    found.append(bids_on(plan, position, opening_sets(plan, position)))
   }
 
   found
 }
 
-// The bids in a later round, where each part that's wanted and still has room bids alone.
+// Every building's bids in a later round.
 pub fn for_room_left(plan: Plan) -> List<Bid> {
   claim every bid in result { bid.is_for(plan.museum) }
 
   var found = List<Bid>()
   for position in 0..plan.museum.buildings.size {
-    for request in wanted(plan, position) {
-      if room.can_add(plan, position, [request.part]) {
-        found.push(bid_for(plan, position, [request]))
-      }
-    }
+    found.append(bids_on(plan, position, sets_with_room(plan, position)))
   }
 
   found
@@ -63,6 +59,14 @@ fn opening_sets(plan: Plan, position: Size) -> List<List<Request>> {
   sharing = worth_sharing(plan, position, requests)
   if not sharing.is_empty() { sets.push(requests + sharing) }
   sets
+}
+
+// Each part that's wanted and still has room bids alone.
+fn sets_with_room(plan: Plan, position: Size) -> List<List<Request>> {
+  claim every requests in result { are_on(requests, plan.museum.buildings[position]) }
+
+  with_room = wanted(plan, position).filter(it => room.can_add(plan, position, [it.part]))
+  with_room.map(request => [request])
 }
 
 // The parts that are due or worth a grant, in the building's order.
@@ -107,20 +111,25 @@ spec fn are_on(requests: [Request], building: Building) -> Bool {
   }
 }
 
-fn bid_for(plan: Plan, position: Size, requests: [Request]) -> Bid {
-  parts = requests.map(request => request.part)
-  after = requests.flat_map(request => request.after).filter(id => not parts.has(id))
-  Bid { position, urgency: urgency(plan, position, parts), after, parts }
+// A bid for each of these sets of one building's requests.
+fn bids_on(plan: Plan, position: Size, sets: [List<Request>]) -> List<Bid> {
+  if sets.is_empty() { return [] }
+  harm_if_left = harm_ahead(plan.current().entries[position].building)
+  sets.map(requests => {
+    parts = requests.map(request => request.part)
+    after = requests.flat_map(request => request.after).filter(id => not parts.has(id))
+    Bid { position, urgency: urgency(plan, position, parts, harm_if_left), after, parts }
+  })
 }
 
 // The harm that the work prevents, for each share of the year's money and weeks that it takes.
-fn urgency(plan: Plan, position: Size, parts: [Int]) -> F64 {
+fn urgency(plan: Plan, position: Size, parts: [Int], harm_if_left: Int) -> F64 {
   budget = plan.current().budget
   building = plan.current().entries[position].building
   var work = BuildingYear { building, repairs: parts }
   work.payments = funding.payments(plan, position, parts, work.bill())
 
-  prevented = harm_ahead(building) - harm_ahead(wear.repaired(building, parts))
+  prevented = harm_if_left - harm_ahead(wear.repaired(building, parts))
   scaffolds_saved = (parts.size - 1) * building.scaffold_cost
   share =
     F64(work.own_money() + 1) / F64(budget.money + 1) + F64(work.weeks()) / F64(budget.weeks + 1)
